@@ -1,0 +1,105 @@
+// Relates the chip's drifting counter to the processor's clock.
+//
+// A reading of the counter doesn't say exactly when its tick began, but only gives a window. The
+// estimate of that time follows the pace that has been learned so far, and is corrected only when
+// it leaves the window. So a reading that was held up, and has a wide window, does no harm.
+//
+// Ticks here are the counter's without its wrapping, and times are in nanoseconds.
+
+import ./chip
+import ./wakeup { Tolerance }
+
+const pace_unit = 1 << 32
+const nominal_pace = 1_000_000_000 * pace_unit / chip.ticks_per_second
+const counter_turn = 1 << 32
+
+// A correction that's made over this many ticks goes halfway into the learned pace.
+const learning_ticks = 1 << 14
+
+// A tick's length, in units of 2^-32 ns.
+pub type Pace = Int where nominal_pace / 2 <= it <= nominal_pace * 3 / 2
+
+// The counter had this value at some time from `before` to `after`.
+pub data Reading { counter: u32, before: Int, after: Int }
+
+// A tick, and the time that's taken as its start.
+pub data Point { tick: Int, time: Int }
+
+pub fn Point.time_at(self, tick: Int, pace: Pace) -> Int { Int(@time + span(tick - @tick, pace)) }
+
+// How long some ticks take, rounded down.
+fn span(ticks: Int, pace: Pace) -> i128 { (i128(ticks) * pace) >> 32 }
+
+pub type Tracker {
+  shortest: Pace,
+  longest: Pace,
+  learned: Pace = nominal_pace,
+
+  // The last tick that was read, and the window in which it's known to have begun.
+  pub readonly tick: Int,
+  earliest: Int,
+  latest: Int,
+} where shortest <= learned <= longest
+
+pub fn Tracker.new(tolerance_ppm: Tolerance, reading: Reading) -> Tracker {
+  leeway = Int((i128(nominal_pace) * tolerance_ppm + 999_999) / 1_000_000)
+  Tracker {
+    shortest: nominal_pace - leeway,
+    longest: nominal_pace + leeway,
+    tick: counter_turn + reading.counter,  // This leaves room for earlier ticks.
+    earliest: earliest_start(reading, nominal_pace + leeway),
+    latest: reading.after,
+  }
+}
+
+fn earliest_start(reading: Reading, longest: Pace) -> Int {
+  reading.before - Int(span(1, longest)) - 1
+}
+
+// Takes in a new reading. Returns false, and changes nothing, if no clock within the tolerance
+// could have given it.
+pub fn Tracker.observe(edit self, reading: Reading) -> Bool {
+  ticks = @ticks_until(reading)
+  earliest = max(@earliest + span(ticks, @shortest), earliest_start(reading, @longest))
+  latest = min(@latest + span(ticks, @longest) + 1, reading.after)
+  if earliest > latest { return false }
+  @tick += ticks
+  @earliest = Int(earliest)
+  @latest = Int(latest)
+  true
+}
+
+// The counter gives the part of a turn, and the processor's clock gives the whole turns.
+fn Tracker.ticks_until(self, reading: Reading) -> Int {
+  part = Int(reading.counter -% u32.wrap(@tick))
+  expected = Int(i128(reading.before - @earliest) * pace_unit / @learned)
+  part + max(expected - part + counter_turn / 2, 0) / counter_turn * counter_turn
+}
+
+// Returns the last tick, up to the one that was read, on which the counter had this value.
+pub fn Tracker.tick_of(self, counter: u32) -> Int { @tick - Int(u32.wrap(@tick) -% counter) }
+
+// Returns a first estimate for a tick shortly before the one that was read.
+pub fn Tracker.first_point(self, counter: u32) -> Point {
+  tick = @tick_of(counter)
+  middle = Point { tick: @tick, time: @earliest + (@latest - @earliest) / 2 }
+  Point { tick, time: middle.time_at(tick, @learned) }
+}
+
+// Returns the pace for the ticks after `start`, which brings them into the window if the tolerance
+// allows. It doesn't depend on the samples, so losing some can't change it.
+pub fn Tracker.steer(edit self, start: Point) -> Pace {
+  ticks = @tick - start.tick
+  if ticks <= 0 { return @learned }
+  predicted = start.time + span(ticks, @learned)
+  correction = min(max(predicted, @earliest), @latest) - predicted
+  pace = Int((@learned + correction * pace_unit / ticks).clamp(@shortest, @longest))
+  @learned += Int(i128(pace - @learned) * ticks / (i128(ticks) + learning_ticks))
+  pace
+}
+
+// Whether the counter could have had this value at a time between `since` and the reading.
+pub fn Tracker.could_precede(self, counter: u32, since: Int, reading: Reading) -> Bool {
+  whole_ticks = Int(reading.counter -% counter) - 1
+  span(whole_ticks, @shortest) <= reading.after - since
+}

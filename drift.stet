@@ -25,7 +25,10 @@ pub data Reading { counter: u32, before: Int, after: Int }
 // A tick, and the time that's taken as its start.
 pub data Point { tick: Int, time: Int }
 
-pub fn Point.time_at(self, tick: Int, pace: Pace) -> Int { Int(@time + span(tick - @tick, pace)) }
+// Gives every tick a time, at an even pace.
+pub data Line { origin: Point, pace: Pace }
+
+pub fn Line.time_at(self, tick: Int) -> Int { Int(@origin.time + span(tick - @origin.tick, @pace)) }
 
 // How long some ticks take, rounded down.
 fn span(ticks: Int, pace: Pace) -> i128 { (i128(ticks) * pace) >> 32 }
@@ -83,7 +86,7 @@ pub fn Tracker.tick_of(self, counter: u32) -> Int { @tick - Int(u32.wrap(@tick) 
 pub fn Tracker.first_point(self, counter: u32) -> Point {
   tick = @tick_of(counter)
   middle = Point { tick: @tick, time: @earliest + (@latest - @earliest) / 2 }
-  Point { tick, time: middle.time_at(tick, @learned) }
+  Point { tick, time: Line { origin: middle, pace: @learned }.time_at(tick) }
 }
 
 // Returns the pace for the ticks after `start`, which brings them into the window if the tolerance

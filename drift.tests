@@ -15,11 +15,11 @@ fn reading_at(tick: Int, drift_ppm: Int) -> Reading {
 fn Tracker.follow(edit self, edit point: Point, reading: Reading) -> Pace {
   expect @observe(reading)
   pace = @steer(point)
-  point = Point { tick: @tick, time: point.time_at(@tick, pace) }
+  point = Point { tick: @tick, time: Line { origin: point, pace }.time_at(@tick) }
   pace
 }
 
-expect Point { tick: 5, time: 7 }.time_at(25_605, nominal_pace) == second + 7
+expect Line { origin: Point { tick: 5, time: 7 }, pace: nominal_pace }.time_at(25_605) == second + 7
 
 test "the estimate stays in the window, across turns of the counter" {
   drift_ppm = each(-30_000, -123, 0, 29_000, 30_000)

@@ -5,7 +5,7 @@
 // lost. Any samples that were due after the previous mark and before them make up the gap.
 
 import ./chip { Period, Rate, Rates, Sensor, record_size }
-import ./drift { Pace, Point, Tracker }
+import ./drift { Line, Pace, Point, Tracker }
 import ./records { Run }
 import ./ring { Batch, Ring }
 
@@ -30,12 +30,14 @@ pub fn Timeline.release(edit self, sensor: Sensor) { @rings[Int(sensor)].release
 // Puts a burst's samples in their rings. Returns false if it stopped at a run that's damaged, in
 // which case the next burst will show the rest as a gap.
 pub fn Timeline.unpack(edit self, burst: [u8], tracker: Tracker, pace: Pace) -> Bool {
+  // One line dates the whole burst, so that not even the rounding depends on which marks survived.
+  line = Line { origin: @last_mark, pace }
   var at = 0
   while at < burst.size {
     run = records.first_run(burst[at..]) else return false
     end = tracker.tick_of(run.mark.counter)
     if not @could_follow(run, end, is_first: at == 0) { return false }
-    @add_run(burst[at..at + run.size], run, end, pace)
+    @add_run(burst[at..at + run.size], run, end, line)
     at += run.size
   }
 
@@ -68,7 +70,7 @@ fn samples_due(rate: Rate, start: Int, end: Int) -> Int {
   end.floor_div(period) - start.floor_div(period)
 }
 
-fn Timeline.add_run(edit self, bytes: [u8], run: Run, end: Int, pace: Pace) {
+fn Timeline.add_run(edit self, bytes: [u8], run: Run, end: Int, line: Line) {
   for sensor in Sensor.all {
     index = Int(sensor)
     rate = run.mark.rates[index]
@@ -82,22 +84,22 @@ fn Timeline.add_run(edit self, bytes: [u8], run: Run, end: Int, pace: Pace) {
     if rate.period() is some(period) {
       first_tick = (end.floor_div(period) - count + 1) * period
       series = Series { tag: sensor.tag, count, first_tick, period }
-      add_series(edit @rings[index], bytes, series, @last_mark, pace)
+      add_series(edit @rings[index], bytes, series, line)
     }
   }
 
-  @last_mark = Point { tick: end, time: @last_mark.time_at(end, pace) }
+  @last_mark = Point { tick: end, time: line.time_at(end) }
   @rates = run.mark.rates
 }
 
 // One sensor's samples within a run.
 data Series { tag: u8, count: Size, first_tick: Int, period: Period }
 
-fn add_series(edit ring: Ring, bytes: [u8], series: Series, start: Point, pace: Pace) {
+fn add_series(edit ring: Ring, bytes: [u8], series: Series, line: Line) {
   var at = 0, tick = series.first_tick
   for _ in 0..series.count {
     while bytes[at] != series.tag { at += record_size }
-    ring.push(start.time_at(tick, pace), records.value_at(bytes, at))
+    ring.push(line.time_at(tick), records.value_at(bytes, at))
     at += record_size
     tick += series.period
   }

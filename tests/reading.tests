@@ -1,0 +1,111 @@
+import ../chip { Sensor }
+import ../sampleclock { Settings }
+import ../simulator { Options }
+import ./rig { Rig, ms, second, usual_error }
+
+const settings = Settings { queue_capacity: 256, worst_delay: 100ms }
+
+fn running(options: Options = Options {}) -> Rig {
+  var rig = Rig(settings, options)
+  rig.set_rate(:accelerometer, :hz_200)
+  rig.set_rate(:gyroscope, :hz_100)
+  rig.set_rate(:magnetometer, :hz_12_5)
+  rig
+}
+
+test "every sample arrives with its time, whatever the drift, as the counter wraps" {
+  drift_ppm = each(-30_000, 0, 17_000, 30_000)
+  var rig = running(Options { drift_ppm, first_counter: 0xffff_0000, clock_step: each(1, 30_518) })
+  for _ in 0..10 { rig.wake(99 * ms) }
+  rig.finish()
+  expect rig.has_no_gaps() and rig.device.dropped == 0
+  expect rig.audit(:accelerometer).times.size > 1_500
+  expect rig.worst_error() <= usual_error
+}
+
+test "times follow a drift that keeps changing" {
+  var rig = running()
+  for round in 0..40 {
+    rig.device.set_drift(500 * round)
+    rig.wake()
+  }
+
+  expect rig.worst_error() <= usual_error
+}
+
+test "oversleeping leaves a counted gap, and the samples beside it keep their times" {
+  var rig = running(Options { drift_ppm: 12_345 })
+  for delay in [0, 5 * second, 0, 130 * ms] { rig.wake(delay) }
+  rig.finish()
+  expect rig.audit(:accelerometer).lost > 950 and rig.audit(:magnetometer).lost > 55
+  expect Sensor.all.all(sensor => rig.audit(sensor).uncounted_gaps == 0)
+  expect rig.worst_error() <= usual_error
+}
+
+test "overflow doesn't move any sample that survives it by even a nanosecond" {
+  var times = List<List<Int>>()
+  for queue_capacity in [64, 4_096] {
+    var rig = Rig(Settings { ..settings, queue_capacity }, Options { drift_ppm: -7_000 })
+    rig.set_rate(:gyroscope, :hz_200)
+    for _ in 0..3 {
+      rig.device.sleep(second)
+      rig.drain()
+      rig.read(:gyroscope)
+    }
+
+    times.push(rig.audit(:gyroscope).times)
+  }
+
+  expect times[0].size < times[1].size / 2 and times[0].all(time => times[1].has(time))
+}
+
+test "a sleep of more than a turn of the counter is counted" {
+  var rig = Rig(settings, Options { drift_ppm: 25_000 })
+  rig.set_rate(:magnetometer, :hz_0_78)
+  rig.wake(50 * 3_600 * second)
+  rig.finish()
+  expect rig.audit(:magnetometer).lost > 140_000 and rig.worst_error() <= usual_error
+}
+
+test "a sensor can change its rate, stop and start again with no gap" {
+  var rig = running(Options { drift_ppm: -20_000 })
+  for rate in [chip.Rate.hz_1600, :hz_0_78, :off, :hz_400] {
+    rig.device.sleep(33 * ms)
+    rig.set_rate(:gyroscope, rate)
+    expect rig.reader.rate(:gyroscope) == rate
+    rig.wake(99 * ms)
+  }
+
+  rig.finish()
+  expect rig.has_no_gaps() and rig.worst_error() <= usual_error
+}
+
+test "a rate or a delay that the queue has no room for is refused" {
+  var rig = running()
+  expect rig.set_rate(:gyroscope, :hz_3200) fails :no_room
+  expect rig.device.rates[1] == :hz_100 and rig.reader.rate(:gyroscope) == :hz_100
+  expect Rig(Settings { queue_capacity: 256, worst_delay: 1h }) fails :no_room
+}
+
+test "an application that falls behind loses its oldest samples, and no other sensor's" {
+  var rig = running()
+  for _ in 0..8 {
+    rig.device.sleep_until_woken()
+    rig.drain()
+  }
+
+  rig.finish()
+  expect rig.audit(:accelerometer).times.size == 512 and rig.audit(:accelerometer).lost > 0
+  expect rig.audit(:magnetometer).lost == 0
+}
+
+data Busy {}
+
+test "a batch stays if the application fails on it" {
+  var rig = running()
+  rig.device.sleep(100 * ms)
+  rig.drain()
+  expect rig.reader.read(:gyroscope, _ => fail Busy {}) fails Busy {}
+  rig.finish()
+  expect rig.has_no_gaps()
+}

@@ -1,0 +1,103 @@
+// A reader on a simulated chip, which checks all that it delivers against what the chip really did.
+
+import ../chip { Chip, Rate, Sensor, Value }
+import ../sampleclock { Batch, Reader, Settings }
+import ../simulator { Options, SimulatedChip, Taken }
+
+pub const ms = 1_000_000
+pub const second = 1_000 * ms
+
+// A tick, a call on the bus and the default clock step add up to 91 us.
+pub const usual_error = 95_000
+
+// Scrambles the time, so that every sample has its own value and all the bits are used.
+fn scrambled(sensor: Sensor, time: Int) -> Value {
+  bits = u64(time / 1_000 * 4 + Int(sensor)) *% 0x9e37_79b9_7f4a_7c15
+  Value { x: i16.wrap(bits), y: i16.wrap(bits >> 16), z: i16.wrap(bits >> 32) }
+}
+
+// What an application has been given for one sensor.
+pub data Audit {
+  // The place in the chip's history of the first sample that's neither delivered nor counted lost.
+  next: Int = 0,
+  is_in_uncounted_gap: Bool = false,
+  times: List<Int> = [],
+  lost: Int = 0,
+  uncounted_gaps: Int = 0,
+  worst_error: Int = 0,
+}
+
+fn Audit.check(edit self, batch: Batch, history: [Taken]) {
+  match batch {
+    :gap(:lost(count)) => {
+      expect count > 0
+      @next += count
+      @lost += count
+    }
+    :gap(:uncounted) => {
+      @is_in_uncounted_gap = true
+      @uncounted_gaps += 1
+    }
+    :samples(samples) => {
+      if @is_in_uncounted_gap {
+        while history[@next].value != samples[0].value { @next += 1 }
+        @is_in_uncounted_gap = false
+      }
+
+      for sample in samples {
+        taken = history[@next]
+        expect sample.value == taken.value
+        if @times.last() is some(previous) { expect sample.time > previous }
+        @times.push(sample.time)
+        @worst_error = max(@worst_error, (sample.time - taken.time).abs())
+        @next += 1
+      }
+    }
+  }
+}
+
+pub unique type Rig { pub device: SimulatedChip, pub reader: Reader, audits: List<Audit> }
+
+pub fn Rig.new(settings: Settings, options: Options = Options {}) -> Rig {
+  var device = SimulatedChip(scrambled, Options { ..options, capacity: settings.queue_capacity })
+  reader = with Chip = edit device { Reader.start(settings) }
+  Rig { device, reader, audits: List.filled(3, Audit {}) }
+}
+
+pub fn Rig.drain(edit self) {
+  with Chip = edit @device { @reader.drain() }
+}
+
+pub fn Rig.set_rate(edit self, sensor: Sensor, rate: Rate) {
+  with Chip = edit @device { @reader.set_rate(sensor, rate) }
+}
+
+pub fn Rig.read(edit self, sensor: Sensor) {
+  @reader.read(sensor, batch => @audits[Int(sensor)].check(batch, @device.history(sensor)))
+}
+
+// Sleeps until the chip's signal and `delay` more, and then drains and reads everything.
+pub fn Rig.wake(edit self, delay: Size = 0) {
+  @device.sleep_until_woken(delay)
+  @drain()
+  for sensor in Sensor.all { @read(sensor) }
+}
+
+// Turns the sensors off, and expects every sample that they took to be delivered or in a gap.
+pub fn Rig.finish(edit self) {
+  for sensor in Sensor.all {
+    @set_rate(sensor, :off)
+    @read(sensor)
+    audit = @audit(sensor)
+    unseen = @device.history(sensor).size - audit.next
+    expect unseen == 0 or (unseen > 0 and audit.is_in_uncounted_gap)
+  }
+}
+
+pub fn Rig.audit(self, sensor: Sensor) -> read Audit { @audits[Int(sensor)] }
+
+pub fn Rig.has_no_gaps(self) -> Bool {
+  @audits.all(audit => audit.lost == 0 and audit.uncounted_gaps == 0)
+}
+
+pub fn Rig.worst_error(self) -> Int { @audits.map(audit => audit.worst_error).max() else 0 }

@@ -39,13 +39,18 @@ pub data Settings {
 }
 
 // The reader can go on after any of these, and shows any samples that it cost as a gap.
-pub type Problem = bus_fault | garbled | no_room
+pub type Problem =
+  | bus_fault
+  | garbled
+  | clock_lost  // The chip was reset, or drifted beyond the tolerance. Its sensors may now be off.
+  | no_room
 
 Problem is Shown {
   fn text(self) -> Text {
     match self {
       :bus_fault => "a call on the bus failed"
       :garbled => "the chip's records were damaged"
+      :clock_lost => "the chip's clock jumped, or drifted by more than tolerance_ppm"
       :no_room => "the queue could overflow within worst_delay at these rates"
     }
   }
@@ -83,7 +88,11 @@ pub fn Reader.drain(edit self) fails Problem uses chip.Chip {
   Fetched { size, closing, reading, started } = fetch(edit @buffer, @settings)
   level = @settings.budget().level_for(closing.rates) else fail :garbled
   if not @tracker.could_precede(closing.counter, started, reading) { fail :garbled }
-  if not @tracker.observe(reading) { fail :garbled }
+  if not @tracker.observe(reading) {
+    @restart_clock(closing, reading)
+    send_level(level)
+    fail :clock_lost
+  }
 
   pace = @tracker.steer(@timeline.last_mark)
   if not @timeline.unpack(@buffer[..size], @tracker, pace) { fail :garbled }
@@ -120,6 +129,17 @@ pub fn Reader.read<E>(edit self, sensor: Sensor, visit: fn(Batch) fails E) fails
     visit(batch)
     @timeline.release(sensor)
   }
+}
+
+// Gives up on the burst, which can't be dated, and starts again from its closing mark.
+fn Reader.restart_clock(edit self, closing: Mark, reading: Reading) {
+  tracker = Tracker(@settings.tolerance_ppm, reading)
+  start = tracker.first_point(closing.counter)
+
+  // Timestamps mustn't go back, so a later drain has to do it if they've run ahead of the clock.
+  if start.time < @timeline.last_mark.time { return }
+  @tracker = tracker
+  @timeline.restart(start, closing.rates)
 }
 
 fn Settings.budget(self) -> Budget {

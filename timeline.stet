@@ -27,6 +27,15 @@ pub fn Timeline.peek(self, sensor: Sensor) -> Batch? { @rings[Int(sensor)].peek(
 
 pub fn Timeline.release(edit self, sensor: Sensor) { @rings[Int(sensor)].release() }
 
+// Goes on from a mark whose tick has no known relation to the earlier ones.
+pub fn Timeline.restart(edit self, start: Point, rates: Rates) {
+  require start.time >= @last_mark.time
+
+  for edit ring in @rings { ring.skip_uncounted() }
+  @last_mark = start
+  @rates = rates
+}
+
 // Puts a burst's samples in their rings. Returns false if it stopped at a run that's damaged, in
 // which case the next burst will show the rest as a gap.
 pub fn Timeline.unpack(edit self, burst: [u8], tracker: Tracker, pace: Pace) -> Bool {

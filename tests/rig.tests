@@ -2,7 +2,7 @@
 
 import ../chip { Chip, Rate, Sensor, Value }
 import ../sampleclock { Batch, Reader, Settings }
-import ../simulator { Options, SimulatedChip, Taken }
+import ../simulator { Mishap, Options, SimulatedChip, Taken }
 
 pub const ms = 1_000_000
 pub const second = 1_000 * ms
@@ -58,8 +58,9 @@ fn Audit.check(edit self, batch: Batch, history: [Taken]) {
 
 pub unique type Rig { pub device: SimulatedChip, pub reader: Reader, audits: List<Audit> }
 
-pub fn Rig.new(settings: Settings, options: Options = Options {}) -> Rig {
+pub fn Rig.new(settings: Settings, options: Options = Options {}, mishaps: [Mishap] = []) -> Rig {
   var device = SimulatedChip(scrambled, Options { ..options, capacity: settings.queue_capacity })
+  device.plan(mishaps)
   reader = with Chip = edit device { Reader.start(settings) }
   Rig { device, reader, audits: List.filled(3, Audit {}) }
 }

@@ -1,0 +1,98 @@
+import ../chip { Chip }
+import ../sampleclock { Reader, Settings }
+import ../simulator { Mishap, Options }
+import ./rig { Rig, ms, second, usual_error }
+
+const settings = Settings { queue_capacity: 128, worst_delay: 100ms }
+
+fn running() -> Rig {
+  var rig = Rig(settings, Options { drift_ppm: 9_000, first_counter: 1_000_000 })
+  rig.set_rate(:accelerometer, :hz_100)
+  rig.wake()
+  rig
+}
+
+// Has the call at `position` meet a mishap, and those before it go smoothly.
+fn at_call(position: Size, mishap: Mishap) -> List<Mishap> {
+  List.filled(position, Mishap.smooth) + [mishap]
+}
+
+test "a failed drain costs at most its own burst, which is counted" {
+  var rig = running()
+  position = each(0..3)
+  mishap = each(Mishap.refused, :reply_lost)
+  rig.device.sleep(495_500_000)
+  rig.device.plan(at_call(position, mishap))
+  expect rig.drain() fails :bus_fault
+  rig.finish()
+
+  is_burst_lost = position == 1 or (position == 0 and mishap == :reply_lost)
+  expect rig.audit(:accelerometer).lost == if is_burst_lost { 50 } else { 0 }
+  expect rig.audit(:accelerometer).uncounted_gaps == 0 and rig.worst_error() <= usual_error
+}
+
+test "the level stays safe wherever a rate change fails" {
+  var rig = running()
+  rig.device.plan(at_call(each(0..8), each(Mishap.refused, :reply_lost)))
+  expect rig.set_rate(:accelerometer, :hz_800) fails :bus_fault
+  for _ in 0..2 { rig.wake(99 * ms) }
+  rig.finish()
+  expect rig.device.dropped == 0 and rig.worst_error() <= usual_error
+}
+
+test "a rate change whose marks overflow leaves an uncounted gap" {
+  var rig = running()
+  rig.device.plan(at_call(4, :stall_after(2 * second)))
+  rig.set_rate(:accelerometer, :hz_400)
+  rig.finish()
+  expect rig.audit(:accelerometer).uncounted_gaps == 1 and rig.audit(:gyroscope).uncounted_gaps == 0
+  expect rig.worst_error() <= usual_error
+}
+
+test "a reader goes on after the chip is reset" {
+  var rig = running()
+  rig.device.sleep(200 * ms)
+  rig.device.brown_out()
+  expect rig.wake() fails :clock_lost
+  expect rig.reader.rate(:accelerometer) == :off
+  rig.set_rate(:accelerometer, :hz_100)
+  rig.wake()
+  rig.finish()
+  expect rig.audit(:accelerometer).uncounted_gaps == 1
+    and rig.audit(:accelerometer).times.size > 200
+  expect rig.worst_error() <= usual_error
+}
+
+test "a restart waits until timestamps wouldn't go back" {
+  // Being held up after the first reading puts the first estimate 100 ms ahead.
+  var rig = Rig(settings, Options { first_counter: 1_000_000 }, at_call(4, :stall_after(200 * ms)))
+  rig.set_rate(:accelerometer, :hz_400)
+  rig.device.sleep(20 * ms)
+  rig.drain()
+  rig.device.brown_out()
+  for _ in 0..3 { expect rig.drain() fails :clock_lost }
+  rig.device.sleep(100 * ms)
+  expect rig.drain() fails :clock_lost
+  rig.set_rate(:accelerometer, :hz_400)
+  rig.wake()
+  rig.finish()
+}
+
+test "drift beyond the tolerance is reported, and not given wrong times" {
+  var rig = running()
+  rig.device.set_drift(each(-31_000, 31_000))
+  expect rig.wake() fails :clock_lost
+  rig.device.set_drift(0)
+  rig.wake()
+  rig.finish()
+  expect rig.audit(:accelerometer).uncounted_gaps == 1 and rig.worst_error() <= usual_error
+}
+
+test "starting again takes over a chip that's running" {
+  var rig = running()
+  rig.device.sleep(200 * ms)
+  var reader = with Chip = edit rig.device { Reader.start(settings) }
+  expect rig.device.rates == chip.all_off
+  with Chip = edit rig.device { reader.drain() }
+  reader.read(:accelerometer, _ => panic("nothing was sampled for this reader"))
+}

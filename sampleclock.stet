@@ -62,6 +62,10 @@ pub unique type Reader {
   buffer: List<u8>,
   tracker: Tracker,
   timeline: Timeline,
+
+  // The rates that were last asked for. They differ from the timeline's until a drain shows whether
+  // the chip took them.
+  requested: Rates = chip.all_off,
 }
 
 // Turns every sensor off, and discards what the chip had queued. This is the only call that
@@ -88,7 +92,7 @@ pub fn Reader.drain(edit self) fails Problem uses chip.Chip {
   Fetched { size, closing, reading, started } = fetch(edit @buffer, @settings)
   level = @settings.budget().level_for(closing.rates) else fail :garbled
   if not @tracker.could_precede(closing.counter, started, reading) { fail :garbled }
-  if not @tracker.observe(reading) {
+  if @suggests_reset(closing.rates) or not @tracker.observe(reading) {
     @restart_clock(closing, reading)
     send_level(level)
     fail :clock_lost
@@ -96,6 +100,7 @@ pub fn Reader.drain(edit self) fails Problem uses chip.Chip {
 
   pace = @tracker.steer(@timeline.last_mark)
   if not @timeline.unpack(@buffer[..size], @tracker, pace) { fail :garbled }
+  @requested = closing.rates
   send_level(level)
 }
 
@@ -104,15 +109,17 @@ pub fn Reader.drain(edit self) fails Problem uses chip.Chip {
 pub fn Reader.set_rate(edit self, sensor: Sensor, rate: Rate) fails Problem uses chip.Chip {
   // Starting from a drain means that no earlier change is still unread, which Timeline relies on.
   @drain()
-  var rates = copy @timeline.rates
-  if rates[Int(sensor)] == rate { return }
+  current = @rate(sensor)
+  if rate == current { return }
+  var rates = @timeline.rates
+  rates[Int(sensor)] = rate
 
   // Until the change is seen to be made, the level has to suit both rates.
-  if Int(rate) > Int(rates[Int(sensor)]) {
-    rates[Int(sensor)] = rate
+  if Int(rate) > Int(current) {
     send_level(@settings.budget().level_for(rates) else fail :no_room)
   }
 
+  @requested = rates
   send_rate(sensor, rate)
 
   // This reads the change's marks before an overflow can take them.
@@ -131,6 +138,12 @@ pub fn Reader.read<E>(edit self, sensor: Sensor, visit: fn(Batch) fails E) fails
   }
 }
 
+// A reset can leave the counter looking right, but it also turns the sensors off. If they were all
+// off before a change, a reset can't be told from a change that failed, and the worse is assumed.
+fn Reader.suggests_reset(self, rates: Rates) -> Bool {
+  rates != @requested and (rates != @timeline.rates or rates == chip.all_off)
+}
+
 // Gives up on the burst, which can't be dated, and starts again from its closing mark.
 fn Reader.restart_clock(edit self, closing: Mark, reading: Reading) {
   tracker = Tracker(@settings.tolerance_ppm, reading)
@@ -140,6 +153,7 @@ fn Reader.restart_clock(edit self, closing: Mark, reading: Reading) {
   if start.time < @timeline.last_mark.time { return }
   @tracker = tracker
   @timeline.restart(start, closing.rates)
+  @requested = closing.rates
 }
 
 fn Settings.budget(self) -> Budget {

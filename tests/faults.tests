@@ -96,3 +96,25 @@ test "starting again takes over a chip that's running" {
   with Chip = edit rig.device { reader.drain() }
   reader.read(:accelerometer, _ => panic("nothing was sampled for this reader"))
 }
+
+test "a reset is noticed even when the counter happens to look right" {
+  var rig = Rig(settings)
+  rig.set_rate(:accelerometer, :hz_400)
+  rig.device.sleep(5 * ms)
+  rig.device.brown_out()
+  expect rig.wake() fails :clock_lost
+  rig.finish()
+}
+
+test "a reset that moves an idle chip's counter by a few ticks is reported once" {
+  var rig = Rig(settings, Options { drift_ppm: -29_998 })
+  rig.device.sleep(20_000)
+  rig.device.brown_out()
+  rig.device.sleep(2 * second)
+  var reports = 0
+  for _ in 0..50 {
+    rig.drain() catch :clock_lost { reports += 1 }
+  }
+
+  expect reports == 1
+}

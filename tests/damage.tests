@@ -1,0 +1,95 @@
+// Chips and buses that give wrong answers without reporting a failure.
+
+import ../chip { Chip, ClockTime, Rate, Sensor, Value }
+import ../sampleclock { Reader, Sample, Settings }
+import ../simulator { Options, SimulatedChip }
+import ./rig { ms }
+
+const settings = Settings { queue_capacity: 32, worst_delay: 10ms }
+
+// What's done to the answers of one drain.
+data Damage {
+  flips: List<(u8, u8)> = [],  // Each is a byte's position, and the bits to flip in it.
+  size: Int? = none,
+  counter_shift: u32 = 0,
+  time: ClockTime? = none,
+}
+
+Damage is Chip {
+  forward set_rate, set_wakeup_level
+
+  fn now(self) -> ClockTime { @time else Chip.now() }
+  fn read_counter(self) -> u32 { Chip.read_counter() +% @counter_shift }
+
+  fn read_queue(self, edit burst: [u8]) -> Int {
+    size = Chip.read_queue(edit burst)
+    for (at, bits) in @flips { burst[at % size] ^= bits }
+    @size else size
+  }
+}
+
+fn milliseconds(sensor: Sensor, time: Int) -> Value {
+  Value { x: i16.wrap(time / ms), y: i16(Int(sensor)), z: 0 }
+}
+
+fn start(edit device: SimulatedChip) -> Reader {
+  with Chip = edit device {
+    var reader = Reader.start(settings)
+    for sensor in Sensor.all { reader.set_rate(sensor, :hz_100) }
+    reader
+  }
+}
+
+fn new_device() -> SimulatedChip { SimulatedChip(milliseconds, Options { capacity: 32 }) }
+
+fn collect(edit reader: Reader, sensor: Sensor, edit samples: List<Sample>) {
+  reader.read(sensor, batch => {
+    if batch is :samples(more) { samples.extend(more) }
+  })
+}
+
+test "one flipped bit in a tag or a mark costs a counted gap, and misdates nothing" {
+  var device = new_device()
+  var reader = start(edit device)
+  device.sleep(20 * ms)  // The burst has six samples and a mark.
+  flip = (u8(each(0, 7, 35, 42, 43, 44, 45, 46, 47, 48)), u8(1 << each(0..8)))
+  with Chip = edit device, Chip = Damage { flips: [flip] } { expect reader.drain() fails :garbled }
+  device.sleep(10 * ms)
+  with Chip = edit device { reader.drain() }
+
+  var samples = List<Sample>()
+  collect(edit reader, :gyroscope, edit samples)
+  expect samples.size == 1 and samples[0].number == 2
+  expect samples[0].value == Value { x: 30, y: 1, z: 0 }
+    and (samples[0].time - 30 * ms).abs() < 95_000
+}
+
+test "no answers make the reader panic, or its timestamps go back" (drains: List<(u8, Damage?)>) {
+  var device = new_device()
+  var reader = start(edit device), samples = List<Sample>()
+  for (millis, damage) in drains {
+    device.sleep(Int(millis) * ms)
+    with Chip = edit device, Chip = damage else Damage {} {
+      reader.drain() catch _ {}
+    }
+
+    collect(edit reader, :gyroscope, edit samples)
+  }
+
+  expect every i in 1..samples.size { samples[i - 1].time < samples[i].time }
+}
+
+test "a processor's clock may run to the end of its range" {
+  var device = new_device()
+  var reader = with Chip = edit device {
+    Reader.start(Settings { ..settings, tolerance_ppm: 500_000 })
+  }
+
+  with Chip = edit device { reader.set_rate(:gyroscope, :hz_100) }
+  device.sleep(20 * ms)
+  with Chip = edit device, Chip = Damage { time: 1 << 61 } { reader.drain() }
+
+  var samples = List<Sample>()
+  collect(edit reader, :gyroscope, edit samples)
+  expect samples.size == 2 and ((1 << 61) - samples[1].time).abs() < ms
+}

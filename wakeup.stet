@@ -1,6 +1,6 @@
 // Chooses how full the chip's queue may get before the processor is woken.
 
-import ./chip { Rates }
+import ./chip { Rate, Rates }
 
 // The queue holds a mark at least every `mark_period` ticks, so up to this size its oldest record
 // is less than one turn of the counter old.
@@ -18,15 +18,73 @@ const rate_change_marks = 2
 
 // Returns the highest level that leaves room for the worst delay, or none if no level does.
 pub fn Budget.level_for(self, rates: Rates) -> Int? {
-  // The most ticks that can begin during the delay, which is when the chip runs fastest.
-  ticks =
-    try Size.of(i128(@worst_delay.micros()) * chip.ticks_per_second / (1_000_000 - @tolerance_ppm))
+  claim if result is some(level) { level >= 1 and @is_safe(level, rates) }
+
+  // No higher level is safe, so the processor isn't woken early and no rates are refused
+  // needlessly.
+  claim not @is_safe((result else 0) + 1, rates)
+
+  ticks = @most_ticks()
 
   // The tick that reaches the level finds at most `level - 1` records, and may add several at once.
-  var arrivals = ticks / chip.mark_period + 1 + rate_change_marks
-  for rate in rates {
-    if rate.period() is some(period) { arrivals += ticks / period + 1 }
+  arrivals = most_samples(rates[0], ticks)
+    + most_samples(rates[1], ticks)
+    + most_samples(rates[2], ticks)
+    + (ticks / chip.mark_period + 1)
+    + rate_change_marks
+
+  // The worst tick is one on which everything is due at once.
+  prove records_written(rates, chip.mark_period, chip.mark_period + ticks) == arrivals
+  if arrivals <= @capacity { @capacity - arrivals + 1 } else { none }
+}
+
+// The most ticks that can begin during the delay, which is when the chip runs fastest.
+fn Budget.most_ticks(self) -> Size {
+  claim every ticks: Int { @could_pass(ticks) == (0 <= ticks <= result) }
+
+  Int(i128(@worst_delay.micros()) * chip.ticks_per_second / (1_000_000 - @tolerance_ppm))
+}
+
+// The most samples that are taken on one tick and the `ticks` after it.
+fn most_samples(rate: Rate, ticks: Size) -> Size {
+  claim result == samples_taken(rate, chip.mark_period, chip.mark_period + ticks) by { cases rate }
+  claim every first: Int, more: Int {
+    if first > 0 and 0 <= more <= ticks { samples_taken(rate, first, first + more) <= result }
+  } by {
+    cases rate
   }
 
-  if arrivals <= @capacity { @capacity - arrivals + 1 } else { none }
+  if rate.period() is some(period) { ticks / period + 1 } else { 0 }
+}
+
+// Whether the queue can't overflow, whichever tick reaches the level, however long the processor
+// takes within its delay, and however fast the chip runs within its tolerance.
+pub spec fn Budget.is_safe(self, level: Int, rates: Rates) -> Bool {
+  every first: Int, ticks: Int {
+    if first > 0 and @could_pass(ticks) {
+      level - 1 + records_written(rates, first, first + ticks) <= @capacity
+    }
+  }
+}
+
+// A tick lasts 39,062.5 ns, less the tolerance. Both sides here are in half femtoseconds.
+spec fn Budget.could_pass(self, ticks: Int) -> Bool {
+  0 <= ticks * 78_125 * (1_000_000 - @tolerance_ppm) <= @worst_delay.micros() * 2_000_000_000
+}
+
+// The records that the chip queues on the ticks from `first` to `last`, with one change of rate.
+spec fn records_written(rates: Rates, first: Int, last: Int) -> Int {
+  samples_taken(rates[0], first, last)
+    + samples_taken(rates[1], first, last)
+    + samples_taken(rates[2], first, last)
+    + multiples(chip.mark_period, first, last)
+    + 2
+}
+
+spec fn samples_taken(rate: Rate, first: Int, last: Int) -> Int {
+  if rate.period() is some(period) { multiples(period, first, last) } else { 0 }
+}
+
+spec fn multiples(period: chip.Period, first: Int, last: Int) -> Int {
+  last / period - (first - 1) / period
 }

@@ -28,7 +28,20 @@ pub data Point { tick: Int, time: Int }
 // Gives every tick a time, at an even pace.
 pub data Line { origin: Point, pace: Pace }
 
-pub fn Line.time_at(self, tick: Int) -> Int { Int(@origin.time + span(tick - @origin.tick, @pace)) }
+pub fn Line.time_at(self, tick: Int) -> Int {
+  claim result == @exact_time_at(tick)
+
+  Int(@origin.time + span(tick - @origin.tick, @pace))
+}
+
+pub spec fn Line.exact_time_at(self, tick: Int) -> Int {
+  @origin.time + ((tick - @origin.tick) * @pace).floor_div(pace_unit)
+}
+
+pub proof fn later_tick_is_later(line: Line, earlier: Int, later: Int) {
+  require earlier <= later
+  claim line.exact_time_at(later) - line.exact_time_at(earlier) >= later - earlier
+}
 
 // How long some ticks take, rounded down.
 fn span(ticks: Int, pace: Pace) -> i128 { (i128(ticks) * pace) >> 32 }

@@ -15,6 +15,8 @@ pub type Timeline {
   pub readonly rates: Rates,
   rings: [Ring; 3],
 }
+  // So the samples after the mark are later than all those before it.
+  claim every i in 0..3 { @rings[i].newest_time <= @last_mark.time }
 
 pub fn Timeline.new(start: Point, ring_capacity: Size) -> Timeline {
   require ring_capacity > 0
@@ -29,7 +31,7 @@ pub fn Timeline.release(edit self, sensor: Sensor) { @rings[Int(sensor)].release
 
 // Goes on from a mark whose tick has no known relation to the earlier ones.
 pub fn Timeline.restart(edit self, start: Point, rates: Rates) {
-  require start.time >= @last_mark.time
+  proved require start.time >= @last_mark.time
 
   for edit ring in @rings { ring.skip_uncounted() }
   @last_mark = start
@@ -43,6 +45,8 @@ pub fn Timeline.unpack(edit self, burst: [u8], tracker: Tracker, pace: Pace) -> 
   line = Line { origin: @last_mark, pace }
   var at = 0
   while at < burst.size {
+    invariant @last_mark.time == line.exact_time_at(@last_mark.tick)
+
     run = records.first_run(burst[at..]) else return false
     end = tracker.tick_of(run.mark.counter)
     if not @could_follow(run, end, is_first: at == 0) { return false }
@@ -56,21 +60,30 @@ pub fn Timeline.unpack(edit self, burst: [u8], tracker: Tracker, pace: Pace) -> 
 // Whether the chip could have written this run, ending on the tick `end`. Records can only be
 // missing from the first run of a burst.
 fn Timeline.could_follow(self, run: Run, end: Int, is_first: Bool) -> Bool {
+  claim if result { @has_room_for(run, end) }
+
   if end < @last_mark.tick { return false }
   for index, rate in run.mark.rates {
     due = samples_due(rate, @last_mark.tick, end)
-    is_whole = run.counts[index] == due and not @missed_change(index, rate, end)
+    is_whole =
+      run.counts[index] == due and not missed_change(@rates[index], rate, @last_mark.tick, end)
     if run.counts[index] > due or not (is_whole or is_first) { return false }
   }
 
   true
 }
 
+spec fn Timeline.has_room_for(self, run: Run, end: Int) -> Bool {
+  @last_mark.tick <= end and every i in 0..3 {
+    run.counts[i] <= samples_due(run.mark.rates[i], @last_mark.tick, end)
+  }
+}
+
 // A change of rate is two marks on the same tick, so a new rate on a later tick means that they
 // were lost. The reader changes at most one rate between bursts, so a change is never undone
 // unseen.
-fn Timeline.missed_change(self, index: Size, rate: Rate, end: Int) -> Bool {
-  rate != @rates[index] and end > @last_mark.tick
+fn missed_change(before: Rate, after: Rate, start: Int, end: Int) -> Bool {
+  after != before and end > start
 }
 
 // The number of samples that are taken after the tick `start`, up to and including `end`.
@@ -80,36 +93,87 @@ fn samples_due(rate: Rate, start: Int, end: Int) -> Int {
 }
 
 fn Timeline.add_run(edit self, bytes: [u8], run: Run, end: Int, line: Line) {
-  for sensor in Sensor.all {
-    index = Int(sensor)
+  proved require @has_room_for(run, end) and @last_mark.time == line.exact_time_at(@last_mark.tick)
+  claim @last_mark.time == line.exact_time_at(@last_mark.tick)
+
+  start = @last_mark.tick
+  end_time = line.time_at(end)
+  proof drift.later_tick_is_later(line, start, end)
+  for index in 0..3 {
+    invariant every i in 0..index { @rings[i].newest_time <= end_time }
+    invariant every i in index..3 { @rings[i].newest_time <= @last_mark.time }
+
     rate = run.mark.rates[index]
-    count = run.counts[index]
-    if @missed_change(index, rate, end) {
-      @rings[index].skip_uncounted()
-    } else {
-      @rings[index].skip(samples_due(rate, @last_mark.tick, end) - count)
+    series = Series {
+      tag: Sensor.all[index].tag,
+      rate,
+      start,
+      end,
+      count: run.counts[index],
+      is_rate_steady: not missed_change(@rates[index], rate, start, end),
     }
 
-    if rate.period() is some(period) {
-      first_tick = (end.floor_div(period) - count + 1) * period
-      series = Series { tag: sensor.tag, count, first_tick, period }
-      add_series(edit @rings[index], bytes, series, line)
-    }
+    add_series(edit @rings[index], bytes, series, line)
   }
 
-  @last_mark = Point { tick: end, time: line.time_at(end) }
+  @last_mark = Point { tick: end, time: end_time }
   @rates = run.mark.rates
 }
 
-// One sensor's samples within a run.
-data Series { tag: u8, count: Size, first_tick: Int, period: Period }
+// One sensor's part of a run: the last `count` samples of those after the tick `start`, up to
+// `end`.
+data Series { tag: u8, rate: Rate, start: Int, end: Int, count: Size, is_rate_steady: Bool }
 
 fn add_series(edit ring: Ring, bytes: [u8], series: Series, line: Line) {
-  var at = 0, tick = series.first_tick
-  for _ in 0..series.count {
+  spec due = samples_due(series.rate, series.start, series.end)
+  proved require series.start <= series.end and series.count <= due
+  proved require ring.newest_time <= line.exact_time_at(series.start)
+  claim ring.newest_time <= line.exact_time_at(series.end)
+
+  // Each sample that was due is either added or counted as lost.
+  claim if series.is_rate_steady { ring.next_number == old ring.next_number + due }
+
+  // The nth sample that was due gets the time of the nth period, however many before it were lost.
+  claim if series.is_rate_steady and series.rate.period() is some(period) {
+    is_dated(ring, old ring.next_number, series.start.floor_div(period) + 1, period, line)
+  }
+
+  if series.is_rate_steady {
+    ring.skip(samples_due(series.rate, series.start, series.end) - series.count)
+  } else {
+    ring.skip_uncounted()
+  }
+
+  proof drift.later_tick_is_later(line, series.start, series.end)
+  period = series.rate.period() else return
+  first = series.end.floor_div(period) - series.count + 1
+  proof drift.later_tick_is_later(line, series.start, first * period)
+  proof drift.later_tick_is_later(line, series.end.floor_div(period) * period, series.end)
+
+  spec first_number = ring.next_number
+  spec before = ring.newest_time
+  var at = 0
+  for n in 0..series.count {
+    invariant ring.next_number == first_number + n
+    invariant ring.newest_time
+      == if n == 0 { before } else { line.exact_time_at((first + n - 1) * period) }
+    invariant if series.is_rate_steady {
+      is_dated(ring, old ring.next_number, series.start.floor_div(period) + 1, period, line)
+    }
+
+    proof drift.later_tick_is_later(line, (first + n - 1) * period, (first + n) * period)
     while bytes[at] != series.tag { at += record_size }
-    ring.push(line.time_at(tick), records.value_at(bytes, at))
+    ring.push(line.time_at((first + n) * period), records.value_at(bytes, at))
     at += record_size
-    tick += series.period
+  }
+}
+
+// Whether the samples from `number` on have the times of the periods from `first` on.
+spec fn is_dated(ring: Ring, number: Int, first: Int, period: Period, line: Line) -> Bool {
+  every i in 0..ring.size {
+    sample = ring.at(i)
+    if sample.number >= number {
+      sample.time == line.exact_time_at((first + sample.number - number) * period)
+    }
   }
 }

@@ -70,7 +70,7 @@ pub unique type Reader {
 
 // Turns every sensor off, and discards what the chip had queued. This is the only call that
 // allocates.
-pub fn Reader.start(settings: Settings) -> Reader fails Problem uses chip.Chip {
+pub fn Reader.start(settings: Settings) -> Reader fails Problem uses Chip {
   level = settings.budget().level_for(chip.all_off) else fail :no_room
   var buffer = List.filled((settings.queue_capacity + 1) * chip.record_size, u8(0))
   for sensor in Sensor.all { send_rate(sensor, :off) }
@@ -88,7 +88,19 @@ pub fn Reader.start(settings: Settings) -> Reader fails Problem uses chip.Chip {
 
 // Empties the chip's queue into the rings, and sets the level for the next wakeup. Call it whenever
 // the chip signals, and at any other time that you want the latest samples.
-pub fn Reader.drain(edit self) fails Problem uses chip.Chip {
+pub fn Reader.drain(edit self) fails Problem uses Chip {
+  // The only level that it sets is safe for the rates that the chip has just reported.
+  claim before Chip.set_wakeup_level(level) {
+    last fetch returned fetched and (old @settings).budget().is_safe(level, fetched.closing.rates)
+  }
+
+  claim if succeeds {
+    last fetch returned fetched
+      and @requested == fetched.closing.rates
+      and last Chip.set_wakeup_level(level) returned _
+      and @settings.budget().is_safe(level, @requested)
+  }
+
   Fetched { size, closing, reading, started } = fetch(edit @buffer, @settings)
   level = @settings.budget().level_for(closing.rates) else fail :garbled
   if not @tracker.could_precede(closing.counter, started, reading) { fail :garbled }
@@ -106,19 +118,29 @@ pub fn Reader.drain(edit self) fails Problem uses chip.Chip {
 
 // Drains the queue, and changes one sensor's rate. After `:no_room`, the rate is as it was. After
 // any other failure the rate may have, so call it again.
-pub fn Reader.set_rate(edit self, sensor: Sensor, rate: Rate) fails Problem uses chip.Chip {
+pub fn Reader.set_rate(edit self, sensor: Sensor, rate: Rate) fails Problem uses Chip {
+  // When the chip is asked for the new rate, it already has a level that's safe with or without it.
+  spec budget = (old @settings).budget()
+  claim before Chip.set_rate(changed, new_rate) {
+    last fetch returned fetched
+      and last Chip.set_wakeup_level(level) returned _
+      and budget.is_safe(level, fetched.closing.rates)
+      and budget.is_safe(level, with_rate(fetched.closing.rates, changed, new_rate))
+  }
+
   // Starting from a drain means that no earlier change is still unread, which Timeline relies on.
   @drain()
-  current = @rate(sensor)
+  current = @requested[Int(sensor)]
   if rate == current { return }
-  var rates = @timeline.rates
-  rates[Int(sensor)] = rate
+  rates = with_rate(@requested, sensor, rate)
 
   // Until the change is seen to be made, the level has to suit both rates.
   if Int(rate) > Int(current) {
     send_level(@settings.budget().level_for(rates) else fail :no_room)
   }
 
+  proof wakeup.slower_is_safe(budget, @requested, rates)
+  proof wakeup.slower_is_safe(budget, rates, @requested)
   @requested = rates
   send_rate(sensor, rate)
 
@@ -154,6 +176,15 @@ fn Reader.restart_clock(edit self, closing: Mark, reading: Reading) {
   @tracker = tracker
   @timeline.restart(start, closing.rates)
   @requested = closing.rates
+}
+
+fn with_rate(take rates: Rates, sensor: Sensor, rate: Rate) -> Rates {
+  claim every i in 0..3 {
+    result[i] == if i == Int(sensor) { rate } else { (old rates)[i] }
+  }
+
+  rates[Int(sensor)] = rate
+  rates
 }
 
 fn Settings.budget(self) -> Budget {

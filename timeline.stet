@@ -41,6 +41,8 @@ pub fn Timeline.restart(edit self, start: Point, rates: Rates) {
 // Puts a burst's samples in their rings. Returns false if it stopped at a run that's damaged, in
 // which case the next burst will show the rest as a gap.
 pub fn Timeline.unpack(edit self, burst: [u8], tracker: Tracker, pace: Pace) -> Bool {
+  claim never allocates
+
   // One line dates the whole burst, so that not even the rounding depends on which marks survived.
   line = Line { origin: @last_mark, pace }
   var at = 0

@@ -88,3 +88,26 @@ spec fn samples_taken(rate: Rate, first: Int, last: Int) -> Int {
 spec fn multiples(period: chip.Period, first: Int, last: Int) -> Int {
   last / period - (first - 1) / period
 }
+
+pub proof fn slower_is_safe(budget: Budget, faster: Rates, slower: Rates) {
+  claim every level: Int {
+    if budget.is_safe(level, faster) and (every i in 0..3 { Int(slower[i]) <= Int(faster[i]) }) {
+      budget.is_safe(level, slower)
+    }
+  }
+
+  slower_takes_fewer(faster[0], slower[0])
+  slower_takes_fewer(faster[1], slower[1])
+  slower_takes_fewer(faster[2], slower[2])
+}
+
+proof fn slower_takes_fewer(faster: Rate, slower: Rate) {
+  claim every first: Int, more: Int {
+    if Int(slower) <= Int(faster) and first > 0 and more >= 0 {
+      samples_taken(slower, first, first + more) <= samples_taken(faster, first, first + more)
+    }
+  } by {
+    cases faster
+    cases slower
+  }
+}

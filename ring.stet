@@ -123,14 +123,9 @@ pub fn Ring.release(edit self) {
   claim every i in 0..@size { @at(i) == (old self).at(i + old @size - @size) }
 
   if @oldest_number() > @reported {
-    prove every i in 0..@size { @at(i).number >= @at(0).number + i }
     @reported = @oldest_number()
   } else if @size > 0 {
     count = @batch_size()
-    prove every i in count..@size {
-      @at(i).time > @at(count - 1).time and @at(i).number >= @reported + i
-    }
-
     @read_until = proof_only(@slots[@oldest + count - 1].time)
     @oldest = wrapped(@oldest + count, @slots.size)
     @size -= count

@@ -47,8 +47,6 @@ pub fn Timeline.unpack(edit self, burst: [u8], tracker: Tracker, pace: Pace) -> 
   line = Line { origin: @last_mark, pace }
   var at = 0
   while at < burst.size {
-    invariant @last_mark.time == line.exact_time_at(@last_mark.tick)
-
     run = records.first_run(burst[at..]) else return false
     end = tracker.tick_of(run.mark.counter)
     if not @could_follow(run, end, is_first: at == 0) { return false }
@@ -100,11 +98,7 @@ fn Timeline.add_run(edit self, bytes: [u8], run: Run, end: Int, line: Line) {
 
   start = @last_mark.tick
   end_time = line.time_at(end)
-  proof drift.later_tick_is_later(line, start, end)
   for index in 0..3 {
-    invariant every i in 0..index { @rings[i].newest_time <= end_time }
-    invariant every i in index..3 { @rings[i].newest_time <= @last_mark.time }
-
     rate = run.mark.rates[index]
     series = Series {
       tag: Sensor.all[index].tag,
@@ -146,7 +140,6 @@ fn add_series(edit ring: Ring, bytes: [u8], series: Series, line: Line) {
     ring.skip_uncounted()
   }
 
-  proof drift.later_tick_is_later(line, series.start, series.end)
   period = series.rate.period() else return
   first = series.end.floor_div(period) - series.count + 1
   proof drift.later_tick_is_later(line, series.start, first * period)

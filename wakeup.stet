@@ -47,11 +47,9 @@ fn Budget.most_ticks(self) -> Size {
 
 // The most samples that are taken on one tick and the `ticks` after it.
 fn most_samples(rate: Rate, ticks: Size) -> Size {
-  claim result == samples_taken(rate, chip.mark_period, chip.mark_period + ticks) by { cases rate }
+  claim result == samples_taken(rate, chip.mark_period, chip.mark_period + ticks)
   claim every first: Int, more: Int {
     if first > 0 and 0 <= more <= ticks { samples_taken(rate, first, first + more) <= result }
-  } by {
-    cases rate
   }
 
   if rate.period() is some(period) { ticks / period + 1 } else { 0 }

@@ -51,6 +51,10 @@ pub spec fn Ring.at(self, i: Int) -> Sample {
   @slots[if @oldest + i < @slots.size { @oldest + i } else { @oldest + i - @slots.size }]
 }
 
+spec fn Ring.has_samples_of(self, other: Ring) -> Bool {
+  @size == other.size and every i in 0..@size { @at(i) == other.at(i) }
+}
+
 pub fn Ring.new(capacity: Size) -> Ring {
   require capacity > 0
   claim result.newest_time == Int.min_value()
@@ -74,9 +78,15 @@ pub fn Ring.push(edit self, time: Int, value: Value) {
 }
 
 // Records that samples were lost after the newest one.
-pub fn Ring.skip(edit self, count: Size) { @next_number += count }
+pub fn Ring.skip(edit self, count: Size) {
+  claim @next_number == old @next_number + count and @has_samples_of(old self)
+
+  @next_number += count
+}
 
 pub fn Ring.skip_uncounted(edit self) {
+  claim @next_number == old @next_number + 1 and @has_samples_of(old self)
+
   @next_number += 1
   @counted_from = @next_number
 }

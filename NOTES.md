@@ -12,3 +12,15 @@
 4. Samples beside a gap keep their own times. Nothing is stretched to cover it.
 5. If my processor wakes within the delay that I stated, the chip's queue never overflows, even while a rate changes.
 6. A timestamp stays close to when the sample was really taken, however long the chip's clock drifts.
+
+## Other rules
+- A gap is uncounted if the marks of that sensor's rate change were lost, or after `:clock_lost`, which gives all three sensors one. A gap that's still unread when an uncounted one follows it loses its count too.
+- A gap is reported as soon as it's known, even if no sample follows it yet, so two can come in a row.
+- The time that a sensor spends turned off isn't a gap.
+- A batch also ends where its ring's memory does. Two batches with no gap between them are continuous.
+- A tick is never dated as longer or shorter than the tolerance allows. So if the processor is held up during the first reading of the counter, that error is mended gradually.
+- A chip that stays outside its tolerance keeps failing with `:clock_lost`, and each such drain's samples are dropped.
+- If turning on the first sensor fails on the bus and the chip is still idle, the next drain reports `:clock_lost` once, since a reset would look the same.
+- The chip writes a mark every 1.28 s even with every sensor off, so an idle chip still wakes the processor when those fill the queue.
+- A damaged tag or mark is detected, but values have no checksum, and are delivered as the bus gave them.
+- A gap's count is right across wraps of the counter, unless the chip drifts by more than half a wrap (23 hours) from its learned pace within one sleep.

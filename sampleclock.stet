@@ -117,7 +117,7 @@ pub fn Reader.drain(edit self) fails Problem uses Chip {
 }
 
 // Drains the queue, and changes one sensor's rate. After `:no_room`, the rate is as it was. After
-// any other failure the rate may have, so call it again.
+// any other failure it may or may not have changed, so call this again.
 pub fn Reader.set_rate(edit self, sensor: Sensor, rate: Rate) fails Problem uses Chip {
   // When the chip is asked for the new rate, it already has a level that's safe with or without it.
   spec budget = (old @settings).budget()

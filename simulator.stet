@@ -19,6 +19,10 @@ pub data Options {
   // A call on the bus takes this long, and reaches the chip halfway through.
   call_time: Size = 20_000,
 
+  // A read of the queue then takes this much longer for each record, while the chip goes on
+  // sampling. It's 157,500 on a 400 kHz bus.
+  record_time: Size = 0,
+
   // The processor's clock moves in steps of this size.
   clock_step: Size = 1,
 
@@ -54,6 +58,10 @@ pub type SimulatedChip {
 
   // The number of records that overflow has dropped.
   pub readonly dropped: Int = 0,
+
+  // The shortest time that the wakeup signal had been on when a record was dropped, rounded up.
+  pub readonly soonest_drop: Int? = none,
+  signaling_since: i128? = none,
 }
 
 // `signal` gives what a sensor measures at a time.
@@ -97,11 +105,12 @@ pub fn SimulatedChip.brown_out(edit self) {
   @rates = chip.all_off
   @wakeup_level = 1
   @queue = Deque()
+  @signaling_since = none
 }
 
 pub fn SimulatedChip.sleep(edit self, time: Size) {
   @time += time
-  end = i128(@time) * units_per_ns
+  end = @exact_time()
   while @start_of(@next_busy_tick()) <= end { @run_busy_tick() }
   if @next_tick_at <= end {
     @advance_to(@tick + 1 + Int((end - @next_tick_at) / @tick_length))
@@ -118,6 +127,8 @@ pub fn SimulatedChip.sleep_until_woken(edit self, delay: Size = 0) {
 
   @sleep(delay)
 }
+
+fn SimulatedChip.exact_time(self) -> i128 { i128(@time) * units_per_ns }
 
 fn SimulatedChip.start_of(self, tick: Int) -> i128 {
   @next_tick_at + i128(tick - @tick - 1) * @tick_length
@@ -140,26 +151,34 @@ fn SimulatedChip.next_busy_tick(self) -> Int {
 
 fn SimulatedChip.run_busy_tick(edit self) {
   tick = @next_busy_tick()
-  time = Int(@start_of(tick) / units_per_ns)
+  moment = @start_of(tick)
+  time = Int(moment / units_per_ns)
   @advance_to(tick)
   for sensor in Sensor.all {
     if @rates[Int(sensor)].period() is some(period) and tick % period == 0 {
       value = @signal(sensor, time)
       if @options.keeps_history { @histories[Int(sensor)].push(Taken { time, value }) }
-      @enqueue(sample_record(sensor, value))
+      @enqueue(sample_record(sensor, value), moment)
     }
   }
 
-  if tick % chip.mark_period == 0 { @enqueue(@mark_record()) }
+  if tick % chip.mark_period == 0 { @enqueue(@mark_record(), moment) }
 }
 
-fn SimulatedChip.enqueue(edit self, record: Record) {
+fn SimulatedChip.enqueue(edit self, record: Record, moment: i128) {
   if @queue.size == @options.capacity {
     _ = @queue.pop_front()
     @dropped += 1
+    waited = Int((moment - (@signaling_since else moment) + units_per_ns - 1) / units_per_ns)
+    @soonest_drop = min(@soonest_drop else waited, waited)
   }
 
   @queue.push_back(record)
+  @update_signal(moment)
+}
+
+fn SimulatedChip.update_signal(edit self, moment: i128) {
+  @signaling_since = if @queue.size >= @wakeup_level { @signaling_since else moment } else { none }
 }
 
 fn sample_record(sensor: Sensor, value: Value) -> Record {
@@ -217,21 +236,24 @@ pub SimulatedChip is Chip {
       size += chip.record_size
     }
 
+    @signaling_since = none
+    @sleep(size / chip.record_size * @options.record_time)
     @end_call(mishap)
     size
   }
 
   fn set_rate(edit self, sensor: Sensor, rate: Rate) {
     mishap = @begin_call()
-    @enqueue(@mark_record())
+    @enqueue(@mark_record(), @exact_time())
     @rates[Int(sensor)] = rate
-    @enqueue(@mark_record())
+    @enqueue(@mark_record(), @exact_time())
     @end_call(mishap)
   }
 
   fn set_wakeup_level(edit self, level: Int) {
     mishap = @begin_call()
     @wakeup_level = level
+    @update_signal(@exact_time())
     @end_call(mishap)
   }
 }

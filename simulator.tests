@@ -71,3 +71,29 @@ test "a failed call may or may not reach the chip" {
   expect read_burst(edit device) fails BusFault {}
   expect device.queued() == 0
 }
+
+test "a long burst takes longer, and the chip samples meanwhile" {
+  var device = running(Options { record_time: 1_000_000 })
+  device.sleep(470_000_000)
+  expect read_burst(edit device).size == 50 * 7
+  expect device.time == 520_000_000 and device.queued() == 5
+  expect read_burst(edit device).size == 6 * 7
+  expect device.time == 526_000_000
+}
+
+test "a drop is timed from when the signal last came on" {
+  var device = running(Options { capacity: 8 })
+  with Chip = edit device { Chip.set_wakeup_level(5) }
+  device.sleep(60_000_000)
+  expect device.soonest_drop is none
+  device.sleep(40_000_000)
+  expect device.soonest_drop == 40_000_000
+
+  // Lowering the level turns the signal on too.
+  _ = read_burst(edit device)
+  with Chip = edit device { Chip.set_wakeup_level(8) }
+  device.sleep(75_000_000)
+  with Chip = edit device { Chip.set_wakeup_level(1) }
+  device.sleep(50_000_000)
+  expect device.soonest_drop == 15_000_000
+}

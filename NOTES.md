@@ -3,7 +3,8 @@
 ## Open questions
 - **Which chip?** SPEC.md names none. The package defines one in chip.stet, modeled on common motion sensors: one oscillator drives a tick counter and three sensors, and a full queue drops its oldest records. A real chip needs a driver that presents it that way.
 - **What if an application falls behind?** SPEC.md speaks only of the chip's overflow. A full ring here drops its oldest samples too, and marks the gap in the same way.
-- **Where does the waking delay end?** It's taken to run from the chip's wakeup signal until the read of the queue begins.
+- **Where does the waking delay end?** It's taken to run from the chip's wakeup signal until the read of the queue begins, including any time that the previous drain is still on the bus. The reader isn't told the bus's speed, so it accepts a rate that the bus can't carry unless `worst_delay` allows for a drain.
+- **When does a read free the queue's room?** chip.stet has it all freed as the read begins. A chip that frees it a record at a time could drop records from the middle of a burst that began nearly full. The reader would put that gap too early, so such a chip's driver has to fail that read.
 
 ## Rules that must always hold
 1. Each sensor's timestamps strictly increase.

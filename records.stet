@@ -9,6 +9,8 @@ pub data Run { counts: [Size; 3], mark: Mark, size: Size }
 
 // Returns the run that `records` begins with, or none if it's damaged or has no mark.
 pub fn first_run(records: [u8]) -> Run? {
+  claim if result is some(run) { ends_with(records, run.size, run.mark) }
+
   var accelerometer = 0, gyroscope = 0, magnetometer = 0, at = 0
   while at + record_size <= records.size {
     tag = records[at]
@@ -31,12 +33,25 @@ pub fn first_run(records: [u8]) -> Run? {
 
 // Returns the mark that ends a read of the queue, or none if it doesn't end with a sound one.
 pub fn closing_mark(burst: [u8]) -> Mark? {
+  claim if result is some(mark) { ends_with(burst, burst.size, mark) }
+
   if burst.is_empty() or burst.size % record_size != 0 { return none }
   mark_at(burst, burst.size - record_size)
 }
 
+// Whether the last record of the first `size` bytes is this mark.
+pub spec fn ends_with(records: [u8], size: Int, mark: Mark) -> Bool {
+  7 <= size <= records.size
+    and records[size - 7] == 8
+    and mark.counter == records.load_le32(size - 6)
+    and Int(mark.rates[0]) == records[size - 2] % 16
+    and Int(mark.rates[1]) == records[size - 2] / 16
+    and Int(mark.rates[2]) == records[size - 1] % 16
+}
+
 fn mark_at(records: [u8], at: Size) -> Mark? {
   require at + record_size <= records.size
+  claim if result is some(mark) { ends_with(records, at + record_size, mark) }
 
   counter = records.load_le32(at + 1)
   codes = records.load_le16(at + 5)

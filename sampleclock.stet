@@ -25,7 +25,9 @@ pub data Settings {
   // The number of records that the chip's queue holds.
   queue_capacity: QueueCapacity,
 
-  // The longest time from the chip's wakeup signal until `drain` reads the queue.
+  // The longest time from the chip's wakeup signal until `drain` begins to read the queue. The chip
+  // can signal while the previous drain is still on the bus. To allow for that, add the time that
+  // it takes to drain a full queue.
   worst_delay: Delay,
 
   // How much longer or shorter than nominal the chip's ticks may be, in parts per million.
@@ -34,7 +36,8 @@ pub data Settings {
   // The resolution of `Chip.now`. The default is enough for a 32,768 Hz crystal.
   clock_step: ClockStep = 31us,
 
-  // The number of samples that each sensor's ring holds. The default is two full queues.
+  // The number of samples that each sensor's ring holds. The default is three full queues, which is
+  // the most that one call can bring.
   ring_capacity: RingCapacity? = none,
 }
 
@@ -81,7 +84,7 @@ pub fn Reader.start(settings: Settings) -> Reader fails Problem uses Chip {
   if closing.rates != chip.all_off { fail :garbled }
   send_level(level)
 
-  ring_capacity = settings.ring_capacity else (2 * settings.queue_capacity)
+  ring_capacity = settings.ring_capacity else (3 * settings.queue_capacity)
   timeline = Timeline(tracker.first_point(closing.counter), ring_capacity)
   Reader { settings, buffer, tracker, timeline }
 }
@@ -97,23 +100,40 @@ pub fn Reader.drain(edit self) fails Problem uses Chip {
   claim if succeeds {
     last fetch returned fetched
       and @requested == fetched.closing.rates
+      and @requested == @timeline.rates
       and last Chip.set_wakeup_level(level) returned _
       and @settings.budget().is_safe(level, @requested)
   }
 
-  Fetched { size, closing, reading, started } = fetch(edit @buffer, @settings)
-  level = @settings.budget().level_for(closing.rates) else fail :garbled
+  fetched = fetch(edit @buffer, @settings)
+  level = @settings.budget().level_for(fetched.closing.rates) else fail :garbled
+  @take_in(fetched) catch :clock_lost {
+    send_level(level)
+    fail :clock_lost
+  }
+
+  send_level(level)
+}
+
+// Dates the burst that's in the buffer, and puts its samples in the rings.
+fn Reader.take_in(edit self, fetched: Fetched) fails Problem {
+  proved require fetched.describes(@buffer)
+  claim if succeeds {
+    @requested == fetched.closing.rates
+      and @requested == @timeline.rates
+      and (@requested == old @requested or @requested == old @timeline.rates)
+  }
+
+  Fetched { size, closing, reading, started } = fetched
   if not @tracker.could_precede(closing.counter, started, reading) { fail :garbled }
   if @suggests_reset(closing.rates) or not @tracker.observe(reading) {
     @restart_clock(closing, reading)
-    send_level(level)
     fail :clock_lost
   }
 
   pace = @tracker.steer(@timeline.last_mark)
   if not @timeline.unpack(@buffer[..size], @tracker, pace) { fail :garbled }
   @requested = closing.rates
-  send_level(level)
 }
 
 // Drains the queue, and changes one sensor's rate. After `:no_room`, the rate is as it was. After
@@ -128,6 +148,14 @@ pub fn Reader.set_rate(edit self, sensor: Sensor, rate: Rate) fails Problem uses
       and budget.is_safe(level, with_rate(fetched.closing.rates, changed, new_rate))
   }
 
+  // A sensor is only sped up once the queue has been emptied under that level.
+  claim before Chip.set_rate(changed, new_rate) {
+    last fetch returned fetched
+      and if Int(new_rate) > Int(fetched.closing.rates[Int(changed)]) {
+        after Chip.set_wakeup_level(_) returned _ { Chip.read_queue returned _ }
+      }
+  }
+
   // Starting from a drain means that no earlier change is still unread, which Timeline relies on.
   @drain()
   current = @requested[Int(sensor)]
@@ -137,6 +165,9 @@ pub fn Reader.set_rate(edit self, sensor: Sensor, rate: Rate) fails Problem uses
   // Until the change is seen to be made, the level has to suit both rates.
   if Int(rate) > Int(current) {
     send_level(@settings.budget().level_for(rates) else fail :no_room)
+
+    // The queue may be past the lower level already, and so have used up the room above it.
+    @take_in(fetch(edit @buffer, @settings))
   }
 
   proof wakeup.slower_is_safe(budget, @requested, rates)
@@ -194,9 +225,15 @@ fn Settings.budget(self) -> Budget {
 // A burst of `size` bytes that was asked for at `started`, and a reading of the counter after it.
 data Fetched { size: Size, closing: Mark, started: Int, reading: Reading }
 
+spec fn Fetched.describes(self, buffer: [u8]) -> Bool {
+  @size <= buffer.size and records.ends_with(buffer[..@size], @size, @closing)
+}
+
 // The queue is read first, since it's filling. The counter is read by a short call of its own,
 // which gives a narrow window, and is later than every sample.
 fn fetch(edit buffer: [u8], settings: Settings) -> Fetched fails Problem {
+  claim if succeeds { result.describes(buffer) }
+
   started = Chip.now()
   size = Chip.read_queue(edit buffer) catch BusFault(_) { fail :bus_fault }
   before = Chip.now()

@@ -6,7 +6,7 @@
 
 import ./chip { Period, Rate, Rates, Sensor, record_size }
 import ./drift { Line, Pace, Point, Tracker }
-import ./records { Run }
+import ./records { Mark, Run }
 import ./ring { Batch, Ring }
 
 pub type Timeline {
@@ -42,11 +42,18 @@ pub fn Timeline.restart(edit self, start: Point, rates: Rates) {
 // which case the next burst will show the rest as a gap.
 pub fn Timeline.unpack(edit self, burst: [u8], tracker: Tracker, pace: Pace) -> Bool {
   claim never allocates
+  claim every mark: Mark {
+    if result and records.ends_with(burst, burst.size, mark) { @rates == mark.rates }
+  }
 
   // One line dates the whole burst, so that not even the rounding depends on which marks survived.
   line = Line { origin: @last_mark, pace }
   var at = 0
   while at < burst.size {
+    invariant every mark: Mark {
+      if records.ends_with(burst, at, mark) { @rates == mark.rates }
+    }
+
     run = records.first_run(burst[at..]) else return false
     end = tracker.tick_of(run.mark.counter)
     if not @could_follow(run, end, is_first: at == 0) { return false }
@@ -94,7 +101,7 @@ fn samples_due(rate: Rate, start: Int, end: Int) -> Int {
 
 fn Timeline.add_run(edit self, bytes: [u8], run: Run, end: Int, line: Line) {
   proved require @has_room_for(run, end) and @last_mark.time == line.exact_time_at(@last_mark.tick)
-  claim @last_mark.time == line.exact_time_at(@last_mark.tick)
+  claim @last_mark.time == line.exact_time_at(@last_mark.tick) and @rates == run.mark.rates
 
   start = @last_mark.tick
   end_time = line.time_at(end)

@@ -33,7 +33,7 @@ test "a failed drain costs at most its own burst, which is counted" {
 
 test "the level stays safe wherever a rate change fails" {
   var rig = running()
-  rig.device.plan(at_call(each(0..8), each(Mishap.refused, :reply_lost)))
+  rig.device.plan(at_call(each(0..10), each(Mishap.refused, :reply_lost)))
   expect rig.set_rate(:accelerometer, :hz_800) fails :bus_fault
   for _ in 0..2 { rig.wake(99 * ms) }
   rig.finish()
@@ -42,7 +42,7 @@ test "the level stays safe wherever a rate change fails" {
 
 test "a rate change whose marks overflow leaves an uncounted gap" {
   var rig = running()
-  rig.device.plan(at_call(4, :stall_after(2 * second)))
+  rig.device.plan(at_call(6, :stall_after(2 * second)))
   rig.set_rate(:accelerometer, :hz_400)
   rig.finish()
   expect rig.audit(:accelerometer).uncounted_gaps == 1 and rig.audit(:gyroscope).uncounted_gaps == 0

@@ -95,7 +95,7 @@ test "an application that falls behind loses its oldest samples, and no other se
   }
 
   rig.finish()
-  expect rig.audit(:accelerometer).times.size == 512 and rig.audit(:accelerometer).lost > 0
+  expect rig.audit(:accelerometer).times.size == 768 and rig.audit(:accelerometer).lost > 0
   expect rig.audit(:magnetometer).lost == 0
 }
 

@@ -10,6 +10,9 @@ pub const second = 1_000 * ms
 // A tick, a call on the bus and the default clock step add up to 91 us.
 pub const usual_error = 95_000
 
+// A bus of 400 kHz, on which 512 records take about 80 ms.
+pub const slow_bus = Options { call_time: 160_000, record_time: 157_500 }
+
 // Scrambles the time, so that every sample has its own value and all the bits are used.
 fn scrambled(sensor: Sensor, time: Int) -> Value {
   bits = u64(time / 1_000 * 4 + Int(sensor)) *% 0x9e37_79b9_7f4a_7c15
@@ -56,13 +59,18 @@ fn Audit.check(edit self, batch: Batch, history: [Taken]) {
   }
 }
 
-pub unique type Rig { pub device: SimulatedChip, pub reader: Reader, audits: List<Audit> }
+pub unique type Rig {
+  pub device: SimulatedChip,
+  pub reader: Reader,
+  pub settings: Settings,
+  audits: List<Audit>,
+}
 
 pub fn Rig.new(settings: Settings, options: Options = Options {}, mishaps: [Mishap] = []) -> Rig {
   var device = SimulatedChip(scrambled, Options { ..options, capacity: settings.queue_capacity })
   device.plan(mishaps)
   reader = with Chip = edit device { Reader.start(settings) }
-  Rig { device, reader, audits: List.filled(3, Audit {}) }
+  Rig { device, reader, settings, audits: List.filled(3, Audit {}) }
 }
 
 pub fn Rig.drain(edit self) {
@@ -93,6 +101,9 @@ pub fn Rig.finish(edit self) {
     unseen = @device.history(sensor).size - audit.next
     expect unseen == 0 or (unseen > 0 and audit.is_in_uncounted_gap)
   }
+
+  // The queue only ever overflowed after the chip had signaled for longer than the stated delay.
+  if @device.soonest_drop is some(waited) { expect waited > @settings.worst_delay.micros() * 1_000 }
 }
 
 pub fn Rig.audit(self, sensor: Sensor) -> read Audit { @audits[Int(sensor)] }

@@ -1,0 +1,122 @@
+// The queue doesn't overflow within the stated delay, on buses that take time and at any tolerance.
+// `Rig.finish` checks how long the chip had been signaling whenever it dropped a record.
+
+import ../chip { Rate, Sensor }
+import ../sampleclock { Settings, Tolerance }
+import ../simulator { Mishap, Options }
+import ./rig { Rig, ms, slow_bus }
+
+type Capacity = Int where 8 <= it <= 512
+type Micros = Int where 0 <= it <= 700
+type Millis = Int where 0 <= it <= 150
+type Position = Int where 0 <= it <= 12
+type Pace = fastest | nominal | slowest
+
+data Board {
+  queue_capacity: Capacity,
+  tolerance_ppm: Tolerance,
+  pace: Pace,
+  call_us: Micros,
+  record_us: Micros,
+}
+
+fn Board.start(self, worst_delay: Duration) -> Rig {
+  drift_ppm = match @pace {
+    :fastest => @tolerance_ppm
+    :nominal => 0
+    :slowest => -@tolerance_ppm
+  }
+
+  Rig(
+    Settings { queue_capacity: @queue_capacity, worst_delay, tolerance_ppm: @tolerance_ppm },
+    Options { drift_ppm, call_time: @call_us * 1_000, record_time: @record_us * 1_000 },
+  )
+}
+
+// The highest rate that's accepted leaves the least room.
+type Action = drain | set_rate(Sensor, Rate) | set_highest_rate(Sensor)
+
+fn Rig.act(edit self, action: Action, mishaps: [Mishap] = []) {
+  @device.plan(mishaps)
+  match action {
+    :drain => @drain()
+    :set_rate(sensor, rate) => @set_rate(sensor, rate) catch :no_room {}
+    :set_highest_rate(sensor) => @set_rate(sensor, @highest_rate(sensor))
+  }
+
+  @device.plan([])
+  for sensor in Sensor.all { @read(sensor) }
+}
+
+// Tries the rates on another chip, so as to leave this one's queue as it is.
+fn Rig.highest_rate(self, sensor: Sensor) -> Rate {
+  var trial = Rig(@settings)
+  for other in Sensor.all { trial.set_rate(other, @reader.rate(other)) }
+  for rate in Rate.all {
+    trial.set_rate(sensor, rate) catch :no_room {}
+  }
+
+  trial.reader.rate(sensor)
+}
+
+test "the queue lasts out the delay, whichever call the processor is held up in" (
+  board: Board,
+  delay_ms: Millis,
+  turns: List<(Action, Position)>,
+) {
+  var rig = board.start(Duration.from_ms(delay_ms))
+  for (action, position) in turns {
+    rig.device.sleep_until_woken(delay_ms * ms)
+    rig.act(action, List.filled(position, Mishap.smooth) + [Mishap.stall_after(delay_ms * ms)])
+  }
+
+  rig.finish()
+}
+
+test "nothing is lost on any bus, if the stated delay allows for a drain in progress" (
+  board: Board,
+  waking_ms: Millis,
+  actions: List<Action>,
+) {
+  drain_us = (board.queue_capacity + 1) * board.record_us + 7 * board.call_us
+  var rig = board.start(Duration.from_ms(waking_ms) + 1us * drain_us)
+  for action in actions {
+    rig.device.sleep_until_woken(waking_ms * ms)
+    rig.act(action)
+  }
+
+  // This reads every ring after each call, as an application has to on a busy bus.
+  for sensor in Sensor.all { rig.act(:set_rate(sensor, :off)) }
+  rig.finish()
+  expect rig.device.dropped == 0 and rig.has_no_gaps()
+}
+
+test "what's queued during a long burst doesn't take the room that a faster rate needs" {
+  var rig = Rig(Settings { queue_capacity: 512, worst_delay: 140ms }, slow_bus)
+  rig.set_rate(:gyroscope, :hz_1600)
+  rig.device.sleep_until_woken(139 * ms)
+  stall = List.filled(each(0..10), Mishap.smooth) + [Mishap.stall_after(130 * ms)]
+  rig.act(:set_rate(:gyroscope, :hz_3200), stall)
+  rig.finish()
+  expect rig.device.dropped == 0
+}
+
+test "a rate that the bus can't carry leaves gaps, or is refused if the delay covers a drain" {
+  var rig = Rig(Settings { queue_capacity: 512, worst_delay: 10ms }, slow_bus)
+  rig.set_rate(:gyroscope, :hz_12800)
+  for _ in 0..5 { rig.wake() }
+  rig.finish()
+  expect rig.device.dropped > 0 and rig.audit(:gyroscope).lost > 0
+
+  var careful = Rig(Settings { queue_capacity: 512, worst_delay: 92ms }, slow_bus)
+  expect careful.set_rate(:gyroscope, each(Rate.hz_6400, :hz_12800)) fails :no_room
+}
+
+test "the default rings hold all that one call brings, on a bus that barely keeps up" {
+  options = Options { record_time: 290_000 }
+  var rig = Rig(Settings { queue_capacity: 512, worst_delay: 150ms }, options)
+  rig.act(:set_rate(:gyroscope, :hz_3200))
+  rig.device.sleep_until_woken(150 * ms)
+  rig.act(:set_rate(:magnetometer, :hz_25))
+  expect rig.audit(:gyroscope).times.size > 2 * 512 and rig.has_no_gaps()
+}

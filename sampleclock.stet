@@ -70,10 +70,25 @@ pub unique type Reader {
   // the chip took them.
   requested: Rates = chip.all_off,
 }
+  claim every method { @settings == old @settings }
 
 // Turns every sensor off, and discards what the chip had queued. This is the only call that
 // allocates.
 pub fn Reader.start(settings: Settings) -> Reader fails Problem uses Chip {
+  // The only level that it sets is the best one, for a chip that has reported its sensors off.
+  spec budget = settings.budget()
+  claim before Chip.set_wakeup_level(level) {
+    last fetch returned fetched
+      and fetched.closing.rates == chip.all_off
+      and budget.is_best(level, chip.all_off)
+  }
+
+  claim if succeeds {
+    last Chip.set_wakeup_level returned _ and result.settings == settings
+  }
+
+  claim (fails :no_room) == not budget.is_safe(1, chip.all_off)
+
   level = settings.budget().level_for(chip.all_off) else fail :no_room
   var buffer = List.filled((settings.queue_capacity + 1) * chip.record_size, u8(0))
   for sensor in Sensor.all { send_rate(sensor, :off) }
@@ -92,9 +107,9 @@ pub fn Reader.start(settings: Settings) -> Reader fails Problem uses Chip {
 // Empties the chip's queue into the rings, and sets the level for the next wakeup. Call it whenever
 // the chip signals, and at any other time that you want the latest samples.
 pub fn Reader.drain(edit self) fails Problem uses Chip {
-  // The only level that it sets is safe for the rates that the chip has just reported.
+  // The only level that it sets is the best one for the rates that the chip has just reported.
   claim before Chip.set_wakeup_level(level) {
-    last fetch returned fetched and (old @settings).budget().is_safe(level, fetched.closing.rates)
+    last fetch returned fetched and (old @settings).budget().is_best(level, fetched.closing.rates)
   }
 
   claim if succeeds {
@@ -102,7 +117,7 @@ pub fn Reader.drain(edit self) fails Problem uses Chip {
       and @requested == fetched.closing.rates
       and @requested == @timeline.rates
       and last Chip.set_wakeup_level(level) returned _
-      and @settings.budget().is_safe(level, @requested)
+      and @settings.budget().is_best(level, @requested)
   }
 
   fetched = fetch(edit @buffer, @settings)
@@ -219,6 +234,11 @@ fn with_rate(take rates: Rates, sensor: Sensor, rate: Rate) -> Rates {
 }
 
 fn Settings.budget(self) -> Budget {
+  // The claims about levels use this too, so they wouldn't notice a slip here.
+  claim result.capacity == @queue_capacity
+    and result.worst_delay == @worst_delay
+    and result.tolerance_ppm == @tolerance_ppm
+
   Budget { capacity: @queue_capacity, worst_delay: @worst_delay, tolerance_ppm: @tolerance_ppm }
 }
 

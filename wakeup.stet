@@ -55,6 +55,11 @@ fn most_samples(rate: Rate, ticks: Size) -> Size {
   if rate.period() is some(period) { ticks / period + 1 } else { 0 }
 }
 
+// Whether this is the highest level that's safe.
+pub spec fn Budget.is_best(self, level: Int, rates: Rates) -> Bool {
+  level >= 1 and @is_safe(level, rates) and not @is_safe(level + 1, rates)
+}
+
 // Whether the queue can't overflow, whichever tick reaches the level, however long the processor
 // takes within its delay, and however fast the chip runs within its tolerance.
 pub spec fn Budget.is_safe(self, level: Int, rates: Rates) -> Bool {

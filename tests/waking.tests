@@ -120,3 +120,13 @@ test "the default rings hold all that one call brings, on a bus that barely keep
   rig.act(:set_rate(:magnetometer, :hz_25))
   expect rig.audit(:gyroscope).times.size > 2 * 512 and rig.has_no_gaps()
 }
+
+test "the first level lasts out a long delay with every sensor off" {
+  settings = Settings { queue_capacity: 16, worst_delay: 5s, tolerance_ppm: 500_000 }
+  var rig = Rig(settings, Options { ..slow_bus, drift_ppm: 500_000 })
+
+  // Eight marks, 0.64 s apart, and a rate change can follow the six that don't wake anyone.
+  expect rig.device.wakeup_level == 7
+  rig.wake(5_000 * ms)
+  expect rig.device.dropped == 0
+}

@@ -22,6 +22,8 @@ pub type Pace = Int where nominal_pace / 2 <= it <= nominal_pace * 3 / 2
 // The counter had this value at some time from `before` to `after`.
 pub data Reading { counter: u32, before: Int, after: Int }
 
+pub fn Reading.width(self) -> Int { @after - @before }
+
 // A tick, and the time that's taken as its start.
 pub data Point { tick: Int, time: Int }
 

@@ -19,7 +19,11 @@ pub type QueueCapacity = wakeup.QueueCapacity
 pub type Delay = wakeup.Delay
 pub type Tolerance = wakeup.Tolerance
 pub type ClockStep = Duration where 1us <= it <= 1s
+pub type ReadingLimit = Duration where 0s <= it <= 1s
 pub type RingCapacity = Size where it > 0
+
+// A bus that's always slower than `reading_limit` mustn't keep a drain from ending.
+const most_readings = 4
 
 pub data Settings {
   // The number of records that the chip's queue holds.
@@ -35,6 +39,10 @@ pub data Settings {
 
   // The resolution of `Chip.now`. The default is enough for a 32,768 Hz crystal.
   clock_step: ClockStep = 31us,
+
+  // A reading of the chip's counter that takes longer than this was held up, and is tried again.
+  // The default is enough for a 400 kHz bus.
+  reading_limit: ReadingLimit = 250us,
 
   // The number of samples that each sensor's ring holds. The default is three full queues, which is
   // the most that one call can bring.
@@ -242,6 +250,9 @@ fn Settings.budget(self) -> Budget {
   Budget { capacity: @queue_capacity, worst_delay: @worst_delay, tolerance_ppm: @tolerance_ppm }
 }
 
+// The greatest width of a reading that wasn't held up.
+fn Settings.prompt_width(self) -> Size { (@reading_limit + @clock_step).micros() * 1_000 }
+
 // A burst of `size` bytes that was asked for at `started`, and a reading of the counter after it.
 data Fetched { size: Size, closing: Mark, started: Int, reading: Reading }
 
@@ -256,13 +267,29 @@ fn fetch(edit buffer: [u8], settings: Settings) -> Fetched fails Problem {
 
   started = Chip.now()
   size = Chip.read_queue(edit buffer) catch BusFault(_) { fail :bus_fault }
-  before = Chip.now()
-  counter = Chip.read_counter() catch BusFault(_) { fail :bus_fault }
-  after = Chip.now() + settings.clock_step.micros() * 1_000
+  reading = quickest_reading(settings)
 
   if not 0 <= size <= buffer.size { fail :garbled }
   closing = records.closing_mark(buffer[..size]) else fail :garbled
-  Fetched { size, closing, started, reading: Reading { counter, before, after } }
+  Fetched { size, closing, started, reading }
+}
+
+// Timestamps can be off by as much as a reading is wide, so one that was held up is tried again.
+fn quickest_reading(settings: Settings) -> Reading fails Problem {
+  var quickest = take_reading(settings)
+  for _ in 1..most_readings {
+    if quickest.width() <= settings.prompt_width() { break }
+    reading = take_reading(settings)
+    if reading.width() < quickest.width() { quickest = reading }
+  }
+
+  quickest
+}
+
+fn take_reading(settings: Settings) -> Reading fails Problem {
+  before = Chip.now()
+  counter = Chip.read_counter() catch BusFault(_) { fail :bus_fault }
+  Reading { counter, before, after: Chip.now() + settings.clock_step.micros() * 1_000 }
 }
 
 fn send_rate(sensor: Sensor, rate: Rate) fails Problem {

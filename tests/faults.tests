@@ -1,7 +1,7 @@
 import ../chip { Chip }
 import ../sampleclock { Reader, Settings }
 import ../simulator { Mishap, Options }
-import ./rig { Rig, ms, second, usual_error }
+import ./rig { Rig, at_call, ms, second, usual_error }
 
 const settings = Settings { queue_capacity: 128, worst_delay: 100ms }
 
@@ -10,11 +10,6 @@ fn running() -> Rig {
   rig.set_rate(:accelerometer, :hz_100)
   rig.wake()
   rig
-}
-
-// Has the call at `position` meet a mishap, and those before it go smoothly.
-fn at_call(position: Size, mishap: Mishap) -> List<Mishap> {
-  List.filled(position, Mishap.smooth) + [mishap]
 }
 
 test "a failed drain costs at most its own burst, which is counted" {
@@ -64,8 +59,10 @@ test "a reader goes on after the chip is reset" {
 }
 
 test "a restart waits until timestamps wouldn't go back" {
-  // Being held up after the first reading puts the first estimate 100 ms ahead.
-  var rig = Rig(settings, Options { first_counter: 1_000_000 }, at_call(4, :stall_after(200 * ms)))
+  // With such a coarse clock, a fast chip's timestamps get 100 ms ahead of a fresh estimate.
+  options = Options { first_counter: 1_000_000, drift_ppm: 25_000 }
+  var rig = Rig(Settings { ..settings, clock_step: 200ms }, options)
+  rig.device.sleep(10 * second)
   rig.set_rate(:accelerometer, :hz_400)
   rig.device.sleep(20 * ms)
   rig.drain()

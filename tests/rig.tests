@@ -13,6 +13,11 @@ pub const usual_error = 95_000
 // A bus of 400 kHz, on which 512 records take about 80 ms.
 pub const slow_bus = Options { call_time: 160_000, record_time: 157_500 }
 
+// Has `count` calls from `position` on meet a mishap, and those before them go smoothly.
+pub fn at_call(position: Size, mishap: Mishap, count: Size = 1) -> List<Mishap> {
+  List.filled(position, Mishap.smooth) + List.filled(count, mishap)
+}
+
 // Scrambles the time, so that every sample has its own value and all the bits are used.
 fn scrambled(sensor: Sensor, time: Int) -> Value {
   bits = u64(time / 1_000 * 4 + Int(sensor)) *% 0x9e37_79b9_7f4a_7c15

@@ -4,7 +4,7 @@
 import ../chip { Rate, Sensor }
 import ../sampleclock { Settings, Tolerance }
 import ../simulator { Mishap, Options }
-import ./rig { Rig, ms, slow_bus }
+import ./rig { Rig, at_call, ms, slow_bus }
 
 type Capacity = Int where 8 <= it <= 512
 type Micros = Int where 0 <= it <= 700
@@ -67,7 +67,7 @@ test "the queue lasts out the delay, whichever call the processor is held up in"
   var rig = board.start(Duration.from_ms(delay_ms))
   for (action, position) in turns {
     rig.device.sleep_until_woken(delay_ms * ms)
-    rig.act(action, List.filled(position, Mishap.smooth) + [Mishap.stall_after(delay_ms * ms)])
+    rig.act(action, at_call(position, :stall_after(delay_ms * ms)))
   }
 
   rig.finish()
@@ -95,8 +95,7 @@ test "what's queued during a long burst doesn't take the room that a faster rate
   var rig = Rig(Settings { queue_capacity: 512, worst_delay: 140ms }, slow_bus)
   rig.set_rate(:gyroscope, :hz_1600)
   rig.device.sleep_until_woken(139 * ms)
-  stall = List.filled(each(0..10), Mishap.smooth) + [Mishap.stall_after(130 * ms)]
-  rig.act(:set_rate(:gyroscope, :hz_3200), stall)
+  rig.act(:set_rate(:gyroscope, :hz_3200), at_call(each(0..10), :stall_after(130 * ms)))
   rig.finish()
   expect rig.device.dropped == 0
 }

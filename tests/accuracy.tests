@@ -1,0 +1,52 @@
+// How close timestamps stay to the truth when the processor is held up.
+
+import ../sampleclock { Settings }
+import ../simulator { Mishap, Options }
+import ./rig { Rig, at_call, ms, second, slow_bus, usual_error }
+
+const settings = Settings { queue_capacity: 512, worst_delay: 100ms }
+
+fn each_stall(time: Size) -> Mishap { each(Mishap.stall_before(time), :stall_after(time)) }
+
+test "a stall in any call of start misdates nothing" {
+  (tolerance_ppm, drift_ppm) = each((50, 20), (30_000, 30_000), (30_000, -30_000))
+  stall = at_call(each(0..6), each_stall(50 * ms))
+  var rig = Rig(Settings { ..settings, tolerance_ppm }, Options { drift_ppm }, stall)
+  rig.set_rate(:accelerometer, :hz_100)
+  while rig.device.time < 300 * second { rig.wake() }
+  expect rig.has_no_gaps() and rig.worst_error() <= usual_error
+}
+
+test "a stall in any call of the first wakeup misdates nothing" {
+  var rig = Rig(settings, Options { drift_ppm: each(-20_000, 20_000) })
+  rig.set_rate(:accelerometer, :hz_100)
+  rig.device.plan(at_call(each(0..3), each_stall(50 * ms)))
+  for _ in 0..3 { rig.wake() }
+  expect rig.has_no_gaps() and rig.worst_error() <= usual_error
+}
+
+test "a long burst adds nothing to the error, and a longer call adds only its own time" {
+  var rig = Rig(settings, Options { ..slow_bus, drift_ppm: each(-30_000, 0, 20_000, 30_000) })
+  rig.set_rate(:accelerometer, :hz_800)
+  for _ in 0..20 { rig.wake() }
+  expect rig.has_no_gaps() and rig.worst_error() <= usual_error + slow_bus.call_time - 20_000
+}
+
+test "the counter is read until a reading is prompt, and at most four times" {
+  var rig = Rig(settings, Options { call_time: 250_000 })
+  stalls = each(0..7)
+  rig.device.plan(at_call(1, :stall_after(1), count: stalls))
+  began = rig.device.time
+  rig.drain()
+  expect (rig.device.time - began) / 250_000 == 2 + min(stalls + 1, 4)
+}
+
+test "if every reading is held up, the quickest is used" {
+  var rig = Rig(settings, Options { drift_ppm: 20_000 })
+  rig.set_rate(:accelerometer, :hz_100)
+  var stalls = at_call(1, :stall_after(50 * ms), count: 4)
+  stalls[each(1..=4)] = :stall_after(2 * ms)
+  rig.device.plan(stalls)
+  rig.wake()
+  expect rig.worst_error() <= 2 * ms + usual_error
+}

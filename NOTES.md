@@ -5,6 +5,7 @@
 - **What if an application falls behind?** SPEC.md speaks only of the chip's overflow. A full ring here drops its oldest samples too, and marks the gap in the same way.
 - **Where does the waking delay end?** It's taken to run from the chip's wakeup signal until the read of the queue begins, including any time that the previous drain is still on the bus. The reader isn't told the bus's speed, so it accepts a rate that the bus can't carry unless `worst_delay` allows for a drain.
 - **When does a read free the queue's room?** chip.stet has it all freed as the read begins. A chip that frees it a record at a time could drop records from the middle of a burst that began nearly full. The reader would put that gap too early, so such a chip's driver has to fail that read.
+- **What if all four readings of the counter are held up?** The samples are still delivered, though they can be off by as much as the quickest reading took, and the application isn't told. Dropping them would be the other choice.
 
 ## Rules that must always hold
 1. Each sensor's timestamps strictly increase.
@@ -19,7 +20,8 @@
 - A gap is reported as soon as it's known, even if no sample follows it yet, so two can come in a row.
 - The time that a sensor spends turned off isn't a gap.
 - A batch also ends where its ring's memory does. Two batches with no gap between them are continuous.
-- A tick is never dated as longer or shorter than the tolerance allows. So if the processor is held up during the first reading of the counter, that error is mended gradually.
+- A reading of the counter that takes longer than `reading_limit` is tried again, up to four times in all, and the quickest is used.
+- A tick is never dated as longer or shorter than the tolerance allows, unless that would leave timestamps further from a reading than `reading_limit`, `clock_step` and 59 µs together. Such an error is mended by the first prompt reading that comes twice the error or more later, which is usually the next wakeup's. Until then, a tick is dated as no less than half its shortest length, and no more than twice its longest.
 - A chip that stays outside its tolerance keeps failing with `:clock_lost`, and each such drain's samples are dropped.
 - If turning on the first sensor fails on the bus and the chip is still idle, the next drain reports `:clock_lost` once, since a reset would look the same.
 - The chip writes a mark every 1.28 s even with every sensor off, so an idle chip still wakes the processor when those fill the queue.

@@ -2,7 +2,7 @@
 //
 // A reading of the counter doesn't say exactly when its tick began, but only gives a window. The
 // estimate of that time follows the pace that has been learned so far, and is corrected only when
-// it leaves the window. So a reading that was held up, and has a wide window, does no harm.
+// it leaves the window. So once the pace is known, a reading with a wide window does little harm.
 //
 // Ticks here are the counter's without its wrapping, and times are in nanoseconds.
 
@@ -16,8 +16,12 @@ const counter_turn = 1 << 32
 // A correction that's made over this many ticks goes halfway into the learned pace.
 const learning_ticks = 1 << 14
 
-// A tick's length, in units of 2^-32 ns.
-pub type Pace = Int where nominal_pace / 2 <= it <= nominal_pace * 3 / 2
+// No tick lasts this long, at any tolerance.
+pub const tick_limit = 58_595
+
+// The length that a tick is dated as, and a length that it can really have, in units of 2^-32 ns.
+pub type Pace = Int where nominal_pace / 4 <= it <= nominal_pace * 3
+type ChipPace = Int where nominal_pace / 2 <= it <= nominal_pace * 3 / 2
 
 // The counter had this value at some time from `before` to `after`.
 pub data Reading { counter: u32, before: Int, after: Int }
@@ -49,9 +53,9 @@ pub proof fn later_tick_is_later(line: Line, earlier: Int, later: Int) {
 fn span(ticks: Int, pace: Pace) -> i128 { (i128(ticks) * pace) >> 32 }
 
 pub type Tracker {
-  shortest: Pace,
-  longest: Pace,
-  learned: Pace = nominal_pace,
+  shortest: ChipPace,
+  longest: ChipPace,
+  learned: ChipPace = nominal_pace,
 
   // The last tick that was read, and the window in which it's known to have begun.
   pub readonly tick: Int,
@@ -70,7 +74,7 @@ pub fn Tracker.new(tolerance_ppm: Tolerance, reading: Reading) -> Tracker {
   }
 }
 
-fn earliest_start(reading: Reading, longest: Pace) -> Int {
+fn earliest_start(reading: Reading, longest: ChipPace) -> Int {
   reading.before - Int(span(1, longest)) - 1
 }
 
@@ -104,14 +108,23 @@ pub fn Tracker.first_point(self, counter: u32) -> Point {
   Point { tick, time: Line { origin: middle, pace: @learned }.time_at(tick) }
 }
 
-// Returns the pace for the ticks after `start`, which brings them into the window if the tolerance
-// allows. It doesn't depend on the samples, so losing some can't change it.
-pub fn Tracker.steer(edit self, start: Point) -> Pace {
+// Returns the pace for the ticks after `start`, which brings them into the window, or to within
+// `slack` of it if that keeps the pace within the tolerance. It doesn't depend on the samples, so
+// losing some can't change it.
+pub fn Tracker.steer(edit self, start: Point, slack: Size) -> Pace {
   ticks = @tick - start.tick
   if ticks <= 0 { return @learned }
   predicted = start.time + span(ticks, @learned)
   correction = min(max(predicted, @earliest), @latest) - predicted
-  pace = Int((@learned + correction * pace_unit / ticks).clamp(@shortest, @longest))
+  needed = @learned + correction * pace_unit / ticks
+  pace = Int(needed.clamp(@shortest, @longest))
+
+  // If `start` was misdated, no pace within the tolerance may ever catch up, since the chip can be
+  // at its limit. That says nothing about the chip's own pace, so nothing is learned from it.
+  if (needed - pace).abs() * ticks > i128(slack) * pace_unit {
+    return Int(needed.clamp(@shortest / 2, 2 * @longest))
+  }
+
   @learned += Int(i128(pace - @learned) * ticks / (i128(ticks) + learning_ticks))
   pace
 }

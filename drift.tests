@@ -12,9 +12,9 @@ fn reading_at(tick: Int, drift_ppm: Int) -> Reading {
 }
 
 // Takes in a reading, moves `point` up to it, and returns the pace that it moved at.
-fn Tracker.follow(edit self, edit point: Point, reading: Reading) -> Pace {
+fn Tracker.follow(edit self, edit point: Point, reading: Reading, slack: Size = 80_000) -> Pace {
   expect @observe(reading)
-  pace = @steer(point)
+  pace = @steer(point, slack)
   point = Point { tick: @tick, time: Line { origin: point, pace }.time_at(@tick) }
   pace
 }
@@ -45,15 +45,42 @@ test "once the pace is learned, a reading that's held up for 80 ms does no harm"
   expect (point.time - true_time(20 * 25_600, 20_000)).abs() <= 41_000
 }
 
-test "a bad first estimate is mended gradually, within the tolerance" {
+test "an error within the slack is mended gradually, within the tolerance" {
   var tracker = Tracker(30_000, Reading { counter: 0, before: 0, after: 100_000_000 })
   var point = tracker.first_point(0)
   for round in 1..40 {
-    pace = tracker.follow(edit point, reading_at(round * 2_560, 0))
+    pace = tracker.follow(edit point, reading_at(round * 2_560, 0), slack: 50_000_000)
     expect (pace - nominal_pace).abs() / (nominal_pace / 1_000_000) <= 30_000
   }
 
   expect (point.time - true_time(39 * 2_560, 0)).abs() <= 41_000
+}
+
+test "a larger error is mended in twice its own time, even on a chip that's at its limit" {
+  (tolerance_ppm, drift_ppm) =
+    each((0, 0), (50, 20), (30_000, 30_000), (500_000, 500_000), (500_000, -500_000))
+  var tracker = Tracker(tolerance_ppm, reading_at(0, drift_ppm)), tick = 0
+  var point = Point { tick: tracker.tick, time: each(-50_000_000, 50_000_000) }
+  step = each(7, 100, 6_000)
+  while true_time(tick, drift_ppm) < 100_000_000 {
+    tick += step
+    _ = tracker.follow(edit point, reading_at(tick, drift_ppm), slack: 0)
+  }
+
+  expect (point.time - true_time(tick, drift_ppm)).abs() <= 60_000
+}
+
+test "prompt readings never take the pace outside the tolerance" {
+  drift_ppm = each(-30_000, 30_000)
+  step = each(1, 1_000)
+  var tracker = Tracker(30_000, reading_at(0, drift_ppm))
+  var point = tracker.first_point(0)
+  for round in 1..2_000 {
+    // The counter is read at any point of its tick, and of the call.
+    before = true_time(round * step, drift_ppm) + round * 7_919 % 57_000 - 20_000 + 1
+    reading = Reading { counter: u32(round * step), before, after: before + 20_000 }
+    expect tracker.shortest <= tracker.follow(edit point, reading) <= tracker.longest
+  }
 }
 
 test "a clock just outside the tolerance is noticed, however often it's read" {

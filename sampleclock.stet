@@ -154,7 +154,7 @@ fn Reader.take_in(edit self, fetched: Fetched) fails Problem {
     fail :clock_lost
   }
 
-  pace = @tracker.steer(@timeline.last_mark)
+  pace = @tracker.steer(@timeline.last_mark, @settings.slack())
   if not @timeline.unpack(@buffer[..size], @tracker, pace) { fail :garbled }
   @requested = closing.rates
 }
@@ -252,6 +252,9 @@ fn Settings.budget(self) -> Budget {
 
 // The greatest width of a reading that wasn't held up.
 fn Settings.prompt_width(self) -> Size { (@reading_limit + @clock_step).micros() * 1_000 }
+
+// The largest error that prompt readings can leave.
+fn Settings.slack(self) -> Size { @prompt_width() + drift.tick_limit }
 
 // A burst of `size` bytes that was asked for at `started`, and a reading of the counter after it.
 data Fetched { size: Size, closing: Mark, started: Int, reading: Reading }

@@ -18,7 +18,7 @@ fn perfect_tracker() -> Tracker {
 
 fn Timeline.feed(edit self, parts: [[u8]]) -> Bool {
   var tracker = perfect_tracker()
-  pace = tracker.steer(@last_mark)
+  pace = tracker.steer(@last_mark, 0)
   @unpack(concat(parts), tracker, pace)
 }
 

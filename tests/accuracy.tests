@@ -50,3 +50,24 @@ test "if every reading is held up, the quickest is used" {
   rig.wake()
   expect rig.worst_error() <= 2 * ms + usual_error
 }
+
+test "if every reading of start is held up, that's mended before the first sample" {
+  (tolerance_ppm, drift_ppm) = each((50, 20), (30_000, 30_000), (30_000, -30_000))
+  stalls = at_call(4, each_stall(50 * ms), count: 4)
+  var rig = Rig(Settings { ..settings, tolerance_ppm }, Options { drift_ppm }, stalls)
+  rig.set_rate(:accelerometer, :hz_100)
+  for _ in 0..3 { rig.wake() }
+  expect rig.has_no_gaps() and rig.worst_error() <= usual_error
+}
+
+test "if every reading of a wakeup is held up, the next wakeup mends it" {
+  var rig = Rig(settings, Options { drift_ppm: each(-30_000, 20_000, 30_000) })
+  rig.set_rate(:accelerometer, :hz_100)
+  rig.device.plan(at_call(1, each_stall(50 * ms), count: 4))
+  for _ in 0..2 { rig.wake() }
+  expect rig.worst_error() <= 50 * ms + usual_error
+
+  rig.forget_errors()
+  for _ in 0..3 { rig.wake() }
+  expect rig.has_no_gaps() and rig.worst_error() <= usual_error
+}

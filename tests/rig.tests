@@ -118,3 +118,7 @@ pub fn Rig.has_no_gaps(self) -> Bool {
 }
 
 pub fn Rig.worst_error(self) -> Int { @audits.map(audit => audit.worst_error).max() else 0 }
+
+pub fn Rig.forget_errors(edit self) {
+  for edit audit in @audits { audit.worst_error = 0 }
+}

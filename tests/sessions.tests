@@ -3,7 +3,7 @@
 import ../chip { Rate, Sensor }
 import ../sampleclock { Settings }
 import ../simulator { Mishap, Options }
-import ./rig { Rig, ms, usual_error }
+import ./rig { Rig, at_call, ms, usual_error }
 
 type Drift = Int where -30_000 <= it <= 30_000
 type Capacity = Int where 8 <= it <= 100
@@ -17,6 +17,7 @@ type Step =
   | read(Sensor)
   | set_rate(Sensor, Rate)
   | plan([Hitch; 8])
+  | hold_up_readings(millis: u8, is_after: Bool)
   | set_drift(Drift)
   | brown_out
 
@@ -30,46 +31,123 @@ fn Hitch.mishap(self) -> Mishap {
   }
 }
 
+fn Step.mishaps(self) -> List<Mishap> {
+  match self {
+    :plan(hitches) => hitches.map(hitch => hitch.mishap())
+    :hold_up_readings(millis, is_after) => {
+      hitch: Hitch = if is_after { :stall_after(millis) } else { :stall_before(millis) }
+      at_call(1, hitch.mishap(), count: 4)
+    }
+    else => []
+  }
+}
+
 fn Rig.perform(edit self, step: Step) {
   match step {
     :sleep(millis) => @device.sleep(millis * ms)
     :drain => @drain()
     :read(sensor) => @read(sensor)
     :set_rate(sensor, rate) => @set_rate(sensor, rate)
-    :plan(hitches) => @device.plan(hitches.map(hitch => hitch.mishap()))
+    :plan(_) | :hold_up_readings(_, _) => @device.plan(step.mishaps())
     :set_drift(drift_ppm) => @device.set_drift(drift_ppm)
     :brown_out => @device.brown_out()
   }
 }
 
-test "whatever happens, each sample is delivered in order or is in a gap" (
+// The two things that can excuse more than the usual error. Other stalls, bus faults and resets
+// excuse nothing.
+type Excuses {
+  // The longest stall that can have held up all four readings of a drain.
+  held_up: Int = 0,
+
+  // A change of drift is averaged over the time from one drain's start to the next one's end.
+  least_drift: Int,
+  most_drift: Int,
+  last_drain: Int = 0,
+  averaging: Int = 0,
+}
+
+fn Excuses.note_plan(edit self, mishaps: [Mishap]) {
+  stalls = mishaps.map(mishap => match mishap {
+    :stall_before(time) | :stall_after(time) => time
+    else => 0
+  })
+
+  for end in 4..=stalls.size { @held_up = max(@held_up, stalls[end - 4..end].min() else 0) }
+}
+
+fn Excuses.note_drift(edit self, drift_ppm: Int, now: Int) {
+  @least_drift = min(@least_drift, drift_ppm)
+  @most_drift = max(@most_drift, drift_ppm)
+  @averaging = max(@averaging, (now - @last_drain) * (@most_drift - @least_drift) / 2_000_000)
+}
+
+// What's left of an error once it's mended: the default `reading_limit`, `clock_step` and 59 us.
+const slack = 340_000
+
+test "whatever happens, each sample is delivered in order and on time, or is in a gap" (
   queue_capacity: Capacity,
   ring_capacity: Capacity,
   first_counter: u32,
   drift_ppm: Drift,
+  record_us: u8,
+  start_stalls: List<u8>,
   steps: List<Step>,
 ) {
   settings = Settings { queue_capacity, ring_capacity, worst_delay: 10ms }
-  var rig = Rig(settings, Options { first_counter, drift_ppm })
+  stalls = start_stalls.map(millis => Hitch.stall_after(millis).mishap())
+  var rig =
+    Rig(settings, Options { first_counter, drift_ppm, record_time: Int(record_us) * 1_000 }, stalls)
+  var excuses = Excuses { least_drift: drift_ppm, most_drift: drift_ppm }
+  excuses.note_plan(stalls)
+  rig.device.plan([])
   rig.set_rate(:gyroscope, :hz_100)
-  var is_clock_disturbed = false, has_met_trouble = false
+
+  var has_met_trouble = false, drift = drift_ppm
   for step in steps {
-    is_clock_disturbed |= step is :plan(_) | :set_drift(_) | :brown_out
     has_met_trouble |= step is :plan(_) | :brown_out
-    rig.perform(step) catch problem { expect problem == :no_room or has_met_trouble }
+    excuses.note_plan(step.mishaps())
+    if step is :set_drift(next) { drift = next }
+    began = rig.device.time
+    var has_drained = step is :drain | :set_rate(_, _)
+    rig.perform(step) catch problem {
+      expect problem == :no_room or has_met_trouble
+      has_drained = false
+    }
+
+    excuses.note_drift(drift, rig.device.time)
+    if has_drained { excuses.last_drain = began }
   }
 
   // Once the trouble has passed, the reader recovers, with at most one more report. That needn't be
   // on the first drain, since a reset that barely moves the counter can pass for drift at first.
   rig.device.plan([])
   rig.device.sleep(2_000 * ms)
+  var reports = 0
   rig.finish() catch :clock_lost {
-    expect has_met_trouble
+    reports += 1
     rig.finish()
   }
 
-  expect is_clock_disturbed or rig.worst_error() <= usual_error
+  excuses.note_drift(drift, rig.device.time)
+  excused = excuses.held_up + excuses.averaging
+  expect rig.worst_error() <= usual_error + excused
   expect has_met_trouble or Sensor.all.all(sensor => rig.audit(sensor).uncounted_gaps == 0)
+
+  // Whatever was excused has been mended by now.
+  rig.forget_errors()
+  rig.sample_again() catch :clock_lost {
+    reports += 1
+    rig.sample_again()
+  }
+
+  expect rig.worst_error() <= usual_error + min(excused, slack)
+  expect reports <= Int(has_met_trouble)
+}
+
+fn Rig.sample_again(edit self) {
+  @set_rate(:gyroscope, :hz_100)
+  for _ in 0..2 { @wake() }
 }
 
 type Turn = wake(Share) | change_when_woken(Share, Sensor, Rate) | change(Sensor, Rate)

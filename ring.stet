@@ -18,6 +18,11 @@ pub type Gap = lost(Int) | uncounted
 // A batch of samples is never empty, and has no gap inside it.
 pub type Batch = samples([Sample]) | gap(Gap)
 
+// What became of the sample with some number. One `uncounted` stands for a whole uncounted gap.
+pub spec type Fate = stored(time: Int, value: Value) | lost | uncounted
+
+pub spec fn all_lost(count: Int) -> [Fate] { range_list(0, count).map(_ => Fate.lost) }
+
 // A gap isn't stored. It's a jump in the samples' numbers, so dropping a sample makes one.
 pub type Ring {
   slots: List<Sample>,
@@ -26,7 +31,7 @@ pub type Ring {
   pub readonly next_number: Int = 0,
 
   // The application has been given a sample or a gap for each number below this.
-  reported: Int = 0,
+  pub readonly reported: Int = 0,
 
   // The number just after the latest uncounted gap. No gap before it is given a count.
   counted_from: Int = 0,
@@ -34,6 +39,9 @@ pub type Ring {
 
   // The time of the last sample that the application has read.
   pub readonly read_until: ProofOnly<Int> = proof_only(Int.min_value()),
+
+  // The fate of every number so far.
+  pub readonly log: ProofOnly<List<Fate>> = proof_only([]),
 } where oldest < slots.size and size <= slots.size
   claim @read_until <= @newest_time and 0 <= @reported <= @next_number
 
@@ -46,9 +54,71 @@ pub type Ring {
     @at(i).time < @at(j).time and @at(j).number - @at(i).number >= j - i
   }
 
+  claim @log.size == @next_number and @counted_from <= @next_number
+
+  // The ring holds what the log says was stored, from its oldest sample on. It only drops an unread
+  // sample if it's full.
+  claim every i in 0..@size { @fate(@at(i).number) == :stored(@at(i).time, @at(i).value) }
+  claim every i in 0..@size { @is_missing(@at(i).number + 1, @number_at(i + 1)) }
+  claim @size == @slots.size or @is_missing(@reported, @number_at(0))
+
+  claim every n in @counted_from..@next_number { @fate(n) != :uncounted }
+  claim @counted_from == 0 or @fate(@counted_from - 1) == :uncounted
+
 // The sample that's `i` places after the oldest.
 pub spec fn Ring.at(self, i: Int) -> Sample {
   @slots[if @oldest + i < @slots.size { @oldest + i } else { @oldest + i - @slots.size }]
+}
+
+spec fn Ring.number_at(self, i: Int) -> Int {
+  if 0 <= i < @size { @at(i).number } else { @next_number }
+}
+
+spec fn Ring.fate(self, number: Int) -> Fate {
+  if 0 <= number < @log.size { @log[number] } else { :lost }
+}
+
+spec fn Ring.is_missing(self, from: Int, to: Int) -> Bool {
+  every n in from..to { @fate(n) is not :stored(_, _) }
+}
+
+// Whether an unread sample is there to be read: it was stored, and newer ones haven't filled the
+// ring.
+spec fn Ring.is_kept(self, number: Int) -> Bool {
+  @fate(number) is :stored(_, _) and not (@size == @slots.size and number < @number_at(0))
+}
+
+// The first number from `from` on whose sample is kept, or else the end of the log.
+spec fn Ring.gap_end(self, from: Int) -> Int {
+  decreases @log.size - from
+  claim from <= result <= max(from, @log.size) and (result >= @log.size or @is_kept(result))
+  claim every n in from..result { not @is_kept(n) }
+
+  if from >= @log.size or @is_kept(from) { from } else { @gap_end(from + 1) }
+}
+
+// The number just after a batch that starts at the number `from`.
+pub spec fn Ring.end_of(self, batch: Batch, from: Int) -> Int {
+  if batch is :samples(samples) { from + samples.size } else { @gap_end(from) }
+}
+
+// Whether a batch is a true account of the log, starting at the number `from`.
+pub spec fn Ring.is_told_by(self, batch: Batch, from: Int) -> Bool {
+  to = @end_of(batch, from)
+  from < to <= @log.size and match batch {
+    :samples(samples) => every i, sample in samples {
+      sample.number == from + i and @fate(from + i) == :stored(sample.time, sample.value)
+    }
+    :gap(:lost(count)) => count == to - from and every n in from..to { @fate(n) != :uncounted }
+    :gap(:uncounted) => any n in from..@log.size { @fate(n) == :uncounted }
+  }
+}
+
+// Whether this is `earlier`, with nothing done to it but reading.
+pub spec fn Ring.is_read_from(self, earlier: Ring) -> Bool {
+  @log == earlier.log
+    and @reported >= earlier.reported
+    and every n in @reported..@log.size { @is_kept(n) == earlier.is_kept(n) }
 }
 
 spec fn Ring.has_samples_of(self, other: Ring) -> Bool {
@@ -58,6 +128,7 @@ spec fn Ring.has_samples_of(self, other: Ring) -> Bool {
 pub fn Ring.new(capacity: Size) -> Ring {
   require capacity > 0
   claim result.newest_time == Int.min_value()
+  claim result.log == [] and result.slots.size == capacity
 
   blank = Sample { number: 0, time: 0, value: Value { x: 0, y: 0, z: 0 } }
   Ring { slots: List.filled(capacity, blank) }
@@ -70,25 +141,31 @@ pub fn Ring.push(edit self, time: Int, value: Value) {
   claim @size == min(old @size + 1, @slots.size)
   claim @at(@size - 1) == Sample { number: old @next_number, time, value }
   claim every i in 0..@size - 1 { @at(i) == (old self).at(i + old @size + 1 - @size) }
+  claim @log == old @log + [:stored(time, value)] and @reported == old @reported
 
   @slots[wrapped(@oldest + @size, @slots.size)] = Sample { number: @next_number, time, value }
   if @size < @slots.size { @size += 1 } else { @oldest = wrapped(@oldest + 1, @slots.size) }
   @next_number += 1
   @newest_time = time
+  @log = proof_only(@log + [:stored(time, value)])
 }
 
 // Records that samples were lost after the newest one.
 pub fn Ring.skip(edit self, count: Size) {
   claim @next_number == old @next_number + count and @has_samples_of(old self)
+  claim @log == old @log + all_lost(count) and @reported == old @reported
 
   @next_number += count
+  @log = proof_only(@log + all_lost(count))
 }
 
 pub fn Ring.skip_uncounted(edit self) {
   claim @next_number == old @next_number + 1 and @has_samples_of(old self)
+  claim @log == old @log + [:uncounted] and @reported == old @reported
 
   @next_number += 1
   @counted_from = @next_number
+  @log = proof_only(@log + [:uncounted])
 }
 
 // Returns what comes next. Samples are lent from the ring's own memory.
@@ -108,6 +185,8 @@ pub fn Ring.peek(self) -> Batch? {
     count > 0 and @reported + count == @oldest_number()
   }
 
+  claim if result is some(batch) { @is_told_by(batch, @reported) }
+
   missing = @oldest_number() - @reported
   if missing > 0 {
     return :gap(if @reported < @counted_from { :uncounted } else { :lost(missing) })
@@ -119,6 +198,8 @@ pub fn Ring.peek(self) -> Batch? {
 // Removes what `peek` returns.
 pub fn Ring.release(edit self) {
   claim @newest_time == old @newest_time
+  claim @is_read_from(old self)
+  claim if (old self).peek() is some(batch) { @reported == (old self).end_of(batch, old @reported) }
 
   claim if (old self).peek() is some(:samples(batch)) {
     @read_until == batch[batch.size - 1].time

@@ -80,6 +80,8 @@ pub unique type Reader {
 }
   claim every method { @settings == old @settings }
 
+internal spec fn Reader.ring(self, sensor: Sensor) -> ring.Ring { @timeline.ring(sensor) }
+
 // Turns every sensor off, and discards what the chip had queued. This is the only call that
 // allocates.
 pub fn Reader.start(settings: Settings) -> Reader fails Problem uses Chip {
@@ -208,6 +210,13 @@ pub fn Reader.rate(self, sensor: Sensor) -> Rate { @timeline.rates[Int(sensor)] 
 // Gives `visit` each batch and gap that's waiting for a sensor, oldest first, and removes them. The
 // samples aren't copied. If `visit` fails, that batch stays for the next call.
 pub fn Reader.read<E>(edit self, sensor: Sensor, visit: fn(Batch) fails E) fails E {
+  // proved.stet says what `visit` is given.
+  claim @ring(sensor).is_read_from((old self).ring(sensor))
+  claim if succeeds { @ring(sensor).reported == @ring(sensor).log.size }
+  claim every other: Sensor {
+    other == sensor or identical(@ring(other), (old self).ring(other))
+  }
+
   while @timeline.peek(sensor) is some(batch) {
     visit(batch)
     @timeline.release(sensor)

@@ -25,6 +25,8 @@ pub fn Timeline.new(start: Point, ring_capacity: Size) -> Timeline {
   Timeline { last_mark: start, rates: chip.all_off, rings }
 }
 
+pub spec fn Timeline.ring(self, sensor: Sensor) -> Ring { @rings[Int(sensor)] }
+
 pub fn Timeline.peek(self, sensor: Sensor) -> Batch? { @rings[Int(sensor)].peek() }
 
 pub fn Timeline.release(edit self, sensor: Sensor) { @rings[Int(sensor)].release() }

@@ -7,6 +7,7 @@ pub module
 
 import ./chip { BusFault, Chip, Rate, Rates, Sensor }
 import ./drift { Reading, Tracker }
+import ./layout
 import ./records { Mark }
 import ./ring
 import ./timeline { Timeline }
@@ -269,7 +270,7 @@ fn Settings.slack(self) -> Size { @prompt_width() + drift.tick_limit }
 data Fetched { size: Size, closing: Mark, started: Int, reading: Reading }
 
 spec fn Fetched.describes(self, buffer: [u8]) -> Bool {
-  @size <= buffer.size and records.ends_with(buffer[..@size], @size, @closing)
+  @size <= buffer.size and layout.mark(buffer[..@size], @size - 7) == @closing
 }
 
 // The queue is read first, since it's filling. The counter is read by a short call of its own,

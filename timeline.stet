@@ -6,7 +6,8 @@
 
 import ./chip { Period, Rate, Rates, Sensor, record_size }
 import ./drift { Line, Pace, Point, Tracker }
-import ./records { Mark, Run }
+import ./layout
+import ./records { Run }
 import ./ring { Batch, Ring }
 
 pub type Timeline {
@@ -44,17 +45,14 @@ pub fn Timeline.restart(edit self, start: Point, rates: Rates) {
 // which case the next burst will show the rest as a gap.
 pub fn Timeline.unpack(edit self, burst: [u8], tracker: Tracker, pace: Pace) -> Bool {
   claim never allocates
-  claim every mark: Mark {
-    if result and records.ends_with(burst, burst.size, mark) { @rates == mark.rates }
-  }
+  claim if result and layout.mark(burst, burst.size - 7) is some(mark) { @rates == mark.rates }
 
   // One line dates the whole burst, so that not even the rounding depends on which marks survived.
   line = Line { origin: @last_mark, pace }
   var at = 0
   while at < burst.size {
-    invariant every mark: Mark {
-      if records.ends_with(burst, at, mark) { @rates == mark.rates }
-    }
+    invariant at <= burst.size
+    invariant if layout.mark(burst, at - 7) is some(mark) { @rates == mark.rates }
 
     run = records.first_run(burst[at..]) else return false
     end = tracker.tick_of(run.mark.counter)

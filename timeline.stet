@@ -7,6 +7,7 @@
 import ./chip { Period, Rate, Rates, Sensor, record_size }
 import ./drift { Line, Pace, Point, Tracker }
 import ./layout
+import ./ledger { Dating, Ledger, Outcome }
 import ./records { Run }
 import ./ring { Batch, Ring }
 
@@ -28,6 +29,14 @@ pub fn Timeline.new(start: Point, ring_capacity: Size) -> Timeline {
 
 pub spec fn Timeline.ring(self, sensor: Sensor) -> Ring { @rings[Int(sensor)] }
 
+pub spec fn Timeline.ledger(self) -> Ledger {
+  Ledger {
+    tick: @last_mark.tick,
+    rates: @rates,
+    logs: [@rings[0].log, @rings[1].log, @rings[2].log],
+  }
+}
+
 pub fn Timeline.peek(self, sensor: Sensor) -> Batch? { @rings[Int(sensor)].peek() }
 
 pub fn Timeline.release(edit self, sensor: Sensor) { @rings[Int(sensor)].release() }
@@ -45,6 +54,11 @@ pub fn Timeline.restart(edit self, start: Point, rates: Rates) {
 // which case the next burst will show the rest as a gap.
 pub fn Timeline.unpack(edit self, burst: [u8], tracker: Tracker, pace: Pace) -> Bool {
   claim never allocates
+
+  spec dating = Dating { last_tick: tracker.tick, line: Line { origin: old @last_mark, pace } }
+  spec outcome = (old self).ledger().with_burst(burst, dating, true)
+  claim @ledger() == outcome.ledger and result == outcome.is_whole
+  claim @last_mark.time == dating.line.exact_time_at(@last_mark.tick)
   claim if result and layout.mark(burst, burst.size - 7) is some(mark) { @rates == mark.rates }
 
   // One line dates the whole burst, so that not even the rounding depends on which marks survived.
@@ -52,12 +66,13 @@ pub fn Timeline.unpack(edit self, burst: [u8], tracker: Tracker, pace: Pace) -> 
   var at = 0
   while at < burst.size {
     invariant at <= burst.size
+    invariant @ledger().with_burst(burst[at..], dating, at == 0) == outcome
     invariant if layout.mark(burst, at - 7) is some(mark) { @rates == mark.rates }
 
     run = records.first_run(burst[at..]) else return false
     end = tracker.tick_of(run.mark.counter)
     if not @could_follow(run, end, is_first: at == 0) { return false }
-    @add_run(burst[at..at + run.size], run, end, line)
+    @add_run(burst[at..], run, end, line)
     at += run.size
   }
 
@@ -68,6 +83,11 @@ pub fn Timeline.unpack(edit self, burst: [u8], tracker: Tracker, pace: Pace) -> 
 // missing from the first run of a burst.
 fn Timeline.could_follow(self, run: Run, end: Int, is_first: Bool) -> Bool {
   claim if result { @has_room_for(run, end) }
+  claim every bytes: List<u8> {
+    if run.begins(bytes) {
+      result == @ledger().could_continue(bytes, run.mark.rates, end, is_first)
+    }
+  }
 
   if end < @last_mark.tick { return false }
   for index, rate in run.mark.rates {
@@ -95,20 +115,26 @@ fn missed_change(before: Rate, after: Rate, start: Int, end: Int) -> Bool {
 
 // The number of samples that are taken after the tick `start`, up to and including `end`.
 fn samples_due(rate: Rate, start: Int, end: Int) -> Int {
+  claim if start <= end { result == ledger.sampled_ticks(rate, start, end).size } by {
+    ledger.sampled_ticks_are_periodic(rate, start, end)
+  }
+
   period = rate.period() else return 0
   end.floor_div(period) - start.floor_div(period)
 }
 
 fn Timeline.add_run(edit self, bytes: [u8], run: Run, end: Int, line: Line) {
   proved require @has_room_for(run, end) and @last_mark.time == line.exact_time_at(@last_mark.tick)
-  claim @last_mark.time == line.exact_time_at(@last_mark.tick) and @rates == run.mark.rates
+  proved require run.begins(bytes)
+  claim @last_mark.time == line.exact_time_at(@last_mark.tick)
+  claim @ledger() == (old self).ledger().continued(bytes, run.mark.rates, end, line)
 
   start = @last_mark.tick
   end_time = line.time_at(end)
   for index in 0..3 {
     rate = run.mark.rates[index]
     series = Series {
-      tag: Sensor.all[index].tag,
+      sensor: Sensor.all[index],
       rate,
       start,
       end,
@@ -125,9 +151,15 @@ fn Timeline.add_run(edit self, bytes: [u8], run: Run, end: Int, line: Line) {
 
 // One sensor's part of a run: the last `count` samples of those after the tick `start`, up to
 // `end`.
-data Series { tag: u8, rate: Rate, start: Int, end: Int, count: Size, is_rate_steady: Bool }
+data Series { sensor: Sensor, rate: Rate, start: Int, end: Int, count: Size, is_rate_steady: Bool }
 
 fn add_series(edit ring: Ring, bytes: [u8], series: Series, line: Line) {
+  spec ticks = ledger.sampled_ticks(series.rate, series.start, series.end)
+  spec values = layout.values(bytes, 0, series.sensor)
+  spec fates = ledger.fates(ticks, values, series.is_rate_steady, line)
+  proved require series.count == values.size
+  claim ring.log == old ring.log + fates
+
   spec due = samples_due(series.rate, series.start, series.end)
   proved require series.start <= series.end and series.count <= due
   proved require ring.newest_time <= line.exact_time_at(series.start)
@@ -154,8 +186,12 @@ fn add_series(edit ring: Ring, bytes: [u8], series: Series, line: Line) {
 
   spec first_number = ring.next_number
   spec before = ring.newest_time
+  proof ledger.sampled_ticks_are_periodic(series.rate, series.start, series.end)
+  tag = series.sensor.tag
   var at = 0
   for n in 0..series.count {
+    invariant layout.values(bytes, at, series.sensor) == values[n..]
+    invariant ring.log == old ring.log + fates[..fates.size - series.count + n]
     invariant ring.next_number == first_number + n
     invariant ring.newest_time
       == if n == 0 { before } else { line.exact_time_at((first + n - 1) * period) }
@@ -164,7 +200,12 @@ fn add_series(edit ring: Ring, bytes: [u8], series: Series, line: Line) {
     }
 
     proof drift.later_tick_is_later(line, (first + n - 1) * period, (first + n) * period)
-    while bytes[at] != series.tag { at += record_size }
+    while bytes[at] != tag {
+      invariant layout.values(bytes, at, series.sensor) == values[n..]
+
+      at += record_size
+    }
+
     ring.push(line.time_at((first + n) * period), records.value_at(bytes, at))
     at += record_size
   }

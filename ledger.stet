@@ -1,0 +1,134 @@
+// What a burst says about each sensor's samples. Only claims use this. It lists the ticks that were
+// sampled one by one, and shares no code with timeline.stet, which is proved to agree with it.
+
+import ./chip { Rate, Rates, Sensor, Value }
+import ./drift { Line }
+import ./layout
+import ./ring { Fate }
+
+// The last mark's tick and rates, and the fate of each sensor's samples up to it.
+pub spec data Ledger { tick: Int, rates: Rates, logs: List<List<Fate>> } where logs.size == 3
+
+// The last tick whose samples may be in the burst, and the line that dates them.
+pub spec data Dating { last_tick: Int, line: Line }
+
+pub spec data Outcome { ledger: Ledger, is_whole: Bool }
+
+// Enters a burst's runs, up to the first that the chip couldn't have written.
+pub spec fn Ledger.with_burst(self, bytes: [u8], dating: Dating, is_first: Bool) -> Outcome {
+  decreases bytes.size
+
+  next = @with_run(bytes, dating, is_first)
+    else return Outcome { ledger: self, is_whole: bytes.size == 0 }
+  next.with_burst(bytes[layout.samples_end(bytes, 0) + 7..], dating, false)
+}
+
+// Enters the samples up to the first mark. Overflow can only have taken some from a burst's first
+// run.
+pub spec fn Ledger.with_run(self, bytes: [u8], dating: Dating, is_first: Bool) -> Ledger? {
+  mark = try layout.mark(bytes, layout.samples_end(bytes, 0))
+  end = dating.last_tick - (dating.last_tick - mark.counter).floor_mod(1 << 32)
+  if not @could_continue(bytes, mark.rates, end, is_first) { return none }
+  @continued(bytes, mark.rates, end, dating.line)
+}
+
+pub spec fn Ledger.could_continue(
+  self,
+  bytes: [u8],
+  rates: Rates,
+  end: Int,
+  may_have_lost: Bool,
+) -> Bool {
+  @tick <= end and every i in 0..3 {
+    taken = sampled_ticks(rates[i], @tick, end).size
+    present = layout.values(bytes, 0, Sensor.all[i]).size
+    if may_have_lost { present <= taken } else { present == taken and @is_steady(i, rates, end) }
+  }
+}
+
+pub spec fn Ledger.continued(self, bytes: [u8], rates: Rates, end: Int, line: Line) -> Ledger {
+  logs = [
+    @continued_log(:accelerometer, bytes, rates, end, line),
+    @continued_log(:gyroscope, bytes, rates, end, line),
+    @continued_log(:magnetometer, bytes, rates, end, line),
+  ]
+
+  Ledger { tick: end, rates, logs }
+}
+
+pub spec fn Ledger.continued_log(
+  self,
+  sensor: Sensor,
+  bytes: [u8],
+  rates: Rates,
+  end: Int,
+  line: Line,
+) -> [Fate] {
+  i = Int(sensor)
+  ticks = sampled_ticks(rates[i], @tick, end)
+  @logs[i] + fates(ticks, layout.values(bytes, 0, sensor), @is_steady(i, rates, end), line)
+}
+
+// Whether a sensor is known to have kept one rate on all the ticks up to `end`.
+spec fn Ledger.is_steady(self, i: Int, rates: Rates, end: Int) -> Bool {
+  require 0 <= i < 3
+
+  rates[i] == @rates[i] or end == @tick
+}
+
+// The values belong to the last of the ticks, and each gets its own tick's time. The rest are a
+// gap.
+pub spec fn fates(ticks: [Int], values: [Value], is_counted: Bool, line: Line) -> [Fate] {
+  lost = ticks.size - values.size
+  if lost < 0 { return [] }
+  gap: [Fate] = if is_counted { ring.all_lost(lost) } else { [:uncounted] }
+  gap + range_list(0, values.size)
+    .map(n => Fate.stored(line.exact_time_at(ticks[lost + n]), values[n]))
+}
+
+// The ticks on which a sensor takes a sample, after `start` and up to and including `end`.
+pub spec fn sampled_ticks(rate: Rate, start: Int, end: Int) -> [Int] {
+  decreases end - start
+
+  if end <= start { return [] }
+  earlier = sampled_ticks(rate, start, end - 1)
+  if spacing(rate) is some(ticks) and end.floor_mod(ticks) == 0 { earlier + [end] } else { earlier }
+}
+
+// 25,600 ticks a second, divided by the rate.
+spec fn spacing(rate: Rate) -> chip.Period? {
+  match rate {
+    :off => none
+    :hz_0_78 => 32_768
+    :hz_1_56 => 16_384
+    :hz_3_13 => 8_192
+    :hz_6_25 => 4_096
+    :hz_12_5 => 2_048
+    :hz_25 => 1_024
+    :hz_50 => 512
+    :hz_100 => 256
+    :hz_200 => 128
+    :hz_400 => 64
+    :hz_800 => 32
+    :hz_1600 => 16
+    :hz_3200 => 8
+    :hz_6400 => 4
+    :hz_12800 => 2
+  }
+}
+
+pub proof fn sampled_ticks_are_periodic(rate: Rate, start: Int, end: Int) {
+  require start <= end
+  decreases end - start
+
+  spec ticks = sampled_ticks(rate, start, end)
+  claim if rate.period() is some(period) {
+    ticks.size == end.floor_div(period) - start.floor_div(period)
+      and every n in 0..ticks.size { ticks[n] == (start.floor_div(period) + 1 + n) * period }
+  } else {
+    ticks.size == 0
+  }
+
+  prove rate.period() == spacing(rate)
+  if start < end { sampled_ticks_are_periodic(rate, start, end - 1) }
+}

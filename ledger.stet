@@ -23,6 +23,11 @@ pub spec fn Ledger.with_burst(self, bytes: [u8], dating: Dating, is_first: Bool)
   next.with_burst(bytes[layout.samples_end(bytes, 0) + 7..], dating, false)
 }
 
+// Goes on from an unrelated tick, after a gap of unknown length.
+pub spec fn Ledger.restarted(self, tick: Int, rates: Rates) -> Ledger {
+  Ledger { tick, rates, logs: @logs.map(log => log + [Fate.uncounted]) }
+}
+
 // Enters the samples up to the first mark. Overflow can only have taken some from a burst's first
 // run.
 pub spec fn Ledger.with_run(self, bytes: [u8], dating: Dating, is_first: Bool) -> Ledger? {

@@ -8,6 +8,7 @@ pub module
 import ./chip { BusFault, Chip, Rate, Rates, Sensor }
 import ./drift { Reading, Tracker }
 import ./layout
+import ./ledger { Dating, Outcome }
 import ./records { Mark }
 import ./ring
 import ./timeline { Timeline }
@@ -81,6 +82,15 @@ pub unique type Reader {
 }
   claim every method { @settings == old @settings }
 
+  // No call changes a sample's fate once it's logged, and only `read` uses any up.
+  claim every method {
+    every sensor: Sensor { (old self).ring(sensor).log.is_prefix_of(@ring(sensor).log) }
+  }
+
+  claim every method except [read] {
+    every sensor: Sensor { @ring(sensor).reported == (old self).ring(sensor).reported }
+  }
+
 internal spec fn Reader.ring(self, sensor: Sensor) -> ring.Ring { @timeline.ring(sensor) }
 
 // Turns every sensor off, and discards what the chip had queued. This is the only call that
@@ -96,6 +106,10 @@ pub fn Reader.start(settings: Settings) -> Reader fails Problem uses Chip {
 
   claim if succeeds {
     last Chip.set_wakeup_level returned _ and result.settings == settings
+  }
+
+  claim if succeeds {
+    every sensor: Sensor { result.ring(sensor).log == [] }
   }
 
   claim (fails :no_room) == not budget.is_safe(1, chip.all_off)
@@ -131,6 +145,23 @@ pub fn Reader.drain(edit self) fails Problem uses Chip {
       and @settings.budget().is_best(level, @requested)
   }
 
+  // It reads the queue once, and logs just what those bytes say. A failure may leave some or all of
+  // them out, for the next drain to count as lost, or leave an uncounted gap.
+  claim Chip.read_queue.calls.size == 1
+  claim if succeeds {
+    any Chip.read_queue(burst) returned size {
+      0 <= size <= burst.size and @has_entered(burst[..size], old self, is_whole: true)
+    }
+  }
+
+  claim if fails {
+    @has_entered_nothing(old self)
+      or any Chip.read_queue(burst) returned size {
+        0 <= size <= burst.size
+          and @has_entered(burst[..size], old self, is_whole: not fails :garbled)
+      }
+  }
+
   fetched = fetch(edit @buffer, @settings)
   level = @settings.budget().level_for(fetched.closing.rates) else fail :garbled
   @take_in(fetched) catch :clock_lost {
@@ -141,6 +172,21 @@ pub fn Reader.drain(edit self) fails Problem uses Chip {
   send_level(level)
 }
 
+// Whether this is `earlier` with a burst entered, on a line that goes on from its last mark.
+spec fn Reader.has_entered(self, burst: [u8], earlier: Reader, is_whole: Bool) -> Bool {
+  line = @timeline.line else return false
+  dating = Dating { last_tick: @tracker.tick, line }
+  line.origin == earlier.timeline.last_mark
+    and earlier.timeline.ledger().with_burst(burst, dating, true)
+      == Outcome { ledger: @timeline.ledger(), is_whole }
+}
+
+spec fn Reader.has_entered_nothing(self, earlier: Reader) -> Bool {
+  was = earlier.timeline.ledger()
+  now = @timeline.ledger()
+  now == was or now == was.restarted(now.tick, now.rates)
+}
+
 // Dates the burst that's in the buffer, and puts its samples in the rings.
 fn Reader.take_in(edit self, fetched: Fetched) fails Problem {
   proved require fetched.describes(@buffer)
@@ -149,6 +195,11 @@ fn Reader.take_in(edit self, fetched: Fetched) fails Problem {
       and @requested == @timeline.rates
       and (@requested == old @requested or @requested == old @timeline.rates)
   }
+
+  spec burst = (old @buffer)[..fetched.size]
+  claim @has_entered(burst, old self, is_whole: succeeds)
+    or (fails and @has_entered_nothing(old self))
+  claim if fails :clock_lost { @has_entered_nothing(old self) } else { succeeds or fails :garbled }
 
   Fetched { size, closing, reading, started } = fetched
   if not @tracker.could_precede(closing.counter, started, reading) { fail :garbled }
@@ -181,6 +232,13 @@ pub fn Reader.set_rate(edit self, sensor: Sensor, rate: Rate) fails Problem uses
         after Chip.set_wakeup_level(_) returned _ { Chip.read_queue returned _ }
       }
   }
+
+  // Each burst that it reads is taken in, as a drain's is.
+  claim if succeeds {
+    Chip.read_queue.calls.size == Reader.take_in.calls.size and Reader.take_in never failed
+  }
+
+  claim never uses Timeline.unpack except [Reader.take_in]
 
   // Starting from a drain means that no earlier change is still unread, which Timeline relies on.
   @drain()
@@ -277,6 +335,10 @@ spec fn Fetched.describes(self, buffer: [u8]) -> Bool {
 // which gives a narrow window, and is later than every sample.
 fn fetch(edit buffer: [u8], settings: Settings) -> Fetched fails Problem {
   claim if succeeds { result.describes(buffer) }
+  claim Chip.read_queue.calls.size == 1
+  claim if succeeds {
+    any Chip.read_queue(burst) returned size { burst == buffer and size == result.size }
+  }
 
   started = Chip.now()
   size = Chip.read_queue(edit buffer) catch BusFault(_) { fail :bus_fault }

@@ -16,12 +16,19 @@ pub type Timeline {
   pub readonly last_mark: Point,
   pub readonly rates: Rates,
   rings: [Ring; 3],
+
+  // The line that dated the last burst.
+  pub readonly line: ProofOnly<Line?> = proof_only(none),
 }
   // So the samples after the mark are later than all those before it.
   claim every i in 0..3 { @rings[i].newest_time <= @last_mark.time }
+  claim every method except [release] {
+    every i in 0..3 { @rings[i].reported == (old @rings)[i].reported }
+  }
 
 pub fn Timeline.new(start: Point, ring_capacity: Size) -> Timeline {
   require ring_capacity > 0
+  claim result.ledger() == Ledger { tick: start.tick, rates: chip.all_off, logs: [[], [], []] }
 
   rings = [Ring(ring_capacity), Ring(ring_capacity), Ring(ring_capacity)]
   Timeline { last_mark: start, rates: chip.all_off, rings }
@@ -44,6 +51,7 @@ pub fn Timeline.release(edit self, sensor: Sensor) { @rings[Int(sensor)].release
 // Goes on from a mark whose tick has no known relation to the earlier ones.
 pub fn Timeline.restart(edit self, start: Point, rates: Rates) {
   proved require start.time >= @last_mark.time
+  claim @ledger() == (old self).ledger().restarted(start.tick, rates)
 
   for edit ring in @rings { ring.skip_uncounted() }
   @last_mark = start
@@ -58,11 +66,12 @@ pub fn Timeline.unpack(edit self, burst: [u8], tracker: Tracker, pace: Pace) -> 
   spec dating = Dating { last_tick: tracker.tick, line: Line { origin: old @last_mark, pace } }
   spec outcome = (old self).ledger().with_burst(burst, dating, true)
   claim @ledger() == outcome.ledger and result == outcome.is_whole
-  claim @last_mark.time == dating.line.exact_time_at(@last_mark.tick)
+  claim @line == dating.line and @last_mark.time == dating.line.exact_time_at(@last_mark.tick)
   claim if result and layout.mark(burst, burst.size - 7) is some(mark) { @rates == mark.rates }
 
   // One line dates the whole burst, so that not even the rounding depends on which marks survived.
   line = Line { origin: @last_mark, pace }
+  @line = proof_only(line)
   var at = 0
   while at < burst.size {
     invariant at <= burst.size

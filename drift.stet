@@ -6,6 +6,7 @@
 //
 // Ticks here are the counter's without its wrapping, and times are in nanoseconds.
 
+import ./accuracy
 import ./chip
 import ./wakeup { Tolerance }
 
@@ -63,7 +64,34 @@ pub type Tracker {
   latest: Int,
 } where shortest <= learned <= longest
 
+// Whether the tracker allows every pace that's within the tolerance.
+pub spec fn Tracker.covers(self, tolerance_ppm: Tolerance) -> Bool {
+  every pace: Pace {
+    if accuracy.is_within(pace, tolerance_ppm) { @allows(pace) }
+  }
+}
+
+pub spec fn Tracker.allows(self, pace: Int) -> Bool { @shortest <= pace <= @longest }
+
+// Whether the tick is one that the reading could be of, and its window is no wider than the
+// reading's.
+pub spec fn Tracker.has_seen(self, reading: Reading) -> Bool {
+  @tick.floor_mod(1 << 32) == reading.counter
+    and reading.before - 58_595 <= @earliest <= @latest <= reading.after
+}
+
+spec fn Tracker.encloses(self, truth: Line) -> Bool {
+  @allows(truth.pace) and @earliest <= truth.exact_time_at(@tick) <= @latest
+}
+
 pub fn Tracker.new(tolerance_ppm: Tolerance, reading: Reading) -> Tracker {
+  claim result.covers(tolerance_ppm)
+  claim every truth: Line {
+    if result.allows(truth.pace) and accuracy.was_read(truth, result.tick, reading) {
+      result.encloses(truth)
+    }
+  }
+
   leeway = Int((i128(nominal_pace) * tolerance_ppm + 999_999) / 1_000_000)
   Tracker {
     shortest: nominal_pace - leeway,
@@ -81,6 +109,17 @@ fn earliest_start(reading: Reading, longest: ChipPace) -> Int {
 // Takes in a new reading. Returns false, and changes nothing, if no clock within the tolerance
 // could have given it.
 pub fn Tracker.observe(edit self, reading: Reading) -> Bool {
+  claim if result { @has_seen(reading) } else { self == old self }
+  claim @shortest == old @shortest and @longest == old @longest
+
+  // A steady clock within the tolerance is never refused, as long as its turns are counted rightly.
+  claim every truth: Line {
+    if (old self).encloses(truth)
+        and accuracy.was_read(truth, old @tick + (old self).ticks_until(reading), reading) {
+      result and @encloses(truth)
+    }
+  }
+
   ticks = @ticks_until(reading)
   earliest = max(@earliest + span(ticks, @shortest), earliest_start(reading, @longest))
   latest = min(@latest + span(ticks, @longest) + 1, reading.after)
@@ -112,12 +151,21 @@ pub fn Tracker.first_point(self, counter: u32) -> Point {
 // `slack` of it if that keeps the pace within the tolerance. It doesn't depend on the samples, so
 // losing some can't change it.
 pub fn Tracker.steer(edit self, start: Point, slack: Size) -> Pace {
+  claim self == Tracker { ..old self, learned: @learned }
+  claim if start.tick <= @tick { @is_steered(Line { origin: start, pace: result }, slack) }
+
+  // It only leaves the tolerance if no pace within that ends inside the slack.
+  claim if @earliest <= @latest and not @allows(result) {
+    reach(start, @tick - start.tick, @shortest) >= @latest + slack
+      or reach(start, @tick - start.tick, @longest) <= @earliest - slack
+  }
+
   ticks = @tick - start.tick
   if ticks <= 0 { return @learned }
-  predicted = start.time + span(ticks, @learned)
-  correction = min(max(predicted, @earliest), @latest) - predicted
-  needed = @learned + correction * pace_unit / ticks
+  needed = @needed_pace(start, ticks)
   pace = Int(needed.clamp(@shortest, @longest))
+  proof reach_grows(start, ticks, needed)
+  proof reach_grows(start, ticks, pace)
 
   // If `start` was misdated, no pace within the tolerance may ever catch up, since the chip can be
   // at its limit. That says nothing about the chip's own pace, so nothing is learned from it.
@@ -125,8 +173,69 @@ pub fn Tracker.steer(edit self, start: Point, slack: Size) -> Pace {
     return Int(needed.clamp(@shortest / 2, 2 * @longest))
   }
 
+  prove @is_steered(Line { origin: start, pace }, slack)
   @learned += Int(i128(pace - @learned) * ticks / (i128(ticks) + learning_ticks))
   pace
+}
+
+// The pace that's nearest the learned one, of those that end in the window.
+fn Tracker.needed_pace(self, start: Point, ticks: Int) -> i128 {
+  require ticks > 0
+  spec margin = 1 + ticks / pace_unit
+  claim min(@earliest, @latest) - margin <= reach(start, ticks, result) <= @latest + margin
+
+  predicted = start.time + span(ticks, @learned)
+  correction = min(max(predicted, @earliest), @latest) - predicted
+  prove -ticks < correction * pace_unit / ticks * ticks - correction * pace_unit < ticks
+  @learned + correction * pace_unit / ticks
+}
+
+// Whether a line ends in the window or as near as the tolerance allows, and also within the slack
+// or as near as catching up allows.
+pub spec fn Tracker.is_steered(self, line: Line, slack: Int) -> Bool {
+  ticks = @tick - line.origin.tick
+  end = line.exact_time_at(@tick)
+  margin = 1 + ticks / pace_unit
+  if @earliest <= @latest {
+    end - margin <= max(@latest, reach(line.origin, ticks, @shortest))
+      and end + margin >= min(@earliest, reach(line.origin, ticks, @longest))
+      and end - margin <= max(@latest + slack, reach(line.origin, ticks, @shortest / 2))
+      and end + margin >= min(@earliest - slack, reach(line.origin, ticks, 2 * @longest))
+  }
+}
+
+spec fn reach(start: Point, ticks: Int, pace: Int) -> Int {
+  start.time + (ticks * pace).floor_div(pace_unit)
+}
+
+proof fn reach_grows(start: Point, ticks: Int, pace: Int) {
+  require ticks > 0
+  claim every other: Pace {
+    gain = reach(start, ticks, other) - reach(start, ticks, pace)
+    if other >= pace { gain >= 0 } else { gain <= 0 }
+  }
+}
+
+pub proof fn steered_is_close(
+  tracker: Tracker,
+  line: Line,
+  truth: Line,
+  reading: Reading,
+  slack: Size,
+) {
+  require line.origin.tick <= tracker.tick and tracker.is_steered(line, slack)
+  require tracker.has_seen(reading) and tracker.allows(truth.pace)
+  require accuracy.was_read(truth, tracker.tick, reading)
+  claim accuracy.is_close(line, truth, tracker.tick, reading, slack)
+
+  ticks = tracker.tick - line.origin.tick
+  elapsed = truth.exact_time_at(tracker.tick) - truth.exact_time_at(line.origin.tick)
+  prove 0 <= elapsed - (ticks * truth.pace).floor_div(pace_unit) <= 1
+  prove truth.exact_time_at(tracker.tick + 1) - truth.exact_time_at(tracker.tick) <= 58_595
+  prove 2 * (ticks * (tracker.shortest / 2))
+    <= ticks * tracker.shortest
+    <= ticks * truth.pace
+    <= ticks * tracker.longest
 }
 
 // Whether the counter could have had this value at a time between `since` and the reading.

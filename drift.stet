@@ -216,7 +216,19 @@ proof fn reach_grows(start: Point, ticks: Int, pace: Int) {
   }
 }
 
-pub proof fn steered_is_close(
+pub proof fn steered_is_close(tracker: Tracker, line: Line, reading: Reading, slack: Size) {
+  require line.origin.tick <= tracker.tick and tracker.is_steered(line, slack)
+  require tracker.has_seen(reading)
+  claim every truth: Line {
+    if tracker.allows(truth.pace) and accuracy.was_read(truth, tracker.tick, reading) {
+      accuracy.is_close(line, truth, tracker.tick, reading, slack)
+    }
+  } by {
+    steered_is_close_to(tracker, line, truth, reading, slack)
+  }
+}
+
+proof fn steered_is_close_to(
   tracker: Tracker,
   line: Line,
   truth: Line,

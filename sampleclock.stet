@@ -5,8 +5,9 @@
 
 pub module
 
+import ./accuracy
 import ./chip { BusFault, Chip, Rate, Rates, Sensor }
-import ./drift { Reading, Tracker }
+import ./drift { Line, Reading, Tracker }
 import ./layout
 import ./ledger { Dating, Outcome }
 import ./records { Mark }
@@ -81,6 +82,7 @@ pub unique type Reader {
   requested: Rates = chip.all_off,
 }
   claim every method { @settings == old @settings }
+  claim @tracker.covers(@settings.tolerance_ppm) and @timeline.last_mark.tick <= @tracker.tick
 
   // No call changes a sample's fate once it's logged, and only `read` uses any up.
   claim every method {
@@ -162,6 +164,9 @@ pub fn Reader.drain(edit self) fails Problem uses Chip {
       }
   }
 
+  // The line that dated them is close to the truth.
+  claim if succeeds { last fetch returned fetched and @is_on_time(fetched.reading) }
+
   fetched = fetch(edit @buffer, @settings)
   level = @settings.budget().level_for(fetched.closing.rates) else fail :garbled
   @take_in(fetched) catch :clock_lost {
@@ -183,8 +188,24 @@ spec fn Reader.has_entered(self, burst: [u8], earlier: Reader, is_whole: Bool) -
 
 spec fn Reader.has_entered_nothing(self, earlier: Reader) -> Bool {
   was = earlier.timeline.ledger()
-  now = @timeline.ledger()
-  now == was or now == was.restarted(now.tick, now.rates)
+  current = @timeline.ledger()
+  current == was or current == was.restarted(current.tick, current.rates)
+}
+
+// Whether the last burst's line is close to every steady clock within the tolerance that could have
+// given the reading, and the next line will go on from it.
+spec fn Reader.is_on_time(self, reading: Reading) -> Bool {
+  line = @timeline.line else return false
+  tick = @tracker.tick
+  tick.floor_mod(1 << 32) == reading.counter
+    and @timeline.last_mark.time == line.exact_time_at(@timeline.last_mark.tick)
+    and every truth: Line {
+      if accuracy.is_within(truth.pace, @settings.tolerance_ppm)
+          and accuracy.was_read(truth, tick, reading) {
+        slack = 1_000 * (@settings.reading_limit.micros() + @settings.clock_step.micros()) + 58_595
+        accuracy.is_close(line, truth, tick, reading, slack)
+      }
+    }
 }
 
 // Dates the burst that's in the buffer, and puts its samples in the rings.
@@ -200,6 +221,7 @@ fn Reader.take_in(edit self, fetched: Fetched) fails Problem {
   claim @has_entered(burst, old self, is_whole: succeeds)
     or (fails and @has_entered_nothing(old self))
   claim if fails :clock_lost { @has_entered_nothing(old self) } else { succeeds or fails :garbled }
+  claim if succeeds { @is_on_time(fetched.reading) }
 
   Fetched { size, closing, reading, started } = fetched
   if not @tracker.could_precede(closing.counter, started, reading) { fail :garbled }
@@ -209,6 +231,8 @@ fn Reader.take_in(edit self, fetched: Fetched) fails Problem {
   }
 
   pace = @tracker.steer(@timeline.last_mark, @settings.slack())
+  spec line = Line { origin: @timeline.last_mark, pace }
+  proof drift.steered_is_close(@tracker, line, reading, @settings.slack())
   if not @timeline.unpack(@buffer[..size], @tracker, pace) { fail :garbled }
   @requested = closing.rates
 }
@@ -338,9 +362,10 @@ fn fetch(edit buffer: [u8], settings: Settings) -> Fetched fails Problem {
   claim Chip.read_queue.calls.size == 1
   claim if succeeds {
     any Chip.read_queue(burst) returned size { burst == buffer and size == result.size }
+      and quickest_reading returned result.reading
   }
 
-  started = Chip.now()
+  started = now()
   size = Chip.read_queue(edit buffer) catch BusFault(_) { fail :bus_fault }
   reading = quickest_reading(settings)
 
@@ -351,6 +376,12 @@ fn fetch(edit buffer: [u8], settings: Settings) -> Fetched fails Problem {
 
 // Timestamps can be off by as much as a reading is wide, so one that was held up is tried again.
 fn quickest_reading(settings: Settings) -> Reading fails Problem {
+  claim if succeeds {
+    take_reading returned result
+      and (every take_reading returned other { result.width() <= other.width() })
+      and (result.width() <= settings.prompt_width() or take_reading.calls.size == 4)
+  }
+
   var quickest = take_reading(settings)
   for _ in 1..most_readings {
     if quickest.width() <= settings.prompt_width() { break }
@@ -362,10 +393,22 @@ fn quickest_reading(settings: Settings) -> Reading fails Problem {
 }
 
 fn take_reading(settings: Settings) -> Reading fails Problem {
-  before = Chip.now()
+  // The counter is read between the two times, and the second allows for the clock's step.
+  claim before Chip.read_counter { now.calls.size == 1 }
+  claim if succeeds {
+    Chip.read_counter returned result.counter
+      and now.calls.size == 2
+      and now.calls[0].result == result.before
+      and now.calls[1].result == result.after - 1_000 * settings.clock_step.micros()
+  }
+
+  before = now()
   counter = Chip.read_counter() catch BusFault(_) { fail :bus_fault }
-  Reading { counter, before, after: Chip.now() + settings.clock_step.micros() * 1_000 }
+  Reading { counter, before, after: now() + settings.clock_step.micros() * 1_000 }
 }
+
+// Claims count the calls of this, which leaves a provider free to call `Chip.now` itself.
+fn now() -> Int { Chip.now() }
 
 fn send_rate(sensor: Sensor, rate: Rate) fails Problem {
   Chip.set_rate(sensor, rate) catch BusFault(_) { fail :bus_fault }

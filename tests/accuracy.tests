@@ -6,6 +6,9 @@ import ./rig { Rig, at_call, ms, second, slow_bus, usual_error }
 
 const settings = Settings { queue_capacity: 512, worst_delay: 100ms }
 
+// The usual error allows for a call of 20 us.
+const slow_bus_error = usual_error - 20_000 + slow_bus.call_time
+
 fn each_stall(time: Size) -> Mishap { each(Mishap.stall_before(time), :stall_after(time)) }
 
 test "a stall in any call of start misdates nothing" {
@@ -29,7 +32,7 @@ test "a long burst adds nothing to the error, and a longer call adds only its ow
   var rig = Rig(settings, Options { ..slow_bus, drift_ppm: each(-30_000, 0, 20_000, 30_000) })
   rig.set_rate(:accelerometer, :hz_800)
   for _ in 0..20 { rig.wake() }
-  expect rig.has_no_gaps() and rig.worst_error() <= usual_error + slow_bus.call_time - 20_000
+  expect rig.has_no_gaps() and rig.worst_error() <= slow_bus_error
 }
 
 test "the counter is read until a reading is prompt, and at most four times" {
@@ -69,5 +72,26 @@ test "if every reading of a wakeup is held up, the next wakeup mends it" {
 
   rig.forget_errors()
   for _ in 0..3 { rig.wake() }
+  expect rig.has_no_gaps() and rig.worst_error() <= usual_error
+}
+
+test "on a slow bus, each wakeup leaves only the share of an error that its burst's time is" {
+  var rig = Rig(settings, Options { ..slow_bus, drift_ppm: each(-20_000, 20_000) })
+  rig.set_rate(:accelerometer, :hz_100)
+  rig.device.plan(at_call(1, each_stall(50 * ms), count: 4))
+  for _ in 0..2 { rig.wake() }
+
+  // A burst takes 80 ms of each 5 s.
+  for share in [60, 60 * 60] {
+    rig.forget_errors()
+    rig.wake()
+    expect rig.worst_error() <= 50 * ms / share + slow_bus_error
+  }
+}
+
+test "the error doesn't grow over a week of drift" {
+  var rig = Rig(settings, Options { drift_ppm: each(-30_000, 12_345, 30_000) })
+  rig.set_rate(:magnetometer, :hz_0_78)
+  while rig.device.time < 7 * 24 * 3_600 * second { rig.wake() }
   expect rig.has_no_gaps() and rig.worst_error() <= usual_error
 }

@@ -42,6 +42,7 @@ pub proof fn error_is_shared(line: Line, truth: Line, first: Int, tick: Int, las
   claim (error(line, truth, tick) - 2) * (last - first)
     <= error(line, truth, first) * (last - tick) + error(line, truth, last) * (tick - first)
 
+  // Two lines differ by a line, so only the rounding keeps this from being exact.
   prove lead(line, truth, tick) * (last - first)
     == lead(line, truth, first) * (last - tick) + lead(line, truth, last) * (tick - first)
 

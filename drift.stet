@@ -243,7 +243,6 @@ proof fn steered_is_close_to(
   ticks = tracker.tick - line.origin.tick
   elapsed = truth.exact_time_at(tracker.tick) - truth.exact_time_at(line.origin.tick)
   prove 0 <= elapsed - (ticks * truth.pace).floor_div(pace_unit) <= 1
-  prove truth.exact_time_at(tracker.tick + 1) - truth.exact_time_at(tracker.tick) <= 58_595
   prove 2 * (ticks * (tracker.shortest / 2))
     <= ticks * tracker.shortest
     <= ticks * truth.pace

@@ -164,6 +164,8 @@ pub fn Reader.drain(edit self) fails Problem uses Chip {
       }
   }
 
+  claim never fails :no_room
+
   // The line that dated them is close to the truth.
   claim if succeeds { last fetch returned fetched and @is_on_time(fetched.reading) }
 
@@ -255,6 +257,17 @@ pub fn Reader.set_rate(edit self, sensor: Sensor, rate: Rate) fails Problem uses
       and if Int(new_rate) > Int(fetched.closing.rates[Int(changed)]) {
         after Chip.set_wakeup_level(_) returned _ { Chip.read_queue returned _ }
       }
+  }
+
+  // It asks for just this change, and only when no earlier one is unread.
+  claim Chip.set_rate.calls.size <= 1
+  claim before Chip.set_rate(changed, new_rate) {
+    changed == sensor and new_rate == rate and last Reader.take_in returned _
+  }
+
+  claim if succeeds { Chip.set_rate returned _ or @rate(sensor) == rate }
+  claim if fails :no_room {
+    Chip.set_rate never called and not budget.is_safe(1, with_rate(@requested, sensor, rate))
   }
 
   // Each burst that it reads is taken in, as a drain's is.
@@ -358,7 +371,7 @@ spec fn Fetched.describes(self, buffer: [u8]) -> Bool {
 // The queue is read first, since it's filling. The counter is read by a short call of its own,
 // which gives a narrow window, and is later than every sample.
 fn fetch(edit buffer: [u8], settings: Settings) -> Fetched fails Problem {
-  claim if succeeds { result.describes(buffer) }
+  claim if succeeds { result.describes(buffer) } else { fails :bus_fault or fails :garbled }
   claim Chip.read_queue.calls.size == 1
   claim if succeeds {
     any Chip.read_queue(burst) returned size { burst == buffer and size == result.size }

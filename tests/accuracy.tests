@@ -95,3 +95,21 @@ test "the error doesn't grow over a week of drift" {
   while rig.device.time < 7 * 24 * 3_600 * second { rig.wake() }
   expect rig.has_no_gaps() and rig.worst_error() <= usual_error
 }
+
+test "with prompt readings, no two samples are dated further apart or closer than the tolerance allows" {
+  var rig = Rig(
+    Settings { ..settings, worst_delay: 10ms },
+    Options { call_time: 240_000, drift_ppm: each(-30_000, 30_000) },
+  )
+  rig.set_rate(:gyroscope, :hz_6400)
+  for round in 0..200 {
+    rig.device.sleep(round * 7_919)
+    rig.drain()
+    rig.read(:gyroscope)
+  }
+
+  // Four ticks are 156,250 ns, give or take 3%. A mark between two samples is rounded down too.
+  times = rig.audit(:gyroscope).times
+  expect times.size > 1_000
+    and every i in 1..times.size { 151_561 <= times[i] - times[i - 1] <= 160_938 }
+}

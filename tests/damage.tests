@@ -93,3 +93,14 @@ test "a processor's clock may run to the end of its range" {
   collect(edit reader, :gyroscope, edit samples)
   expect samples.size == 2 and ((1 << 61) - samples[1].time).abs() < ms
 }
+
+test "start refuses a mark that's later than the counter, or shows a sensor still on" {
+  // The closing mark follows six others. Flipping a bit in both halves of a byte keeps its check.
+  var device = new_device()
+  flip = (u8(each(45, 47)), u8(0x11))
+  with Chip = edit device, Chip = Damage { flips: [flip] } {
+    expect Reader.start(settings) fails :garbled
+  }
+
+  expect device.wakeup_level == 1
+}

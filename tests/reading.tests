@@ -109,3 +109,10 @@ test "a batch stays if the application fails on it" {
   rig.finish()
   expect rig.has_no_gaps()
 }
+
+test "a ring holds as many samples as the settings say" {
+  var rig = Rig(Settings { ..settings, ring_capacity: 10 })
+  rig.set_rate(:gyroscope, :hz_100)
+  rig.wake()
+  expect rig.audit(:gyroscope).times.size == 10
+}

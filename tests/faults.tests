@@ -58,6 +58,17 @@ test "a reader goes on after the chip is reset" {
   expect rig.worst_error() <= usual_error
 }
 
+test "a reset is reported even if the bus then fails" {
+  var rig = running()
+  rig.device.brown_out()
+  rig.device.plan(at_call(2, each(Mishap.refused, :reply_lost)))
+  expect rig.wake() fails :clock_lost
+  rig.set_rate(:accelerometer, :hz_100)
+  rig.wake(99 * ms)
+  rig.finish()
+  expect rig.audit(:accelerometer).uncounted_gaps == 1 and rig.device.dropped == 0
+}
+
 test "a restart waits until timestamps wouldn't go back" {
   // With such a coarse clock, a fast chip's timestamps get 100 ms ahead of a fresh estimate.
   options = Options { first_counter: 1_000_000, drift_ppm: 25_000 }

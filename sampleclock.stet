@@ -166,6 +166,9 @@ pub fn Reader.drain(edit self) fails Problem uses Chip {
 
   claim never fails :no_room
 
+  // The application only sets its rates again if it's told to.
+  claim fails :clock_lost or every sensor: Sensor { @has_kept_rate(sensor, old self) }
+
   // The line that dated them is close to the truth.
   claim if succeeds { last fetch returned fetched and @is_on_time(fetched.reading) }
 
@@ -192,6 +195,13 @@ spec fn Reader.has_entered_nothing(self, earlier: Reader) -> Bool {
   was = earlier.timeline.ledger()
   current = @timeline.ledger()
   current == was or current == was.restarted(current.tick, current.rates)
+}
+
+// Whether the reader still expects a rate that the application chose: the one that it last asked
+// for, or the one before if that call failed.
+spec fn Reader.has_kept_rate(self, sensor: Sensor, earlier: Reader) -> Bool {
+  i = Int(sensor)
+  @requested[i] == earlier.requested[i] or @requested[i] == earlier.timeline.rates[i]
 }
 
 // Whether the last burst's line is close to every steady clock within the tolerance that could have
@@ -224,6 +234,7 @@ fn Reader.take_in(edit self, fetched: Fetched) fails Problem {
     or (fails and @has_entered_nothing(old self))
   claim if fails :clock_lost { @has_entered_nothing(old self) } else { succeeds or fails :garbled }
   claim if succeeds { @is_on_time(fetched.reading) }
+  claim if fails :garbled { @requested == old @requested }
 
   Fetched { size, closing, reading, started } = fetched
   if not @tracker.could_precede(closing.counter, started, reading) { fail :garbled }
@@ -269,6 +280,10 @@ pub fn Reader.set_rate(edit self, sensor: Sensor, rate: Rate) fails Problem uses
   claim if fails :no_room {
     Chip.set_rate never called and not budget.is_safe(1, with_rate(@requested, sensor, rate))
   }
+
+  // As with a drain, no other sensor's rate is given up without a report.
+  claim fails :clock_lost
+    or every other: Sensor { other == sensor or @has_kept_rate(other, old self) }
 
   // Each burst that it reads is taken in, as a drain's is.
   claim if succeeds {

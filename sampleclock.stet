@@ -175,7 +175,9 @@ pub fn Reader.drain(edit self) fails Problem uses Chip {
   fetched = fetch(edit @buffer, @settings)
   level = @settings.budget().level_for(fetched.closing.rates) else fail :garbled
   @take_in(fetched) catch :clock_lost {
-    send_level(level)
+    // This may be the only report of a reset, so a fault mustn't hide it. The next drain sets the
+    // level anyway.
+    send_level(level) catch :bus_fault {}
     fail :clock_lost
   }
 

@@ -1,7 +1,7 @@
 import ../chip { Chip }
 import ../sampleclock { Reader, Settings }
 import ../simulator { Mishap, Options }
-import ./rig { Rig, at_call, ms, second, usual_error }
+import ./rig { Rig, at_call, ms, second, slow_bus, usual_error }
 
 const settings = Settings { queue_capacity: 128, worst_delay: 100ms }
 
@@ -94,6 +94,17 @@ test "drift beyond the tolerance is reported, and not given wrong times" {
   rig.wake()
   rig.finish()
   expect rig.audit(:accelerometer).uncounted_gaps == 1 and rig.worst_error() <= usual_error
+}
+
+test "on a slow bus too, a chip that stays too fast is reported as that, with a gap each time" {
+  var rig = Rig(Settings { queue_capacity: 512, worst_delay: 200ms }, slow_bus)
+  rig.set_rate(:accelerometer, :hz_100)
+  rig.device.set_drift(each(35_000, 500_000))
+  for wakeups in 1..=5 {
+    expect rig.wake() fails :clock_lost
+    rig.read(:accelerometer)
+    expect rig.audit(:accelerometer).uncounted_gaps == wakeups
+  }
 }
 
 test "starting again takes over a chip that's running" {

@@ -1,0 +1,66 @@
+// A failure names its real cause, however far the chip drifts and however slow the bus is.
+
+import ../chip { Chip }
+import ../sampleclock { Reader, Settings, Tolerance }
+import ../simulator { Drift, Options }
+import ./rig { Rig, at_call, ms }
+
+type Micros = Int where 0 <= it <= 700
+type Position = Int where 0 <= it <= 5
+type Step = set_drift(Drift) | sleep(u8) | stall(Position, u8) | drain | wake
+
+const settings = Settings { queue_capacity: 64, worst_delay: 10ms }
+
+test "a drain on a sound bus only fails for drift beyond the tolerance, and says so" (
+  tolerance_ppm: Tolerance,
+  record_us: Micros,
+  steps: List<Step>,
+) {
+  var rig = Rig(Settings { ..settings, tolerance_ppm }, Options { record_time: record_us * 1_000 })
+  rig.set_rate(:gyroscope, :hz_400)
+  var has_strayed = false
+  for step in steps {
+    {
+      match step {
+        :set_drift(drift_ppm) => {
+          rig.device.set_drift(drift_ppm)
+          has_strayed |= drift_ppm.abs() > tolerance_ppm
+        }
+        :sleep(millis) => rig.device.sleep(Int(millis) * ms)
+        :stall(position, millis) =>
+          rig.device.plan(at_call(position, :stall_after(Int(millis) * ms)))
+        :drain => rig.drain()
+        :wake => rig.wake()
+      }
+    } catch problem {
+      expect problem == :clock_lost and has_strayed
+    }
+  }
+
+  // Once it's back within the tolerance, one report at most is still to come.
+  rig.device.set_drift(0)
+  rig.device.sleep(200 * ms)
+  rig.finish() catch :clock_lost {
+    expect has_strayed
+    rig.finish()
+  }
+}
+
+test "start on a sound bus only fails for drift beyond the tolerance, and says so" (
+  tolerance_ppm: Tolerance,
+  record_us: Micros,
+  drift_ppm: Drift,
+) {
+  var rig = Rig(settings, Options { record_time: record_us * 1_000 })
+  rig.set_rate(:gyroscope, :hz_400)
+  rig.device.set_drift(drift_ppm)
+  rig.device.sleep_until_woken()
+  with Chip = edit rig.device {
+    _ = Reader.start(Settings { ..settings, tolerance_ppm }) catch problem {
+      expect problem == :clock_lost and drift_ppm.abs() > tolerance_ppm
+      return
+    }
+  }
+
+  expect rig.device.rates == chip.all_off
+}

@@ -16,15 +16,16 @@
 6. A timestamp stays close to when the sample was really taken, however long the chip's clock drifts.
 
 ## Other rules
-- A gap is uncounted if the marks of that sensor's rate change were lost, or after `:clock_lost`, which gives all three sensors one. A gap that's still unread when an uncounted one follows it loses its count too.
+- A gap is uncounted if the marks of that sensor's rate change were lost, or if the reader restarted its clock, which gives all three sensors one. A gap that's still unread when an uncounted one follows it loses its count too.
 - A gap is reported as soon as it's known, even if no sample follows it yet, so two can come in a row.
 - The time that a sensor spends turned off isn't a gap.
 - A batch also ends where its ring's memory does. Two batches with no gap between them are continuous.
 - A reading of the counter that takes longer than `reading_limit` is tried again, up to four times in all, and the quickest is used.
 - A tick is never dated as longer or shorter than the tolerance allows, unless that would leave timestamps further from a reading than `reading_limit`, `clock_step` and 59 µs together. Such an error is brought within that much by the first prompt reading that comes twice the error or more later, which is usually the next wakeup's. Until then, a tick is dated as no less than half its shortest length, and no more than twice its longest.
 - On a slow bus, the samples that are taken during a burst come before its reading, so part of an error is passed on to the next burst. That part is the burst's share of the time between wakeups, such as a sixtieth for 80 ms in 5 s.
+- `:clock_lost` restarts the reader's clock, with two exceptions. If timestamps would go back, a later drain does it, and reports `:clock_lost` again. If the chip was only too fast during one burst, the clock goes on, and the next drain counts that burst as lost.
 - If sensors stay on through `:clock_lost`, the first samples after it can also be off by the drift over the time that the failed drain took.
-- A chip that stays outside its tolerance keeps failing with `:clock_lost`, and each such drain's samples are dropped.
+- A chip that stays outside its tolerance keeps failing with `:clock_lost`, and each such drain's samples are dropped. `start` can fail with it too. If ticks are less than half their nominal length, it may be `:garbled` instead.
 - If turning on the first sensor fails on the bus and the chip is still idle, the next drain reports `:clock_lost` once, since a reset would look the same.
 - The chip writes a mark every 1.28 s even with every sensor off, so an idle chip still wakes the processor when those fill the queue.
 - A damaged tag or mark is detected, but values have no checksum, and are delivered as the bus gave them.

@@ -212,6 +212,15 @@ spec fn reach(start: Point, ticks: Int, pace: Int) -> Int {
 
 // Whether the counter could have had this value at a time between `since` and the reading.
 pub fn Tracker.could_precede(self, counter: u32, since: Int, reading: Reading) -> Bool {
+  could_precede_at(@shortest, counter, since, reading)
+}
+
+// The same, on the fastest chip that any tolerance allows.
+pub fn could_ever_precede(counter: u32, since: Int, reading: Reading) -> Bool {
+  could_precede_at(nominal_pace / 2, counter, since, reading)
+}
+
+fn could_precede_at(pace: ChipPace, counter: u32, since: Int, reading: Reading) -> Bool {
   whole_ticks = Int(reading.counter -% counter) - 1
-  span(whole_ticks, @shortest) <= reading.after - since
+  span(whole_ticks, pace) <= reading.after - since
 }

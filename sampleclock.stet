@@ -122,7 +122,7 @@ pub fn Reader.start(settings: Settings) -> Reader fails Problem uses Chip {
 
   Fetched { closing, reading, started, .. } = fetch(edit buffer, settings)
   tracker = Tracker(settings.tolerance_ppm, reading)
-  if not tracker.could_precede(closing.counter, started, reading) { fail :garbled }
+  if not tracker.could_precede(closing.counter, started, reading) { fail :clock_lost }
   if closing.rates != chip.all_off { fail :garbled }
   send_level(level)
 
@@ -239,11 +239,14 @@ fn Reader.take_in(edit self, fetched: Fetched) fails Problem {
   claim if fails :garbled { @requested == old @requested }
 
   Fetched { size, closing, reading, started } = fetched
-  if not @tracker.could_precede(closing.counter, started, reading) { fail :garbled }
   if @suggests_reset(closing.rates) or not @tracker.observe(reading) {
     @restart_clock(closing, reading)
     fail :clock_lost
   }
+
+  // The chip was only too fast during the burst. A damaged mark or reading looks the same, so the
+  // clock isn't restarted from them.
+  if not @tracker.could_precede(closing.counter, started, reading) { fail :clock_lost }
 
   pace = @tracker.steer(@timeline.last_mark, @settings.slack())
   spec line = Line { origin: @timeline.last_mark, pace }
@@ -401,6 +404,7 @@ fn fetch(edit buffer: [u8], settings: Settings) -> Fetched fails Problem {
 
   if not 0 <= size <= buffer.size { fail :garbled }
   closing = records.closing_mark(buffer[..size]) else fail :garbled
+  if not drift.could_ever_precede(closing.counter, started, reading) { fail :garbled }
   Fetched { size, closing, started, reading }
 }
 

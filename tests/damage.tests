@@ -3,7 +3,7 @@
 import ../chip { Chip, ClockTime, Rate, Sensor, Value }
 import ../sampleclock { Reader, Sample, Settings }
 import ../simulator { Options, SimulatedChip }
-import ./rig { ms }
+import ./rig { Rig, ms, slow_bus, usual_error }
 
 const settings = Settings { queue_capacity: 32, worst_delay: 10ms }
 
@@ -62,6 +62,27 @@ test "one flipped bit in a tag or a mark costs a counted gap, and misdates nothi
   expect samples.size == 1 and samples[0].number == 2
   expect samples[0].value == Value { x: 30, y: 1, z: 0 }
     and (samples[0].time - 30 * ms).abs() < 95_000
+}
+
+test "a counter that's read too high after a long burst costs a counted gap, and misdates nothing" {
+  var rig = Rig(Settings { queue_capacity: 512, worst_delay: 200ms }, slow_bus)
+  rig.set_rate(:accelerometer, :hz_100)
+  rig.device.sleep_until_woken()
+
+  // The burst takes about 2,000 ticks, so a fast enough chip would explain the first of these.
+  (counter_shift, is_plausible) = each((u32(1_024), true), (u32(4_096), false))
+  with Chip = edit rig.device, Chip = Damage { counter_shift } {
+    if is_plausible {
+      expect rig.reader.drain() fails :clock_lost
+    } else {
+      expect rig.reader.drain() fails :garbled
+    }
+  }
+
+  rig.wake()
+  rig.finish()
+  expect rig.audit(:accelerometer).lost > 0 and rig.audit(:accelerometer).uncounted_gaps == 0
+  expect rig.worst_error() <= usual_error + slow_bus.call_time
 }
 
 test "no answers make the reader panic, or its timestamps go back" (drains: List<(u8, Damage?)>) {

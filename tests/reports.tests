@@ -37,13 +37,23 @@ test "a drain on a sound bus only fails for drift beyond the tolerance, and says
     }
   }
 
-  // Once it's back within the tolerance, one report at most is still to come.
+  // Once it's back within the tolerance, the reader recovers. Reports can go on while a restart
+  // waits for timestamps that are ahead of the clock.
   rig.device.set_drift(0)
+  rig.device.plan([])
   rig.device.sleep(200 * ms)
-  rig.finish() catch :clock_lost {
-    expect has_strayed
-    rig.finish()
+  deadline = rig.device.time + 100 * ms
+  loop {
+    rig.account_for_samples() catch :clock_lost {
+      expect has_strayed and rig.device.time < deadline
+      continue
+    }
+
+    break
   }
+
+  // The level only leaves room for a chip that keeps within the tolerance.
+  if not has_strayed { rig.finish() }
 }
 
 test "start on a sound bus only fails for drift beyond the tolerance, and says so" (

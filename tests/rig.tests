@@ -98,7 +98,7 @@ pub fn Rig.wake(edit self, delay: Size = 0) {
 }
 
 // Turns the sensors off, and expects every sample that they took to be delivered or in a gap.
-pub fn Rig.finish(edit self) {
+pub fn Rig.account_for_samples(edit self) {
   for sensor in Sensor.all {
     @set_rate(sensor, :off)
     @read(sensor)
@@ -106,6 +106,10 @@ pub fn Rig.finish(edit self) {
     unseen = @device.history(sensor).size - audit.next
     expect unseen == 0 or (unseen > 0 and audit.is_in_uncounted_gap)
   }
+}
+
+pub fn Rig.finish(edit self) {
+  @account_for_samples()
 
   // The queue only ever overflowed after the chip had signaled for longer than the stated delay.
   if @device.soonest_drop is some(waited) { expect waited > @settings.worst_delay.micros() * 1_000 }

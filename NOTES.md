@@ -6,6 +6,10 @@
 - **Where does the waking delay end?** It's taken to run from the chip's wakeup signal until the read of the queue begins, including any time that the previous drain is still on the bus. The reader isn't told the bus's speed, so it accepts a rate that the bus can't carry unless `worst_delay` allows for a drain.
 - **When does a read free the queue's room?** chip.stet has it all freed as the read begins. A chip that frees it a record at a time could drop records from the middle of a burst that began nearly full. The reader would put that gap too early, so such a chip's driver has to fail that read.
 - **What if all four readings of the counter are held up?** The samples are still delivered, though they can be off by as much as the quickest reading took, and the application isn't told. Dropping them would be the other choice.
+- **Must a reset wake the processor?** The simulator's does, at its first mark. But a reset between a drain's reading of the counter and its setting of the level isn't reported until marks alone fill the queue, which takes over 10 minutes with 512 records. The sensors are off until then. Reading the counter once more would show it, for one more call on each wakeup.
+- **Can the bus damage a reading of the counter?** It's taken not to, since a reading has no check. An error of less than the burst's time can pass for drift, and misdate samples by that much with no report: one flipped bit gave 20 ms on a 400 kHz bus. Comparing two readings would catch it.
+- **Should a gap be counted after weeks of oversleeping?** It is, from the learned pace. The count is wrong, with no report, if the chip drifts from that by more than half a wrap of the counter (23 hours) in one sleep. That takes over two weeks at the default tolerance. The other choice is an uncounted gap whenever more than one number of wraps would fit.
+- **Is the time that a sensor spends turned off a gap?** It's taken not to be, so the samples before and after it can be in one batch, and only their times show it.
 
 ## Rules that must always hold
 1. Each sensor's timestamps strictly increase.
@@ -18,8 +22,7 @@
 ## Other rules
 - A gap is uncounted if the marks of that sensor's rate change were lost, or if the reader restarted its clock, which gives all three sensors one. A gap that's still unread when an uncounted one follows it loses its count too.
 - A gap is reported as soon as it's known, even if no sample follows it yet, so two can come in a row.
-- The time that a sensor spends turned off isn't a gap.
-- A batch also ends where its ring's memory does. Two batches with no gap between them are continuous.
+- A batch also ends where its ring's memory does. If there's no gap between two batches, no sample was lost between them.
 - A reading of the counter that takes longer than `reading_limit` is tried again, up to four times in all, and the quickest is used.
 - A tick is never dated as longer or shorter than the tolerance allows, unless that would leave timestamps further from a reading than `reading_limit`, `clock_step` and 59 µs together. Such an error is brought within that much by the first prompt reading that comes twice the error or more later, which is usually the next wakeup's. Until then, a tick is dated as no less than half its shortest length, and no more than twice its longest.
 - On a slow bus, the samples that are taken during a burst come before its reading, so part of an error is passed on to the next burst. That part is the burst's share of the time between wakeups, such as a sixtieth for 80 ms in 5 s.
@@ -27,6 +30,6 @@
 - If sensors stay on through `:clock_lost`, the first samples after it can also be off by the drift over the time that the failed drain took.
 - A chip that stays outside its tolerance keeps failing with `:clock_lost`, and each such drain's samples are dropped. `start` can fail with it too. If ticks are less than half their nominal length, it may be `:garbled` instead.
 - If turning on the first sensor fails on the bus and the chip is still idle, the next drain reports `:clock_lost` once, since a reset would look the same.
+- A reset while every sensor is off can pass for drift, and go unreported, or cause one `:garbled`. No sample is lost by it.
 - The chip writes a mark every 1.28 s even with every sensor off, so an idle chip still wakes the processor when those fill the queue.
-- A damaged tag or mark is detected, but values have no checksum, and are delivered as the bus gave them.
-- A gap's count is right across wraps of the counter, unless the chip drifts by more than half a wrap (23 hours) from its learned pace within one sleep.
+- One flipped bit in a tag or a mark is detected, but two can pass. Values have no checksum, and are delivered as the bus gave them.

@@ -45,7 +45,7 @@ fn main() {
 
 `worst_delay` runs from the chip's signal until the read of the queue begins, and the chip can signal while the previous drain is still on the bus. So add the time that a full queue takes to drain, which is about 80 ms for 512 records at 400 kHz. A rate that the bus can't carry is then refused too.
 
-A reader can go on after any failure, and shows the samples that it cost as a gap. After `:bus_fault` or `:garbled`, make the call again. After `:clock_lost`, the chip was reset or drifted beyond its tolerance, so set your rates again.
+A reader can go on after any failure, and shows the samples that it cost as a gap. After `:bus_fault` or `:garbled`, make the call again. After `:clock_lost`, the chip was reset or drifted beyond its tolerance, so set your rates again, and start over if that reports it too.
 
 For real hardware, implement the five calls of the `Chip` port. chip.stet has them, and the format of the records. The simulator can drift, take its time over a burst, stall, fail a call and brown out, for your own tests.
 
@@ -56,26 +56,27 @@ demo/main.stet is a pedometer: `stet build demo/main.stet -o tmp/demo && tmp/dem
 2. Each drain reads the counter between two readings of the processor's clock, and tries again if that was held up. A line from the previous mark into that window turns ticks into times (drift.stet).
 3. The wakeup level leaves room for all that the chip can write during `worst_delay`, at the fast end of its tolerance (wakeup.stet).
 
-With steady drift, a timestamp is off by at most about one tick (39 µs), one reading of the counter and one step of the processor's clock. A reading takes at most `reading_limit` (250 µs), unless four in a row are held up. Drift that changes during a sleep is averaged over that sleep. NOTES.md says how soon those two errors are mended.
+With steady drift, a timestamp is off by at most about one tick (39 µs), one reading of the counter and one step of the processor's clock. A reading takes at most `reading_limit` (250 µs), unless four in a row are held up. Drift that changes during a sleep is averaged over that sleep. NOTES.md says how soon those two errors are mended, and what `:clock_lost` or a damaged reading can add.
 
 ## What's proved
 These hold for calls that return, whatever the chip answers. The numbers are those of the rules in NOTES.md. layout.stet, ledger.stet and accuracy.stet define the right answers, separately from the code that works them out.
 
 - **Order (1).** Each sensor's timestamps strictly increase, within a batch and from one batch to the next.
 - **Values (2).** A drain that succeeds puts the value of every sample record that it read in its own sensor's ring, unchanged, once and in order, and adds no other sample. `set_rate` does the same with each burst that it reads. `read` hands over each of that sensor's unread samples once and in order, and leaves the other sensors alone. The only ones that it leaves out are the oldest of a full ring, which it gives as a gap.
-- **Gaps (3).** Each tick that a sensor was due to sample on, going by the chip's marks, is either a sample or counted in a gap before the survivors. Where the marks show that a rate change was lost, the gap is uncounted. `read` gives each gap in its place, and any count is exact. A drain that fails takes in whole runs up to a mark, or nothing, or leaves an uncounted gap.
+- **Gaps (3).** Each tick that a sensor was due to sample on, going by the chip's marks, is either a sample or counted in a gap before the survivors. Where the marks show that a rate change was lost, the gap is uncounted. `read` gives each gap in its place, and any count agrees with the marks. What a failed drain leaves out is counted by the next one, or marked by an uncounted gap.
 - **No stretching (4).** A sample gets the time of its own tick, on the one line that dates its burst, however many before it were lost. No later call changes it.
 - **Room (5).** The level that `start` or `drain` sets leaves room for the worst delay, on any tick and at any drift within the tolerance, at the rates that the chip reported. That includes the marks of one rate change, and no higher level would do. A rate is only changed under a level that's safe for both the old and the new, and only raised once the queue has been emptied under that level. `:no_room` means that no level is safe.
 - **Accuracy (6).** Say that the drift is steady and within the tolerance from the previous mark until a drain reads the counter, and the drain succeeds. Call that reading's time, one clock step and 59 µs its *window*, which is at most 340 µs by default unless all four tries were held up. Apart from a few nanoseconds of rounding:
   - The error at the reading is no more than the window, or the error at the previous mark if that's larger.
   - However large that earlier error was, if twice as much time has passed, what's left is no more than the window and the widest prompt one, or 680 µs by default.
   - The errors of the samples in between go evenly from the one to the other.
+- **Rates.** The reader never gives up a rate that you set without failing with `:clock_lost`, whatever else fails in that call.
 - Unpacking a burst doesn't allocate.
 
 ## Where the proofs stop
-- They're about the bytes and times that the port returned. That the chip does what chip.stet says is assumed, and so is that the processor's clock is right.
-- They cover one call at a time. That a whole session never overflows within the delay, or stays close to the truth, is only tested.
-- They take the number of times that the counter has wrapped (once in 47 hours) as the reader worked it out. That's only tested, and so are the time given to the first mark after `start` or `:clock_lost`, and noticing a reset.
+- They're about the bytes and times that the port returned. It's assumed that the chip does what chip.stet says, that the bus doesn't damage a value or a reading of the counter, and that the processor's clock is right.
+- They cover one call at a time. That a whole session never overflows within the delay, or stays close to the truth, is only tested. So is the level that `set_rate` leaves behind.
+- They take the number of times that the counter has wrapped (once in 47 hours) as the reader worked it out, so a count can be wrong after weeks of oversleeping (NOTES.md). Counting the wraps is only tested, and so are the time given to the first mark after `start` or `:clock_lost`, and noticing a reset.
 - They don't say that `start`, `drain` or `set_rate` succeeds on a healthy chip. Two parts of that are proved: a sound burst is unpacked whole, and the tracker accepts a steady clock within the tolerance.
 - `read` is proved for the closures in this package, one of which checks everything that it's given (proved.stet). That a batch stays if your closure fails is only tested, and so is the size of the rings.
 
@@ -84,4 +85,5 @@ These are compared with the simulator's own record of what it sampled, in exampl
 - That every sample which was really taken is delivered or in a gap, and that the reader recovers from faults.
 - That the queue never overflows until the chip has signaled for longer than the stated delay, at any tolerance, on buses of up to 700 µs a record, and with a stall in any call.
 - That timestamps are within 95 µs of the truth when a call takes 20 µs, at up to 3% drift, for as long as a week. Bus faults, resets and stalls of a millisecond or more add nothing to that, unless all four readings are held up. That adds at most the shortest of the four stalls, and a change of drift adds at most half the change times the time between drains. After a calm two seconds, at most 340 µs of either is left on the generated sessions' buses.
+- That drift beyond the tolerance is never reported as damaged records, on any of those buses.
 - That wrong answers from the chip don't cause a panic. Indexes and arithmetic that aren't proved are checked at run time.

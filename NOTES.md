@@ -1,15 +1,9 @@
 # Notes
 
 ## Open questions
-- **Which chip?** SPEC.md names none. The package defines one in chip.stet, modeled on common motion sensors: one oscillator drives a tick counter and three sensors, and a full queue drops its oldest records. A real chip needs a driver that presents it that way.
-- **What if an application falls behind?** SPEC.md speaks only of the chip's overflow. A full ring here drops its oldest samples too, and marks the gap in the same way.
-- **Where does the waking delay end?** It's taken to run from the chip's wakeup signal until the read of the queue begins, including any time that the previous drain is still on the bus. The reader isn't told the bus's speed, so it accepts a rate that the bus can't carry unless `worst_delay` allows for a drain.
-- **When does a read free the queue's room?** chip.stet has it all freed as the read begins. A chip that frees it a record at a time could drop records from the middle of a burst that began nearly full. The reader would put that gap too early, so such a chip's driver has to fail that read.
-- **What if all four readings of the counter are held up?** The samples are still delivered, though they can be off by as much as the quickest reading took, and the application isn't told. Dropping them would be the other choice.
 - **Must a reset wake the processor?** The simulator's does, at its first mark. But a reset between a drain's reading of the counter and its setting of the level isn't reported until marks alone fill the queue, which takes over 10 minutes with 512 records. The sensors are off until then. Reading the counter once more would show it, for one more call on each wakeup.
 - **Can the bus damage a reading of the counter?** It's taken not to, since a reading has no check. An error of less than the burst's time can pass for drift, and misdate samples by that much with no report: one flipped bit gave 20 ms on a 400 kHz bus. Comparing two readings would catch it.
 - **Should a gap be counted after weeks of oversleeping?** It is, from the learned pace. The count is wrong, with no report, if the chip drifts from that by more than half a wrap of the counter (23 hours) in one sleep. That takes over two weeks at the default tolerance. The other choice is an uncounted gap whenever more than one number of wraps would fit.
-- **Is the time that a sensor spends turned off a gap?** It's taken not to be, so the samples before and after it can be in one batch, and only their times show it.
 
 ## Rules that must always hold
 1. Each sensor's timestamps strictly increase.
@@ -20,6 +14,11 @@
 6. A timestamp stays close to when the sample was really taken, however long the chip's clock drifts.
 
 ## Other rules
+- The chip is the one in chip.stet, and frees its queue's room as a read begins. A real chip needs a driver that presents it that way, and fails a read if records were dropped from the middle of it.
+- A full ring drops its oldest samples, and marks a gap.
+- The waking delay ends when the read of the queue begins, and includes a drain that's still on the bus. The reader isn't told the bus's speed, so it accepts a rate that the bus can't carry unless `worst_delay` allows for a drain.
+- If every reading of the counter is held up, the samples are still delivered. They can be off by as much as the quickest reading took, with no report.
+- Time that a sensor spends off isn't a gap, so the samples before and after it can be in one batch.
 - A gap is uncounted if the marks of that sensor's rate change were lost, or if the reader restarted its clock, which gives all three sensors one. A gap that's still unread when an uncounted one follows it loses its count too.
 - A gap is reported as soon as it's known, even if no sample follows it yet, so two can come in a row.
 - A batch also ends where its ring's memory does. If there's no gap between two batches, no sample was lost between them.

@@ -35,8 +35,10 @@ pub type Mishap =
   | smooth
   | stall_before(Size)  // The processor is held up before the call reaches the chip.
   | stall_after(Size)
-  | refused     // The call fails, and doesn't reach the chip.
-  | reply_lost  // The call fails, though the chip acted on it.
+  | refused       // The call fails, and doesn't reach the chip.
+  | reply_lost    // The call fails, though the chip acted on it.
+  | reset_before  // The chip browns out just before the call reaches it.
+  | reset_after
 
 // A sample, with the time when it was really taken.
 pub data Taken { time: Int, value: Value }
@@ -62,6 +64,9 @@ pub type SimulatedChip {
   // The shortest time that the wakeup signal had been on when a record was dropped, rounded up.
   pub readonly soonest_drop: Int? = none,
   signaling_since: i128? = none,
+
+  // When a brown-out last turned a sensor off.
+  pub readonly cut_off_at: Int? = none,
 }
 
 // `signal` gives what a sensor measures at a time.
@@ -101,6 +106,7 @@ pub fn SimulatedChip.plan(edit self, mishaps: [Mishap]) {
 // The chip loses power for a moment. It forgets its counter, queue and settings, and so signals for
 // a wakeup at its first mark.
 pub fn SimulatedChip.brown_out(edit self) {
+  if @rates != chip.all_off { @cut_off_at = @time }
   @tick = 0
   @rates = chip.all_off
   @wakeup_level = 1
@@ -207,6 +213,7 @@ fn SimulatedChip.begin_call(edit self) -> Mishap {
   mishap = @mishaps.pop_front() else :smooth
   @sleep(@options.call_time / 2)
   if mishap is :stall_before(time) { @sleep(time) }
+  if mishap is :reset_before { @brown_out() }
   if mishap is :refused { fail BusFault {} }
   mishap
 }
@@ -214,6 +221,7 @@ fn SimulatedChip.begin_call(edit self) -> Mishap {
 fn SimulatedChip.end_call(edit self, mishap: Mishap) {
   @sleep(@options.call_time - @options.call_time / 2)
   if mishap is :stall_after(time) { @sleep(time) }
+  if mishap is :reset_after { @brown_out() }
   if mishap is :reply_lost { fail BusFault {} }
 }
 

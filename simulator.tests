@@ -97,3 +97,13 @@ test "a drop is timed from when the signal last came on" {
   device.sleep(50_000_000)
   expect device.soonest_drop == 15_000_000
 }
+
+test "a brown-out just before a call keeps what the call set, and one just after it doesn't" {
+  var device = running(Options {})
+  (mishap, level) = each((Mishap.reset_before, 12), (Mishap.reset_after, 1))
+  device.sleep(5_000)
+  device.plan([mishap])
+  with Chip = edit device { Chip.set_wakeup_level(12) }
+  expect device.wakeup_level == level and device.rates == chip.all_off
+  expect device.cut_off_at == 5_000
+}

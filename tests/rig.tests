@@ -13,6 +13,9 @@ pub const usual_error = 95_000
 // A bus of 400 kHz, on which 512 records take about 80 ms.
 pub const slow_bus = Options { call_time: 160_000, record_time: 157_500 }
 
+// The position of the call that sets the level, in a healthy drain.
+pub const level_call = 2
+
 // Has `count` calls from `position` on meet a mishap, and those before them go smoothly.
 pub fn at_call(position: Size, mishap: Mishap, count: Size = 1) -> List<Mishap> {
   List.filled(position, Mishap.smooth) + List.filled(count, mishap)

@@ -1,9 +1,9 @@
 // A reset that turns a sensor off is reported promptly, wherever in a call it comes.
 
-import ../chip { Rate, Sensor }
+import ../chip { Rate, Rates, Sensor }
 import ../sampleclock { Settings }
 import ../simulator { Mishap, Options }
-import ./rig { Rig, at_call, level_call, ms }
+import ./rig { Rig, at_call, level_call, ms, second }
 
 fn after_two_wakeups() -> Rig {
   options = Options { drift_ppm: 20_000, call_time: 100_000, record_time: 157_500 }
@@ -69,4 +69,75 @@ test "so is a reset just before or after any call of set_rate" {
   var rig = after_two_wakeups()
   mishaps = at_call(each(0..10), each(Mishap.reset_before, :reset_after))
   rig.expect_recovery(:set_rate(:gyroscope, :hz_100), mishaps)
+}
+
+type Drift = Int where -30_000 <= it <= 30_000
+type Position = Int where 0 <= it <= 16
+
+// The counter is at about `counter` as the call begins. Near zero, a reset hardly moves it.
+data Scene { rates: Rates, drift_ppm: Drift = 0, call_us: u8, record_us: u8, counter: i32 }
+
+fn Scene.start(self) -> Rig {
+  ticks = chip.ticks_per_second * 1_000_000 / (1_000_000 - @drift_ppm)
+  options = Options {
+    drift_ppm: @drift_ppm,
+    first_counter: u32.wrap(Int(@counter) - ticks),
+    call_time: Int(@call_us) * 1_000,
+    record_time: Int(@record_us) * 1_000,
+  }
+
+  var rig = Rig(Settings { queue_capacity: 64, worst_delay: 1ms }, options)
+  rig.device.sleep(800 * ms)
+  for sensor in Sensor.all { rig.set_rate(sensor, @rates[Int(sensor)]) }
+  rig.device.sleep(second - rig.device.time)
+  rig
+}
+
+fn Rig.expect_report_of_any_reset(edit self, call: Call, mishaps: [Mishap]) {
+  is_told = @is_told_by(call, mishaps)
+  reset_at = @device.cut_off_at else return
+  if is_told { return }
+
+  // The first mark comes after 1.28 s, or 3% more. A call that's held up can outlast that.
+  deadline = max(reset_at + 1_319 * ms, @device.time)
+  @device.sleep_until_woken()
+  expect @device.time <= deadline
+  expect @drain() fails :clock_lost
+}
+
+test "any reset that turns a sensor off is reported by the chip's first mark" (
+  scene: Scene,
+  call: Call,
+  stall: (Position, u8)?,
+) {
+  for position in 0..=16 {
+    for reset in [Mishap.reset_before, :reset_after] {
+      var rig = scene.start(), mishaps = List.filled(17, Mishap.smooth)
+      if stall is some((at, millis)) { mishaps[at] = :stall_before(Int(millis) * ms) }
+      mishaps[position] = reset
+      rig.expect_report_of_any_reset(call, mishaps)
+    }
+  }
+}
+
+test "so is one that comes just as the counter wraps" {
+  call = each(
+    Call.drain,
+    :set_rate(:gyroscope, :hz_100),
+    :set_rate(:accelerometer, :hz_200),
+    :set_rate(:accelerometer, :off),
+  )
+
+  mishaps = at_call(each(0..=16), each(Mishap.reset_before, :reset_after))
+  for counter in -40..=4 {
+    scene = Scene {
+      rates: [:hz_100, :off, :off],
+      call_us: 40,
+      record_us: 30,
+      counter: i32(counter),
+    }
+
+    var rig = scene.start()
+    rig.expect_report_of_any_reset(call, mishaps)
+  }
 }

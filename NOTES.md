@@ -1,7 +1,6 @@
 # Notes
 
 ## Open questions
-- **Must a reset wake the processor?** The simulator's does, at its first mark. But a reset between a drain's reading of the counter and its setting of the level isn't reported until marks alone fill the queue, which takes over 10 minutes with 512 records. The sensors are off until then. Reading the counter once more would show it, for one more call on each wakeup.
 - **Can the bus damage a reading of the counter?** It's taken not to, since a reading has no check. An error of less than the burst's time can pass for drift, and misdate samples by that much with no report: one flipped bit gave 20 ms on a 400 kHz bus. Comparing two readings would catch it.
 - **Should a gap be counted after weeks of oversleeping?** It is, from the learned pace. The count is wrong, with no report, if the chip drifts from that by more than half a wrap of the counter (23 hours) in one sleep. That takes over two weeks at the default tolerance. The other choice is an uncounted gap whenever more than one number of wraps would fit.
 
@@ -12,6 +11,7 @@
 4. Samples beside a gap keep their own times. Nothing is stretched to cover it.
 5. If my processor wakes within the delay that I stated, the chip's queue never overflows, even while a rate changes.
 6. A timestamp stays close to when the sample was really taken, however long the chip's clock drifts.
+7. A reset never leaves my sensors off without my being told promptly. I get `:clock_lost` from the call during which it happened, from the retry if that call failed another way, or from a wakeup that's signaled by the chip's first mark after it.
 
 ## Other rules
 - The chip is the one in chip.stet, and frees its queue's room as a read begins. A real chip needs a driver that presents it that way, and fails a read if records were dropped from the middle of it.
@@ -29,6 +29,7 @@
 - If sensors stay on through `:clock_lost`, the first samples after it can also be off by the drift over the time that the failed drain took.
 - A chip that stays outside its tolerance keeps failing with `:clock_lost`, and each such drain's samples are dropped. `start` can fail with it too. If ticks are less than half their nominal length, it may be `:garbled` instead.
 - If turning on the first sensor fails on the bus and the chip is still idle, the next drain reports `:clock_lost` once, since a reset would look the same.
+- With a sensor on, a drain reads the counter again after it sets the level. If that doesn't rule out a reset, it reads the queue again. If the counter is about to wrap or has just done so, a level that's already right isn't set again.
 - A reset while every sensor is off can pass for drift, and go unreported, or cause one `:garbled`. No sample is lost by it.
 - The chip writes a mark every 1.28 s even with every sensor off, so an idle chip still wakes the processor when those fill the queue.
 - One flipped bit in a tag or a mark is detected, but two can pass. Values have no checksum, and are delivered as the bus gave them.

@@ -16,6 +16,11 @@ pub spec fn was_read(truth: Line, tick: Int, reading: Reading) -> Bool {
   truth.exact_time_at(tick) <= reading.after and reading.before <= truth.exact_time_at(tick + 1)
 }
 
+// Whether the reading is of a counter that started again from zero at `since` or later.
+pub spec fn was_reset(truth: Line, since: Int, reading: Reading) -> Bool {
+  since <= min(truth.exact_time_at(1), reading.after) and was_read(truth, reading.counter, reading)
+}
+
 // Whether a line that ends at a reading of the counter, on the tick `last`, is as close as
 // promised.
 pub spec fn is_close(line: Line, truth: Line, last: Int, reading: Reading, slack: Int) -> Bool {

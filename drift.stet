@@ -224,3 +224,18 @@ fn could_precede_at(pace: ChipPace, counter: u32, since: Int, reading: Reading) 
   whole_ticks = Int(reading.counter -% counter) - 1
   span(whole_ticks, pace) <= reading.after - since
 }
+
+// Whether `later` shows that no reset has put the counter back to zero since a time. It has to
+// follow from an earlier reading, or it may be damaged.
+pub fn Tracker.rules_out_reset(self, since: Int, earlier: Reading, later: Reading) -> Bool {
+  claim every truth: Line {
+    if @allows(truth.pace) and accuracy.was_reset(truth, since, later) { not result }
+  }
+
+  @could_precede(earlier.counter, earlier.before, later) and not @could_precede(0, since, later)
+}
+
+// Whether the counter could be at zero within this much time of the last tick that was read.
+pub fn Tracker.is_near_zero(self, time: Int) -> Bool {
+  span(Int(i32.wrap(@tick)).abs() - 1, @shortest) <= time
+}

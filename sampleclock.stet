@@ -48,7 +48,7 @@ pub data Settings {
   reading_limit: ReadingLimit = 250us,
 
   // The number of samples that each sensor's ring holds. The default is three full queues, which is
-  // the most that one call can bring.
+  // the most that one call brings, unless it has to look for a reset.
   ring_capacity: RingCapacity? = none,
 }
 
@@ -80,6 +80,9 @@ pub unique type Reader {
   // The rates that were last asked for. They differ from the timeline's until a drain shows whether
   // the chip took them.
   requested: Rates = chip.all_off,
+
+  // The wakeup level that was last set, or none if that call failed.
+  level: Int?,
 }
   claim every method { @settings == old @settings }
   claim @tracker.covers(@settings.tolerance_ppm) and @timeline.last_mark.tick <= @tracker.tick
@@ -128,7 +131,7 @@ pub fn Reader.start(settings: Settings) -> Reader fails Problem uses Chip {
 
   ring_capacity = settings.ring_capacity else (3 * settings.queue_capacity)
   timeline = Timeline(tracker.first_point(closing.counter), ring_capacity)
-  Reader { settings, buffer, tracker, timeline }
+  Reader { settings, buffer, tracker, timeline, level }
 }
 
 // Empties the chip's queue into the rings, and sets the level for the next wakeup. Call it whenever
@@ -143,20 +146,29 @@ pub fn Reader.drain(edit self) fails Problem uses Chip {
     last fetch returned fetched
       and @requested == fetched.closing.rates
       and @requested == @timeline.rates
-      and last Chip.set_wakeup_level(level) returned _
+      and @level == level_in_force(old @level)
+      and @level is some(level)
       and @settings.budget().is_best(level, @requested)
   }
 
-  // It reads the queue once, and logs just what those bytes say. A failure may leave some or all of
-  // them out, for the next drain to count as lost, or leave an uncounted gap.
-  claim Chip.read_queue.calls.size == 1
+  // Each burst that it reads is taken in. There's only a second if a reset couldn't be ruled out.
+  claim 1 <= Chip.read_queue.calls.size <= 2
+  claim Chip.read_queue.calls.size == 1 or Reader.rules_out_reset returned false
   claim if succeeds {
+    Chip.read_queue.calls.size == Reader.take_in.calls.size and Reader.take_in never failed
+  }
+
+  claim never uses Timeline.unpack except [Reader.take_in]
+
+  // It logs just what the bytes say. A failure may leave some or all of them out, for the next
+  // drain to count as lost, or leave an uncounted gap.
+  claim if succeeds and Chip.read_queue.calls.size == 1 {
     any Chip.read_queue(burst) returned size {
       0 <= size <= burst.size and @has_entered(burst[..size], old self, is_whole: true)
     }
   }
 
-  claim if fails {
+  claim if fails and Chip.read_queue.calls.size == 1 {
     @has_entered_nothing(old self)
       or any Chip.read_queue(burst) returned size {
         0 <= size <= burst.size
@@ -169,6 +181,13 @@ pub fn Reader.drain(edit self) fails Problem uses Chip {
   // The application only sets its rates again if it's told to.
   claim fails :clock_lost or every sensor: Sensor { @has_kept_rate(sensor, old self) }
 
+  // With a sensor on, a reset is ruled out after the level is set, by the counter or by the marks.
+  claim if succeeds and @requested != chip.all_off {
+    after Chip.set_wakeup_level(_) returned _ {
+      Reader.rules_out_reset returned true or Reader.take_in returned _
+    }
+  }
+
   // The line that dated them is close to the truth.
   claim if succeeds { last fetch returned fetched and @is_on_time(fetched.reading) }
 
@@ -177,11 +196,46 @@ pub fn Reader.drain(edit self) fails Problem uses Chip {
   @take_in(fetched) catch :clock_lost {
     // This may be the only report of a reset, so a fault mustn't hide it. The next drain sets the
     // level anyway.
-    send_level(level) catch :bus_fault {}
+    @set_level(level) catch :bus_fault {}
     fail :clock_lost
   }
 
+  // A chip that's reset signals at its first mark, unless a level reaches it first. So a level has
+  // to be followed by a look at the counter. Near zero that shows nothing, and the level is left
+  // alone if it's right.
+  is_sampling = @requested != chip.all_off
+  if is_sampling and @level == level and @may_pass_zero(fetched.started) { return }
+  @set_level(level)
+  if is_sampling and not @rules_out_reset(fetched) { @take_in(fetch(edit @buffer, @settings)) }
+}
+
+fn Reader.set_level(edit self, level: Int) fails Problem {
+  @level = none
   send_level(level)
+  @level = level
+}
+
+// The level that a call has last given the chip, or else the one that it had before.
+spec fn level_in_force(earlier: Int?) -> Int? {
+  if last Chip.set_wakeup_level(level) returned _ { level } else { earlier }
+}
+
+// Whether the counter may be at zero during this drain, which is more than half done.
+fn Reader.may_pass_zero(self, started: Int) -> Bool {
+  @tracker.is_near_zero(2 * (now() + @settings.clock_step.micros() * 1_000 - started))
+}
+
+// Reads the counter again, to show that the chip hasn't been reset since the burst was asked for.
+fn Reader.rules_out_reset(self, fetched: Fetched) -> Bool fails Problem {
+  claim if succeeds and result {
+    last take_reading returned reading and every truth: Line {
+      if accuracy.is_within(truth.pace, @settings.tolerance_ppm) {
+        not accuracy.was_reset(truth, fetched.started, reading)
+      }
+    }
+  }
+
+  @tracker.rules_out_reset(fetched.started, fetched.reading, take_reading(@settings))
 }
 
 // Whether this is `earlier` with a burst entered, on a line that goes on from its last mark.
@@ -239,7 +293,8 @@ fn Reader.take_in(edit self, fetched: Fetched) fails Problem {
   claim if fails :garbled { @requested == old @requested }
 
   Fetched { size, closing, reading, started } = fetched
-  if @suggests_reset(closing.rates) or not @tracker.observe(reading) {
+  was_reset = @suggests_reset(closing.rates) or @was_reset_before_change(@buffer[..size])
+  if was_reset or not @tracker.observe(reading) {
     @restart_clock(closing, reading)
     fail :clock_lost
   }
@@ -262,7 +317,7 @@ pub fn Reader.set_rate(edit self, sensor: Sensor, rate: Rate) fails Problem uses
   spec budget = (old @settings).budget()
   claim before Chip.set_rate(changed, new_rate) {
     last fetch returned fetched
-      and last Chip.set_wakeup_level(level) returned _
+      and level_in_force(old @level) is some(level)
       and budget.is_safe(level, fetched.closing.rates)
       and budget.is_safe(level, with_rate(fetched.closing.rates, changed, new_rate))
   }
@@ -305,7 +360,7 @@ pub fn Reader.set_rate(edit self, sensor: Sensor, rate: Rate) fails Problem uses
 
   // Until the change is seen to be made, the level has to suit both rates.
   if Int(rate) > Int(current) {
-    send_level(@settings.budget().level_for(rates) else fail :no_room)
+    @set_level(@settings.budget().level_for(rates) else fail :no_room)
 
     // The queue may be past the lower level already, and so have used up the room above it.
     @take_in(fetch(edit @buffer, @settings))
@@ -337,6 +392,17 @@ pub fn Reader.read<E>(edit self, sensor: Sensor, visit: fn(Batch) fails E) fails
     visit(batch)
     @timeline.release(sensor)
   }
+}
+
+// A reset just before a change of rate can leave the very rates that were asked for. Then only the
+// first of the change's marks shows that the sensors were off.
+fn Reader.was_reset_before_change(self, burst: [u8]) -> Bool {
+  if @requested == @timeline.rates or @timeline.rates == chip.all_off { return false }
+  first = records.first_run(burst) else return false
+  second = records.first_run(burst[first.size..]) else return false
+  are_its_marks =
+    first.mark.counter == second.mark.counter and first.size + second.size < burst.size
+  first.mark.rates == chip.all_off and (are_its_marks or @requested != chip.all_off)
 }
 
 // A reset can leave the counter looking right, but it also turns the sensors off. If they were all

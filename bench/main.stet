@@ -8,7 +8,7 @@ import ../simulator { Options, SimulatedChip }
 const total_records = 20_000_000
 
 // A chip's answers, in order. A size is that of the next burst in `bytes`.
-type Tape { answers: List<Int> = [], bytes: List<u8> = [] }
+type Tape { answers: List<Int> = [], bytes: List<u8> = [], wakeups: List<ClockTime> = [] }
 
 type Recorder { tape: Tape = Tape {} }
 
@@ -16,7 +16,6 @@ Recorder is Chip {
   forward set_rate, set_wakeup_level, now
 
   fn read_counter(edit self) -> u32 {
-    @tape.answers.push(Chip.now())
     counter = Chip.read_counter()
     @tape.answers.push(counter)
     counter
@@ -41,12 +40,12 @@ Player is Chip {
     size = @tape.answers[@answer]
     burst[..size].copy_from(@tape.bytes[@byte..@byte + size])
     @byte += size
-    @time = @tape.answers[@answer + 1]
+    @answer += 1
     size
   }
 
   fn read_counter(edit self) -> u32 {
-    @answer += 3
+    @answer += 1
     u32(@tape.answers[@answer - 1])
   }
 }
@@ -67,6 +66,7 @@ fn record(capacity: Int, wakeups: Int) -> Tape {
   var reader = with Chip = edit device, Chip = edit recorder { start(capacity) }
   for _ in 0..wakeups {
     device.sleep_until_woken(9_000_000)
+    recorder.tape.wakeups.push(device.time)
     with Chip = edit device, Chip = edit recorder { reader.drain() }
   }
 
@@ -75,23 +75,23 @@ fn record(capacity: Int, wakeups: Int) -> Tape {
 
 fn measure(capacity: Int) {
   wakeups = total_records / capacity
-  with Chip = Player { tape: record(capacity, wakeups) } {
-    var reader = start(capacity), count = 0
-    began = Clock.monotonic()
-    for _ in 0..wakeups {
-      reader.drain()
-      for sensor in Sensor.all {
-        reader.read(sensor, batch => {
-          :samples(samples) = batch else panic("every wakeup was in time")
-          count += samples.size
-        })
-      }
+  var player = Player { tape: record(capacity, wakeups) }, count = 0
+  var reader = with Chip = edit player { start(capacity) }
+  began = Clock.monotonic()
+  for wakeup in 0..wakeups {
+    player.time = player.tape.wakeups[wakeup]
+    with Chip = edit player { reader.drain() }
+    for sensor in Sensor.all {
+      reader.read(sensor, batch => {
+        :samples(samples) = batch else panic("every wakeup was in time")
+        count += samples.size
+      })
     }
-
-    ns = F64((Clock.monotonic() - began).micros()) * 1_000.0
-    each = "{(ns / F64(count)).to_fixed(1)} ns a sample, {(ns / F64(wakeups) / 1e3).to_fixed(1)} us a wakeup"
-    Console.print("A queue of {capacity}: {count.with_commas()} samples, {each}")
   }
+
+  ns = F64((Clock.monotonic() - began).micros()) * 1_000.0
+  each = "{(ns / F64(count)).to_fixed(1)} ns a sample, {(ns / F64(wakeups) / 1e3).to_fixed(1)} us a wakeup"
+  Console.print("A queue of {capacity}: {count.with_commas()} samples, {each}")
 }
 
 fn main() {

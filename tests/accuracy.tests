@@ -23,7 +23,7 @@ test "a stall in any call of start misdates nothing" {
 test "a stall in any call of the first wakeup misdates nothing" {
   var rig = Rig(settings, Options { drift_ppm: each(-20_000, 20_000) })
   rig.set_rate(:accelerometer, :hz_100)
-  rig.device.plan(at_call(each(0..3), each_stall(50 * ms)))
+  rig.device.plan(at_call(each(0..4), each_stall(50 * ms)))
   for _ in 0..3 { rig.wake() }
   expect rig.has_no_gaps() and rig.worst_error() <= usual_error
 }

@@ -1,7 +1,7 @@
 import ../chip { Chip }
 import ../sampleclock { Reader, Settings }
 import ../simulator { Mishap, Options }
-import ./rig { Rig, at_call, ms, second, slow_bus, usual_error }
+import ./rig { Rig, at_call, level_call, ms, second, slow_bus, usual_error }
 
 const settings = Settings { queue_capacity: 128, worst_delay: 100ms }
 
@@ -14,7 +14,7 @@ fn running() -> Rig {
 
 test "a failed drain costs at most its own burst, which is counted" {
   var rig = running()
-  position = each(0..3)
+  position = each(0..4)
   mishap = each(Mishap.refused, :reply_lost)
   rig.device.sleep(495_500_000)
   rig.device.plan(at_call(position, mishap))
@@ -28,7 +28,7 @@ test "a failed drain costs at most its own burst, which is counted" {
 
 test "the level stays safe wherever a rate change fails" {
   var rig = running()
-  rig.device.plan(at_call(each(0..10), each(Mishap.refused, :reply_lost)))
+  rig.device.plan(at_call(each(0..12), each(Mishap.refused, :reply_lost)))
   expect rig.set_rate(:accelerometer, :hz_800) fails :bus_fault
   for _ in 0..2 { rig.wake(99 * ms) }
   rig.finish()
@@ -37,7 +37,7 @@ test "the level stays safe wherever a rate change fails" {
 
 test "a rate change whose marks overflow leaves an uncounted gap" {
   var rig = running()
-  rig.device.plan(at_call(6, :stall_after(2 * second)))
+  rig.device.plan(at_call(7, :stall_after(2 * second)))
   rig.set_rate(:accelerometer, :hz_400)
   rig.finish()
   expect rig.audit(:accelerometer).uncounted_gaps == 1 and rig.audit(:gyroscope).uncounted_gaps == 0
@@ -61,7 +61,7 @@ test "a reader goes on after the chip is reset" {
 test "a reset is reported even if the bus then fails" {
   var rig = running()
   rig.device.brown_out()
-  rig.device.plan(at_call(2, each(Mishap.refused, :reply_lost)))
+  rig.device.plan(at_call(level_call, each(Mishap.refused, :reply_lost)))
   expect rig.wake() fails :clock_lost
   rig.set_rate(:accelerometer, :hz_100)
   rig.wake(99 * ms)

@@ -62,12 +62,12 @@ test "a reset just before a drain sets the level is reported within 1.4 s" {
 test "so is a reset just before or after any call of a drain" {
   var rig = after_two_wakeups()
   rig.device.sleep_until_woken()
-  rig.expect_recovery(:drain, at_call(each(0..3), each(Mishap.reset_before, :reset_after)))
+  rig.expect_recovery(:drain, at_call(each(0..4), each(Mishap.reset_before, :reset_after)))
 }
 
 test "so is a reset just before or after any call of set_rate" {
   var rig = after_two_wakeups()
-  mishaps = at_call(each(0..10), each(Mishap.reset_before, :reset_after))
+  mishaps = at_call(each(0..12), each(Mishap.reset_before, :reset_after))
   rig.expect_recovery(:set_rate(:gyroscope, :hz_100), mishaps)
 }
 
@@ -139,5 +139,18 @@ test "so is one that comes just as the counter wraps" {
 
     var rig = scene.start()
     rig.expect_report_of_any_reset(call, mishaps)
+  }
+}
+
+test "a healthy wakeup has the usual level and few calls, even as the counter wraps" {
+  call_us = u8(each(1, 40, 250))
+  for counter in -60..=60 {
+    scene = Scene { rates: [:hz_100, :off, :off], call_us, record_us: 0, counter: i32(counter) }
+    var rig = scene.start()
+    rig.drain()
+    expect (rig.device.time - second) / (Int(call_us) * 1_000) <= 5
+    expect rig.device.wakeup_level == 61
+    rig.finish()
+    expect rig.has_no_gaps()
   }
 }

@@ -39,6 +39,7 @@ pub type Mishap =
   | reply_lost    // The call fails, though the chip acted on it.
   | reset_before  // The chip browns out just before the call reaches it.
   | reset_after
+  | misread(u32)  // If the call reads the counter, these bits of its answer are flipped.
 
 // A sample, with the time when it was really taken.
 pub data Taken { time: Int, value: Value }
@@ -232,7 +233,7 @@ pub SimulatedChip is Chip {
     mishap = @begin_call()
     counter = u32.wrap(@tick)
     @end_call(mishap)
-    counter
+    if mishap is :misread(bits) { counter ^ bits } else { counter }
   }
 
   fn read_queue(edit self, edit burst: [u8]) -> Int {

@@ -3,15 +3,7 @@
 import ../chip { Rate, Rates, Sensor }
 import ../sampleclock { Settings }
 import ../simulator { Mishap, Options }
-import ./rig { Rig, at_call, level_call, ms, second }
-
-fn after_two_wakeups() -> Rig {
-  options = Options { drift_ppm: 20_000, call_time: 100_000, record_time: 157_500 }
-  var rig = Rig(Settings { queue_capacity: 512, worst_delay: 200ms }, options)
-  rig.set_rate(:accelerometer, :hz_100)
-  for _ in 0..2 { rig.wake() }
-  rig
-}
+import ./rig { Rig, after_two_wakeups, at_call, level_call, ms, second }
 
 type Call = drain | set_rate(Sensor, Rate)
 

@@ -129,3 +129,14 @@ pub fn Rig.worst_error(self) -> Int { @audits.map(audit => audit.worst_error).ma
 pub fn Rig.forget_errors(edit self) {
   for edit audit in @audits { audit.worst_error = 0 }
 }
+
+// A queue of 512 records on a 400 kHz bus, and a chip that's 2% fast.
+pub const watch_settings = Settings { queue_capacity: 512, worst_delay: 200ms }
+pub const watch_chip = Options { drift_ppm: 20_000, call_time: 100_000, record_time: 157_500 }
+
+pub fn after_two_wakeups() -> Rig {
+  var rig = Rig(watch_settings, watch_chip)
+  rig.set_rate(:accelerometer, :hz_100)
+  for _ in 0..2 { rig.wake() }
+  rig
+}

@@ -1,6 +1,9 @@
 // One damaged reading of the counter in a call leaves every sample within 1 ms of the truth.
 
-import ./rig { after_two_wakeups, at_call, ms }
+import ../chip { Rate }
+import ../sampleclock { Settings }
+import ../simulator { Mishap, Options }
+import ./rig { Rig, after_two_wakeups, at_call, ms, watch_chip, watch_settings }
 
 test "bit 9 or 10 flipped in a drain's first reading misdates nothing" {
   var rig = after_two_wakeups()
@@ -13,4 +16,71 @@ test "bit 9 or 10 flipped in a drain's first reading misdates nothing" {
   rig.wake()
   rig.finish()
   expect rig.worst_error() <= ms
+}
+
+type Victim = start | set_rate | drain
+
+// Only the call that meets the mishaps may fail. A start or set_rate that does is made again.
+fn run_session(
+  settings: Settings,
+  options: Options,
+  rate: Rate,
+  victim: Victim,
+  mishaps: [Mishap],
+) {
+  var rig = Rig(settings, options, if victim == :start { mishaps } else { [] }) catch _ {
+    Rig(settings, options)
+  }
+
+  rig.device.plan(if victim == :set_rate { mishaps } else { [] })
+  rig.set_rate(:accelerometer, rate) catch _ {
+    expect victim == :set_rate
+    rig.set_rate(:accelerometer, rate)
+  }
+
+  for wakeup in 0..7 {
+    is_victim = victim == :drain and wakeup == 2
+    rig.device.plan(if is_victim { mishaps } else { [] })
+    rig.wake() catch _ { expect is_victim }
+  }
+
+  rig.finish()
+  expect rig.worst_error() <= ms and rig.audit(:accelerometer).times.size > 0
+}
+
+test "nor does any bit, in any reading of start, set_rate or a drain" {
+  set_time_limit(120s)
+  (victim, calls) = each((Victim.start, 7), (Victim.set_rate, 14), (Victim.drain, 5))
+  mishaps = at_call(each(0..calls), :misread(u32(1 << each(0..32))))
+  run_session(watch_settings, watch_chip, :hz_100, victim, mishaps)
+}
+
+type Drift = Int where -30_000 <= it <= 30_000
+type Prompt = Int where 0 <= it <= 250
+type Running = Rate where it != :off
+
+// Damage to the low bits is the hardest to see, and a chip at its tolerance never forgives it.
+test "nor does any damage to one reading, at any drift, on any bus that's prompt" (
+  drift_ppm: Drift,
+  first_counter: u32,
+  call_us: Prompt,
+  record_us: u8,
+  rate: Running,
+  victim: Victim,
+  bits: u32,
+) {
+  set_time_limit(120s)
+  settings = Settings { queue_capacity: 32, worst_delay: 1ms }
+  options = Options {
+    drift_ppm,
+    first_counter,
+    call_time: call_us * 1_000,
+    record_time: Int(record_us) * 1_000,
+  }
+
+  for position in 0..14 {
+    for flipped in [bits, bits & 15] {
+      run_session(settings, options, rate, victim, at_call(position, :misread(flipped)))
+    }
+  }
 }

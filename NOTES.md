@@ -1,7 +1,6 @@
 # Notes
 
 ## Open questions
-- **Can the bus damage a reading of the counter?** It's taken not to, since a reading has no check. An error of less than the burst's time can pass for drift, and misdate samples by that much with no report: one flipped bit gave 20 ms on a 400 kHz bus. Comparing two readings would catch it.
 - **Should a gap be counted after weeks of oversleeping?** It is, from the learned pace. The count is wrong, with no report, if the chip drifts from that by more than half a wrap of the counter (23 hours) in one sleep. That takes over two weeks at the default tolerance. The other choice is an uncounted gap whenever more than one number of wraps would fit.
 
 ## Rules that must always hold
@@ -12,6 +11,7 @@
 5. If my processor wakes within the delay that I stated, the chip's queue never overflows, even while a rate changes.
 6. A timestamp stays close to when the sample was really taken, however long the chip's clock drifts.
 7. A reset never leaves my sensors off without my being told promptly. I get `:clock_lost` from the call during which it happened, from the retry if that call failed another way, or from a wakeup that's signaled by the chip's first mark after it.
+8. One damaged reading of the counter never gives me badly dated samples. README.md has the limits.
 
 ## Other rules
 - The chip is the one in chip.stet, and frees its queue's room as a read begins. A real chip needs a driver that presents it that way, and fails a read if records were dropped from the middle of it.
@@ -22,10 +22,10 @@
 - A gap is uncounted if the marks of that sensor's rate change were lost, or if the reader restarted its clock, which gives all three sensors one. A gap that's still unread when an uncounted one follows it loses its count too.
 - A gap is reported as soon as it's known, even if no sample follows it yet, so two can come in a row.
 - A batch also ends where its ring's memory does. If there's no gap between two batches, no sample was lost between them.
-- A reading of the counter that takes longer than `reading_limit` is tried again, up to four times in all, and the quickest is used.
+- The counter is read until two readings in a row agree and are prompt: the first within `reading_limit`, and both within twice that. After four tries, the quickest that agrees with a neighbor is used.
 - A tick is never dated as longer or shorter than the tolerance allows, unless that would leave timestamps further from a reading than `reading_limit`, `clock_step` and 59 µs together. Such an error is brought within that much by the first prompt reading that comes twice the error or more later, which is usually the next wakeup's. Until then, a tick is dated as no less than half its shortest length, and no more than twice its longest.
 - On a slow bus, the samples that are taken during a burst come before its reading, so part of an error is passed on to the next burst. That part is the burst's share of the time between wakeups, such as a sixtieth for 80 ms in 5 s.
-- `:clock_lost` restarts the reader's clock, with two exceptions. If timestamps would go back, a later drain does it, and reports `:clock_lost` again. If the chip was only too fast during one burst, the clock goes on, and the next drain counts that burst as lost.
+- `:clock_lost` restarts the reader's clock, with two exceptions. If timestamps would go back, a later drain does it, and reports `:clock_lost` again. If the chip was only too fast during one burst, or no two readings agreed, the clock goes on, and the next drain counts that burst as lost.
 - If sensors stay on through `:clock_lost`, the first samples after it can also be off by the drift over the time that the failed drain took.
 - A chip that stays outside its tolerance keeps failing with `:clock_lost`, and each such drain's samples are dropped. `start` can fail with it too. If ticks are less than half their nominal length, it may be `:garbled` instead.
 - If turning on the first sensor fails on the bus and the chip is still idle, the next drain reports `:clock_lost` once, since a reset would look the same.

@@ -47,16 +47,20 @@ fn main() {
 
 A reader can go on after any failure, and shows the samples that it cost as a gap. After `:bus_fault` or `:garbled`, make the call again. After `:clock_lost`, the chip was reset or drifted beyond its tolerance, so set your rates again, and start over if that reports it too. A reset that turns a sensor off is reported by the call that it happened in, by that call's retry, or by a wakeup at the chip's first mark, about 1.28 s later.
 
-For real hardware, implement the five calls of the `Chip` port. chip.stet has them, and the format of the records. The simulator can drift, take its time over a burst, stall, fail a call and brown out, for your own tests.
+For real hardware, implement the five calls of the `Chip` port. chip.stet has them, and the format of the records. The simulator can drift, take its time over a burst, stall, fail a call, misread its counter and brown out, for your own tests.
 
 demo/main.stet is a pedometer: `stet build demo/main.stet -o tmp/demo && tmp/demo`. bench/main.stet builds the same way, and measured about 5 ns a sample on an x86-64 server, or 3 µs for a queue of 512, not counting the bus.
 
 ## How it works
 1. Each sensor samples at a fixed period of the chip's counter, so samples are counted back from the clock mark that follows them. Those that were due before the oldest survivor are the gap (timeline.stet).
-2. Each drain reads the counter between two readings of the processor's clock, and tries again if that was held up. A line from the previous mark into that window turns ticks into times (drift.stet).
+2. Each drain reads the counter between two readings of the processor's clock, and then again as a check. It tries again if the two disagree or were held up. A line from the previous mark into that window turns ticks into times (drift.stet).
 3. The wakeup level leaves room for all that the chip can write during `worst_delay`, at the fast end of its tolerance (wakeup.stet).
 
-With steady drift, a timestamp is off by at most about one tick (39 µs), one reading of the counter and one step of the processor's clock. A reading takes at most `reading_limit` (250 µs), unless four in a row are held up. Drift that changes during a sleep is averaged over that sleep. NOTES.md says how soon those two errors are mended, and what `:clock_lost` or a damaged reading can add.
+With steady drift, a timestamp is off by at most about one tick (39 µs), one reading of the counter and one step of the processor's clock. A reading takes at most `reading_limit` (250 µs), unless four in a row are held up. Drift that changes during a sleep is averaged over that sleep. NOTES.md says how soon those two errors are mended, and what `:clock_lost` can add.
+
+One damaged reading of the counter in a call of `start`, `drain` or `set_rate` leaves every sample within 1 ms of the truth. The call recovers, or fails and shows what that cost as a gap. That takes steady drift, prompt readings, and the default tolerance, clock step and reading limit. **Nothing is promised if several readings in one call are damaged, or the sound ones are held up.**
+
+A healthy wakeup makes five calls on the bus: the queue, the counter twice, the level, and the counter once more to rule out a reset.
 
 ## What's proved
 These hold for calls that return, whatever the chip answers. The numbers are those of the rules in NOTES.md. layout.stet, ledger.stet and accuracy.stet define the right answers, separately from the code that works them out.
@@ -70,12 +74,13 @@ These hold for calls that return, whatever the chip answers. The numbers are tho
   - The error at the reading is no more than the window, or the error at the previous mark if that's larger.
   - However large that earlier error was, if twice as much time has passed, what's left is no more than the window and the widest prompt one, or 680 µs by default.
   - The errors of the samples in between go evenly from the one to the other.
-- **Rates.** The reader never gives up a rate that you set without failing with `:clock_lost`, whatever else fails in that call.
+- **Damaged readings (8).** A reading is only used if it agrees with the one before or after it. If the two were prompt and either was sound, the bounds above hold with a wider window, of at most 730 µs by default.
+ The reader never gives up a rate that you set without failing with `:clock_lost`, whatever else fails in that call.
 - **Resets (7).** With a sensor on, a drain that sets the level only succeeds if it then rules out a reset: by a reading that no counter within the tolerance could give if it had restarted during the drain, or by another burst whose marks show the expected rates.
 - Unpacking a burst doesn't allocate.
 
 ## Where the proofs stop
-- They're about the bytes and times that the port returned. It's assumed that the chip does what chip.stet says, that the bus doesn't damage a value or a reading of the counter, and that the processor's clock is right.
+- They're about the bytes and times that the port returned. It's assumed that the chip does what chip.stet says, that the bus doesn't damage a value or more than one reading of the counter in a call, and that the processor's clock is right.
 - They cover one call at a time. That a whole session never overflows within the delay, or stays close to the truth, is only tested. So is the level that `set_rate` leaves behind.
 - They take the number of times that the counter has wrapped (once in 47 hours) as the reader worked it out, so a count can be wrong after weeks of oversleeping (NOTES.md). Counting the wraps is only tested, and so are the time given to the first mark after `start` or `:clock_lost`, and that a reset is reported in time.
 - Two faults at once can still hide a reset: a drain's last reading that's damaged into just what the counter would have shown, or a failed call that loses a rate change's marks when the reset left both the counter and the rates as expected.
@@ -88,5 +93,6 @@ These are compared with the simulator's own record of what it sampled, in exampl
 - That the queue never overflows until the chip has signaled for longer than the stated delay, at any tolerance, on buses of up to 700 µs a record, and with a stall in any call.
 - That timestamps are within 95 µs of the truth when a call takes 20 µs, at up to 3% drift, for as long as a week. Bus faults, resets and stalls of a millisecond or more add nothing to that, unless all four readings are held up. That adds at most the shortest of the four stalls, and a change of drift adds at most half the change times the time between drains. After a calm two seconds, at most 340 µs of either is left on the generated sessions' buses.
 - That a reset just before or after any call on the bus is reported by the chip's first mark, even as the counter wraps.
+- That one damaged reading, in any call, keeps a whole session within 1 ms and makes no later call fail.
 - That drift beyond the tolerance is never reported as damaged records, on any of those buses.
 - That wrong answers from the chip don't cause a panic. Indexes and arithmetic that aren't proved are checked at run time.

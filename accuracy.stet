@@ -16,6 +16,11 @@ pub spec fn was_read(truth: Line, tick: Int, reading: Reading) -> Bool {
   truth.exact_time_at(tick) <= reading.after and reading.before <= truth.exact_time_at(tick + 1)
 }
 
+// How far the counter went from one reading to another, if that's less than a turn.
+pub spec fn ticks_between(earlier: Reading, later: Reading) -> Int {
+  (Int(later.counter) - earlier.counter).floor_mod(1 << 32)
+}
+
 // Whether the reading is of a counter that started again from zero at `since` or later.
 pub spec fn was_reset(truth: Line, since: Int, reading: Reading) -> Bool {
   since <= min(truth.exact_time_at(1), reading.after) and was_read(truth, reading.counter, reading)

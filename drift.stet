@@ -31,6 +31,57 @@ pub data Reading { counter: u32, before: Int, after: Int }
 
 pub fn Reading.width(self) -> Int { @after - @before }
 
+pub spec fn Reading.includes(self, other: Reading) -> Bool {
+  @counter == other.counter and @before <= other.before and other.after <= @after
+}
+
+// Whether a counter within the tolerance could have got this far since an earlier reading.
+pub fn Reading.follows(self, earlier: Reading, tolerance_ppm: Tolerance) -> Bool {
+  claim every truth: Line, tick: Int {
+    if accuracy.is_within(truth.pace, tolerance_ppm)
+        and accuracy.was_read(truth, tick, earlier)
+        and accuracy.was_read(truth, tick + accuracy.ticks_between(earlier, self), self)
+        and earlier.before <= @after {
+      result
+    }
+  }
+
+  could_precede_at(nominal_pace - leeway(tolerance_ppm), earlier.counter, earlier.before, self)
+}
+
+// Widens a reading so that it's true even if it was damaged, as long as the later one wasn't.
+pub fn Reading.widened(self, later: Reading, tolerance_ppm: Tolerance) -> Reading {
+  claim result.includes(self)
+  claim every truth: Line, tick: Int {
+    if accuracy.is_within(truth.pace, tolerance_ppm)
+        and accuracy.was_read(truth, tick + accuracy.ticks_between(self, later), later) {
+      accuracy.was_read(truth, tick, result)
+    }
+  }
+
+  // With the default settings, two prompt readings that agree leave little doubt.
+  claim if tolerance_ppm == 30_000
+      and later.follows(self, tolerance_ppm)
+      and @width() <= 281_000
+      and @after - 31_000 <= later.before
+      and later.after - @before <= 2 * 281_000
+      and @before <= later.before {
+    result.width() <= 670_000
+  }
+
+  ticks = Int(later.counter -% @counter)
+  Reading {
+    counter: @counter,
+    before: min(@before, later.before + Int(span(-ticks, nominal_pace + leeway(tolerance_ppm)))),
+    after: max(@after, later.after - Int(span(ticks, nominal_pace - leeway(tolerance_ppm)))),
+  }
+}
+
+// How far a pace within the tolerance can be from the nominal one, rounded up.
+fn leeway(tolerance_ppm: Tolerance) -> Int {
+  Int((i128(nominal_pace) * tolerance_ppm + 999_999) / 1_000_000)
+}
+
 // A tick, and the time that's taken as its start.
 pub data Point { tick: Int, time: Int }
 
@@ -94,12 +145,12 @@ pub fn Tracker.new(tolerance_ppm: Tolerance, reading: Reading) -> Tracker {
     }
   }
 
-  leeway = Int((i128(nominal_pace) * tolerance_ppm + 999_999) / 1_000_000)
+  longest = nominal_pace + leeway(tolerance_ppm)
   Tracker {
-    shortest: nominal_pace - leeway,
-    longest: nominal_pace + leeway,
+    shortest: nominal_pace - leeway(tolerance_ppm),
+    longest,
     tick: counter_turn + reading.counter,  // This leaves room for earlier ticks.
-    earliest: earliest_start(reading, nominal_pace + leeway),
+    earliest: earliest_start(reading, longest),
     latest: reading.after,
   }
 }
@@ -147,6 +198,29 @@ pub fn Tracker.first_point(self, counter: u32) -> Point {
   tick = @tick_of(counter)
   middle = Point { tick: @tick, time: @earliest + (@latest - @earliest) / 2 }
   Point { tick, time: Line { origin: middle, pace: @learned }.time_at(tick) }
+}
+
+// Steers into the part of the window that a narrower reading of its tick gives. That reading may be
+// damaged, so later ones aren't held to it.
+pub fn Tracker.steer_by(edit self, reading: Reading, start: Point, slack: Size) -> Pace {
+  claim self == Tracker { ..old self, learned: @learned }
+  claim if start.tick <= @tick {
+    @narrowed_to(reading).is_steered(Line { origin: start, pace: result }, slack)
+  }
+
+  var narrowed = @narrowed_to(reading)
+  pace = narrowed.steer(start, slack)
+  @learned = narrowed.learned
+  pace
+}
+
+pub fn Tracker.narrowed_to(self, reading: Reading) -> Tracker {
+  soonest = earliest_start(reading, @longest)
+  Tracker {
+    ..self,
+    earliest: min(max(@earliest, soonest), reading.after),
+    latest: min(max(@latest, soonest), reading.after),
+  }
 }
 
 // Returns the pace for the ticks after `start`, which brings them into the window, or to within

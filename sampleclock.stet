@@ -123,9 +123,9 @@ pub fn Reader.start(settings: Settings) -> Reader fails Problem uses Chip {
   var buffer = List.filled((settings.queue_capacity + 1) * chip.record_size, u8(0))
   for sensor in Sensor.all { send_rate(sensor, :off) }
 
-  Fetched { closing, reading, started, .. } = fetch(edit buffer, settings)
-  tracker = Tracker(settings.tolerance_ppm, reading)
-  if not tracker.could_precede(closing.counter, started, reading) { fail :clock_lost }
+  Fetched { closing, bounds, started, .. } = fetch(edit buffer, settings)
+  tracker = Tracker(settings.tolerance_ppm, bounds)
+  if not tracker.could_precede(closing.counter, started, bounds) { fail :clock_lost }
   if closing.rates != chip.all_off { fail :garbled }
   send_level(level)
 
@@ -189,7 +189,9 @@ pub fn Reader.drain(edit self) fails Problem uses Chip {
   }
 
   // The line that dated them is close to the truth.
-  claim if succeeds { last fetch returned fetched and @is_on_time(fetched.reading) }
+  claim if succeeds {
+    last fetch returned fetched and @is_on_time(fetched.reading) and @is_on_time(fetched.bounds)
+  }
 
   fetched = fetch(edit @buffer, @settings)
   level = @settings.budget().level_for(fetched.closing.rates) else fail :garbled
@@ -289,23 +291,24 @@ fn Reader.take_in(edit self, fetched: Fetched) fails Problem {
   claim @has_entered(burst, old self, is_whole: succeeds)
     or (fails and @has_entered_nothing(old self))
   claim if fails :clock_lost { @has_entered_nothing(old self) } else { succeeds or fails :garbled }
-  claim if succeeds { @is_on_time(fetched.reading) }
+  claim if succeeds { @is_on_time(fetched.reading) and @is_on_time(fetched.bounds) }
   claim if fails :garbled { @requested == old @requested }
 
-  Fetched { size, closing, reading, started } = fetched
+  Fetched { size, closing, reading, bounds, started } = fetched
   was_reset = @suggests_reset(closing.rates) or @was_reset_before_change(@buffer[..size])
-  if was_reset or not @tracker.observe(reading) {
-    @restart_clock(closing, reading)
+  if was_reset or not @tracker.observe(bounds) {
+    @restart_clock(closing, bounds)
     fail :clock_lost
   }
 
-  // The chip was only too fast during the burst. A damaged mark or reading looks the same, so the
-  // clock isn't restarted from them.
-  if not @tracker.could_precede(closing.counter, started, reading) { fail :clock_lost }
+  // The chip was only too fast during the burst. A damaged mark looks the same, so the clock isn't
+  // restarted from it.
+  if not @tracker.could_precede(closing.counter, started, bounds) { fail :clock_lost }
 
-  pace = @tracker.steer(@timeline.last_mark, @settings.slack())
+  pace = @tracker.steer_by(reading, @timeline.last_mark, @settings.slack())
   spec line = Line { origin: @timeline.last_mark, pace }
-  proof drift.steered_is_close(@tracker, line, reading, @settings.slack())
+  proof drift.steered_is_close(@tracker.narrowed_to(reading), line, reading, @settings.slack())
+  proof drift.steered_is_close(@tracker.narrowed_to(reading), line, bounds, @settings.slack())
   if not @timeline.unpack(@buffer[..size], @tracker, pace) { fail :garbled }
   @requested = closing.rates
 }
@@ -444,52 +447,92 @@ fn Settings.budget(self) -> Budget {
 // The greatest width of a reading that wasn't held up.
 fn Settings.prompt_width(self) -> Size { (@reading_limit + @clock_step).micros() * 1_000 }
 
+fn Settings.are_prompt(self, earlier: Reading, later: Reading) -> Bool {
+  earlier.width() <= @prompt_width() and later.after - earlier.before <= 2 * @prompt_width()
+}
+
 // The largest error that prompt readings can leave.
 fn Settings.slack(self) -> Size { @prompt_width() + drift.tick_limit }
 
 // A burst of `size` bytes that was asked for at `started`, and a reading of the counter after it.
-data Fetched { size: Size, closing: Mark, started: Int, reading: Reading }
+// `bounds` is that reading, widened for any damage that could have gone unseen.
+data Fetched { size: Size, closing: Mark, started: Int, reading: Reading, bounds: Reading }
 
 spec fn Fetched.describes(self, buffer: [u8]) -> Bool {
-  @size <= buffer.size and layout.mark(buffer[..@size], @size - 7) == @closing
+  @size <= buffer.size
+    and layout.mark(buffer[..@size], @size - 7) == @closing
+    and @bounds.includes(@reading)
+    and @reading.width() >= 0
 }
 
 // The queue is read first, since it's filling. The counter is read by a short call of its own,
 // which gives a narrow window, and is later than every sample.
 fn fetch(edit buffer: [u8], settings: Settings) -> Fetched fails Problem {
-  claim if succeeds { result.describes(buffer) } else { fails :bus_fault or fails :garbled }
+  claim if succeeds { result.describes(buffer) } else { never fails :no_room }
   claim Chip.read_queue.calls.size == 1
   claim if succeeds {
     any Chip.read_queue(burst) returned size { burst == buffer and size == result.size }
-      and quickest_reading returned result.reading
+      and last checked_reading returned checked
+      and result.reading == checked.reading
+      and result.bounds
+        == checked.reading.widened(checked.witness else checked.reading, settings.tolerance_ppm)
   }
 
   started = now()
   size = Chip.read_queue(edit buffer) catch BusFault(_) { fail :bus_fault }
-  reading = quickest_reading(settings)
+  Checked { reading, witness } = checked_reading(settings)
+  if reading.width() < 0 { fail :clock_lost }  // The processor's clock went back.
+  bounds = reading.widened(witness else reading, settings.tolerance_ppm)
 
   if not 0 <= size <= buffer.size { fail :garbled }
   closing = records.closing_mark(buffer[..size]) else fail :garbled
-  if not drift.could_ever_precede(closing.counter, started, reading) { fail :garbled }
-  Fetched { size, closing, started, reading }
+  if not drift.could_ever_precede(closing.counter, started, bounds) { fail :garbled }
+  Fetched { size, closing, started, reading, bounds }
 }
 
-// Timestamps can be off by as much as a reading is wide, so one that was held up is tried again.
-fn quickest_reading(settings: Settings) -> Reading fails Problem {
-  claim if succeeds {
-    take_reading returned result
-      and (every take_reading returned other { result.width() <= other.width() })
-      and (result.width() <= settings.prompt_width() or take_reading.calls.size == 4)
+// A reading, and the next one if they were both prompt.
+data Checked { reading: Reading, witness: Reading? }
+
+// A reading has no check of its own, so it's only used if it agrees with the one before or after
+// it. Timestamps can be off by as much as it's wide, so if none are prompt, the quickest is used.
+fn checked_reading(settings: Settings) -> Checked fails Problem {
+  claim if succeeds and result.witness is some(witness) {
+    take_reading.calls.size >= 2
+      and take_reading.calls[take_reading.calls.size - 2].result == result.reading
+      and take_reading.calls[take_reading.calls.size - 1].result == witness
+      and witness.follows(result.reading, settings.tolerance_ppm)
+      and result.reading.width() <= settings.prompt_width()
+      and witness.after - result.reading.before <= 2 * settings.prompt_width()
   }
 
-  var quickest = take_reading(settings)
+  claim if succeeds and result.witness is none {
+    take_reading returned result.reading and take_reading.calls.size == 4 and every i in 1..4 {
+      if take_reading.calls[i - 1].result is some(earlier)
+          and take_reading.calls[i].result is some(later)
+          and later.follows(earlier, settings.tolerance_ppm) {
+        not settings.are_prompt(earlier, later)
+          and result.reading.width() <= min(earlier.width(), later.width())
+      }
+    }
+  }
+
+  var earlier = take_reading(settings), quickest: Reading? = none
   for _ in 1..most_readings {
-    if quickest.width() <= settings.prompt_width() { break }
-    reading = take_reading(settings)
-    if reading.width() < quickest.width() { quickest = reading }
+    later = take_reading(settings)
+    if later.follows(earlier, settings.tolerance_ppm) {
+      if settings.are_prompt(earlier, later) { return Checked { reading: earlier, witness: later } }
+      quickest = quicker(quickest else earlier, quicker(earlier, later))
+    }
+
+    earlier = later
   }
 
-  quickest
+  reading = quickest else fail :clock_lost
+  Checked { reading, witness: none }
+}
+
+fn quicker(a: Reading, b: Reading) -> Reading {
+  if b.width() < a.width() { b } else { a }
 }
 
 fn take_reading(settings: Settings) -> Reading fails Problem {

@@ -13,7 +13,7 @@ fn each_stall(time: Size) -> Mishap { each(Mishap.stall_before(time), :stall_aft
 
 test "a stall in any call of start misdates nothing" {
   (tolerance_ppm, drift_ppm) = each((50, 20), (30_000, 30_000), (30_000, -30_000))
-  stall = at_call(each(0..6), each_stall(50 * ms))
+  stall = at_call(each(0..7), each_stall(50 * ms))
   var rig = Rig(Settings { ..settings, tolerance_ppm }, Options { drift_ppm }, stall)
   rig.set_rate(:accelerometer, :hz_100)
   while rig.device.time < 300 * second { rig.wake() }
@@ -23,7 +23,7 @@ test "a stall in any call of start misdates nothing" {
 test "a stall in any call of the first wakeup misdates nothing" {
   var rig = Rig(settings, Options { drift_ppm: each(-20_000, 20_000) })
   rig.set_rate(:accelerometer, :hz_100)
-  rig.device.plan(at_call(each(0..4), each_stall(50 * ms)))
+  rig.device.plan(at_call(each(0..5), each_stall(50 * ms)))
   for _ in 0..3 { rig.wake() }
   expect rig.has_no_gaps() and rig.worst_error() <= usual_error
 }
@@ -35,13 +35,13 @@ test "a long burst adds nothing to the error, and a longer call adds only its ow
   expect rig.has_no_gaps() and rig.worst_error() <= slow_bus_error
 }
 
-test "the counter is read until a reading is prompt, and at most four times" {
+test "the counter is read until two readings in a row are prompt, and at most four times" {
   var rig = Rig(settings, Options { call_time: 250_000 })
   stalls = each(0..7)
   rig.device.plan(at_call(1, :stall_after(1), count: stalls))
   began = rig.device.time
   rig.drain()
-  expect (rig.device.time - began) / 250_000 == 2 + min(stalls + 1, 4)
+  expect (rig.device.time - began) / 250_000 == 2 + min(stalls + 2, 4)
 }
 
 test "if every reading is held up, the quickest is used" {

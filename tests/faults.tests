@@ -14,21 +14,21 @@ fn running() -> Rig {
 
 test "a failed drain costs at most its own burst, which is counted" {
   var rig = running()
-  position = each(0..4)
+  position = each(0..5)
   mishap = each(Mishap.refused, :reply_lost)
   rig.device.sleep(495_500_000)
   rig.device.plan(at_call(position, mishap))
   expect rig.drain() fails :bus_fault
   rig.finish()
 
-  is_burst_lost = position == 1 or (position == 0 and mishap == :reply_lost)
+  is_burst_lost = position is 1..=2 or (position == 0 and mishap == :reply_lost)
   expect rig.audit(:accelerometer).lost == if is_burst_lost { 50 } else { 0 }
   expect rig.audit(:accelerometer).uncounted_gaps == 0 and rig.worst_error() <= usual_error
 }
 
 test "the level stays safe wherever a rate change fails" {
   var rig = running()
-  rig.device.plan(at_call(each(0..12), each(Mishap.refused, :reply_lost)))
+  rig.device.plan(at_call(each(0..15), each(Mishap.refused, :reply_lost)))
   expect rig.set_rate(:accelerometer, :hz_800) fails :bus_fault
   for _ in 0..2 { rig.wake(99 * ms) }
   rig.finish()
@@ -37,7 +37,7 @@ test "the level stays safe wherever a rate change fails" {
 
 test "a rate change whose marks overflow leaves an uncounted gap" {
   var rig = running()
-  rig.device.plan(at_call(7, :stall_after(2 * second)))
+  rig.device.plan(at_call(9, :stall_after(2 * second)))
   rig.set_rate(:accelerometer, :hz_400)
   rig.finish()
   expect rig.audit(:accelerometer).uncounted_gaps == 1 and rig.audit(:gyroscope).uncounted_gaps == 0

@@ -84,3 +84,27 @@ test "nor does any damage to one reading, at any drift, on any bus that's prompt
     }
   }
 }
+
+test "nor does it when the counter is read at the very start or end of each reading" {
+  drift_ppm = each(-30_000, 30_000)
+  record_time = 10_000 + 1_300 * each(0..16)  // This varies the counter's low bits.
+  bits = u32(each(4, 8, 12, 15, 16))
+  slow = each(Mishap.stall_before(250_000), :stall_after(250_000))
+  mishaps: List<Mishap> = if each(true, false) {
+    [:smooth, :misread(bits), slow]
+  } else {
+    [:smooth, slow, :misread(bits)]
+  }
+
+  options = Options { drift_ppm, call_time: 0, record_time }
+  run_session(Settings { queue_capacity: 32, worst_delay: 1ms }, options, :hz_400, :drain, mishaps)
+}
+
+test "a drain in which no two readings agree fails, and costs a counted gap" {
+  var rig = after_two_wakeups()
+  rig.device.plan([:smooth, :misread(1 << 10), :smooth, :misread(1 << 11)])
+  expect rig.wake() fails :clock_lost
+  rig.finish()
+  expect rig.audit(:accelerometer).lost > 0 and rig.audit(:accelerometer).uncounted_gaps == 0
+  expect rig.worst_error() <= ms
+}

@@ -6,7 +6,7 @@ import ../simulator { Drift, Options }
 import ./rig { Rig, at_call, ms }
 
 type Micros = Int where 0 <= it <= 700
-type Position = Int where 0 <= it <= 5
+type Position = Int where 0 <= it <= 7
 type Step = set_drift(Drift) | sleep(u8) | stall(Position, u8) | drain | wake
 
 const settings = Settings { queue_capacity: 64, worst_delay: 10ms }

@@ -54,12 +54,12 @@ test "a reset just before a drain sets the level is reported within 1.4 s" {
 test "so is a reset just before or after any call of a drain" {
   var rig = after_two_wakeups()
   rig.device.sleep_until_woken()
-  rig.expect_recovery(:drain, at_call(each(0..4), each(Mishap.reset_before, :reset_after)))
+  rig.expect_recovery(:drain, at_call(each(0..5), each(Mishap.reset_before, :reset_after)))
 }
 
 test "so is a reset just before or after any call of set_rate" {
   var rig = after_two_wakeups()
-  mishaps = at_call(each(0..12), each(Mishap.reset_before, :reset_after))
+  mishaps = at_call(each(0..15), each(Mishap.reset_before, :reset_after))
   rig.expect_recovery(:set_rate(:gyroscope, :hz_100), mishaps)
 }
 

@@ -14,7 +14,7 @@ pub const usual_error = 95_000
 pub const slow_bus = Options { call_time: 160_000, record_time: 157_500 }
 
 // The position of the call that sets the level, in a healthy drain.
-pub const level_call = 2
+pub const level_call = 3
 
 // Has `count` calls from `position` on meet a mishap, and those before them go smoothly.
 pub fn at_call(position: Size, mishap: Mishap, count: Size = 1) -> List<Mishap> {

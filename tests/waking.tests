@@ -9,7 +9,7 @@ import ./rig { Rig, at_call, ms, slow_bus }
 type Capacity = Int where 8 <= it <= 512
 type Micros = Int where 0 <= it <= 700
 type Millis = Int where 0 <= it <= 150
-type Position = Int where 0 <= it <= 12
+type Position = Int where 0 <= it <= 17
 type Pace = fastest | nominal | slowest
 
 data Board {
@@ -95,7 +95,7 @@ test "what's queued during a long burst doesn't take the room that a faster rate
   var rig = Rig(Settings { queue_capacity: 512, worst_delay: 140ms }, slow_bus)
   rig.set_rate(:gyroscope, :hz_1600)
   rig.device.sleep_until_woken(139 * ms)
-  rig.act(:set_rate(:gyroscope, :hz_3200), at_call(each(0..12), :stall_after(130 * ms)))
+  rig.act(:set_rate(:gyroscope, :hz_3200), at_call(each(0..15), :stall_after(130 * ms)))
   rig.finish()
   expect rig.device.dropped == 0
 }

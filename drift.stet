@@ -137,6 +137,15 @@ spec fn Tracker.encloses(self, truth: Line) -> Bool {
   @allows(truth.pace) and @earliest <= truth.exact_time_at(@tick) <= @latest
 }
 
+// Whether a steady clock within the tolerance went on from this window to give the reading on
+// `tick`.
+spec fn Tracker.leads_to(self, truth: Line, tick: Int, reading: Reading) -> Bool {
+  @encloses(truth)
+    and @tick <= tick
+    and tick.floor_mod(1 << 32) == reading.counter
+    and accuracy.was_read(truth, tick, reading)
+}
+
 pub fn Tracker.new(tolerance_ppm: Tolerance, reading: Reading) -> Tracker {
   claim result.covers(tolerance_ppm)
   claim every truth: Line {
@@ -164,6 +173,11 @@ fn earliest_start(reading: Reading, longest: ChipPace) -> Int {
 pub fn Tracker.observe(edit self, reading: Reading) -> Bool {
   claim if result { @has_seen(reading) } else { self == old self }
   claim @shortest == old @shortest and @longest == old @longest
+
+  // If a reading is taken in, its tick is the true one, however many turns have passed.
+  claim every truth: Line, tick: Int {
+    if result and (old self).leads_to(truth, tick, reading) { @tick == tick and @encloses(truth) }
+  }
 
   // A steady clock within the tolerance is never refused, as long as its turns are counted rightly.
   claim every truth: Line {

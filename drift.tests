@@ -100,3 +100,31 @@ test "a mark from just before a reading is told from one that's older or later" 
   expect not tracker.could_precede(0xffff_ffe7, 0, reading)
   expect not tracker.could_precede(3, 0, reading)
 }
+
+type Share = Int where -100 <= it <= 100
+
+test "a reading is taken in if just one number of turns fits, and refused otherwise" (
+  tolerance_ppm: Tolerance,
+  drift_percent: Share,
+  counter: u32,
+) {
+  drift_ppm = tolerance_ppm * drift_percent / 100
+  for turns in 0..50 {
+    ticks = turns * (1 << 32) + counter
+    slept = true_time(ticks, drift_ppm)
+
+    // How far the time slept is from fitting one turn more or fewer.
+    clearance = min(
+      true_time(ticks + (1 << 32), tolerance_ppm) - slept,
+      if turns == 0 { second } else { slept - true_time(ticks - (1 << 32), -tolerance_ppm) },
+    )
+
+    var tracker = Tracker(tolerance_ppm, reading_at(0, drift_ppm))
+    first = tracker.tick
+    if tracker.observe(reading_at(ticks, drift_ppm)) {
+      expect clearance > 0 and tracker.tick == first + ticks
+    } else {
+      expect clearance <= 20_000 + tick_limit  // A reading can't tell times apart by less.
+    }
+  }
+}

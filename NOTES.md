@@ -1,12 +1,12 @@
 # Notes
 
 ## Open questions
-- **Should a gap be counted after weeks of oversleeping?** It is, from the learned pace. The count is wrong, with no report, if the chip drifts from that by more than half a wrap of the counter (23 hours) in one sleep. That takes over two weeks at the default tolerance. The other choice is an uncounted gap whenever more than one number of wraps would fit.
+- **May a drain always leave alone a level that's already right?** It only does so when the counter is near zero. Doing it always would save two calls on each wakeup, and a reset couldn't then be hidden by a damaged last reading (README.md).
 
 ## Rules that must always hold
 1. Each sensor's timestamps strictly increase.
 2. I get each sensor's values as the chip took them: unchanged, in order, once, and never another sensor's.
-3. Wherever samples were lost I get a gap, in the right place, and any count that it gives is right.
+3. Wherever samples were lost I get a gap, in the right place, and any count that it gives is right, however long I slept.
 4. Samples beside a gap keep their own times. Nothing is stretched to cover it.
 5. If my processor wakes within the delay that I stated, the chip's queue never overflows, even while a rate changes.
 6. A timestamp stays close to when the sample was really taken, however long the chip's clock drifts.
@@ -25,11 +25,13 @@
 - The counter is read until two readings in a row agree and are prompt: the first within `reading_limit`, and both within twice that. After four tries, the quickest that agrees with a neighbor is used.
 - A tick is never dated as longer or shorter than the tolerance allows, unless that would leave timestamps further from a reading than `reading_limit`, `clock_step` and 59 µs together. Such an error is brought within that much by the first prompt reading that comes twice the error or more later, which is usually the next wakeup's. Until then, a tick is dated as no less than half its shortest length, and no more than twice its longest.
 - On a slow bus, the samples that are taken during a burst come before its reading, so part of an error is passed on to the next burst. That part is the burst's share of the time between wakeups, such as a sixtieth for 80 ms in 5 s.
-- `:clock_lost` restarts the reader's clock, with two exceptions. If timestamps would go back, a later drain does it, and reports `:clock_lost` again. If the chip was only too fast during one burst, or no two readings agreed, the clock goes on, and the next drain counts that burst as lost.
+- If more than one number of the counter's wraps fits the time slept, within the tolerance, the drain fails with `:clock_lost`, even with every sensor off. If just one fits, the gap is counted.
+- `:clock_lost` restarts the reader's clock, with two exceptions. If timestamps would go back, a later drain does it, and reports `:clock_lost` again. If the chip was only too fast during one burst, the burst was held up for a day or more, or no two readings agreed, the clock goes on, and the next drain counts that burst as lost.
 - If sensors stay on through `:clock_lost`, the first samples after it can also be off by the drift over the time that the failed drain took.
 - A chip that stays outside its tolerance keeps failing with `:clock_lost`, and each such drain's samples are dropped. `start` can fail with it too. If ticks are less than half their nominal length, it may be `:garbled` instead.
 - If turning on the first sensor fails on the bus and the chip is still idle, the next drain reports `:clock_lost` once, since a reset would look the same.
 - With a sensor on, a drain reads the counter again after it sets the level. If that doesn't rule out a reset, it reads the queue again. If the counter is about to wrap or has just done so, a level that's already right isn't set again.
+- A reset during the very burst in which the counter wraps can misdate that burst by up to the time that it took. The reset is still reported.
 - A reset while every sensor is off can pass for drift, and go unreported, or cause one `:garbled`. No sample is lost by it.
 - The chip writes a mark every 1.28 s even with every sensor off, so an idle chip still wakes the processor when those fill the queue.
 - One flipped bit in a tag or a mark is detected, but two can pass. Values have no checksum, and are delivered as the bus gave them.

@@ -45,7 +45,9 @@ fn main() {
 
 `worst_delay` runs from the chip's signal until the read of the queue begins, and the chip can signal while the previous drain is still on the bus. So add the time that a full queue takes to drain, which is about 80 ms for 512 records at 400 kHz. A rate that the bus can't carry is then refused too.
 
-A reader can go on after any failure, and shows the samples that it cost as a gap. After `:bus_fault` or `:garbled`, make the call again. After `:clock_lost`, the chip was reset or drifted beyond its tolerance, so set your rates again, and start over if that reports it too. A reset that turns a sensor off is reported by the call that it happened in, by that call's retry, or by a wakeup at the chip's first mark, about 1.28 s later.
+A reader can go on after any failure, and shows the samples that it cost as a gap. After `:bus_fault` or `:garbled`, make the call again. After `:clock_lost`, the chip was reset, it drifted beyond its tolerance or you slept for too long, so set your rates again, and start over if that reports it too. A reset that turns a sensor off is reported by the call that it happened in, by that call's retry, or by a wakeup at the chip's first mark, about 1.28 s later.
+
+The chip's counter wraps every 47 hours. **At the default tolerance, a sleep of up to 32 days is always counted.** After a longer one, more than one number of wraps may fit the time slept. Then the drain fails with `:clock_lost`, drops what was queued and leaves uncounted gaps.
 
 For real hardware, implement the five calls of the `Chip` port. chip.stet has them, and the format of the records. The simulator can drift, take its time over a burst, stall, fail a call, misread its counter and brown out, for your own tests.
 
@@ -68,7 +70,8 @@ These hold for calls that return, whatever the chip answers. The numbers are tho
 - **Order (1).** Each sensor's timestamps strictly increase, within a batch and from one batch to the next.
 - **Values (2).** A drain that succeeds puts the value of every sample record that it read in its own sensor's ring, unchanged, once and in order, and adds no other sample. That goes for each burst, in a `set_rate` or a drain that reads several. `read` hands over each of that sensor's unread samples once and in order, and leaves the other sensors alone. The only ones that it leaves out are the oldest of a full ring, which it gives as a gap.
 - **Gaps (3).** Each tick that a sensor was due to sample on, going by the chip's marks, is either a sample or counted in a gap before the survivors. Where the marks show that a rate change was lost, the gap is uncounted. `read` gives each gap in its place, and any count agrees with the marks. What a failed drain leaves out is counted by the next one, or marked by an uncounted gap.
-- **No stretching (4).** A sample gets the time of its own tick, on the one line that dates its burst, however many before it were lost. No later call changes it.
+- **Wraps (3).** With steady drift within the tolerance, the tracker only takes in a reading with the true number of wraps, however long the sleep. It only refuses one if another number fits too.
+ (4).** A sample gets the time of its own tick, on the one line that dates its burst, however many before it were lost. No later call changes it.
 - **Room (5).** The level that `start` or `drain` sets leaves room for the worst delay, on any tick and at any drift within the tolerance, at the rates that the chip reported. That includes the marks of one rate change, and no higher level would do. A rate is only changed under a level that's safe for both the old and the new, and only raised once the queue has been emptied under that level. `:no_room` means that no level is safe.
 - **Accuracy (6).** Say that the drift is steady and within the tolerance from the previous mark until a drain reads the counter, and the drain succeeds. Call that reading's time, one clock step and 59 µs its *window*, which is at most 340 µs by default unless all four tries were held up. Apart from a few nanoseconds of rounding:
   - The error at the reading is no more than the window, or the error at the previous mark if that's larger.
@@ -82,9 +85,9 @@ These hold for calls that return, whatever the chip answers. The numbers are tho
 ## Where the proofs stop
 - They're about the bytes and times that the port returned. It's assumed that the chip does what chip.stet says, that the bus doesn't damage a value or more than one reading of the counter in a call, and that the processor's clock is right.
 - They cover one call at a time. That a whole session never overflows within the delay, or stays close to the truth, is only tested. So is the level that `set_rate` leaves behind.
-- They take the number of times that the counter has wrapped (once in 47 hours) as the reader worked it out, so a count can be wrong after weeks of oversleeping (NOTES.md). Counting the wraps is only tested, and so are the time given to the first mark after `start` or `:clock_lost`, and that a reset is reported in time.
+- The count of the counter's wraps is proved of the tracker, for steady drift. That a drain gives each mark the right wrap from it is only tested, and so are the time given to the first mark after `start` or `:clock_lost`, and that a reset is reported in time.
 - Two faults at once can still hide a reset: a drain's last reading that's damaged into just what the counter would have shown, or a failed call that loses a rate change's marks when the reset left both the counter and the rates as expected.
-- They don't say that `start`, `drain` or `set_rate` succeeds on a healthy chip. Two parts of that are proved: a sound burst is unpacked whole, and the tracker accepts a steady clock within the tolerance.
+- They don't say that `start`, `drain` or `set_rate` succeeds on a healthy chip. Two parts of that are proved: a sound burst is unpacked whole, and the tracker accepts a steady clock within the tolerance if its wraps can be counted.
 - `read` is proved for the closures in this package, one of which checks everything that it's given (proved.stet). That a batch stays if your closure fails is only tested, and so is the size of the rings.
 
 ## What's only tested
@@ -94,5 +97,6 @@ These are compared with the simulator's own record of what it sampled, in exampl
 - That timestamps are within 95 µs of the truth when a call takes 20 µs, at up to 3% drift, for as long as a week. Bus faults, resets and stalls of a millisecond or more add nothing to that, unless all four readings are held up. That adds at most the shortest of the four stalls, and a change of drift adds at most half the change times the time between drains. After a calm two seconds, at most 340 µs of either is left on the generated sessions' buses.
 - That a reset just before or after any call on the bus is reported by the chip's first mark, even as the counter wraps.
 - That one damaged reading, in any call, keeps a whole session within 1 ms and makes no later call fail.
+- That a sleep of 32 days is counted, at either end of the default tolerance.
 - That drift beyond the tolerance is never reported as damaged records, on any of those buses.
 - That wrong answers from the chip don't cause a panic. Indexes and arithmetic that aren't proved are checked at run time.

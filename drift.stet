@@ -61,11 +61,9 @@ pub fn Reading.widened(self, later: Reading, tolerance_ppm: Tolerance) -> Readin
 
   // With the default settings, two prompt readings that agree leave little doubt.
   claim if tolerance_ppm == 30_000
-      and later.follows(self, tolerance_ppm)
-      and @width() <= 281_000
-      and @after - 31_000 <= later.before
-      and later.after - @before <= 2 * 281_000
-      and @before <= later.before {
+      and @after - @before <= 281_000
+      and max(@before, @after - 31_000) <= later.before <= later.after <= @before + 2 * 281_000
+      and later.follows(self, tolerance_ppm) {
     result.width() <= 670_000
   }
 
@@ -169,7 +167,7 @@ fn earliest_start(reading: Reading, longest: ChipPace) -> Int {
 }
 
 // Takes in a new reading. Returns false, and changes nothing, if no clock within the tolerance
-// could have given it.
+// could have given it, or if more than one number of turns could have.
 pub fn Tracker.observe(edit self, reading: Reading) -> Bool {
   claim if result { @has_seen(reading) } else { self == old self }
   claim @shortest == old @shortest and @longest == old @longest
@@ -179,15 +177,16 @@ pub fn Tracker.observe(edit self, reading: Reading) -> Bool {
     if result and (old self).leads_to(truth, tick, reading) { @tick == tick and @encloses(truth) }
   }
 
-  // A steady clock within the tolerance is never refused, as long as its turns are counted rightly.
-  claim every truth: Line {
-    if (old self).encloses(truth)
-        and accuracy.was_read(truth, old @tick + (old self).ticks_until(reading), reading) {
-      result and @encloses(truth)
+  // A steady clock within the tolerance is only refused if another number of turns fits too.
+  claim every truth: Line, tick: Int {
+    if not result and (old self).leads_to(truth, tick, reading) {
+      @fits(tick - @tick + counter_turn, reading) or @fits(tick - @tick - counter_turn, reading)
     }
   }
 
-  ticks = @ticks_until(reading)
+  ticks = @fewest_ticks_until(reading)
+  proof turns_are_settled(self, ticks, reading)
+  if @earliest + span(ticks + counter_turn, @shortest) <= reading.after { return false }
   earliest = max(@earliest + span(ticks, @shortest), earliest_start(reading, @longest))
   latest = min(@latest + span(ticks, @longest) + 1, reading.after)
   if earliest > latest { return false }
@@ -197,11 +196,23 @@ pub fn Tracker.observe(edit self, reading: Reading) -> Bool {
   true
 }
 
-// The counter gives the part of a turn, and the processor's clock gives the whole turns.
-fn Tracker.ticks_until(self, reading: Reading) -> Int {
+// Whether this many ticks could have passed by the reading, at some pace within the tolerance.
+spec fn Tracker.fits(self, ticks: Int, reading: Reading) -> Bool {
+  ticks >= 0
+    and @earliest + (ticks * @shortest).floor_div(pace_unit) <= reading.after
+    and @latest + (ticks * @longest).floor_div(pace_unit) + 1 >= reading.before - 58_595
+}
+
+// The counter gives the part of a turn. The whole turns are the fewest that fill the time on the
+// slowest chip.
+fn Tracker.fewest_ticks_until(self, reading: Reading) -> Int {
+  claim @is_fewest(result, reading)
+
   part = Int(reading.counter -% u32.wrap(@tick))
-  expected = Int(i128(reading.before - @earliest) * pace_unit / @learned)
-  part + max(expected - part + counter_turn / 2, 0) / counter_turn * counter_turn
+  shortfall = earliest_start(reading, @longest) - (@latest + span(part, @longest) + 1)
+
+  // A pace is also the length of a turn in nanoseconds.
+  part + Int(max(shortfall, 0)).ceil_div(@longest) * counter_turn
 }
 
 // Returns the last tick, up to the one that was read, on which the counter had this value.
@@ -311,6 +322,15 @@ pub fn could_ever_precede(counter: u32, since: Int, reading: Reading) -> Bool {
 fn could_precede_at(pace: ChipPace, counter: u32, since: Int, reading: Reading) -> Bool {
   whole_ticks = Int(reading.counter -% counter) - 1
   span(whole_ticks, pace) <= reading.after - since
+}
+
+// Whether `tick_of` is right for each mark of a burst that was asked for at `since`. It is for
+// less than a turn, and a queue's marks span less than half of one.
+pub fn Tracker.can_place_burst(self, closing: u32, since: Int, reading: Reading) -> Bool {
+  age = Int(reading.counter -% closing)
+  @could_precede(closing, since, reading)
+    and age <= counter_turn / 2
+    and span(age + counter_turn - 1, @shortest) > reading.after - since
 }
 
 // Whether `later` shows that no reset has put the counter back to zero since a time. It has to

@@ -56,7 +56,10 @@ pub data Settings {
 pub type Problem =
   | bus_fault
   | garbled
-  | clock_lost  // The chip was reset, or drifted beyond the tolerance. Its sensors may now be off.
+
+  // The chip was reset, drifted beyond the tolerance, or went unread for too long to count the
+  // turns of its counter. Its sensors may now be off.
+  | clock_lost
   | no_room
 
 Problem is Shown {
@@ -125,7 +128,7 @@ pub fn Reader.start(settings: Settings) -> Reader fails Problem uses Chip {
 
   Fetched { closing, bounds, started, .. } = fetch(edit buffer, settings)
   tracker = Tracker(settings.tolerance_ppm, bounds)
-  if not tracker.could_precede(closing.counter, started, bounds) { fail :clock_lost }
+  if not tracker.can_place_burst(closing.counter, started, bounds) { fail :clock_lost }
   if closing.rates != chip.all_off { fail :garbled }
   send_level(level)
 
@@ -301,9 +304,9 @@ fn Reader.take_in(edit self, fetched: Fetched) fails Problem {
     fail :clock_lost
   }
 
-  // The chip was only too fast during the burst. A damaged mark looks the same, so the clock isn't
-  // restarted from it.
-  if not @tracker.could_precede(closing.counter, started, bounds) { fail :clock_lost }
+  // The chip was only too fast during the burst, or the burst was held up for most of a day. A
+  // damaged mark looks the same, so the clock isn't restarted from it.
+  if not @tracker.can_place_burst(closing.counter, started, bounds) { fail :clock_lost }
 
   pace = @tracker.steer_by(reading, @timeline.last_mark, @settings.slack())
   spec line = Line { origin: @timeline.last_mark, pace }

@@ -40,3 +40,47 @@ proof fn steered_is_close_to(
     <= ticks * truth.pace
     <= ticks * tracker.longest
 }
+
+spec fn Tracker.is_fewest(self, ticks: Int, reading: Reading) -> Bool {
+  soonest = reading.before - @longest / pace_unit - 1
+  end = @latest + (ticks * @longest).floor_div(pace_unit) + 1
+  ticks >= 0
+    and (@tick + ticks).floor_mod(counter_turn) == reading.counter
+    and end >= soonest
+    and (ticks < counter_turn or end - @longest < soonest)
+}
+
+// Either the fewest turns are the true ones, or both they and the true ones have a neighbor that
+// fits.
+spec fn Tracker.is_settled(self, ticks: Int, tick: Int, reading: Reading) -> Bool {
+  tick == @tick + ticks
+    or (@fits(ticks + counter_turn, reading) and @fits(tick - @tick - counter_turn, reading))
+}
+
+proof fn turns_are_settled(tracker: Tracker, ticks: Int, reading: Reading) {
+  require tracker.is_fewest(ticks, reading)
+  claim every truth: Line, tick: Int {
+    if tracker.leads_to(truth, tick, reading) { tracker.is_settled(ticks, tick, reading) }
+  } by {
+    turns_are_settled_for(tracker, ticks, reading, truth, tick)
+  }
+}
+
+proof fn turns_are_settled_for(
+  tracker: Tracker,
+  ticks: Int,
+  reading: Reading,
+  truth: Line,
+  tick: Int,
+) {
+  require tracker.is_fewest(ticks, reading) and tracker.leads_to(truth, tick, reading)
+  claim tracker.is_settled(ticks, tick, reading)
+
+  passed = tick - tracker.tick
+  elapsed = truth.exact_time_at(tick) - truth.exact_time_at(tracker.tick)
+  prove 0 <= elapsed - (passed * truth.pace).floor_div(pace_unit) <= 1
+  prove passed * tracker.shortest <= passed * truth.pace <= passed * tracker.longest
+  prove truth.exact_time_at(tick) >= reading.before - tracker.longest / pace_unit - 1
+  prove passed > ticks - counter_turn
+  prove passed == ticks or passed >= ticks + counter_turn
+}

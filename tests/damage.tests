@@ -107,6 +107,10 @@ test "a processor's clock may run to the end of its range" {
   }
 
   with Chip = edit device { reader.set_rate(:gyroscope, :hz_100) }
+  with Chip = edit device, Chip = Damage { time: (1 << 61) - 20 * ms } {
+    expect reader.drain() fails :clock_lost
+  }
+
   device.sleep(20 * ms)
   with Chip = edit device, Chip = Damage { time: 1 << 61 } { reader.drain() }
 

@@ -46,3 +46,12 @@ test "a sleep of about a wrap in the middle of a drain isn't counted as before i
   rig.finish()
   expect rig.audit(:accelerometer).uncounted_gaps == 0 and rig.worst_error() <= ms
 }
+
+test "a sleep of 32 days is counted at any drift, and one of 33 may not be" {
+  set_time_limit(120s)
+  (days, drift_ppm) = each((32, -30_000), (32, 0), (32, 30_000), (33, -30_000), (33, 30_000))
+  var rig = after_sleeping(days * day, drift_ppm)
+  if days == 32 { rig.drain() } else { expect rig.drain() fails :clock_lost }
+  rig.finish()
+  expect rig.audit(:accelerometer).uncounted_gaps == days - 32 and rig.worst_error() <= ms
+}

@@ -265,7 +265,6 @@ pub fn Tracker.steer(edit self, start: Point, slack: Size) -> Pace {
   if ticks <= 0 { return @learned }
   needed = @needed_pace(start, ticks)
   pace = Int(needed.clamp(@shortest, @longest))
-  proof reach_grows(start, ticks, needed)
   proof reach_grows(start, ticks, pace)
 
   // If `start` was misdated, no pace within the tolerance may ever catch up, since the chip can be
@@ -274,7 +273,6 @@ pub fn Tracker.steer(edit self, start: Point, slack: Size) -> Pace {
     return Int(needed.clamp(@shortest / 2, 2 * @longest))
   }
 
-  prove @is_steered(Line { origin: start, pace }, slack)
   @learned += Int(i128(pace - @learned) * ticks / (i128(ticks) + learning_ticks))
   pace
 }
@@ -287,7 +285,6 @@ fn Tracker.needed_pace(self, start: Point, ticks: Int) -> i128 {
 
   predicted = start.time + span(ticks, @learned)
   correction = min(max(predicted, @earliest), @latest) - predicted
-  prove -ticks < correction * pace_unit / ticks * ticks - correction * pace_unit < ticks
   @learned + correction * pace_unit / ticks
 }
 

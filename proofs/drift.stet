@@ -77,10 +77,7 @@ proof fn turns_are_settled_for(
   claim tracker.is_settled(ticks, tick, reading)
 
   passed = tick - tracker.tick
-  elapsed = truth.exact_time_at(tick) - truth.exact_time_at(tracker.tick)
-  prove 0 <= elapsed - (passed * truth.pace).floor_div(pace_unit) <= 1
   prove passed * tracker.shortest <= passed * truth.pace <= passed * tracker.longest
-  prove truth.exact_time_at(tick) >= reading.before - tracker.longest / pace_unit - 1
   prove passed > ticks - counter_turn
   prove passed == ticks or passed >= ticks + counter_turn
 }

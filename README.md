@@ -62,7 +62,7 @@ With steady drift, a timestamp is off by at most about one tick (39 µs), one re
 
 One damaged reading of the counter in a call of `start`, `drain` or `set_rate` leaves every sample within 1 ms of the truth. The call recovers, or fails and shows what that cost as a gap. That takes steady drift, prompt readings, and the default tolerance, clock step and reading limit. **Nothing is promised if several readings in one call are damaged, or the sound ones are held up.**
 
-A healthy wakeup makes five calls on the bus: the queue, the counter twice, the level, and the counter once more to rule out a reset.
+A healthy wakeup makes five calls on the bus: the queue, the counter twice, the level, and the counter once more to rule out a reset. On a bus that's slower than `reading_limit`, it makes seven.
 
 ## What's proved
 These hold for calls that return, whatever the chip answers. The numbers are those of the rules in NOTES.md. layout.stet, ledger.stet and accuracy.stet define the right answers, separately from the code that works them out.

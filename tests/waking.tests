@@ -73,12 +73,10 @@ test "the queue lasts out the delay, whichever call the processor is held up in"
   rig.finish()
 }
 
-test "nothing is lost on any bus, if the stated delay allows for a drain in progress" (
-  board: Board,
-  waking_ms: Millis,
-  actions: List<Action>,
-) {
-  drain_us = (board.queue_capacity + 1) * board.record_us + 7 * board.call_us
+fn expect_no_loss(board: Board, waking_ms: Millis, actions: [Action]) {
+  // On a slow bus, a drain reads the queue, tries the counter four times, sets the level and reads
+  // the counter again. set_rate may lower the level before the next read.
+  drain_us = (board.queue_capacity + 1) * board.record_us + 8 * board.call_us
   var rig = board.start(Duration.from_ms(waking_ms) + 1us * drain_us)
   for action in actions {
     rig.device.sleep_until_woken(waking_ms * ms)
@@ -89,6 +87,22 @@ test "nothing is lost on any bus, if the stated delay allows for a drain in prog
   for sensor in Sensor.all { rig.act(:set_rate(sensor, :off)) }
   rig.finish()
   expect rig.device.dropped == 0 and rig.has_no_gaps()
+}
+
+test "nothing is lost on any bus, if the stated delay allows for a drain in progress" (
+  board: Board,
+  waking_ms: Millis,
+  actions: List<Action>,
+) {
+  expect_no_loss(board, waking_ms, actions)
+}
+
+test "nor is it when the calls take up nearly all of that delay" {
+  board = Board { queue_capacity: 16, tolerance_ppm: 0, pace: :nominal, call_us: 653, record_us: 2 }
+  var actions: List<Action> = [:set_highest_rate(:gyroscope), :set_highest_rate(:accelerometer)]
+  actions.grow_by(7, :drain)
+  actions += [:set_highest_rate(:magnetometer), :drain, :drain, :set_rate(:magnetometer, :hz_25)]
+  expect_no_loss(board, 0, actions)
 }
 
 test "what's queued during a long burst doesn't take the room that a faster rate needs" {

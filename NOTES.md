@@ -1,6 +1,7 @@
 # Notes
 
 ## Open questions
+- **Should a burst be dropped if the counter wraps during it?** It's delivered. But a reset during that very burst moves the counter so little that it passes for drift, and misdates the burst by up to its time on the bus: 62 ms at 400 kHz. The reset is still reported, by the next wakeup. Dropping it would cost a healthy chip a burst whenever the counter wraps during one.
 - **May a drain always leave alone a level that's already right?** It only does so when the counter is near zero. Doing it always would save two calls on each wakeup, and a reset couldn't then be hidden by a damaged last reading (README.md).
 
 ## Rules that must always hold
@@ -31,7 +32,6 @@
 - A chip that stays outside its tolerance keeps failing with `:clock_lost`, and each such drain's samples are dropped. `start` can fail with it too. If ticks are less than half their nominal length, it may be `:garbled` instead.
 - If turning on the first sensor fails on the bus and the chip is still idle, the next drain reports `:clock_lost` once, since a reset would look the same.
 - With a sensor on, a drain reads the counter again after it sets the level. If that doesn't rule out a reset, it reads the queue again. If the counter is about to wrap or has just done so, a level that's already right isn't set again.
-- A reset during the very burst in which the counter wraps can misdate that burst by up to the time that it took. The reset is still reported.
 - A reset while every sensor is off can pass for drift, and go unreported, or cause one `:garbled`. No sample is lost by it.
 - The chip writes a mark every 1.28 s even with every sensor off, so an idle chip still wakes the processor when those fill the queue.
 - One flipped bit in a tag or a mark is detected, but two can pass. Values have no checksum, and are delivered as the bus gave them.

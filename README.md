@@ -73,7 +73,7 @@ These hold for calls that return, whatever the chip answers. The numbers are tho
 - **Wraps (3).** With steady drift within the tolerance, the tracker only takes in a reading with the true number of wraps, however long the sleep. It only refuses one if another number fits too.
  (4).** A sample gets the time of its own tick, on the one line that dates its burst, however many before it were lost. No later call changes it.
 - **Room (5).** The level that `start` or `drain` sets leaves room for the worst delay, on any tick and at any drift within the tolerance, at the rates that the chip reported. That includes the marks of one rate change, and no higher level would do. A rate is only changed under a level that's safe for both the old and the new, and only raised once the queue has been emptied under that level. `:no_room` means that no level is safe.
-- **Accuracy (6).** Say that the drift is steady and within the tolerance from the previous mark until a drain reads the counter, and the drain succeeds. Call that reading's time, one clock step and 59 µs its *window*, which is at most 340 µs by default unless all four tries were held up. Apart from a few nanoseconds of rounding:
+- **Accuracy (6).** Say that the drift is steady and within the tolerance from the previous mark until a drain reads the counter, no reading is damaged, and the drain succeeds. Call that reading's time, one clock step and 59 µs its *window*, which is at most 340 µs by default unless all four tries were held up. Apart from a few nanoseconds of rounding:
   - The error at the reading is no more than the window, or the error at the previous mark if that's larger.
   - However large that earlier error was, if twice as much time has passed, what's left is no more than the window and the widest prompt one, or 680 µs by default.
   - The errors of the samples in between go evenly from the one to the other.

@@ -519,6 +519,15 @@ fn checked_reading(settings: Settings) -> Checked fails Problem {
     }
   }
 
+  claim if succeeds {
+    any i in 1..take_reading.calls.size {
+      take_reading.calls[i - 1].result is some(earlier)
+        and take_reading.calls[i].result is some(later)
+        and later.follows(earlier, settings.tolerance_ppm)
+        and (result.reading == earlier or result.reading == later)
+    }
+  }
+
   var earlier = take_reading(settings), quickest: Reading? = none
   for _ in 1..most_readings {
     later = take_reading(settings)

@@ -71,14 +71,14 @@ These hold for calls that return, whatever the chip answers. The numbers are tho
 - **Values (2).** A drain that succeeds puts the value of every sample record that it read in its own sensor's ring, unchanged, once and in order, and adds no other sample. That goes for each burst, in a `set_rate` or a drain that reads several. `read` hands over each of that sensor's unread samples once and in order, and leaves the other sensors alone. The only ones that it leaves out are the oldest of a full ring, which it gives as a gap.
 - **Gaps (3).** Each tick that a sensor was due to sample on, going by the chip's marks, is either a sample or counted in a gap before the survivors. Where the marks show that a rate change was lost, the gap is uncounted. `read` gives each gap in its place, and any count agrees with the marks. What a failed drain leaves out is counted by the next one, or marked by an uncounted gap.
 - **Wraps (3).** With steady drift within the tolerance, the tracker only takes in a reading with the true number of wraps, however long the sleep. It only refuses one if another number fits too.
- (4).** A sample gets the time of its own tick, on the one line that dates its burst, however many before it were lost. No later call changes it.
+- **No stretching (4).** A sample gets the time of its own tick, on the one line that dates its burst, however many before it were lost. No later call changes it.
 - **Room (5).** The level that `start` or `drain` sets leaves room for the worst delay, on any tick and at any drift within the tolerance, at the rates that the chip reported. That includes the marks of one rate change, and no higher level would do. A rate is only changed under a level that's safe for both the old and the new, and only raised once the queue has been emptied under that level. `:no_room` means that no level is safe.
 - **Accuracy (6).** Say that the drift is steady and within the tolerance from the previous mark until a drain reads the counter, no reading is damaged, and the drain succeeds. Call that reading's time, one clock step and 59 µs its *window*, which is at most 340 µs by default unless all four tries were held up. Apart from a few nanoseconds of rounding:
   - The error at the reading is no more than the window, or the error at the previous mark if that's larger.
   - However large that earlier error was, if twice as much time has passed, what's left is no more than the window and the widest prompt one, or 680 µs by default.
   - The errors of the samples in between go evenly from the one to the other.
 - **Damaged readings (8).** A reading is only used if it agrees with the one before or after it. If the two were prompt and either was sound, the bounds above hold with a wider window, of at most 730 µs by default.
- The reader never gives up a rate that you set without failing with `:clock_lost`, whatever else fails in that call.
+- **Rates.** The reader never gives up a rate that you set without failing with `:clock_lost`, whatever else fails in that call.
 - **Resets (7).** With a sensor on, a drain that sets the level only succeeds if it then rules out a reset: by a reading that no counter within the tolerance could give if it had restarted during the drain, or by another burst whose marks show the expected rates.
 - Unpacking a burst doesn't allocate.
 
@@ -94,7 +94,7 @@ These hold for calls that return, whatever the chip answers. The numbers are tho
 These are compared with the simulator's own record of what it sampled, in examples and in generated sessions with slow buses, stalls, bus faults, changes of drift and resets. Nothing has run on real hardware.
 - That every sample which was really taken is delivered or in a gap, and that the reader recovers from faults.
 - That the queue never overflows until the chip has signaled for longer than the stated delay, at any tolerance, on buses of up to 700 µs a record, and with a stall in any call.
-- That timestamps are within 95 µs of the truth when a call takes 20 µs, at up to 3% drift, for as long as a week. Bus faults, resets and stalls of a millisecond or more add nothing to that, unless all four readings are held up. That adds at most the shortest of the four stalls, and a change of drift adds at most half the change times the time between drains. After a calm two seconds, at most 340 µs of either is left on the generated sessions' buses.
+- That timestamps are within 95 µs of the truth when a call takes 20 µs, at up to 3% drift, for as long as a week. Bus faults, resets between calls and stalls of a millisecond or more add nothing to that, unless all four readings are held up. That adds at most the shortest of the four stalls, and a change of drift adds at most half the change times the time between drains. After a calm two seconds, at most 340 µs of either is left on the generated sessions' buses.
 - That a reset just before or after any call on the bus is reported by the chip's first mark, even as the counter wraps.
 - That one damaged reading, in any call, keeps a whole session within 1 ms and makes no later call fail.
 - That a sleep of 32 days is counted, at either end of the default tolerance.

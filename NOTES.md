@@ -1,8 +1,7 @@
 # Notes
 
 ## Open questions
-- **Should a burst be dropped if the counter wraps during it?** It's delivered. But a reset during that very burst moves the counter so little that it passes for drift, and misdates the burst by up to its time on the bus: 62 ms at 400 kHz. The reset is still reported, by the next wakeup. Dropping it would cost a healthy chip a burst whenever the counter wraps during one.
-- **May a drain always leave alone a level that's already right?** It only does so when the counter is near zero. Doing it always would save two calls on each wakeup, and a reset couldn't then be hidden by a damaged last reading (README.md).
+None.
 
 ## Rules that must always hold
 1. Each sensor's timestamps strictly increase.
@@ -13,6 +12,9 @@
 6. A timestamp stays close to when the sample was really taken, however long the chip's clock drifts.
 7. A reset never leaves my sensors off without my being told promptly. I get `:clock_lost` from the call during which it happened, from the retry if that call failed another way, or from a wakeup that's signaled by the chip's first mark after it.
 8. One damaged reading of the counter never gives me badly dated samples. README.md has the limits.
+9. If I wake within the delay that I stated, no sample waits longer than its sensor's limit, even while a rate changes, and even if that change fails on the bus.
+10. Limits never cost me the room for that delay, and never make the level lower than it has to be.
+11. On a healthy chip, every sleep is within the bounds that I was given.
 
 ## Other rules
 - The chip is the one in chip.stet, and frees its queue's room as a read begins. A real chip needs a driver that presents it that way, and fails a read if records were dropped from the middle of it.
@@ -31,7 +33,11 @@
 - If sensors stay on through `:clock_lost`, the first samples after it can also be off by the drift over the time that the failed drain took.
 - A chip that stays outside its tolerance keeps failing with `:clock_lost`, and each such drain's samples are dropped. `start` can fail with it too. If ticks are less than half their nominal length, it may be `:garbled` instead.
 - If turning on the first sensor fails on the bus and the chip is still idle, the next drain reports `:clock_lost` once, since a reset would look the same.
-- With a sensor on, a drain reads the counter again after it sets the level. If that doesn't rule out a reset, it reads the queue again. If the counter is about to wrap or has just done so, a level that's already right isn't set again.
+- With a sensor on, a drain leaves alone a level that's already right. If it does set the level, it reads the counter again, and if that doesn't rule out a reset, it reads the queue again.
+- The first drain after a change of rate always sets the level, and so does any drain with every sensor off. A reset that went unnoticed could otherwise leave the chip's level at 1 for good.
+- While a rate changes, the level is the highest that has room and keeps every limit, whenever the change is made and even if it isn't. If the call fails, that level can stay until the next drain, so one wakeup may come early.
+- If setting or removing a limit fails, the reader keeps the old limit. The chip may have the level for either until the next drain.
+- A sleep is timed from the last read of the queue in a call. Its bounds aren't promised after `:bus_fault`, `:garbled` or `:clock_lost`, until a call succeeds. A signal that comes and goes during a call doesn't end a sleep.
 - A reset while every sensor is off can pass for drift, and go unreported, or cause one `:garbled`. No sample is lost by it.
 - The chip writes a mark every 1.28 s even with every sensor off, so an idle chip still wakes the processor when those fill the queue.
 - One flipped bit in a tag or a mark is detected, but two can pass. Values have no checksum, and are delivered as the bus gave them.

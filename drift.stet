@@ -339,8 +339,3 @@ pub fn Tracker.rules_out_reset(self, since: Int, earlier: Reading, later: Readin
 
   @could_precede(earlier.counter, earlier.before, later) and not @could_precede(0, since, later)
 }
-
-// Whether the counter could be at zero within this much time of the last tick that was read.
-pub fn Tracker.is_near_zero(self, time: Int) -> Bool {
-  span(Int(i32.wrap(@tick)).abs() - 1, @shortest) <= time
-}

@@ -84,7 +84,7 @@ pub unique type Reader {
   // the chip took them.
   requested: Rates = chip.all_off,
 
-  // The wakeup level that was last set, or none if that call failed.
+  // The wakeup level that was last set, or none if the chip may have another.
   level: Int?,
 }
   claim every method { @settings == old @settings }
@@ -206,10 +206,10 @@ pub fn Reader.drain(edit self) fails Problem uses Chip {
   }
 
   // A chip that's reset signals at its first mark, unless a level reaches it first. So a level has
-  // to be followed by a look at the counter. Near zero that shows nothing, and the level is left
-  // alone if it's right.
+  // to be followed by a look at the counter. With every sensor off a reset can go unnoticed, so
+  // the level is set even if it seems right.
   is_sampling = @requested != chip.all_off
-  if is_sampling and @level == level and @may_pass_zero(fetched.started) { return }
+  if is_sampling and @level == level { return }
   @set_level(level)
   if is_sampling and not @rules_out_reset(fetched) { @take_in(fetch(edit @buffer, @settings)) }
 }
@@ -223,11 +223,6 @@ fn Reader.set_level(edit self, level: Int) fails Problem {
 // The level that a call has last given the chip, or else the one that it had before.
 spec fn level_in_force(earlier: Int?) -> Int? {
   if last Chip.set_wakeup_level(level) returned _ { level } else { earlier }
-}
-
-// Whether the counter may be at zero during this drain, which is more than half done.
-fn Reader.may_pass_zero(self, started: Int) -> Bool {
-  @tracker.is_near_zero(2 * (now() + @settings.clock_step.micros() * 1_000 - started))
 }
 
 // Reads the counter again, to show that the chip hasn't been reset since the burst was asked for.
@@ -375,6 +370,10 @@ pub fn Reader.set_rate(edit self, sensor: Sensor, rate: Rate) fails Problem uses
   proof wakeup.slower_is_safe(budget, @requested, rates)
   proof wakeup.slower_is_safe(budget, rates, @requested)
   @requested = rates
+
+  // A reset that went unnoticed has left the chip's level at 1, and the new rate could hide that
+  // for good. So the next drain has to set the level, even if it seems right.
+  @level = none
   send_rate(sensor, rate)
 
   // This reads the change's marks before an overflow can take them.

@@ -14,7 +14,9 @@ fn running() -> Rig {
 
 test "a failed drain costs at most its own burst, which is counted" {
   var rig = running()
-  position = each(0..5)
+  sets_level = each(false, true)
+  if sets_level { rig.put_level_in_doubt() }
+  position = each(0..if sets_level { 5 } else { 3 })
   mishap = each(Mishap.refused, :reply_lost)
   rig.device.sleep(495_500_000)
   rig.device.plan(at_call(position, mishap))
@@ -28,7 +30,7 @@ test "a failed drain costs at most its own burst, which is counted" {
 
 test "the level stays safe wherever a rate change fails" {
   var rig = running()
-  rig.device.plan(at_call(each(0..15), each(Mishap.refused, :reply_lost)))
+  rig.device.plan(at_call(each(0..13), each(Mishap.refused, :reply_lost)))
   expect rig.set_rate(:accelerometer, :hz_800) fails :bus_fault
   for _ in 0..2 { rig.wake(99 * ms) }
   rig.finish()
@@ -37,7 +39,7 @@ test "the level stays safe wherever a rate change fails" {
 
 test "a rate change whose marks overflow leaves an uncounted gap" {
   var rig = running()
-  rig.device.plan(at_call(9, :stall_after(2 * second)))
+  rig.device.plan(at_call(7, :stall_after(2 * second)))
   rig.set_rate(:accelerometer, :hz_400)
   rig.finish()
   expect rig.audit(:accelerometer).uncounted_gaps == 1 and rig.audit(:gyroscope).uncounted_gaps == 0

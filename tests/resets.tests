@@ -3,7 +3,7 @@
 import ../chip { Rate, Rates, Sensor }
 import ../sampleclock { Settings }
 import ../simulator { Mishap, Options }
-import ./rig { Rig, after_two_wakeups, at_call, level_call, ms, second }
+import ./rig { Rig, after_two_wakeups, at_call, level_call, ms, second, watch_settings }
 
 type Call = drain | set_rate(Sensor, Rate)
 
@@ -47,19 +47,23 @@ fn Rig.expect_recovery(edit self, call: Call, mishaps: [Mishap]) {
 
 test "a reset just before a drain sets the level is reported within 1.4 s" {
   var rig = after_two_wakeups()
+  rig.put_level_in_doubt()
   rig.device.sleep_until_woken()
   rig.expect_recovery(:drain, at_call(level_call, :reset_before))
 }
 
 test "so is a reset just before or after any call of a drain" {
   var rig = after_two_wakeups()
+  sets_level = each(false, true)
+  if sets_level { rig.put_level_in_doubt() }
+  position = each(0..if sets_level { 5 } else { 3 })
   rig.device.sleep_until_woken()
-  rig.expect_recovery(:drain, at_call(each(0..5), each(Mishap.reset_before, :reset_after)))
+  rig.expect_recovery(:drain, at_call(position, each(Mishap.reset_before, :reset_after)))
 }
 
 test "so is a reset just before or after any call of set_rate" {
   var rig = after_two_wakeups()
-  mishaps = at_call(each(0..15), each(Mishap.reset_before, :reset_after))
+  mishaps = at_call(each(0..13), each(Mishap.reset_before, :reset_after))
   rig.expect_recovery(:set_rate(:gyroscope, :hz_100), mishaps)
 }
 
@@ -67,7 +71,14 @@ type Drift = Int where -30_000 <= it <= 30_000
 type Position = Int where 0 <= it <= 16
 
 // The counter is at about `counter` as the call begins. Near zero, a reset hardly moves it.
-data Scene { rates: Rates, drift_ppm: Drift = 0, call_us: u8, record_us: u8, counter: i32 }
+data Scene {
+  rates: Rates,
+  drift_ppm: Drift = 0,
+  call_us: u8,
+  record_us: u8,
+  counter: i32,
+  is_level_in_doubt: Bool = false,
+}
 
 fn Scene.start(self) -> Rig {
   ticks = chip.ticks_per_second * 1_000_000 / (1_000_000 - @drift_ppm)
@@ -81,6 +92,10 @@ fn Scene.start(self) -> Rig {
   var rig = Rig(Settings { queue_capacity: 64, worst_delay: 1ms }, options)
   rig.device.sleep(800 * ms)
   for sensor in Sensor.all { rig.set_rate(sensor, @rates[Int(sensor)]) }
+  if @is_level_in_doubt and @rates != chip.all_off and @rates[2] != :hz_12800 {
+    rig.put_level_in_doubt()
+  }
+
   rig.device.sleep(second - rig.device.time)
   rig
 }
@@ -121,12 +136,14 @@ test "so is one that comes just as the counter wraps" {
   )
 
   mishaps = at_call(each(0..=16), each(Mishap.reset_before, :reset_after))
+  is_level_in_doubt = each(false, true)
   for counter in -40..=4 {
     scene = Scene {
       rates: [:hz_100, :off, :off],
       call_us: 40,
       record_us: 30,
       counter: i32(counter),
+      is_level_in_doubt,
     }
 
     var rig = scene.start()
@@ -134,15 +151,23 @@ test "so is one that comes just as the counter wraps" {
   }
 }
 
-test "a healthy wakeup has the usual level and few calls, even as the counter wraps" {
+test "a healthy wakeup has the usual level and three calls, even as the counter wraps" {
   call_us = u8(each(1, 40, 250))
   for counter in -60..=60 {
     scene = Scene { rates: [:hz_100, :off, :off], call_us, record_us: 0, counter: i32(counter) }
     var rig = scene.start()
     rig.drain()
-    expect (rig.device.time - second) / (Int(call_us) * 1_000) <= 5
+    expect (rig.device.time - second) / (Int(call_us) * 1_000) == 3
     expect rig.device.wakeup_level == 61
     rig.finish()
     expect rig.has_no_gaps()
   }
+}
+
+test "a reset that goes unnoticed as the first sensor is turned on doesn't leave the level at 1" {
+  // The counter is still so near zero that a reset passes for drift.
+  var rig = Rig(watch_settings, Options { call_time: 1_000 })
+  mishaps = at_call(each(0..=16), each(Mishap.reset_before, :reset_after))
+  if rig.is_told_by(:set_rate(:accelerometer, :hz_100), mishaps) { return }
+  if rig.device.cut_off_at is none { expect rig.device.wakeup_level == 489 }
 }

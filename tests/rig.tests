@@ -13,7 +13,7 @@ pub const usual_error = 95_000
 // A bus of 400 kHz, on which 512 records take about 80 ms.
 pub const slow_bus = Options { call_time: 160_000, record_time: 157_500 }
 
-// The position of the call that sets the level, in a healthy drain.
+// The position of the call that sets the level, in a healthy drain that does so.
 pub const level_call = 3
 
 // Has `count` calls from `position` on meet a mishap, and those before them go smoothly.
@@ -98,6 +98,13 @@ pub fn Rig.wake(edit self, delay: Size = 0) {
   @device.sleep_until_woken(delay)
   @drain()
   for sensor in Sensor.all { @read(sensor) }
+}
+
+// Fails to set the level, so that the next drain has to. A sensor must be on already.
+pub fn Rig.put_level_in_doubt(edit self) {
+  @device.plan(at_call(level_call, :refused))
+  faster = Rate.all[Int(@reader.rate(:magnetometer)) + 1]
+  expect @set_rate(:magnetometer, faster) fails :bus_fault
 }
 
 // Turns the sensors off, and expects every sample that they took to be delivered or in a gap.

@@ -171,7 +171,7 @@ test "a processor that wakes in time loses nothing" (
         :change(sensor, rate) => {
           // The processor is held up for the whole delay, just after the rate has changed. A
           // drain's calls come before that, and four more if the level is lowered.
-          drain_calls = 4 + Int(rig.device.rates != chip.all_off)
+          drain_calls = 3 + Int(rig.device.rates == chip.all_off)
           earlier_calls = drain_calls + 4 * Int(Int(rate) > Int(rig.reader.rate(sensor)))
           rig.device.plan(
             List.filled(earlier_calls, Mishap.smooth) + [Mishap.stall_after(delay_ms * ms)]

@@ -13,7 +13,7 @@ import ./ledger { Dating, Outcome }
 import ./records { Mark }
 import ./ring
 import ./timeline { Timeline }
-import ./wakeup { Budget }
+import ./wakeup { Budget, no_limits }
 
 pub type Sample = ring.Sample
 pub type Gap = ring.Gap
@@ -109,7 +109,7 @@ pub fn Reader.start(settings: Settings) -> Reader fails Problem uses Chip {
   claim before Chip.set_wakeup_level(level) {
     last fetch returned fetched
       and fetched.closing.rates == chip.all_off
-      and budget.is_best(level, chip.all_off)
+      and budget.is_best(level, chip.all_off, no_limits)
   }
 
   claim if succeeds {
@@ -122,7 +122,7 @@ pub fn Reader.start(settings: Settings) -> Reader fails Problem uses Chip {
 
   claim (fails :no_room) == not budget.is_safe(1, chip.all_off)
 
-  level = settings.budget().level_for(chip.all_off) else fail :no_room
+  level = settings.budget().level_for(chip.all_off, no_limits) else fail :no_room
   var buffer = List.filled((settings.queue_capacity + 1) * chip.record_size, u8(0))
   for sensor in Sensor.all { send_rate(sensor, :off) }
 
@@ -142,7 +142,8 @@ pub fn Reader.start(settings: Settings) -> Reader fails Problem uses Chip {
 pub fn Reader.drain(edit self) fails Problem uses Chip {
   // The only level that it sets is the best one for the rates that the chip has just reported.
   claim before Chip.set_wakeup_level(level) {
-    last fetch returned fetched and (old @settings).budget().is_best(level, fetched.closing.rates)
+    last fetch returned fetched
+      and (old @settings).budget().is_best(level, fetched.closing.rates, no_limits)
   }
 
   claim if succeeds {
@@ -151,7 +152,7 @@ pub fn Reader.drain(edit self) fails Problem uses Chip {
       and @requested == @timeline.rates
       and @level == level_in_force(old @level)
       and @level is some(level)
-      and @settings.budget().is_best(level, @requested)
+      and @settings.budget().is_best(level, @requested, no_limits)
   }
 
   // Each burst that it reads is taken in. There's only a second if a reset couldn't be ruled out.
@@ -197,7 +198,7 @@ pub fn Reader.drain(edit self) fails Problem uses Chip {
   }
 
   fetched = fetch(edit @buffer, @settings)
-  level = @settings.budget().level_for(fetched.closing.rates) else fail :garbled
+  level = @settings.budget().level_for(fetched.closing.rates, no_limits) else fail :garbled
   @take_in(fetched) catch :clock_lost {
     // This may be the only report of a reset, so a fault mustn't hide it. The next drain sets the
     // level anyway.
@@ -361,7 +362,7 @@ pub fn Reader.set_rate(edit self, sensor: Sensor, rate: Rate) fails Problem uses
 
   // Until the change is seen to be made, the level has to suit both rates.
   if Int(rate) > Int(current) {
-    @set_level(@settings.budget().level_for(rates) else fail :no_room)
+    @set_level(@settings.budget().level_for(rates, no_limits) else fail :no_room)
 
     // The queue may be past the lower level already, and so have used up the room above it.
     @take_in(fetch(edit @buffer, @settings))

@@ -1,6 +1,8 @@
 // Chooses how full the chip's queue may get before the processor is woken.
 
-import ./chip { Rate, Rates }
+import ./chip { Period, Rate, Rates }
+
+part proofs/wakeup
 
 // The queue holds a mark at least every `mark_period` ticks, so up to this size its oldest record
 // is less than one turn of the counter old.
@@ -13,11 +15,65 @@ pub type Delay = Duration where it >= 0s
 
 pub data Budget { capacity: QueueCapacity, worst_delay: Delay, tolerance_ppm: Tolerance }
 
+// How long each sensor's samples may wait, at the index `Int(sensor)`.
+pub type Limits = [Duration?; 3]
+
+pub const no_limits: Limits = [none, none, none]
+
 // Room is always kept for the marks of one rate change.
 const rate_change_marks = 2
 
+// Returns the highest level that has room and keeps every limit, or none if no level has room.
+pub fn Budget.level_for(self, rates: Rates, limits: Limits) -> Int? {
+  claim if result is some(level) { @is_best(level, rates, limits) } else { not @is_safe(1, rates) }
+
+  var level = try @level_with_room(rates)
+  for i in 0..3 {
+    if limits[i] is some(limit) and rates[i].period() is some(period) {
+      level = min(level, @level_for_limit(rates, period, limit))
+    }
+  }
+
+  level
+}
+
+// The highest level that keeps one sensor's limit.
+fn Budget.level_for_limit(self, rates: Rates, period: Period, limit: Duration) -> Int {
+  proved require any rate in rates { rate.period() == period }
+  claim result >= 1
+  claim every level: Int {
+    @keeps_limit(level, rates, period, limit) == (level <= result)
+  }
+
+  // The sample that gets the least help is the first after a tick when everything was due.
+  spare = @spare_ticks(limit)
+  proof first_sample_gets_least_help(rates, period, spare)
+  count_records(rates, period, period + spare)
+}
+
+// The most ticks that may pass from a sample until the signal, even on the slowest chip.
+fn Budget.spare_ticks(self, limit: Duration) -> Size {
+  require limit >= @worst_delay
+  claim every ticks: Int { @is_in_time(ticks, limit) == (ticks <= result) }
+
+  spare = limit - @worst_delay
+  Int(i128(spare.micros()) * chip.ticks_per_second / (1_000_000 + @tolerance_ppm))
+}
+
+// The samples and regular marks that are queued on the ticks from `first` to `last`.
+fn count_records(rates: Rates, first: Int, last: Int) -> Int {
+  claim result == records_due(rates, first, last)
+
+  var count = last / chip.mark_period - (first - 1) / chip.mark_period
+  for rate in rates {
+    if rate.period() is some(period) { count += last / period - (first - 1) / period }
+  }
+
+  count
+}
+
 // Returns the highest level that leaves room for the worst delay, or none if no level does.
-pub fn Budget.level_for(self, rates: Rates) -> Int? {
+fn Budget.level_with_room(self, rates: Rates) -> Int? {
   claim if result is some(level) { level >= 1 and @is_safe(level, rates) }
 
   // No higher level is safe, so the processor isn't woken early and no rates are refused
@@ -55,9 +111,43 @@ fn most_samples(rate: Rate, ticks: Size) -> Size {
   if rate.period() is some(period) { ticks / period + 1 } else { 0 }
 }
 
-// Whether this is the highest level that's safe.
-pub spec fn Budget.is_best(self, level: Int, rates: Rates) -> Bool {
-  level >= 1 and @is_safe(level, rates) and not @is_safe(level + 1, rates)
+// Whether this is the highest level that's safe and keeps every limit.
+pub spec fn Budget.is_best(self, level: Int, rates: Rates, limits: Limits) -> Bool {
+  level >= 1
+    and @is_safe(level, rates)
+    and @keeps_limits(level, rates, limits)
+    and not (@is_safe(level + 1, rates) and @keeps_limits(level + 1, rates, limits))
+}
+
+pub spec fn Budget.keeps_limits(self, level: Int, rates: Rates, limits: Limits) -> Bool {
+  every i in 0..3 {
+    if limits[i] is some(limit) and rates[i].period() is some(period) {
+      @keeps_limit(level, rates, period, limit)
+    }
+  }
+}
+
+// Whichever of a sensor's samples finds the queue empty, the queue is only still below the level
+// after a tick if the next one is soon enough for the signal.
+spec fn Budget.keeps_limit(
+  self,
+  level: Int,
+  rates: Rates,
+  period: Period,
+  limit: Duration,
+) -> Bool {
+  every taken: Int, last: Int {
+    if 0 < taken <= last and taken % period == 0 and records_due(rates, taken, last) < level {
+      @is_in_time(last + 1 - taken, limit)
+    }
+  }
+}
+
+// Whether these ticks on the slowest chip, and then the worst delay, are within the limit. Both
+// sides are in half femtoseconds.
+spec fn Budget.is_in_time(self, ticks: Int, limit: Duration) -> Bool {
+  ticks * 78_125 * (1_000_000 + @tolerance_ppm) + @worst_delay.micros() * 2_000_000_000
+    <= limit.micros() * 2_000_000_000
 }
 
 // Whether the queue can't overflow, whichever tick reaches the level, however long the processor
@@ -77,18 +167,22 @@ spec fn Budget.could_pass(self, ticks: Int) -> Bool {
 
 // The records that the chip queues on the ticks from `first` to `last`, with one change of rate.
 spec fn records_written(rates: Rates, first: Int, last: Int) -> Int {
+  records_due(rates, first, last) + 2
+}
+
+// The same, with no change of rate.
+spec fn records_due(rates: Rates, first: Int, last: Int) -> Int {
   samples_taken(rates[0], first, last)
     + samples_taken(rates[1], first, last)
     + samples_taken(rates[2], first, last)
     + multiples(chip.mark_period, first, last)
-    + 2
 }
 
 spec fn samples_taken(rate: Rate, first: Int, last: Int) -> Int {
   if rate.period() is some(period) { multiples(period, first, last) } else { 0 }
 }
 
-spec fn multiples(period: chip.Period, first: Int, last: Int) -> Int {
+spec fn multiples(period: Period, first: Int, last: Int) -> Int {
   last / period - (first - 1) / period
 }
 

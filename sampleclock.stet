@@ -13,7 +13,7 @@ import ./ledger { Dating, Outcome }
 import ./records { Mark }
 import ./ring
 import ./timeline { Timeline }
-import ./wakeup { Budget, no_limits }
+import ./wakeup { Budget, Limits, no_limits }
 
 pub type Sample = ring.Sample
 pub type Gap = ring.Gap
@@ -61,6 +61,7 @@ pub type Problem =
   // turns of its counter. Its sensors may now be off.
   | clock_lost
   | no_room
+  | too_soon
 
 Problem is Shown {
   fn text(self) -> Text {
@@ -69,6 +70,7 @@ Problem is Shown {
       :garbled => "the chip's records were damaged"
       :clock_lost => "the chip's clock jumped, or drifted by more than tolerance_ppm"
       :no_room => "the queue could overflow within worst_delay at these rates"
+      :too_soon => "a wait limit can't be shorter than worst_delay"
     }
   }
 }
@@ -86,8 +88,10 @@ pub unique type Reader {
 
   // The wakeup level that was last set, or none if the chip may have another.
   level: Int?,
+  limits: Limits = no_limits,
 }
   claim every method { @settings == old @settings }
+  claim every method except [set_wait_limit] { @limits == old @limits }
   claim @tracker.covers(@settings.tolerance_ppm) and @timeline.last_mark.tick <= @tracker.tick
 
   // No call changes a sample's fate once it's logged, and only `read` uses any up.
@@ -113,7 +117,9 @@ pub fn Reader.start(settings: Settings) -> Reader fails Problem uses Chip {
   }
 
   claim if succeeds {
-    last Chip.set_wakeup_level returned _ and result.settings == settings
+    last Chip.set_wakeup_level returned _
+      and result.settings == settings
+      and result.limits == no_limits
   }
 
   claim if succeeds {
@@ -143,7 +149,7 @@ pub fn Reader.drain(edit self) fails Problem uses Chip {
   // The only level that it sets is the best one for the rates that the chip has just reported.
   claim before Chip.set_wakeup_level(level) {
     last fetch returned fetched
-      and (old @settings).budget().is_best(level, fetched.closing.rates, no_limits)
+      and (old @settings).budget().is_best(level, fetched.closing.rates, old @limits)
   }
 
   claim if succeeds {
@@ -152,7 +158,7 @@ pub fn Reader.drain(edit self) fails Problem uses Chip {
       and @requested == @timeline.rates
       and @level == level_in_force(old @level)
       and @level is some(level)
-      and @settings.budget().is_best(level, @requested, no_limits)
+      and @settings.budget().is_best(level, @requested, @limits)
   }
 
   // Each burst that it reads is taken in. There's only a second if a reset couldn't be ruled out.
@@ -198,7 +204,7 @@ pub fn Reader.drain(edit self) fails Problem uses Chip {
   }
 
   fetched = fetch(edit @buffer, @settings)
-  level = @settings.budget().level_for(fetched.closing.rates, no_limits) else fail :garbled
+  level = @settings.budget().level_for(fetched.closing.rates, @limits) else fail :garbled
   @take_in(fetched) catch :clock_lost {
     // This may be the only report of a reset, so a fault mustn't hide it. The next drain sets the
     // level anyway.
@@ -362,7 +368,7 @@ pub fn Reader.set_rate(edit self, sensor: Sensor, rate: Rate) fails Problem uses
 
   // Until the change is seen to be made, the level has to suit both rates.
   if Int(rate) > Int(current) {
-    @set_level(@settings.budget().level_for(rates, no_limits) else fail :no_room)
+    @set_level(@settings.budget().level_for(rates, @limits) else fail :no_room)
 
     // The queue may be past the lower level already, and so have used up the room above it.
     @take_in(fetch(edit @buffer, @settings))
@@ -383,6 +389,62 @@ pub fn Reader.set_rate(edit self, sensor: Sensor, rate: Rate) fails Problem uses
 
 // A sensor's rate, as of the last drain.
 pub fn Reader.rate(self, sensor: Sensor) -> Rate { @timeline.rates[Int(sensor)] }
+
+// Drains the queue, and limits how long each of a sensor's later samples may wait until the read of
+// the queue that takes it begins. `none` removes the limit. `:too_soon` changes nothing. After any
+// other failure only the looser of the old and new limits is promised, so call this again.
+pub fn Reader.set_wait_limit(edit self, sensor: Sensor, limit: Duration?) fails Problem uses Chip {
+  claim (fails :too_soon) == (limit is some(time) and time < (old @settings).worst_delay)
+  claim if fails :too_soon {
+    identical(self, old self)
+      and Chip.read_queue never called
+      and Chip.read_counter never called
+      and Chip.set_wakeup_level never called
+  }
+
+  claim Chip.set_rate never called and not fails :no_room
+  claim every other: Sensor {
+    @wait_limit(other)
+      == if succeeds and other == sensor { limit } else { (old self).wait_limit(other) }
+  }
+
+  // It never gives up the room for the delay, and it leaves the best level.
+  claim before Chip.set_wakeup_level(level) {
+    last fetch returned fetched and (old @settings).budget().is_safe(level, fetched.closing.rates)
+  }
+
+  claim if succeeds {
+    level_in_force(old @level) is some(level)
+      and @settings.budget().is_best(level, @timeline.rates, @limits)
+  }
+
+  // As with a drain, no rate is given up without a report, and each burst is taken in.
+  claim fails :clock_lost or every other: Sensor { @has_kept_rate(other, old self) }
+  claim if succeeds {
+    1 <= Chip.read_queue.calls.size == Reader.take_in.calls.size and Reader.take_in never failed
+  }
+
+  claim never uses Timeline.unpack except [Reader.take_in]
+
+  if limit is some(time) and time < @settings.worst_delay { fail :too_soon }
+
+  // The old limit still governs what's queued, and only a drain shows which rates the chip has.
+  @drain()
+  var limits = @limits
+  limits[Int(sensor)] = limit
+  level = @settings.budget().level_for(@requested, limits) else panic("the drain found room")
+  if @level != level {
+    @set_level(level)
+
+    // This rules out a reset, and makes the next sleep begin under the new level.
+    @take_in(fetch(edit @buffer, @settings))
+  }
+
+  @limits = limits
+}
+
+// A sensor's wait limit, whether the sensor is on or off.
+pub fn Reader.wait_limit(self, sensor: Sensor) -> Duration? { @limits[Int(sensor)] }
 
 // Gives `visit` each batch and gap that's waiting for a sensor, oldest first, and removes them. The
 // samples aren't copied. If `visit` fails, that batch stays for the next call.

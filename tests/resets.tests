@@ -5,12 +5,14 @@ import ../sampleclock { Settings }
 import ../simulator { Mishap, Options }
 import ./rig { Rig, after_two_wakeups, at_call, level_call, ms, second, watch_settings }
 
-type Call = drain | set_rate(Sensor, Rate)
+type Call = drain | set_rate(Sensor, Rate) | set_wait_limit(Sensor, spare_ms: u8)
 
 fn Rig.make(edit self, call: Call) {
   match call {
     :drain => @drain()
     :set_rate(sensor, rate) => @set_rate(sensor, rate)
+    :set_wait_limit(sensor, spare_ms) =>
+      @set_wait_limit(sensor, @settings.worst_delay + Duration.from_ms(spare_ms))
   }
 }
 
@@ -65,6 +67,12 @@ test "so is a reset just before or after any call of set_rate" {
   var rig = after_two_wakeups()
   mishaps = at_call(each(0..13), each(Mishap.reset_before, :reset_after))
   rig.expect_recovery(:set_rate(:gyroscope, :hz_100), mishaps)
+}
+
+test "so is a reset just before or after any call of set_wait_limit" {
+  var rig = after_two_wakeups()
+  mishaps = at_call(each(0..7), each(Mishap.reset_before, :reset_after))
+  rig.expect_recovery(:set_wait_limit(:accelerometer, 250), mishaps)
 }
 
 type Drift = Int where -30_000 <= it <= 30_000
@@ -133,6 +141,7 @@ test "so is one that comes just as the counter wraps" {
     :set_rate(:gyroscope, :hz_100),
     :set_rate(:accelerometer, :hz_200),
     :set_rate(:accelerometer, :off),
+    :set_wait_limit(:accelerometer, 250),
   )
 
   mishaps = at_call(each(0..=16), each(Mishap.reset_before, :reset_after))

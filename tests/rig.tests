@@ -33,6 +33,7 @@ pub data Audit {
   next: Int = 0,
   is_in_uncounted_gap: Bool = false,
   times: List<Int> = [],
+  true_times: List<Int> = [],
   lost: Int = 0,
   uncounted_gaps: Int = 0,
   worst_error: Int = 0,
@@ -60,6 +61,7 @@ fn Audit.check(edit self, batch: Batch, history: [Taken]) {
         expect sample.value == taken.value
         if @times.last() is some(previous) { expect sample.time > previous }
         @times.push(sample.time)
+        @true_times.push(taken.time)
         @worst_error = max(@worst_error, (sample.time - taken.time).abs())
         @next += 1
       }
@@ -67,10 +69,49 @@ fn Audit.check(edit self, batch: Batch, history: [Taken]) {
   }
 }
 
+// What the reader has done on the bus since it started.
+pub data Traffic {
+  calls: Int = 0,
+  levels: List<Int> = [],
+
+  // When each read of the queue that succeeded was called.
+  reads: List<Int> = [],
+}
+
+Traffic is Chip {
+  forward now
+
+  fn read_counter(edit self) -> u32 {
+    @calls += 1
+    Chip.read_counter()
+  }
+
+  fn read_queue(edit self, edit burst: [u8]) -> Int {
+    @calls += 1
+    began = Chip.now()
+    size = Chip.read_queue(edit burst)
+    @reads.push(began)
+    size
+  }
+
+  fn set_rate(edit self, sensor: Sensor, rate: Rate) {
+    @calls += 1
+    Chip.set_rate(sensor, rate)
+  }
+
+  fn set_wakeup_level(edit self, level: Int) {
+    @calls += 1
+    @levels.push(level)
+    Chip.set_wakeup_level(level)
+  }
+}
+
 pub unique type Rig {
   pub device: SimulatedChip,
   pub reader: Reader,
   pub settings: Settings,
+  pub traffic: Traffic = Traffic {},
+  call_time: Size,
   audits: List<Audit>,
 }
 
@@ -78,15 +119,19 @@ pub fn Rig.new(settings: Settings, options: Options = Options {}, mishaps: [Mish
   var device = SimulatedChip(scrambled, Options { ..options, capacity: settings.queue_capacity })
   device.plan(mishaps)
   reader = with Chip = edit device { Reader.start(settings) }
-  Rig { device, reader, settings, audits: List.filled(3, Audit {}) }
+  Rig { device, reader, settings, call_time: options.call_time, audits: List.filled(3, Audit {}) }
 }
 
 pub fn Rig.drain(edit self) {
-  with Chip = edit @device { @reader.drain() }
+  with Chip = edit @device, Chip = edit @traffic { @reader.drain() }
 }
 
 pub fn Rig.set_rate(edit self, sensor: Sensor, rate: Rate) {
-  with Chip = edit @device { @reader.set_rate(sensor, rate) }
+  with Chip = edit @device, Chip = edit @traffic { @reader.set_rate(sensor, rate) }
+}
+
+pub fn Rig.set_wait_limit(edit self, sensor: Sensor, limit: Duration?) {
+  with Chip = edit @device, Chip = edit @traffic { @reader.set_wait_limit(sensor, limit) }
 }
 
 pub fn Rig.read(edit self, sensor: Sensor) {
@@ -132,6 +177,17 @@ pub fn Rig.has_no_gaps(self) -> Bool {
 }
 
 pub fn Rig.worst_error(self) -> Int { @audits.map(audit => audit.worst_error).max() else 0 }
+
+// How long a delivered sample waited. A read begins as it reaches the chip, which is halfway
+// through a call that isn't held up first.
+pub fn Rig.wait_of(self, taken: Int) -> Int {
+  called = taken - @call_time / 2
+  @traffic.reads[@traffic.reads.partition_point(time => time < called)] - called
+}
+
+pub fn Rig.longest_wait(self, sensor: Sensor) -> Int {
+  @audit(sensor).true_times.map(taken => @wait_of(taken)).max() else panic("nothing was delivered")
+}
 
 pub fn Rig.forget_errors(edit self) {
   for edit audit in @audits { audit.worst_error = 0 }

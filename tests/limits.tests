@@ -1,0 +1,121 @@
+// Wait limits, on a watch that always takes 99 ms to wake.
+
+import ../chip { Sensor }
+import ../sampleclock { Settings }
+import ../simulator { Mishap, Options }
+import ./rig { Rig, Traffic, at_call, ms, second, usual_error }
+
+const settings = Settings { queue_capacity: 512, worst_delay: 100ms }
+const waking = 99 * ms
+
+fn watching(limit: Duration?, drift_ppm: Int = 0) -> Rig {
+  var rig = Rig(settings, Options { drift_ppm })
+  rig.set_rate(:accelerometer, :hz_6_25)
+  if limit is not none { rig.set_wait_limit(:accelerometer, limit) }
+  rig
+}
+
+test "a limit lowers the level until it's removed" {
+  var rig = watching(none)
+  expect Sensor.all.all(sensor => rig.reader.wait_limit(sensor) is none)
+  expect rig.device.wakeup_level == 509
+  rig.set_wait_limit(:accelerometer, 1s)
+  expect rig.reader.wait_limit(:accelerometer) == 1s and rig.device.wakeup_level == 6
+  rig.set_wait_limit(:accelerometer, none)
+  expect rig.reader.wait_limit(:accelerometer) is none and rig.device.wakeup_level == 509
+}
+
+test "no sample is late or lost, at either end of the tolerance" {
+  var rig = watching(1s, each(-30_000, 30_000))
+  for _ in 0..200 { rig.wake(waking) }
+  rig.finish()
+  expect rig.longest_wait(:accelerometer) <= second
+  expect rig.has_no_gaps() and rig.worst_error() <= usual_error
+}
+
+test "the level is as high as the limit allows, to the microsecond" {
+  (limit, level) = each((924_000us, 6), (923_999us, 5), (24h * 365, 509), (100ms, 1))
+  expect watching(limit).device.wakeup_level == level
+}
+
+test "a limit that's shorter than the delay is refused, with no call on the bus" {
+  var rig = watching(100ms)
+  rig.traffic = Traffic {}
+  expect rig.set_wait_limit(each(Sensor.all), each(99_999us, 0s, -1s)) fails :too_soon
+  expect Sensor.all.map(sensor => rig.reader.wait_limit(sensor)) == [100ms, none, none]
+  expect rig.traffic.calls == 0
+}
+
+test "setting or removing a limit drains the queue" {
+  var rig = watching(1s)
+  rig.device.sleep(500 * ms)
+  rig.set_wait_limit(each(Sensor.all), each(some(200ms), some(1s), none))
+  rig.read(:accelerometer)
+  expect rig.device.queued() == 0 and rig.audit(:accelerometer).times.size == 3
+}
+
+test "another sensor's samples help to fill the queue, and a limit lasts while its sensor is off" {
+  var rig = watching(1s)
+  rig.set_rate(:gyroscope, :hz_100)
+  expect rig.device.wakeup_level == 94
+  rig.set_wait_limit(:gyroscope, 200ms)
+  expect rig.device.wakeup_level == 10
+  rig.set_rate(:gyroscope, :off)
+  expect rig.device.wakeup_level == 6
+  rig.set_rate(:gyroscope, :hz_100)
+  expect rig.device.wakeup_level == 10
+}
+
+test "room decides the level when it's the tighter of the two" {
+  var rig = watching(1s)
+  rig.set_rate(:gyroscope, :hz_1600)
+  expect rig.device.wakeup_level == 344
+  expect rig.set_rate(:gyroscope, :hz_6400) fails :no_room
+  expect rig.device.wakeup_level == 344
+}
+
+test "the records on a sample's own tick count too" {
+  var rig = watching(1s)
+  rig.set_wait_limit(:magnetometer, 100ms)
+  expect rig.device.wakeup_level == 6
+  rig.set_rate(:magnetometer, :hz_0_78)
+  expect rig.device.wakeup_level == 3
+  rig.set_rate(:accelerometer, :off)
+  expect rig.device.wakeup_level == 2
+  rig.set_rate(:magnetometer, :off)
+  expect rig.device.wakeup_level == 510
+}
+
+test "a limit lasts through a reset" {
+  var rig = watching(1s)
+  rig.wake(waking)
+  rig.device.sleep(300 * ms)
+  rig.device.brown_out()
+  reset_at = rig.device.time
+  expect rig.wake(waking) fails :clock_lost
+  expect rig.device.time - reset_at <= 1_400 * ms
+  rig.set_rate(:accelerometer, :hz_6_25)
+  expect rig.reader.wait_limit(:accelerometer) == 1s and rig.device.wakeup_level == 6
+}
+
+test "wherever setting a limit fails, the old one stays and the looser is kept" {
+  (limit, level) = each((500ms, 3), (2s, 13))
+  var rig = watching(1s)
+  rig.device.plan(at_call(each(0..7), each(Mishap.refused, :reply_lost)))
+  expect rig.set_wait_limit(:accelerometer, limit) fails :bus_fault
+  rig.wake(waking)
+  expect rig.reader.wait_limit(:accelerometer) == 1s and rig.device.wakeup_level == 6
+  rig.set_wait_limit(:accelerometer, limit)
+  expect rig.device.wakeup_level == level
+  rig.finish()
+  expect rig.longest_wait(:accelerometer) <= max(limit, 1s).ms() * ms
+}
+
+test "a healthy wakeup makes three calls, and doesn't set the level" {
+  var rig = watching(each(none, some(1s)))
+  for _ in 0..10 {
+    rig.traffic = Traffic {}
+    rig.wake(waking)
+    expect rig.traffic.calls == 3 and rig.traffic.levels.is_empty()
+  }
+}

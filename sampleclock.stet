@@ -321,13 +321,24 @@ fn Reader.take_in(edit self, fetched: Fetched) fails Problem {
 // Drains the queue, and changes one sensor's rate. After `:no_room`, the rate is as it was. After
 // any other failure it may or may not have changed, so call this again.
 pub fn Reader.set_rate(edit self, sensor: Sensor, rate: Rate) fails Problem uses Chip {
-  // When the chip is asked for the new rate, it already has a level that's safe with or without it.
+  // When the chip is asked for the new rate, it already has the highest level that's safe and keeps
+  // every limit, whenever the change is made and even if it isn't.
   spec budget = (old @settings).budget()
   claim before Chip.set_rate(changed, new_rate) {
     last fetch returned fetched
-      and level_in_force(old @level) is some(level)
-      and budget.is_safe(level, fetched.closing.rates)
-      and budget.is_safe(level, with_rate(fetched.closing.rates, changed, new_rate))
+      and level_in_force(old @level) is some(in_force)
+      and budget.is_best_for_change(
+        in_force,
+        fetched.closing.rates,
+        with_rate(fetched.closing.rates, changed, new_rate),
+        old @limits,
+      )
+  }
+
+  // It leaves the best level for the rates that it ends with.
+  claim if succeeds or fails :no_room {
+    level_in_force(old @level) is some(in_force)
+      and budget.is_best(in_force, @timeline.rates, @limits)
   }
 
   // A sensor is only sped up once the queue has been emptied under that level.
@@ -367,15 +378,16 @@ pub fn Reader.set_rate(edit self, sensor: Sensor, rate: Rate) fails Problem uses
   rates = with_rate(@requested, sensor, rate)
 
   // Until the change is seen to be made, the level has to suit both rates.
+  level = @settings.budget().level_for_change(@requested, rates, @limits) else fail :no_room
   if Int(rate) > Int(current) {
-    @set_level(@settings.budget().level_for(rates, @limits) else fail :no_room)
+    @set_level(level)
 
     // The queue may be past the lower level already, and so have used up the room above it.
     @take_in(fetch(edit @buffer, @settings))
+  } else if @level != level {
+    @set_level(level)
   }
 
-  proof wakeup.slower_is_safe(budget, @requested, rates)
-  proof wakeup.slower_is_safe(budget, rates, @requested)
   @requested = rates
 
   // A reset that went unnoticed has left the chip's level at 1, and the new rate could hide that

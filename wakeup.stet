@@ -37,6 +37,37 @@ pub fn Budget.level_for(self, rates: Rates, limits: Limits) -> Int? {
   level
 }
 
+// The same, while one sensor's rate may change at any moment, or never.
+pub fn Budget.level_for_change(self, before: Rates, after: Rates, limits: Limits) -> Int? {
+  proved require is_one_change(before, after)
+  claim if result is some(level) {
+    @is_best_for_change(level, before, after, limits)
+  } else {
+    not (@is_safe(1, before) and @is_safe(1, after))
+  }
+
+  var level = min(try @level_for(before, limits), try @level_for(after, limits))
+  spec steady = level
+  proof lower_keeps_limits(self, before, limits, @level_for(before, limits) else 0)
+  proof lower_keeps_limits(self, after, limits, @level_for(after, limits) else 0)
+  for i in 0..3 {
+    invariant 1 <= level <= steady and not @suits_change(level + 1, before, after, limits)
+    invariant every j in 0..i {
+      every lower: Int {
+        if lower <= level and limits[j] is some(limit) and before[j].period() is some(period) {
+          @keeps_limit_across(lower, before, after, period, limit)
+        }
+      }
+    }
+
+    if limits[i] is some(limit) and before[i].period() is some(period) {
+      level = min(level, @level_across(before, after, period, limit))
+    }
+  }
+
+  level
+}
+
 // The highest level that keeps one sensor's limit.
 fn Budget.level_for_limit(self, rates: Rates, period: Period, limit: Duration) -> Int {
   proved require any rate in rates { rate.period() == period }
@@ -49,6 +80,31 @@ fn Budget.level_for_limit(self, rates: Rates, period: Period, limit: Duration) -
   spare = @spare_ticks(limit)
   proof first_sample_gets_least_help(rates, period, spare)
   count_records(rates, period, period + spare)
+}
+
+// The same, for a sample that's taken just before the rates change. If its own sensor is slowed
+// down or turned off, it can get less help than any sample does at either rate.
+fn Budget.level_across(self, before: Rates, after: Rates, period: Period, limit: Duration) -> Int {
+  proved require is_one_change(before, after) and any rate in before { rate.period() == period }
+  claim result >= 1
+  claim every level: Int {
+    if @keeps_limit_across(level, before, after, period, limit) { level <= result }
+  }
+
+  claim every i in 0..3 {
+    every level: Int {
+      if before[i].period() == period
+          and level <= result
+          and @keeps_limit(level, before, period, limit)
+          and (if after[i].period() is some(next) { @keeps_limit(level, after, next, limit) }) {
+        @keeps_limit_across(level, before, after, period, limit)
+      }
+    }
+  }
+
+  spare = @spare_ticks(limit)
+  proof least_help_is_enough(self, before, after, period, limit, spare)
+  count_records(before, period, period) + count_records(after, period + 1, period + spare)
 }
 
 // The most ticks that may pass from a sample until the signal, even on the slowest chip.
@@ -136,8 +192,58 @@ spec fn Budget.keeps_limit(
   period: Period,
   limit: Duration,
 ) -> Bool {
+  opaque
   every taken: Int, last: Int {
     if 0 < taken <= last and taken % period == 0 and records_due(rates, taken, last) < level {
+      @is_in_time(last + 1 - taken, limit)
+    }
+  }
+}
+
+pub spec fn is_one_change(before: Rates, after: Rates) -> Bool {
+  Int(before[0] != after[0]) + Int(before[1] != after[1]) + Int(before[2] != after[2]) <= 1
+}
+
+pub spec fn Budget.is_best_for_change(
+  self,
+  level: Int,
+  before: Rates,
+  after: Rates,
+  limits: Limits,
+) -> Bool {
+  level >= 1
+    and @suits_change(level, before, after, limits)
+    and not @suits_change(level + 1, before, after, limits)
+}
+
+// Whether a level is safe and keeps every limit before a change of rate, after it and across it.
+spec fn Budget.suits_change(self, level: Int, before: Rates, after: Rates, limits: Limits) -> Bool {
+  @is_safe(level, before)
+    and @is_safe(level, after)
+    and @keeps_limits(level, before, limits)
+    and @keeps_limits(level, after, limits)
+    and every i in 0..3 {
+      if limits[i] is some(limit) and before[i].period() is some(period) {
+        @keeps_limit_across(level, before, after, period, limit)
+      }
+    }
+}
+
+// As `keeps_limit`, for a sample that's waiting when the rates change, after the tick `change`. The
+// change's own marks aren't counted.
+spec fn Budget.keeps_limit_across(
+  self,
+  level: Int,
+  before: Rates,
+  after: Rates,
+  period: Period,
+  limit: Duration,
+) -> Bool {
+  opaque
+  every taken: Int, change: Int, last: Int {
+    if 0 < taken <= change <= last
+        and taken % period == 0
+        and records_due(before, taken, change) + records_due(after, change + 1, last) < level {
       @is_in_time(last + 1 - taken, limit)
     }
   }
@@ -184,27 +290,4 @@ spec fn samples_taken(rate: Rate, first: Int, last: Int) -> Int {
 
 spec fn multiples(period: Period, first: Int, last: Int) -> Int {
   last / period - (first - 1) / period
-}
-
-pub proof fn slower_is_safe(budget: Budget, faster: Rates, slower: Rates) {
-  claim every level: Int {
-    if budget.is_safe(level, faster) and (every i in 0..3 { Int(slower[i]) <= Int(faster[i]) }) {
-      budget.is_safe(level, slower)
-    }
-  }
-
-  slower_takes_fewer(faster[0], slower[0])
-  slower_takes_fewer(faster[1], slower[1])
-  slower_takes_fewer(faster[2], slower[2])
-}
-
-proof fn slower_takes_fewer(faster: Rate, slower: Rate) {
-  claim every first: Int, more: Int {
-    if Int(slower) <= Int(faster) and first > 0 and more >= 0 {
-      samples_taken(slower, first, first + more) <= samples_taken(faster, first, first + more)
-    }
-  } by {
-    cases faster
-    cases slower
-  }
 }

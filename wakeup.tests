@@ -105,3 +105,15 @@ test "no limit is too long" {
   forever = Duration.from_seconds(1 << 50)
   expect largest.level_for(rates, [forever, forever, forever]) == 65_531
 }
+
+test "a change only lowers the level as far as a sample that's waiting needs" {
+  limits: Limits = [1s, none, none]
+  on: Rates = [:hz_100, :off, :off]
+  expect budget.level_for_change(on, chip.all_off, no_limits) == 499
+  expect budget.level_for_change(on, chip.all_off, limits) == 1
+  expect budget.level_for_change(chip.all_off, on, limits) == 91
+
+  // At 0.78 Hz each sample comes with a mark, but the last one at 100 Hz needn't.
+  slow: Rates = [:hz_0_78, :off, :off]
+  expect budget.level_for(slow, limits) == 2 and budget.level_for_change(on, slow, limits) == 1
+}

@@ -1,6 +1,6 @@
 // Wait limits, on a watch that always takes 99 ms to wake.
 
-import ../chip { Sensor }
+import ../chip { Rate, Sensor }
 import ../sampleclock { Settings }
 import ../simulator { Mishap, Options }
 import ./rig { Rig, Traffic, at_call, ms, second, usual_error }
@@ -84,6 +84,44 @@ test "the records on a sample's own tick count too" {
   expect rig.device.wakeup_level == 2
   rig.set_rate(:magnetometer, :off)
   expect rig.device.wakeup_level == 510
+}
+
+// Has each call of a change fail in turn, and makes it again only after the next wakeup.
+fn expect_limit_kept(sensor: Sensor, from: Rate, to: Rate, last_level: Int) {
+  mishap = each(Mishap.refused, :reply_lost)
+  var position = 0
+  loop {
+    var rig = watching(1s, drift_ppm: -30_000)
+    rig.set_rate(sensor, from)
+    rig.wake(waking)
+
+    // The stall leaves one sample at 100 Hz in the queue as the rate changes.
+    var mishaps = at_call(position, mishap)
+    if position > 0 { mishaps[0] = :stall_after(10 * ms) }
+    rig.device.plan(mishaps)
+    var has_failed = false
+    rig.set_rate(sensor, to) catch :bus_fault { has_failed = true }
+    rig.device.plan([])
+    rig.wake(waking)
+    rig.set_rate(sensor, to)
+    expect rig.device.wakeup_level == last_level
+    rig.finish()
+    expect rig.longest_wait(:accelerometer) <= second
+    if not has_failed { break }
+    position += 1
+  }
+
+  expect position >= 9
+}
+
+test "a limit is kept wherever another sensor's change fails" {
+  (from, to, level) = each((Rate.hz_100, Rate.off, 6), (Rate.off, Rate.hz_100, 94))
+  expect_limit_kept(:gyroscope, from, to, level)
+}
+
+test "a limit is kept wherever its own sensor's change fails" {
+  (to, level) = each((Rate.off, 510), (Rate.hz_0_78, 2), (Rate.hz_200, 175))
+  expect_limit_kept(:accelerometer, :hz_100, to, level)
 }
 
 test "a limit lasts through a reset" {

@@ -1,0 +1,101 @@
+// Generated sessions of an application that sets limits and always wakes within its stated delay.
+
+import ../chip { Rate, Rates, Sensor }
+import ../sampleclock { Settings, Tolerance }
+import ../simulator { Mishap, Options }
+import ./rig { Rig }
+
+type Capacity = Int where 8 <= it <= 512
+type Position = Int where 0 <= it <= 13
+type Call = drain | set_rate(Sensor, Rate) | turn_off(Sensor) | set_limit(Sensor, spare: u8?)
+
+data Turn { call: Call, sleeps_first: Bool, stall: Position?, fault: Position?, is_refused: Bool }
+
+// The limit that governs a sensor's samples that are taken after `since`.
+data Promise { sensor: Sensor, since: Int, limit: Duration? }
+
+unique type Session { rig: Rig, promises: List<Promise> = [] }
+
+// The simulator wakes up to a nanosecond after the signal.
+fn Session.delay(self) -> Size { @rig.settings.worst_delay.micros() * 1_000 - 1 }
+
+fn Session.set_limit(edit self, sensor: Sensor, spare: u8?) {
+  limit = spare.map(n => @rig.settings.worst_delay + 100us * Int(n).pow(2))
+  before = @promises.last_where(made => made.sensor == sensor)?.limit
+  looser = if before is some(a) and limit is some(b) { some(max(a, b)) } else { none }
+  @promises.push(Promise { sensor, since: @rig.device.time, limit: looser })
+  @rig.set_wait_limit(sensor, limit)
+  @promises.push(Promise { sensor, since: @rig.device.time, limit })
+}
+
+fn Session.make(edit self, call: Call) {
+  match call {
+    :drain => @rig.drain()
+    :set_rate(sensor, rate) => @rig.set_rate(sensor, rate) catch :no_room {}
+    :turn_off(sensor) => @rig.set_rate(sensor, :off)
+    :set_limit(sensor, spare) => @set_limit(sensor, spare)
+  }
+}
+
+fn Session.take_turn(edit self, turn: Turn) {
+  var mishaps = List.filled(14, Mishap.smooth)
+  if turn.stall is some(at) { mishaps[at] = :stall_after(@delay()) }
+  if turn.fault is some(at) {
+    mishaps[at] = if turn.is_refused { :refused } else { :reply_lost }
+  }
+
+  if turn.sleeps_first { @rig.device.sleep_until_woken(@delay()) }
+  @rig.device.plan(mishaps)
+
+  // After a failure to turn on the first sensor, a drain reports :clock_lost.
+  @make(turn.call) catch problem { expect problem is :bus_fault | :clock_lost }
+  @rig.device.plan([])
+
+  // A signal that came on before or during the call may have used up the delay.
+  if @rig.device.queued() >= @rig.device.wakeup_level {
+    @rig.drain() catch :clock_lost {}
+  }
+
+  for sensor in Sensor.all { @rig.read(sensor) }
+}
+
+test "no sample is late and none overflows, whatever is changed, held up or fails" (
+  queue_capacity: Capacity,
+  delay_ms: u8,
+  tolerance_ppm: Tolerance,
+  is_fastest: Bool,
+  first_counter: u32,
+  rates: Rates,
+  spares: [u8?; 3],
+  turns: List<Turn>,
+) {
+  var session = Session {
+    rig: Rig(
+      Settings { queue_capacity, worst_delay: Duration.from_ms(delay_ms) + 1us, tolerance_ppm },
+      Options {
+        drift_ppm: if is_fastest { tolerance_ppm } else { -tolerance_ppm },
+        first_counter,
+        call_time: 0,
+      },
+    ),
+  }
+
+  for i, sensor in Sensor.all {
+    session.make(:set_limit(sensor, spares[i]))
+    session.make(:set_rate(sensor, rates[i]))
+  }
+
+  for turn in turns { session.take_turn(turn) }
+  session.rig.wake(session.delay()) catch :clock_lost {}
+  session.rig.finish()
+  expect session.rig.device.dropped == 0
+  for sensor in Sensor.all {
+    for taken in session.rig.audit(sensor).true_times {
+      promise =
+        try session.promises.last_where(made => made.sensor == sensor and made.since < taken)
+      if promise.limit is some(limit) {
+        expect session.rig.wait_of(taken) <= limit.micros() * 1_000
+      }
+    }
+  }
+}

@@ -21,6 +21,7 @@ pub type Batch = ring.Batch
 pub type QueueCapacity = wakeup.QueueCapacity
 pub type Delay = wakeup.Delay
 pub type Tolerance = wakeup.Tolerance
+pub type SleepBounds = wakeup.SleepBounds
 pub type ClockStep = Duration where 1us <= it <= 1s
 pub type ReadingLimit = Duration where 0s <= it <= 1s
 pub type RingCapacity = Size where it > 0
@@ -457,6 +458,24 @@ pub fn Reader.set_wait_limit(edit self, sensor: Sensor, limit: Duration?) fails 
 
 // A sensor's wait limit, whether the sensor is on or off.
 pub fn Reader.wait_limit(self, sensor: Sensor) -> Duration? { @limits[Int(sensor)] }
+
+// The shortest and longest times from when a read of the queue begins until the chip next signals,
+// going by the limits and the rates as of the last drain.
+pub fn Reader.sleep_bounds(self) -> SleepBounds {
+  claim every level: Int {
+    if @settings.budget().is_best(level, @timeline.rates, @limits) {
+      @settings.budget().is_tightest(result, level, @timeline.rates)
+    }
+  }
+
+  budget = @settings.budget()
+  if budget.level_for(@timeline.rates, @limits) is some(level) {
+    return budget.sleep_bounds(level, @timeline.rates)
+  }
+
+  // Only a damaged mark gives rates that have no room, so the real rates could be any.
+  SleepBounds { shortest: 0s, longest: budget.sleep_bounds(budget.capacity, chip.all_off).longest }
+}
 
 // Gives `visit` each batch and gap that's waiting for a sensor, oldest first, and removes them. The
 // samples aren't copied. If `visit` fails, that batch stays for the next call.

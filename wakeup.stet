@@ -20,6 +20,9 @@ pub type Limits = [Duration?; 3]
 
 pub const no_limits: Limits = [none, none, none]
 
+// Bounds on the time from when a read of the queue begins until the chip next signals.
+pub data SleepBounds { shortest: Duration, longest: Duration }
+
 // Room is always kept for the marks of one rate change.
 const rate_change_marks = 2
 
@@ -114,6 +117,43 @@ fn Budget.spare_ticks(self, limit: Duration) -> Size {
 
   spare = limit - @worst_delay
   Int(i128(spare.micros()) * chip.ticks_per_second / (1_000_000 + @tolerance_ppm))
+}
+
+// The tightest bounds in whole microseconds, for a read at any moment and any drift within the
+// tolerance.
+pub fn Budget.sleep_bounds(self, level: Int, rates: Rates) -> SleepBounds {
+  require 1 <= level <= @capacity
+  claim @is_tightest(result, level, rates)
+
+  // The queue fills soonest after a read that's just before a tick when everything is due, and
+  // latest after one that's just after.
+  fewest = signal_tick(rates, chip.mark_period - 1, level) - chip.mark_period
+  most = signal_tick(rates, 0, level)
+  proof sleeps_are_between(rates, level, fewest, most)
+  SleepBounds {
+    shortest: 1us * (fewest * (1_000_000 - @tolerance_ppm) / chip.ticks_per_second),
+    longest: 1us * (most * (1_000_000 + @tolerance_ppm)).ceil_div(chip.ticks_per_second),
+  }
+}
+
+// The tick on which the queue reaches the level, if it's emptied during the tick `emptied`.
+fn signal_tick(rates: Rates, emptied: Size, level: Int) -> Int {
+  require level >= 1
+  claim is_signal_tick(rates, emptied, level, result)
+
+  // The marks alone would reach it by `late`.
+  var early: Int = emptied, late = emptied + level * chip.mark_period
+  while late - early > 1 {
+    invariant emptied <= early < late
+    invariant records_due(rates, emptied + 1, early)
+      < level
+      <= records_due(rates, emptied + 1, late)
+
+    middle = (early + late) / 2
+    if count_records(rates, emptied + 1, middle) < level { early = middle } else { late = middle }
+  }
+
+  late
 }
 
 // The samples and regular marks that are queued on the ticks from `first` to `last`.
@@ -254,6 +294,37 @@ spec fn Budget.keeps_limit_across(
 spec fn Budget.is_in_time(self, ticks: Int, limit: Duration) -> Bool {
   ticks * 78_125 * (1_000_000 + @tolerance_ppm) + @worst_delay.micros() * 2_000_000_000
     <= limit.micros() * 2_000_000_000
+}
+
+// Whether every sleep is within these bounds, and a microsecond off either would spoil that.
+pub spec fn Budget.is_tightest(self, bounds: SleepBounds, level: Int, rates: Rates) -> Bool {
+  @sleeps_at_least(bounds.shortest.micros(), level, rates)
+    and not @sleeps_at_least(bounds.shortest.micros() + 1, level, rates)
+    and @sleeps_at_most(bounds.longest.micros(), level, rates)
+    and not @sleeps_at_most(bounds.longest.micros() - 1, level, rates)
+}
+
+// The read may begin at the very end of its tick, on the fastest chip.
+spec fn Budget.sleeps_at_least(self, micros: Int, level: Int, rates: Rates) -> Bool {
+  every emptied: Int, signal: Int {
+    if is_signal_tick(rates, emptied, level, signal) {
+      (signal - emptied - 1) * 78_125 * (1_000_000 - @tolerance_ppm) >= micros * 2_000_000_000
+    }
+  }
+}
+
+// The read may begin at the very start of its tick, on the slowest chip.
+spec fn Budget.sleeps_at_most(self, micros: Int, level: Int, rates: Rates) -> Bool {
+  every emptied: Int, signal: Int {
+    if is_signal_tick(rates, emptied, level, signal) {
+      (signal - emptied) * 78_125 * (1_000_000 + @tolerance_ppm) <= micros * 2_000_000_000
+    }
+  }
+}
+
+spec fn is_signal_tick(rates: Rates, emptied: Int, level: Int, tick: Int) -> Bool {
+  0 <= emptied < tick
+    and records_due(rates, emptied + 1, tick - 1) < level <= records_due(rates, emptied + 1, tick)
 }
 
 // Whether the queue can't overflow, whichever tick reaches the level, however long the processor

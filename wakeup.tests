@@ -117,3 +117,22 @@ test "a change only lowers the level as far as a sample that's waiting needs" {
   slow: Rates = [:hz_0_78, :off, :off]
   expect budget.level_for(slow, limits) == 2 and budget.level_for_change(on, slow, limits) == 1
 }
+
+test "the sleep's bounds are the tightest, tried for a read between each two records" (
+  rates: [Rate; 3],
+  level: QueueCapacity,
+  tolerance_ppm: Tolerance,
+) {
+  ticks = record_ticks(rates, level)
+  var fewest = Int.max_value(), most = 0
+  for next in 1..=ticks.size - level {
+    if ticks[next - 1] == ticks[next] { continue }
+    signal = ticks[next + level - 1]
+    fewest = min(fewest, signal - ticks[next])
+    most = max(most, signal - ticks[next - 1])
+  }
+
+  bounds = Budget { ..budget, capacity: level, tolerance_ppm }.sleep_bounds(level, rates)
+  expect 0 <= fewest * (1_000_000 - tolerance_ppm) - bounds.shortest.micros() * 25_600 < 25_600
+  expect 0 <= bounds.longest.micros() * 25_600 - most * (1_000_000 + tolerance_ppm) < 25_600
+}

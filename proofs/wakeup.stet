@@ -147,3 +147,32 @@ proof fn lower_keeps_limits(budget: Budget, rates: Rates, limits: Limits, level:
     }
   }
 }
+
+proof fn sleeps_are_between(rates: Rates, level: Int, fewest: Int, most: Int) {
+  require is_signal_tick(rates, chip.mark_period - 1, level, chip.mark_period + fewest)
+  require is_signal_tick(rates, 0, level, most)
+  claim every emptied: Int, signal: Int {
+    if is_signal_tick(rates, emptied, level, signal) { fewest < signal - emptied <= most }
+  } by {
+    samples_are_between(rates[0], emptied, signal, fewest, most)
+    samples_are_between(rates[1], emptied, signal, fewest, most)
+    samples_are_between(rates[2], emptied, signal, fewest, most)
+    samples_are_between(:hz_0_78, emptied, signal, fewest, most)
+  }
+}
+
+proof fn samples_are_between(rate: Rate, emptied: Int, signal: Int, fewest: Int, most: Int) {
+  require 0 <= emptied < signal and most > 0
+  claim if signal - emptied <= fewest {
+    samples_taken(rate, emptied + 1, signal)
+      <= samples_taken(rate, chip.mark_period, chip.mark_period + fewest - 1)
+  } by {
+    cases rate
+  }
+
+  claim if signal - emptied > most {
+    samples_taken(rate, emptied + 1, signal - 1) >= samples_taken(rate, 1, most)
+  } by {
+    cases rate
+  }
+}

@@ -1,7 +1,7 @@
 // Chips and buses that give wrong answers without reporting a failure.
 
 import ../chip { Chip, ClockTime, Rate, Sensor, Value }
-import ../sampleclock { Reader, Sample, Settings }
+import ../sampleclock { Reader, Sample, Settings, SleepBounds }
 import ../simulator { Options, SimulatedChip }
 import ./rig { Rig, ms, slow_bus, usual_error }
 
@@ -95,6 +95,7 @@ test "no answers make the reader panic, or its timestamps go back" (drains: List
     }
 
     collect(edit reader, :gyroscope, edit samples)
+    _ = reader.sleep_bounds()
   }
 
   expect every i in 1..samples.size { samples[i - 1].time < samples[i].time }
@@ -128,4 +129,18 @@ test "start refuses a mark that's later than the counter, or shows a sensor stil
   }
 
   expect device.wakeup_level == 1
+}
+
+test "after a mark that's damaged into rates with no room, the sleep's bounds cover any rates" {
+  var device = new_device()
+  var reader = with Chip = edit device { Reader.start(settings) }
+  device.sleep(1_300 * ms)
+
+  // The first of two marks keeps its check, and says that two sensors are at 12.8 kHz.
+  with Chip = edit device, Chip = Damage { flips: [(5, 0xff)] } {
+    expect reader.drain() fails :garbled
+  }
+
+  expect reader.rate(:gyroscope) == :hz_12800
+  expect reader.sleep_bounds() == SleepBounds { shortest: 0s, longest: 1_318_400us * 32 }
 }

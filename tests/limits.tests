@@ -1,9 +1,9 @@
 // Wait limits, on a watch that always takes 99 ms to wake.
 
 import ../chip { Rate, Sensor }
-import ../sampleclock { Settings }
+import ../sampleclock { Settings, SleepBounds }
 import ../simulator { Mishap, Options }
-import ./rig { Rig, Traffic, at_call, ms, second, usual_error }
+import ./rig { Rig, Traffic, at_call, ms, second, slow_bus, usual_error }
 
 const settings = Settings { queue_capacity: 512, worst_delay: 100ms }
 const waking = 99 * ms
@@ -19,15 +19,21 @@ test "a limit lowers the level until it's removed" {
   var rig = watching(none)
   expect Sensor.all.all(sensor => rig.reader.wait_limit(sensor) is none)
   expect rig.device.wakeup_level == 509
+  expect rig.reader.sleep_bounds() == SleepBounds { shortest: 69_995_200us, longest: 74_654_400us }
   rig.set_wait_limit(:accelerometer, 1s)
   expect rig.reader.wait_limit(:accelerometer) == 1s and rig.device.wakeup_level == 6
+  expect rig.reader.sleep_bounds() == SleepBounds { shortest: 620_800us, longest: 988_800us }
   rig.set_wait_limit(:accelerometer, none)
   expect rig.reader.wait_limit(:accelerometer) is none and rig.device.wakeup_level == 509
 }
 
-test "no sample is late or lost, at either end of the tolerance" {
+test "no sample is late or lost and each sleep is in bounds, at either end of the tolerance" {
   var rig = watching(1s, each(-30_000, 30_000))
-  for _ in 0..200 { rig.wake(waking) }
+  for _ in 0..200 {
+    rig.sleep_within_bounds()
+    rig.wake(waking)
+  }
+
   rig.finish()
   expect rig.longest_wait(:accelerometer) <= second
   expect rig.has_no_gaps() and rig.worst_error() <= usual_error
@@ -36,6 +42,11 @@ test "no sample is late or lost, at either end of the tolerance" {
 test "the level is as high as the limit allows, to the microsecond" {
   (limit, level) = each((924_000us, 6), (923_999us, 5), (24h * 365, 509), (100ms, 1))
   expect watching(limit).device.wakeup_level == level
+}
+
+test "at level 1, a sleep can end at once" {
+  rig = watching(100ms)
+  expect rig.reader.sleep_bounds() == SleepBounds { shortest: 0us, longest: 164_800us }
 }
 
 test "a limit that's shorter than the delay is refused, with no call on the bus" {
@@ -58,8 +69,10 @@ test "another sensor's samples help to fill the queue, and a limit lasts while i
   var rig = watching(1s)
   rig.set_rate(:gyroscope, :hz_100)
   expect rig.device.wakeup_level == 94
+  expect rig.reader.sleep_bounds() == SleepBounds { shortest: 834_200us, longest: 916_700us }
   rig.set_wait_limit(:gyroscope, 200ms)
   expect rig.device.wakeup_level == 10
+  expect rig.reader.sleep_bounds() == SleepBounds { shortest: 67_900us, longest: 103_000us }
   rig.set_rate(:gyroscope, :off)
   expect rig.device.wakeup_level == 6
   rig.set_rate(:gyroscope, :hz_100)
@@ -84,6 +97,8 @@ test "the records on a sample's own tick count too" {
   expect rig.device.wakeup_level == 2
   rig.set_rate(:magnetometer, :off)
   expect rig.device.wakeup_level == 510
+  expect rig.reader.sleep_bounds()
+    == SleepBounds { shortest: 631_974_400us, longest: 672_384_000us }
 }
 
 // Has each call of a change fail in turn, and makes it again only after the next wakeup.
@@ -147,6 +162,14 @@ test "wherever setting a limit fails, the old one stays and the looser is kept" 
   expect rig.device.wakeup_level == level
   rig.finish()
   expect rig.longest_wait(:accelerometer) <= max(limit, 1s).ms() * ms
+}
+
+test "the sleep after a new limit is in bounds, even if the burst before it took longer" {
+  var rig = Rig(settings, slow_bus)
+  rig.set_rate(:accelerometer, :hz_100)
+  rig.device.sleep_until_woken()
+  rig.set_wait_limit(:accelerometer, 130ms)
+  rig.sleep_within_bounds()
 }
 
 test "a healthy wakeup makes three calls, and doesn't set the level" {

@@ -185,6 +185,15 @@ pub fn Rig.wait_of(self, taken: Int) -> Int {
   @traffic.reads[@traffic.reads.partition_point(time => time < called)] - called
 }
 
+// Sleeps until the chip signals, and expects that to be within the reader's bounds. The simulator
+// wakes up to a nanosecond after the signal.
+pub fn Rig.sleep_within_bounds(edit self) {
+  bounds = @reader.sleep_bounds()
+  @device.sleep_until_woken()
+  slept = @device.time - (@traffic.reads[@traffic.reads.size - 1] + @call_time / 2)
+  expect bounds.shortest.micros() * 1_000 <= slept <= bounds.longest.micros() * 1_000 + 1
+}
+
 pub fn Rig.longest_wait(self, sensor: Sensor) -> Int {
   @audit(sensor).true_times.map(taken => @wait_of(taken)).max() else panic("nothing was delivered")
 }

@@ -14,7 +14,7 @@ data Turn { call: Call, sleeps_first: Bool, stall: Position?, fault: Position?, 
 // The limit that governs a sensor's samples that are taken after `since`.
 data Promise { sensor: Sensor, since: Int, limit: Duration? }
 
-unique type Session { rig: Rig, promises: List<Promise> = [] }
+unique type Session { rig: Rig, promises: List<Promise> = [], has_failed: Bool = false }
 
 // The simulator wakes up to a nanosecond after the signal.
 fn Session.delay(self) -> Size { @rig.settings.worst_delay.micros() * 1_000 - 1 }
@@ -44,11 +44,20 @@ fn Session.take_turn(edit self, turn: Turn) {
     mishaps[at] = if turn.is_refused { :refused } else { :reply_lost }
   }
 
-  if turn.sleeps_first { @rig.device.sleep_until_woken(@delay()) }
+  if turn.sleeps_first {
+    if not @has_failed { @rig.sleep_within_bounds() }
+    @rig.device.sleep_until_woken(@delay())
+  }
+
+  @has_failed = false
   @rig.device.plan(mishaps)
 
   // After a failure to turn on the first sensor, a drain reports :clock_lost.
-  @make(turn.call) catch problem { expect problem is :bus_fault | :clock_lost }
+  @make(turn.call) catch problem {
+    expect problem is :bus_fault | :clock_lost
+    @has_failed = true
+  }
+
   @rig.device.plan([])
 
   // A signal that came on before or during the call may have used up the delay.

@@ -104,15 +104,16 @@ test "the records on a sample's own tick count too" {
 // Has each call of a change fail in turn, and makes it again only after the next wakeup.
 fn expect_limit_kept(sensor: Sensor, from: Rate, to: Rate, last_level: Int) {
   mishap = each(Mishap.refused, :reply_lost)
+  (drift_ppm, stall) = each((0, 0), (-30_000, 10 * ms))
   var position = 0
   loop {
-    var rig = watching(1s, drift_ppm: -30_000)
+    var rig = watching(1s, drift_ppm)
     rig.set_rate(sensor, from)
     rig.wake(waking)
 
-    // The stall leaves one sample at 100 Hz in the queue as the rate changes.
+    // A stall leaves one sample at 100 Hz in the queue as the rate changes.
     var mishaps = at_call(position, mishap)
-    if position > 0 { mishaps[0] = :stall_after(10 * ms) }
+    if position > 0 { mishaps[0] = :stall_after(stall) }
     rig.device.plan(mishaps)
     var has_failed = false
     rig.set_rate(sensor, to) catch :bus_fault { has_failed = true }

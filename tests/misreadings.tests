@@ -18,9 +18,9 @@ test "bit 9 or 10 flipped in a drain's first reading misdates nothing" {
   expect rig.worst_error() <= ms
 }
 
-type Victim = start | set_rate | drain
+type Victim = start | set_rate | set_wait_limit | drain
 
-// Only the call that meets the mishaps may fail. A start or set_rate that does is made again.
+// Only the call that meets the mishaps may fail. It's then made again, unless it's a drain.
 fn run_session(
   settings: Settings,
   options: Options,
@@ -39,18 +39,29 @@ fn run_session(
   }
 
   for wakeup in 0..7 {
-    is_victim = victim == :drain and wakeup == 2
+    is_victim = victim is :drain | :set_wait_limit and wakeup == 2
     rig.device.plan(if is_victim { mishaps } else { [] })
-    rig.wake() catch _ { expect is_victim }
+    if is_victim and victim == :set_wait_limit {
+      limit = settings.worst_delay * 2
+      rig.device.sleep_until_woken()
+      rig.set_wait_limit(:accelerometer, limit) catch _ {
+        rig.set_wait_limit(:accelerometer, limit)
+      }
+
+      rig.device.plan([])
+    }
+
+    rig.wake() catch _ { expect is_victim and victim == :drain }
   }
 
   rig.finish()
   expect rig.worst_error() <= ms and rig.audit(:accelerometer).times.size > 0
 }
 
-test "nor does any bit, in any reading of start, set_rate or a drain" {
+test "nor does any bit, in any reading of start, set_rate, set_wait_limit or a drain" {
   set_time_limit(120s)
-  (victim, calls) = each((Victim.start, 7), (Victim.set_rate, 14), (Victim.drain, 5))
+  (victim, calls) =
+    each((Victim.start, 7), (Victim.set_rate, 14), (Victim.set_wait_limit, 7), (Victim.drain, 5))
   mishaps = at_call(each(0..calls), :misread(u32(1 << each(0..32))))
   run_session(watch_settings, watch_chip, :hz_100, victim, mishaps)
 }

@@ -86,6 +86,7 @@ data Scene {
   record_us: u8,
   counter: i32,
   is_level_in_doubt: Bool = false,
+  has_limit: Bool = false,
 }
 
 fn Scene.start(self) -> Rig {
@@ -100,6 +101,7 @@ fn Scene.start(self) -> Rig {
   var rig = Rig(Settings { queue_capacity: 64, worst_delay: 1ms }, options)
   rig.device.sleep(800 * ms)
   for sensor in Sensor.all { rig.set_rate(sensor, @rates[Int(sensor)]) }
+  if @has_limit { rig.set_wait_limit(:accelerometer, 50ms) }
   if @is_level_in_doubt and @rates != chip.all_off and @rates[2] != :hz_12800 {
     rig.put_level_in_doubt()
   }
@@ -145,7 +147,7 @@ test "so is one that comes just as the counter wraps" {
   )
 
   mishaps = at_call(each(0..=16), each(Mishap.reset_before, :reset_after))
-  is_level_in_doubt = each(false, true)
+  (is_level_in_doubt, has_limit) = each((false, false), (true, false), (false, true))
   for counter in -40..=4 {
     scene = Scene {
       rates: [:hz_100, :off, :off],
@@ -153,6 +155,7 @@ test "so is one that comes just as the counter wraps" {
       record_us: 30,
       counter: i32(counter),
       is_level_in_doubt,
+      has_limit,
     }
 
     var rig = scene.start()

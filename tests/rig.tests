@@ -69,7 +69,7 @@ fn Audit.check(edit self, batch: Batch, history: [Taken]) {
   }
 }
 
-// What the reader has done on the bus since it started.
+// What the reader has done on the bus.
 pub data Traffic {
   calls: Int = 0,
   levels: List<Int> = [],
@@ -110,7 +110,7 @@ pub unique type Rig {
   pub device: SimulatedChip,
   pub reader: Reader,
   pub settings: Settings,
-  pub traffic: Traffic = Traffic {},
+  pub traffic: Traffic,
   call_time: Size,
   audits: List<Audit>,
 }
@@ -118,8 +118,16 @@ pub unique type Rig {
 pub fn Rig.new(settings: Settings, options: Options = Options {}, mishaps: [Mishap] = []) -> Rig {
   var device = SimulatedChip(scrambled, Options { ..options, capacity: settings.queue_capacity })
   device.plan(mishaps)
-  reader = with Chip = edit device { Reader.start(settings) }
-  Rig { device, reader, settings, call_time: options.call_time, audits: List.filled(3, Audit {}) }
+  var traffic = Traffic {}
+  reader = with Chip = edit device, Chip = edit traffic { Reader.start(settings) }
+  Rig {
+    device,
+    reader,
+    settings,
+    traffic,
+    call_time: options.call_time,
+    audits: List.filled(3, Audit {}),
+  }
 }
 
 pub fn Rig.drain(edit self) {

@@ -73,12 +73,20 @@ test "the queue lasts out the delay, whichever call the processor is held up in"
   rig.finish()
 }
 
-fn expect_no_loss(board: Board, waking_ms: Millis, actions: [Action]) {
+fn expect_no_loss(board: Board, waking_ms: Millis, actions: [Action], spares_ms: [u8?] = []) {
   // On a slow bus, a drain reads the queue, tries the counter four times, sets the level and reads
   // the counter again. set_rate may lower the level before the next read.
   drain_us = (board.queue_capacity + 1) * board.record_us + 8 * board.call_us
   var rig = board.start(Duration.from_ms(waking_ms) + 1us * drain_us)
+  for i, spare in spares_ms {
+    rig.set_wait_limit(
+      Sensor.all[i],
+      spare.map(n => rig.settings.worst_delay + Duration.from_ms(n)),
+    )
+  }
+
   for action in actions {
+    if rig.device.queued() < rig.device.wakeup_level { rig.sleep_within_bounds() }
     rig.device.sleep_until_woken(waking_ms * ms)
     rig.act(action)
   }
@@ -87,6 +95,13 @@ fn expect_no_loss(board: Board, waking_ms: Millis, actions: [Action]) {
   for sensor in Sensor.all { rig.act(:set_rate(sensor, :off)) }
   rig.finish()
   expect rig.device.dropped == 0 and rig.has_no_gaps()
+
+  // The simulator can wake a nanosecond later than it's asked to.
+  for sensor in Sensor.all {
+    limit = rig.reader.wait_limit(sensor) else continue
+    expect rig.audit(sensor).true_times
+      .all(taken => rig.wait_of(taken) - 1 <= limit.micros() * 1_000)
+  }
 }
 
 test "nothing is lost on any bus, if the stated delay allows for a drain in progress" (
@@ -103,6 +118,15 @@ test "nor is it when the calls take up nearly all of that delay" {
   actions.grow_by(7, :drain)
   actions += [:set_highest_rate(:magnetometer), :drain, :drain, :set_rate(:magnetometer, :hz_25)]
   expect_no_loss(board, 0, actions)
+}
+
+test "nor is it with wait limits, and then no sample is late either" (
+  board: Board,
+  waking_ms: Millis,
+  actions: List<Action>,
+  spares_ms: [u8?; 3],
+) {
+  expect_no_loss(board, waking_ms, actions, spares_ms)
 }
 
 test "what's queued during a long burst doesn't take the room that a faster rate needs" {

@@ -1,6 +1,6 @@
 # sampleclock
 
-A wearable's processor sleeps while its motion sensor queues hundreds of samples with almost no timestamps. This package drains that queue into one ring for each sensor, and works out when each sample was taken, allowing for clock drift, rate changes and overflow. It then tells the chip how full its queue may get before the next wakeup. You read batches in place, with any gaps marked between them.
+A wearable's processor sleeps while its motion sensor queues hundreds of samples with almost no timestamps. This package drains that queue into one ring for each sensor, and works out when each sample was taken, allowing for clock drift, rate changes and overflow. It then tells the chip how full its queue may get before the next wakeup, so that it neither overflows nor keeps a sample waiting longer than you allow. You read batches in place, with any gaps marked between them.
 
 ## Using it
 Add it to a Stet program with `stet add PATH/TO/THIS/FOLDER wear/sampleclock`.
@@ -30,6 +30,11 @@ fn main() {
       :gap(:uncounted) => Console.print("some samples may have been lost")
     })
   }
+
+  // From here on a sample waits at most half a second, and not five.
+  with Chip = edit device { reader.set_wait_limit(:accelerometer, 500ms) }
+  bounds = reader.sleep_bounds()
+  Console.print("a sleep lasts from {bounds.shortest} to {bounds.longest}")
 }
 ```
 
@@ -37,17 +42,24 @@ fn main() {
 |-|-|
 | `Reader.start(settings)` | Takes over the chip, with every sensor off. |
 | `set_rate(sensor, rate)` | Sets a rate from 0.78 Hz to 12.8 kHz, or `:off`. It fails with `:no_room` if the queue could overflow within `worst_delay`. |
-| `drain()` | Moves the queue into the rings, and sets the next wakeup level. |
+| `drain()` | Moves the queue into the rings, and leaves the right level for the next wakeup. |
 | `read(sensor, visit)` | Lends `visit` each batch or gap, oldest first. A sample has a `number`, a `time` in nanoseconds on the processor's clock, and a `value`. |
 | `rate(sensor)` | Returns the rate as of the last drain. |
+| `set_wait_limit(sensor, limit)` | Drains the queue, and limits how long that sensor's later samples wait. `none` removes the limit. It fails with `:too_soon`, and does nothing, if the limit is shorter than `worst_delay`. |
+| `wait_limit(sensor)` | Returns the limit. There's none at first. |
+| `sleep_bounds()` | Returns the `shortest` and `longest` times from when a read of the queue begins until the chip next signals, for choosing a sleep mode and setting a watchdog. It goes by the limits and rates as of the last drain, and makes no call on the bus. |
 
 `Settings` in sampleclock.stet also has the chip's clock tolerance (3% by default), the resolution of the processor's clock, the time that a reading of the counter may take and the size of the rings.
 
 `worst_delay` runs from the chip's signal until the read of the queue begins, and the chip can signal while the previous drain is still on the bus. So add the time that a full queue takes to drain, which is about 80 ms for 512 records at 400 kHz. A rate that the bus can't carry is then refused too.
 
+A sample's wait runs from when it's taken until the read of the queue that takes it begins. If you wake within `worst_delay`, no wait exceeds its sensor's limit, even while a rate changes or after that change fails on the bus. **A limit doesn't cover the burst's own time on the bus,** so allow for that if you need a sample in hand by a deadline. A limit lasts through rate changes, time spent off and `:clock_lost`, and has no effect while its sensor is off. If `set_wait_limit` fails with anything but `:too_soon`, call it again. Until then, only the looser of the old and new limits is promised.
+
 A reader can go on after any failure, and shows the samples that it cost as a gap. After `:bus_fault` or `:garbled`, make the call again. After `:clock_lost`, the chip was reset, it drifted beyond its tolerance or you slept for too long, so set your rates again, and start over if that reports it too. A reset that turns a sensor off is reported by the call that it happened in, by that call's retry, or by a wakeup at the chip's first mark, about 1.28 s later.
 
 The chip's counter wraps every 47 hours. **At the default tolerance, a sleep of up to 32 days is always counted.** After a longer one, more than one number of wraps may fit the time slept. Then the drain fails with `:clock_lost`, drops what was queued and leaves uncounted gaps.
+
+A burst during which the counter wraps is delivered like any other. **A reset during that very burst can misdate it by up to its time on the bus,** which is about 80 ms for 512 records at 400 kHz, since the counter moves so little that it passes for drift. The reset is still reported, by a wakeup at the chip's first mark.
 
 For real hardware, implement the five calls of the `Chip` port. chip.stet has them, and the format of the records. The simulator can drift, take its time over a burst, stall, fail a call, misread its counter and brown out, for your own tests.
 
@@ -56,23 +68,25 @@ demo/main.stet is a pedometer: `stet build demo/main.stet -o tmp/demo && tmp/dem
 ## How it works
 1. Each sensor samples at a fixed period of the chip's counter, so samples are counted back from the clock mark that follows them. Those that were due before the oldest survivor are the gap (timeline.stet).
 2. Each drain reads the counter between two readings of the processor's clock, and then again as a check. It tries again if the two disagree or were held up. A line from the previous mark into that window turns ticks into times (drift.stet).
-3. The wakeup level leaves room for all that the chip can write during `worst_delay`, at the fast end of its tolerance (wakeup.stet).
+3. The wakeup level leaves room for all that the chip can write during `worst_delay`, at the fast end of its tolerance. It's also no more than the chip is sure to write from a limited sensor's sample until `worst_delay` before that limit, at the slow end (wakeup.stet).
 
 With steady drift, a timestamp is off by at most about one tick (39 µs), one reading of the counter and one step of the processor's clock. A reading takes at most `reading_limit` (250 µs), unless four in a row are held up. Drift that changes during a sleep is averaged over that sleep. NOTES.md says how soon those two errors are mended, and what `:clock_lost` can add.
 
-One damaged reading of the counter in a call of `start`, `drain` or `set_rate` leaves every sample within 1 ms of the truth. The call recovers, or fails and shows what that cost as a gap. That takes steady drift, prompt readings, and the default tolerance, clock step and reading limit. **Nothing is promised if several readings in one call are damaged, or the sound ones are held up.**
+One damaged reading of the counter in a call of `start`, `drain`, `set_rate` or `set_wait_limit` leaves every sample within 1 ms of the truth. The call recovers, or fails and shows what that cost as a gap. That takes steady drift, prompt readings, and the default tolerance, clock step and reading limit. **Nothing is promised if several readings in one call are damaged, or the sound ones are held up.**
 
-A healthy wakeup makes five calls on the bus: the queue, the counter twice, the level, and the counter once more to rule out a reset. On a bus that's slower than `reading_limit`, it makes seven.
+With a sensor on, a healthy wakeup makes three calls on the bus: the queue, and the counter twice. On a bus that's slower than `reading_limit`, it makes five. With every sensor off, it also sets the level.
 
 ## What's proved
 These hold for calls that return, whatever the chip answers. The numbers are those of the rules in NOTES.md. layout.stet, ledger.stet and accuracy.stet define the right answers, separately from the code that works them out.
 
 - **Order (1).** Each sensor's timestamps strictly increase, within a batch and from one batch to the next.
-- **Values (2).** A drain that succeeds puts the value of every sample record that it read in its own sensor's ring, unchanged, once and in order, and adds no other sample. That goes for each burst, in a `set_rate` or a drain that reads several. `read` hands over each of that sensor's unread samples once and in order, and leaves the other sensors alone. The only ones that it leaves out are the oldest of a full ring, which it gives as a gap.
+- **Values (2).** A drain that succeeds puts the value of every sample record that it read in its own sensor's ring, unchanged, once and in order, and adds no other sample. That goes for each burst, in a `set_rate`, a `set_wait_limit` or a drain that reads several. `read` hands over each of that sensor's unread samples once and in order, and leaves the other sensors alone. The only ones that it leaves out are the oldest of a full ring, which it gives as a gap.
 - **Gaps (3).** Each tick that a sensor was due to sample on, going by the chip's marks, is either a sample or counted in a gap before the survivors. Where the marks show that a rate change was lost, the gap is uncounted. `read` gives each gap in its place, and any count agrees with the marks. What a failed drain leaves out is counted by the next one, or marked by an uncounted gap.
 - **Wraps (3).** With steady drift within the tolerance, the tracker only takes in a reading with the true number of wraps, however long the sleep. It only refuses one if another number fits too.
 - **No stretching (4).** A sample gets the time of its own tick, on the one line that dates its burst, however many before it were lost. No later call changes it.
-- **Room (5).** The level that `start` or `drain` sets leaves room for the worst delay, on any tick and at any drift within the tolerance, at the rates that the chip reported. That includes the marks of one rate change, and no higher level would do. A rate is only changed under a level that's safe for both the old and the new, and only raised once the queue has been emptied under that level. `:no_room` means that no level is safe.
+- **Room (5).** The level that `start`, `drain` or `set_wait_limit` sets leaves room for the worst delay, on any tick and at any drift within the tolerance, at the rates that the chip reported. That includes the marks of one rate change. A rate is only changed under a level that's safe for both the old and the new, and only raised once the queue has been emptied under that level. `:no_room` means that no level is safe.
+- **Limits (9, 10).** A call that succeeds leaves the highest level that has that room and keeps every limit, at the rates that the chip reported. That is, whichever sample finds the queue empty, the samples and regular marks reach the level at least `worst_delay` before its limit, at any drift within the tolerance. A rate is only changed under the highest level that does so at the old rates, at the new ones, and for a sample that waits across the change. Only a `set_wait_limit` that succeeds changes a limit, and just that sensor's. It gives `:too_soon` exactly when the limit is shorter than `worst_delay`, and then changes nothing and makes no call on the bus.
+- **Sleeps (11).** For that level and those rates, `sleep_bounds` covers a read at any moment and any drift within the tolerance, and neither bound could be a microsecond tighter.
 - **Accuracy (6).** Say that the drift is steady and within the tolerance from the previous mark until a drain reads the counter, no reading is damaged, and the drain succeeds. Call that reading's time, one clock step and 59 µs its *window*, which is at most 340 µs by default unless all four tries were held up. Apart from a few nanoseconds of rounding:
   - The error at the reading is no more than the window, or the error at the previous mark if that's larger.
   - However large that earlier error was, if twice as much time has passed, what's left is no more than the window and the widest prompt one, or 680 µs by default.
@@ -84,16 +98,18 @@ These hold for calls that return, whatever the chip answers. The numbers are tho
 
 ## Where the proofs stop
 - They're about the bytes and times that the port returned. It's assumed that the chip does what chip.stet says, that the bus doesn't damage a value or more than one reading of the counter in a call, and that the processor's clock is right.
-- They cover one call at a time. That a whole session never overflows within the delay, or stays close to the truth, is only tested. So is the level that `set_rate` leaves behind.
+- They cover one call at a time. That a whole session never overflows within the delay, keeps its limits and its sleeps' bounds, or stays close to the truth, is only tested. They take the chip's level to be the last one that it was given, and that it's set again after a reset is only tested.
 - The count of the counter's wraps is proved of the tracker, for steady drift. That a drain gives each mark the right wrap from it is only tested, and so are the time given to the first mark after `start` or `:clock_lost`, and that a reset is reported in time.
-- Two faults at once can still hide a reset: a drain's last reading that's damaged into just what the counter would have shown, or a failed call that loses a rate change's marks when the reset left both the counter and the rates as expected.
-- They don't say that `start`, `drain` or `set_rate` succeeds on a healthy chip. Two parts of that are proved: a sound burst is unpacked whole, and the tracker accepts a steady clock within the tolerance if its wraps can be counted.
+- Two faults at once can still hide a reset: the last reading of a drain that sets the level, damaged into just what the counter would have shown, or a failed call that loses a rate change's marks when the reset left both the counter and the rates as expected.
+- They don't say that `start`, `drain`, `set_rate` or `set_wait_limit` succeeds on a healthy chip. Two parts of that are proved: a sound burst is unpacked whole, and the tracker accepts a steady clock within the tolerance if its wraps can be counted.
 - `read` is proved for the closures in this package, one of which checks everything that it's given (proved.stet). That a batch stays if your closure fails is only tested, and so is the size of the rings.
 
 ## What's only tested
 These are compared with the simulator's own record of what it sampled, in examples and in generated sessions with slow buses, stalls, bus faults, changes of drift and resets. Nothing has run on real hardware.
 - That every sample which was really taken is delivered or in a gap, and that the reader recovers from faults.
 - That the queue never overflows until the chip has signaled for longer than the stated delay, at any tolerance, on buses of up to 700 µs a record, and with a stall in any call.
+- That no delivered sample waited longer than its limit, and that each sleep after a call that succeeded is within its bounds. That's tested on those buses, and on an instant bus with a stall or a fault in any call.
+- That a healthy wakeup makes three calls.
 - That timestamps are within 95 µs of the truth when a call takes 20 µs, at up to 3% drift, for as long as a week. Bus faults, resets between calls and stalls of a millisecond or more add nothing to that, unless all four readings are held up. That adds at most the shortest of the four stalls, and a change of drift adds at most half the change times the time between drains. After a calm two seconds, at most 340 µs of either is left on the generated sessions' buses.
 - That a reset just before or after any call on the bus is reported by the chip's first mark, even as the counter wraps.
 - That one damaged reading, in any call, keeps a whole session within 1 ms and makes no later call fail.

@@ -1,5 +1,5 @@
 // A wristband counts steps from its accelerometer, on a simulated chip that runs 2% fast. Along the
-// way it doubles the rate, and oversleeps once.
+// way it doubles the rate, oversleeps once, and then limits how long a sample may wait.
 
 import math { tau }
 import sampleclock { Reader, Sample, Settings }
@@ -58,7 +58,7 @@ fn main() {
     reader.set_rate(:gyroscope, :hz_50)
   }
 
-  for wakeup in 1..=6 {
+  for wakeup in 1..=8 {
     level = device.wakeup_level
     delay = if wakeup == 5 { 2_000 * ms } else { 80 * ms }
     device.sleep_until_woken(delay)
@@ -70,6 +70,13 @@ fn main() {
     if wakeup == 2 {
       Console.print("The accelerometer goes to 200 Hz")
       with Chip = edit device { reader.set_rate(:accelerometer, :hz_200) }
+    }
+
+    if wakeup == 6 {
+      with Chip = edit device { reader.set_wait_limit(:accelerometer, 250ms) }
+      bounds = reader.sleep_bounds()
+      Console.print("Its samples may now wait 250 ms, not counting the burst's own time on the bus")
+      Console.print("  a sleep lasts from {bounds.shortest} to {bounds.longest}")
     }
   }
 }

@@ -144,7 +144,6 @@ fn signal_tick(rates: Rates, emptied: Size, level: Int) -> Int {
   // The marks alone would reach it by `late`.
   var early: Int = emptied, late = emptied + level * chip.mark_period
   while late - early > 1 {
-    invariant emptied <= early < late
     invariant records_due(rates, emptied + 1, early)
       < level
       <= records_due(rates, emptied + 1, late)

@@ -31,7 +31,6 @@ proof fn helps_first_sample_least(
     }
   } by {
     cases rate
-    cases helper
   }
 }
 
@@ -106,8 +105,6 @@ proof fn gets_least_help(
   claim least_help(before, after, i, period, spare)
     <= records_due(before, taken, change) + records_due(after, change + 1, last)
 
-  prove records_due(before, taken, last)
-    == records_due(before, taken, change) + records_due(before, change + 1, last)
   prove records_due(after, taken, last)
     == records_due(after, taken, change) + records_due(after, change + 1, last)
 
@@ -157,7 +154,7 @@ proof fn sleeps_are_between(rates: Rates, level: Int, fewest: Int, most: Int) {
     samples_are_between(rates[0], emptied, signal, fewest, most)
     samples_are_between(rates[1], emptied, signal, fewest, most)
     samples_are_between(rates[2], emptied, signal, fewest, most)
-    samples_are_between(:hz_0_78, emptied, signal, fewest, most)
+    samples_are_between(:hz_0_78, emptied, signal, fewest, most)  // This is the marks' rate.
   }
 }
 
@@ -166,13 +163,9 @@ proof fn samples_are_between(rate: Rate, emptied: Int, signal: Int, fewest: Int,
   claim if signal - emptied <= fewest {
     samples_taken(rate, emptied + 1, signal)
       <= samples_taken(rate, chip.mark_period, chip.mark_period + fewest - 1)
-  } by {
-    cases rate
   }
 
   claim if signal - emptied > most {
     samples_taken(rate, emptied + 1, signal - 1) >= samples_taken(rate, 1, most)
-  } by {
-    cases rate
   }
 }

@@ -1,7 +1,7 @@
 # Notes
 
 ## Open questions
-None.
+- **What should a lag that's raised by a sample's spacing or more cost?** Going from 3 ms to 20 ms at 100 Hz would give the next sample a timestamp 7 ms before the last one's, which rule 1 forbids. The ticket doesn't say. For now the lag is set, and just the samples that would break rule 1 are left out, as a counted gap. That's one sample here, and at most 10 s of them. The call could be refused instead, which would lose none, but then a running sensor couldn't follow its filter.
 
 ## Rules that must always hold
 1. Each sensor's timestamps strictly increase.
@@ -9,12 +9,14 @@ None.
 3. Wherever samples were lost I get a gap, in the right place, and any count that it gives is right, however long I slept.
 4. Samples beside a gap keep their own times. Nothing is stretched to cover it.
 5. If my processor wakes within the delay that I stated, the chip's queue never overflows, even while a rate changes.
-6. A timestamp stays close to when the sample was really taken, however long the chip's clock drifts.
+6. A timestamp, with its lag added back, stays close to when the sample was really taken, however long the chip's clock drifts.
 7. A reset never leaves my sensors off without my being told promptly. I get `:clock_lost` from the call during which it happened, from the retry if that call failed another way, or from a wakeup that's signaled by the chip's first mark after it.
 8. One damaged reading of the counter never gives me badly dated samples. README.md has the limits.
 9. If I wake within the delay that I stated, no sample waits longer than its sensor's limit, even while a rate changes, and even if that change fails on the bus.
 10. Limits never cost me the room for that delay, and never make the level lower than it has to be.
 11. On a healthy chip, every sleep is within the bounds that I was given.
+12. A sample has the lag that its sensor had when it was taken, or either lag if one was being set. Setting a lag never changes another sensor's samples, or a sample that was taken before the call.
+13. A lag only costs me a sample whose timestamp would break rule 1. If I never set one, lags change nothing.
 
 ## Other rules
 - The chip is the one in chip.stet, and frees its queue's room as a read begins. A real chip needs a driver that presents it that way, and fails a read if records were dropped from the middle of it.
@@ -37,6 +39,9 @@ None.
 - The first drain after a change of rate always sets the level, and so does any drain with every sensor off. A reset that went unnoticed could otherwise leave the chip's level at 1 for good.
 - While a rate changes, the level is the highest that has room and keeps every limit, whenever the change is made and even if it isn't. If the call fails, that level can stay until the next drain, so one wakeup may come early.
 - If setting or removing a limit fails, the reader keeps the old limit. The chip may have the level for either until the next drain.
+- A raised lag costs samples until as much time as it was raised by has passed since that sensor's last sample. Time spent off counts, and so does a gap. Lowering the lag again ends the loss that much sooner.
+- A change of lag isn't marked unless it costs samples, so one batch can have samples with different lags.
+- Setting a lag drains the queue even if the lag stays the same, and fails just as that drain does.
 - A sleep is timed from the last read of the queue in a call. Its bounds aren't promised after `:bus_fault`, `:garbled` or `:clock_lost`, until a call succeeds. A signal that comes and goes during a call doesn't end a sleep.
 - A reset while every sensor is off can pass for drift, and go unreported, or cause one `:garbled`. No sample is lost by it.
 - The chip writes a mark every 1.28 s even with every sensor off, so an idle chip still wakes the processor when those fill the queue.

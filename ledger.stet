@@ -5,12 +5,13 @@ import ./chip { Rate, Rates, Sensor, Value }
 import ./drift { Line }
 import ./layout
 import ./ring { Fate }
+import ./timeline { Lag, Lags }
 
 // The last mark's tick and rates, and the fate of each sensor's samples up to it.
 pub spec data Ledger { tick: Int, rates: Rates, logs: List<List<Fate>> } where logs.size == 3
 
-// The last tick whose samples may be in the burst, and the line that dates them.
-pub spec data Dating { last_tick: Int, line: Line }
+// The last tick whose samples may be in the burst, and the line and lags that date them.
+pub spec data Dating { last_tick: Int, line: Line, lags: Lags }
 
 pub spec data Outcome { ledger: Ledger, is_whole: Bool }
 
@@ -34,7 +35,7 @@ pub spec fn Ledger.with_run(self, bytes: [u8], dating: Dating, is_first: Bool) -
   mark = try layout.mark(bytes, layout.samples_end(bytes, 0))
   end = dating.last_tick - (dating.last_tick - mark.counter).floor_mod(1 << 32)
   if not @could_continue(bytes, mark.rates, end, is_first) { return none }
-  @continued(bytes, mark.rates, end, dating.line)
+  @continued(bytes, mark.rates, end, dating.line, dating.lags)
 }
 
 pub spec fn Ledger.could_continue(
@@ -51,11 +52,18 @@ pub spec fn Ledger.could_continue(
   }
 }
 
-pub spec fn Ledger.continued(self, bytes: [u8], rates: Rates, end: Int, line: Line) -> Ledger {
+pub spec fn Ledger.continued(
+  self,
+  bytes: [u8],
+  rates: Rates,
+  end: Int,
+  line: Line,
+  lags: Lags,
+) -> Ledger {
   logs = [
-    @continued_log(:accelerometer, bytes, rates, end, line),
-    @continued_log(:gyroscope, bytes, rates, end, line),
-    @continued_log(:magnetometer, bytes, rates, end, line),
+    @continued_log(:accelerometer, bytes, rates, end, line, lags),
+    @continued_log(:gyroscope, bytes, rates, end, line, lags),
+    @continued_log(:magnetometer, bytes, rates, end, line, lags),
   ]
 
   Ledger { tick: end, rates, logs }
@@ -68,10 +76,12 @@ pub spec fn Ledger.continued_log(
   rates: Rates,
   end: Int,
   line: Line,
+  lags: Lags,
 ) -> [Fate] {
   i = Int(sensor)
-  ticks = sampled_ticks(rates[i], @tick, end)
-  @logs[i] + fates(ticks, layout.values(bytes, 0, sensor), @is_steady(i, rates, end), line)
+  times = timestamps(sampled_ticks(rates[i], @tick, end), line, lags[i])
+  values = layout.values(bytes, 0, sensor)
+  @logs[i] + fates(times, values, @is_steady(i, rates, end), ring.last_time(@logs[i]))
 }
 
 // Whether a sensor is known to have kept one rate on all the ticks up to `end`.
@@ -81,14 +91,20 @@ spec fn Ledger.is_steady(self, i: Int, rates: Rates, end: Int) -> Bool {
   rates[i] == @rates[i] or end == @tick
 }
 
-// The values belong to the last of the ticks, and each gets its own tick's time. The rest are a
-// gap.
-pub spec fn fates(ticks: [Int], values: [Value], is_counted: Bool, line: Line) -> [Fate] {
-  lost = ticks.size - values.size
+// Each tick's own time, less the lag.
+pub spec fn timestamps(ticks: [Int], line: Line, lag: Lag) -> [Int] {
+  ticks.map(tick => line.exact_time_at(tick) - 1_000 * lag.micros())
+}
+
+// The values belong to the last of the times, and the rest are a gap. So is any value whose time
+// isn't later than `previous`, which is that of the sensor's last sample.
+pub spec fn fates(times: [Int], values: [Value], is_counted: Bool, previous: Int) -> [Fate] {
+  lost = times.size - values.size
   if lost < 0 { return [] }
   gap: [Fate] = if is_counted { ring.all_lost(lost) } else { [:uncounted] }
-  gap + range_list(0, values.size)
-    .map(n => Fate.stored(line.exact_time_at(ticks[lost + n]), values[n]))
+  gap + range_list(0, values.size).map(n => {
+    if times[lost + n] > previous { Fate.stored(times[lost + n], values[n]) } else { Fate.lost }
+  })
 }
 
 // The ticks on which a sensor takes a sample, after `start` and up to and including `end`.

@@ -6,7 +6,8 @@ pub data Sample {
   // Counts the sensor's samples from 0, including lost ones. An uncounted gap skips one number.
   number: Int,
 
-  // When it was taken, in nanoseconds on the processor's clock.
+  // When it was taken, less its sensor's lag, in nanoseconds on the processor's clock. It may be
+  // negative.
   time: Int,
   value: Value,
 }
@@ -22,6 +23,12 @@ pub type Batch = samples([Sample]) | gap(Gap)
 pub spec type Fate = stored(time: Int, value: Value) | lost | uncounted
 
 pub spec fn all_lost(count: Int) -> [Fate] { range_list(0, count).map(_ => Fate.lost) }
+
+// The time of the last sample that a log has stored.
+pub spec fn last_time(log: [Fate]) -> Int {
+  last = log.last() else return Int.min_value()
+  if last is :stored(time, _) { time } else { last_time(log[..log.size - 1]) }
+}
 
 // A gap isn't stored. It's a jump in the samples' numbers, so dropping a sample makes one.
 pub type Ring {
@@ -55,6 +62,7 @@ pub type Ring {
   }
 
   claim @log.size == @next_number and @counted_from <= @next_number
+  claim @newest_time == last_time(@log)
 
   // The ring holds what the log says was stored, from its oldest sample on. It only drops an unread
   // sample if it's full.

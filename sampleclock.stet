@@ -246,10 +246,11 @@ fn Reader.rules_out_reset(self, fetched: Fetched) -> Bool fails Problem {
   @tracker.rules_out_reset(fetched.started, fetched.reading, take_reading(@settings))
 }
 
-// Whether this is `earlier` with a burst entered, on a line that goes on from its last mark.
+// Whether this is `earlier` with a burst entered, under its lags and on a line that goes on from
+// its last mark.
 spec fn Reader.has_entered(self, burst: [u8], earlier: Reader, is_whole: Bool) -> Bool {
   line = @timeline.line else return false
-  dating = Dating { last_tick: @tracker.tick, line }
+  dating = Dating { last_tick: @tracker.tick, line, lags: earlier.timeline.lags }
   line.origin == earlier.timeline.last_mark
     and earlier.timeline.ledger().with_burst(burst, dating, true)
       == Outcome { ledger: @timeline.ledger(), is_whole }

@@ -3,6 +3,10 @@
 // Samples are counted back from the mark that follows them, a period at a time. Overflow takes the
 // oldest records, so that mark survives whenever they do, and their ticks don't depend on what was
 // lost. Any samples that were due after the previous mark and before them make up the gap.
+//
+// A sample's timestamp is its tick's time, less its sensor's lag. After a lag is raised, the next
+// samples can fall on time that earlier ones have covered. Those are a gap too, since timestamps
+// mustn't go back, and any other time would be false.
 
 import ./chip { Period, Rate, Rates, Sensor, record_size }
 import ./drift { Line, Pace, Point, Tracker }
@@ -11,17 +15,29 @@ import ./ledger { Dating, Ledger, Outcome }
 import ./records { Run }
 import ./ring { Batch, Ring }
 
+// How long before it's taken the motion that a sample shows happened.
+pub type Lag = Duration where 0s <= it <= 10s
+
+// Each sensor's lag, at the index `Int(sensor)`.
+pub type Lags = [Lag; 3]
+
+pub const no_lags: Lags = [0s, 0s, 0s]
+
 pub type Timeline {
   // The last mark that was read. Every sample up to it has been dated, or counted in a gap.
   pub readonly last_mark: Point,
   pub readonly rates: Rates,
   rings: [Ring; 3],
 
+  // The lags of the samples after the last mark.
+  pub readonly lags: Lags = no_lags,
+
   // The line that dated the last burst.
   pub readonly line: ProofOnly<Line?> = proof_only(none),
 }
   // So the samples after the mark are later than all those before it.
   claim every i in 0..3 { @rings[i].newest_time <= @last_mark.time }
+  claim every method except [set_lag] { @lags == old @lags }
   claim every method except [release] {
     every i in 0..3 { @rings[i].reported == (old @rings)[i].reported }
   }
@@ -29,6 +45,7 @@ pub type Timeline {
 pub fn Timeline.new(start: Point, ring_capacity: Size) -> Timeline {
   require ring_capacity > 0
   claim result.ledger() == Ledger { tick: start.tick, rates: chip.all_off, logs: [[], [], []] }
+  claim result.lags == no_lags
 
   rings = [Ring(ring_capacity), Ring(ring_capacity), Ring(ring_capacity)]
   Timeline { last_mark: start, rates: chip.all_off, rings }
@@ -48,6 +65,8 @@ pub fn Timeline.peek(self, sensor: Sensor) -> Batch? { @rings[Int(sensor)].peek(
 
 pub fn Timeline.release(edit self, sensor: Sensor) { @rings[Int(sensor)].release() }
 
+pub fn Timeline.set_lag(edit self, sensor: Sensor, lag: Lag) { @lags[Int(sensor)] = lag }
+
 // Goes on from a mark whose tick has no known relation to the earlier ones.
 pub fn Timeline.restart(edit self, start: Point, rates: Rates) {
   proved require start.time >= @last_mark.time
@@ -63,7 +82,12 @@ pub fn Timeline.restart(edit self, start: Point, rates: Rates) {
 pub fn Timeline.unpack(edit self, burst: [u8], tracker: Tracker, pace: Pace) -> Bool {
   claim never allocates
 
-  spec dating = Dating { last_tick: tracker.tick, line: Line { origin: old @last_mark, pace } }
+  spec dating = Dating {
+    last_tick: tracker.tick,
+    line: Line { origin: old @last_mark, pace },
+    lags: old @lags,
+  }
+
   spec outcome = (old self).ledger().with_burst(burst, dating, true)
   claim @ledger() == outcome.ledger and result == outcome.is_whole
   claim @line == dating.line and @last_mark.time == dating.line.exact_time_at(@last_mark.tick)
@@ -136,7 +160,7 @@ fn Timeline.add_run(edit self, bytes: [u8], run: Run, end: Int, line: Line) {
   proved require @has_room_for(run, end) and @last_mark.time == line.exact_time_at(@last_mark.tick)
   proved require run.begins(bytes)
   claim @last_mark.time == line.exact_time_at(@last_mark.tick)
-  claim @ledger() == (old self).ledger().continued(bytes, run.mark.rates, end, line)
+  claim @ledger() == (old self).ledger().continued(bytes, run.mark.rates, end, line, @lags)
 
   start = @last_mark.tick
   end_time = line.time_at(end)
@@ -149,6 +173,7 @@ fn Timeline.add_run(edit self, bytes: [u8], run: Run, end: Int, line: Line) {
       end,
       count: run.counts[index],
       is_rate_steady: not missed_change(@rates[index], rate, start, end),
+      lag: @lags[index],
     }
 
     add_series(edit @rings[index], bytes, series, line)
@@ -160,12 +185,21 @@ fn Timeline.add_run(edit self, bytes: [u8], run: Run, end: Int, line: Line) {
 
 // One sensor's part of a run: the last `count` samples of those after the tick `start`, up to
 // `end`.
-data Series { sensor: Sensor, rate: Rate, start: Int, end: Int, count: Size, is_rate_steady: Bool }
+data Series {
+  sensor: Sensor,
+  rate: Rate,
+  start: Int,
+  end: Int,
+  count: Size,
+  is_rate_steady: Bool,
+  lag: Lag,
+}
 
 fn add_series(edit ring: Ring, bytes: [u8], series: Series, line: Line) {
   spec ticks = ledger.sampled_ticks(series.rate, series.start, series.end)
   spec values = layout.values(bytes, 0, series.sensor)
-  spec fates = ledger.fates(ticks, values, series.is_rate_steady, line)
+  spec times = ledger.timestamps(ticks, line, series.lag)
+  spec fates = ledger.fates(times, values, series.is_rate_steady, old ring.newest_time)
   proved require series.count == values.size
   claim ring.log == old ring.log + fates
 
@@ -179,7 +213,14 @@ fn add_series(edit ring: Ring, bytes: [u8], series: Series, line: Line) {
 
   // The nth sample that was due gets the time of the nth period, however many before it were lost.
   claim if series.is_rate_steady and series.rate.period() is some(period) {
-    is_dated(ring, old ring.next_number, series.start.floor_div(period) + 1, period, line)
+    is_dated(
+      ring,
+      old ring.next_number,
+      series.start.floor_div(period) + 1,
+      period,
+      line,
+      series.lag,
+    )
   }
 
   if series.is_rate_steady {
@@ -197,15 +238,28 @@ fn add_series(edit ring: Ring, bytes: [u8], series: Series, line: Line) {
   spec before = ring.newest_time
   proof ledger.sampled_ticks_are_periodic(series.rate, series.start, series.end)
   tag = series.sensor.tag
+  lag_ns = series.lag.micros() * 1_000
   var at = 0
   for n in 0..series.count {
     invariant layout.values(bytes, at, series.sensor) == values[n..]
     invariant ring.log == old ring.log + fates[..fates.size - series.count + n]
     invariant ring.next_number == first_number + n
     invariant ring.newest_time
-      == if n == 0 { before } else { line.exact_time_at((first + n - 1) * period) }
+      == if n == 0 {
+        before
+      } else {
+        max(before, line.exact_time_at((first + n - 1) * period) - lag_ns)
+      }
+
     invariant if series.is_rate_steady {
-      is_dated(ring, old ring.next_number, series.start.floor_div(period) + 1, period, line)
+      is_dated(
+        ring,
+        old ring.next_number,
+        series.start.floor_div(period) + 1,
+        period,
+        line,
+        series.lag,
+      )
     }
 
     proof drift.later_tick_is_later(line, (first + n - 1) * period, (first + n) * period)
@@ -215,17 +269,31 @@ fn add_series(edit ring: Ring, bytes: [u8], series: Series, line: Line) {
       at += record_size
     }
 
-    ring.push(line.time_at((first + n) * period), records.value_at(bytes, at))
+    time = line.time_at((first + n) * period) - lag_ns
+    if time > ring.newest_time {
+      ring.push(time, records.value_at(bytes, at))
+    } else {
+      ring.skip(1)
+    }
+
     at += record_size
   }
 }
 
-// Whether the samples from `number` on have the times of the periods from `first` on.
-spec fn is_dated(ring: Ring, number: Int, first: Int, period: Period, line: Line) -> Bool {
+// Whether the samples from `number` on have the times of the periods from `first` on, less the lag.
+spec fn is_dated(
+  ring: Ring,
+  number: Int,
+  first: Int,
+  period: Period,
+  line: Line,
+  lag: Lag,
+) -> Bool {
   every i in 0..ring.size {
     sample = ring.at(i)
     if sample.number >= number {
-      sample.time == line.exact_time_at((first + sample.number - number) * period)
+      sample.time
+        == line.exact_time_at((first + sample.number - number) * period) - 1_000 * lag.micros()
     }
   }
 }

@@ -98,3 +98,34 @@ test "a run that the chip couldn't have written is refused, and becomes a gap" {
   expect timeline.read_all(:accelerometer) == "10 lost:1 30"
   expect timeline.read_all(:gyroscope) == "lost:1"
 }
+
+// Two hundredths of a second of both sensors, up to `hundredths`.
+fn Timeline.feed_until(edit self, hundredths: Int) {
+  expect @feed([accelerometer, accelerometer, gyroscope, mark(hundredths, :hz_100, :hz_50)])
+}
+
+test "a lag is taken off its own sensor's later samples" {
+  var timeline = started()
+  timeline.set_lag(:accelerometer, 25ms)
+  timeline.feed_until(2)
+  timeline.set_lag(:accelerometer, 1ms)
+  timeline.feed_until(4)
+  expect timeline.read_all(:accelerometer) == "-15 -5 29 39"
+  expect timeline.read_all(:gyroscope) == "20 40"
+}
+
+test "a raised lag costs just the samples whose timestamps would repeat or go back" {
+  (lag, expected) = each(
+    (9_999us, "10 20 20.001 30.001 40.001 50.001"),
+    (10ms, "10 20 lost:1 30 40 50"),
+    (35ms, "10 20 lost:3 25"),
+    (10s, "10 20 lost:4"),
+  )
+
+  var timeline = started()
+  timeline.feed_until(2)
+  timeline.set_lag(:accelerometer, lag)
+  for hundredths in [4, 6] { timeline.feed_until(hundredths) }
+  expect timeline.read_all(:accelerometer) == expected
+  expect timeline.read_all(:gyroscope) == "20 40 60"
+}

@@ -22,6 +22,7 @@ pub type QueueCapacity = wakeup.QueueCapacity
 pub type Delay = wakeup.Delay
 pub type Tolerance = wakeup.Tolerance
 pub type SleepBounds = wakeup.SleepBounds
+pub type Lag = timeline.Lag
 pub type ClockStep = Duration where 1us <= it <= 1s
 pub type ReadingLimit = Duration where 0s <= it <= 1s
 pub type RingCapacity = Size where it > 0
@@ -93,6 +94,7 @@ pub unique type Reader {
 }
   claim every method { @settings == old @settings }
   claim every method except [set_wait_limit] { @limits == old @limits }
+  claim every method except [set_lag] { @timeline.lags == old @timeline.lags }
   claim @tracker.covers(@settings.tolerance_ppm) and @timeline.last_mark.tick <= @tracker.tick
 
   // No call changes a sample's fate once it's logged, and only `read` uses any up.
@@ -124,7 +126,7 @@ pub fn Reader.start(settings: Settings) -> Reader fails Problem uses Chip {
   }
 
   claim if succeeds {
-    every sensor: Sensor { result.ring(sensor).log == [] }
+    every sensor: Sensor { result.ring(sensor).log == [] and result.lag(sensor) == 0s }
   }
 
   claim (fails :no_room) == not budget.is_safe(1, chip.all_off)
@@ -459,6 +461,32 @@ pub fn Reader.set_wait_limit(edit self, sensor: Sensor, limit: Duration?) fails 
 
 // A sensor's wait limit, whether the sensor is on or off.
 pub fn Reader.wait_limit(self, sensor: Sensor) -> Duration? { @limits[Int(sensor)] }
+
+// Drains the queue, and takes `lag` off the timestamps of a sensor's later samples. If it fails,
+// the lag is as it was. Timestamps never repeat or go back, so raising a lag turns the samples
+// whose timestamps would into a counted gap.
+pub fn Reader.set_lag(edit self, sensor: Sensor, lag: Lag) fails Problem uses Chip {
+  claim every other: Sensor {
+    @lag(other) == if succeeds and other == sensor { lag } else { (old self).lag(other) }
+  }
+
+  // Apart from that it's just one drain, made under the old lags.
+  claim Reader.drain.calls.size == 1 and succeeds == (Reader.drain returned _)
+  claim before Reader.drain(reader) { identical(reader, old self) }
+  claim never uses Chip except [Reader.drain]
+  claim never uses Timeline.unpack except [Reader.drain]
+  claim if succeeds and Chip.read_queue.calls.size == 1 {
+    any Chip.read_queue(burst) returned size {
+      0 <= size <= burst.size and @has_entered(burst[..size], old self, is_whole: true)
+    }
+  }
+
+  @drain()
+  @timeline.set_lag(sensor, lag)
+}
+
+// A sensor's lag, whether the sensor is on or off.
+pub fn Reader.lag(self, sensor: Sensor) -> Lag { @timeline.lags[Int(sensor)] }
 
 // The shortest and longest times from when a read of the queue begins until the chip next signals,
 // going by the limits and the rates as of the last drain.

@@ -1,7 +1,7 @@
 // A reader on a simulated chip, which checks all that it delivers against what the chip really did.
 
 import ../chip { Chip, Rate, Sensor, Value }
-import ../sampleclock { Batch, Reader, Settings }
+import ../sampleclock { Batch, Lag, Reader, Settings }
 import ../simulator { Mishap, Options, SimulatedChip, Taken }
 
 pub const ms = 1_000_000
@@ -27,6 +27,9 @@ fn scrambled(sensor: Sensor, time: Int) -> Value {
   Value { x: i16.wrap(bits), y: i16.wrap(bits >> 16), z: i16.wrap(bits >> 32) }
 }
 
+// A call of `set_lag` that succeeded.
+pub data LagChange { began: Int, returned: Int, from: Lag, to: Lag }
+
 // What an application has been given for one sensor.
 pub data Audit {
   // The place in the chip's history of the first sample that's neither delivered nor counted lost.
@@ -34,9 +37,20 @@ pub data Audit {
   is_in_uncounted_gap: Bool = false,
   times: List<Int> = [],
   true_times: List<Int> = [],
+  numbers: List<Int> = [],
   lost: Int = 0,
   uncounted_gaps: Int = 0,
   worst_error: Int = 0,
+  lag_changes: List<LagChange> = [],
+}
+
+// How far a timestamp is from the truth, with its lag added back. A sample that was taken while the
+// lag was being set may have either.
+fn Audit.error_of(self, time: Int, taken: Int) -> Int {
+  change = @lag_changes.last_where(made => made.began < taken) else return (time - taken).abs()
+  with_old = (time + change.from.micros() * 1_000 - taken).abs()
+  with_new = (time + change.to.micros() * 1_000 - taken).abs()
+  if taken > change.returned { with_new } else { min(with_old, with_new) }
 }
 
 fn Audit.check(edit self, batch: Batch, history: [Taken]) {
@@ -62,7 +76,8 @@ fn Audit.check(edit self, batch: Batch, history: [Taken]) {
         if @times.last() is some(previous) { expect sample.time > previous }
         @times.push(sample.time)
         @true_times.push(taken.time)
-        @worst_error = max(@worst_error, (sample.time - taken.time).abs())
+        @numbers.push(sample.number)
+        @worst_error = max(@worst_error, @error_of(sample.time, taken.time))
         @next += 1
       }
     }
@@ -140,6 +155,14 @@ pub fn Rig.set_rate(edit self, sensor: Sensor, rate: Rate) {
 
 pub fn Rig.set_wait_limit(edit self, sensor: Sensor, limit: Duration?) {
   with Chip = edit @device, Chip = edit @traffic { @reader.set_wait_limit(sensor, limit) }
+}
+
+pub fn Rig.set_lag(edit self, sensor: Sensor, lag: Lag) {
+  began = @device.time
+  with Chip = edit @device, Chip = edit @traffic { @reader.set_lag(sensor, lag) }
+  edit changes = @audits[Int(sensor)].lag_changes
+  from = changes.last()?.to else 0s
+  changes.push(LagChange { began, returned: @device.time, from, to: lag })
 }
 
 pub fn Rig.read(edit self, sensor: Sensor) {

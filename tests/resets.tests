@@ -1,11 +1,15 @@
 // A reset that turns a sensor off is reported promptly, wherever in a call it comes.
 
 import ../chip { Rate, Rates, Sensor }
-import ../sampleclock { Settings }
+import ../sampleclock { Lag, Settings }
 import ../simulator { Mishap, Options }
 import ./rig { Rig, after_two_wakeups, at_call, level_call, ms, second, watch_settings }
 
-type Call = drain | set_rate(Sensor, Rate) | set_wait_limit(Sensor, spare_ms: u8)
+type Call =
+  | drain
+  | set_rate(Sensor, Rate)
+  | set_wait_limit(Sensor, spare_ms: u8)
+  | set_lag(Sensor, Lag)
 
 fn Rig.make(edit self, call: Call) {
   match call {
@@ -13,6 +17,7 @@ fn Rig.make(edit self, call: Call) {
     :set_rate(sensor, rate) => @set_rate(sensor, rate)
     :set_wait_limit(sensor, spare_ms) =>
       @set_wait_limit(sensor, @settings.worst_delay + Duration.from_ms(spare_ms))
+    :set_lag(sensor, lag) => @set_lag(sensor, lag)
   }
 }
 
@@ -73,6 +78,12 @@ test "so is a reset just before or after any call of set_wait_limit" {
   var rig = after_two_wakeups()
   mishaps = at_call(each(0..7), each(Mishap.reset_before, :reset_after))
   rig.expect_recovery(:set_wait_limit(:accelerometer, 250), mishaps)
+}
+
+test "so is a reset just before or after any call of set_lag" {
+  var rig = after_two_wakeups()
+  mishaps = at_call(each(0..3), each(Mishap.reset_before, :reset_after))
+  rig.expect_recovery(:set_lag(:accelerometer, 20ms), mishaps)
 }
 
 type Drift = Int where -30_000 <= it <= 30_000

@@ -96,6 +96,10 @@ pub spec fn Line.exact_time_at(self, tick: Int) -> Int {
   @origin.time + ((tick - @origin.tick) * @pace).floor_div(pace_unit)
 }
 
+pub fn Line.earlier_by(self, time: Int) -> Line {
+  Line { origin: Point { tick: @origin.tick, time: @origin.time - time }, pace: @pace }
+}
+
 pub proof fn later_tick_is_later(line: Line, earlier: Int, later: Int) {
   require earlier <= later
   claim line.exact_time_at(later) - line.exact_time_at(earlier) >= later - earlier

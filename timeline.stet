@@ -173,10 +173,9 @@ fn Timeline.add_run(edit self, bytes: [u8], run: Run, end: Int, line: Line) {
       end,
       count: run.counts[index],
       is_rate_steady: not missed_change(@rates[index], rate, start, end),
-      lag: @lags[index],
     }
 
-    add_series(edit @rings[index], bytes, series, line)
+    add_series(edit @rings[index], bytes, series, line.earlier_by(@lags[index].micros() * 1_000))
   }
 
   @last_mark = Point { tick: end, time: end_time }
@@ -185,42 +184,27 @@ fn Timeline.add_run(edit self, bytes: [u8], run: Run, end: Int, line: Line) {
 
 // One sensor's part of a run: the last `count` samples of those after the tick `start`, up to
 // `end`.
-data Series {
-  sensor: Sensor,
-  rate: Rate,
-  start: Int,
-  end: Int,
-  count: Size,
-  is_rate_steady: Bool,
-  lag: Lag,
-}
+data Series { sensor: Sensor, rate: Rate, start: Int, end: Int, count: Size, is_rate_steady: Bool }
 
+// The line already has the sensor's lag taken off.
 fn add_series(edit ring: Ring, bytes: [u8], series: Series, line: Line) {
   spec ticks = ledger.sampled_ticks(series.rate, series.start, series.end)
   spec values = layout.values(bytes, 0, series.sensor)
-  spec times = ledger.timestamps(ticks, line, series.lag)
+  spec times = ledger.timestamps(ticks, line, 0s)
   spec fates = ledger.fates(times, values, series.is_rate_steady, old ring.newest_time)
   proved require series.count == values.size
   claim ring.log == old ring.log + fates
 
   spec due = samples_due(series.rate, series.start, series.end)
   proved require series.start <= series.end and series.count <= due
-  proved require ring.newest_time <= line.exact_time_at(series.start)
-  claim ring.newest_time <= line.exact_time_at(series.end)
+  claim ring.newest_time <= max(old ring.newest_time, line.exact_time_at(series.end))
 
   // Each sample that was due is either added or counted as lost.
   claim if series.is_rate_steady { ring.next_number == old ring.next_number + due }
 
   // The nth sample that was due gets the time of the nth period, however many before it were lost.
   claim if series.is_rate_steady and series.rate.period() is some(period) {
-    is_dated(
-      ring,
-      old ring.next_number,
-      series.start.floor_div(period) + 1,
-      period,
-      line,
-      series.lag,
-    )
+    is_dated(ring, old ring.next_number, series.start.floor_div(period) + 1, period, line)
   }
 
   if series.is_rate_steady {
@@ -238,28 +222,15 @@ fn add_series(edit ring: Ring, bytes: [u8], series: Series, line: Line) {
   spec before = ring.newest_time
   proof ledger.sampled_ticks_are_periodic(series.rate, series.start, series.end)
   tag = series.sensor.tag
-  lag_ns = series.lag.micros() * 1_000
   var at = 0
   for n in 0..series.count {
     invariant layout.values(bytes, at, series.sensor) == values[n..]
     invariant ring.log == old ring.log + fates[..fates.size - series.count + n]
     invariant ring.next_number == first_number + n
     invariant ring.newest_time
-      == if n == 0 {
-        before
-      } else {
-        max(before, line.exact_time_at((first + n - 1) * period) - lag_ns)
-      }
-
+      == if n == 0 { before } else { max(before, line.exact_time_at((first + n - 1) * period)) }
     invariant if series.is_rate_steady {
-      is_dated(
-        ring,
-        old ring.next_number,
-        series.start.floor_div(period) + 1,
-        period,
-        line,
-        series.lag,
-      )
+      is_dated(ring, old ring.next_number, series.start.floor_div(period) + 1, period, line)
     }
 
     proof drift.later_tick_is_later(line, (first + n - 1) * period, (first + n) * period)
@@ -269,7 +240,7 @@ fn add_series(edit ring: Ring, bytes: [u8], series: Series, line: Line) {
       at += record_size
     }
 
-    time = line.time_at((first + n) * period) - lag_ns
+    time = line.time_at((first + n) * period)
     if time > ring.newest_time {
       ring.push(time, records.value_at(bytes, at))
     } else {
@@ -280,20 +251,12 @@ fn add_series(edit ring: Ring, bytes: [u8], series: Series, line: Line) {
   }
 }
 
-// Whether the samples from `number` on have the times of the periods from `first` on, less the lag.
-spec fn is_dated(
-  ring: Ring,
-  number: Int,
-  first: Int,
-  period: Period,
-  line: Line,
-  lag: Lag,
-) -> Bool {
+// Whether the samples from `number` on have the times of the periods from `first` on.
+spec fn is_dated(ring: Ring, number: Int, first: Int, period: Period, line: Line) -> Bool {
   every i in 0..ring.size {
     sample = ring.at(i)
     if sample.number >= number {
-      sample.time
-        == line.exact_time_at((first + sample.number - number) * period) - 1_000 * lag.micros()
+      sample.time == line.exact_time_at((first + sample.number - number) * period)
     }
   }
 }

@@ -107,6 +107,42 @@ pub spec fn fates(times: [Int], values: [Value], is_counted: Bool, previous: Int
   })
 }
 
+// Whether the end of a log has stored each of these values that was taken after `time`.
+pub spec fn stores_all_after(
+  log: [Fate],
+  time: Int,
+  ticks: [Int],
+  values: [Value],
+  line: Line,
+) -> Bool {
+  values.size <= min(log.size, ticks.size) and every n, value in values {
+    if line.exact_time_at(ticks[ticks.size - values.size + n]) > time {
+      log[log.size - values.size + n] is :stored(_, stored) and stored == value
+    }
+  }
+}
+
+pub proof fn only_overlap_is_lost(
+  earlier: Ledger,
+  sensor: Sensor,
+  bytes: [u8],
+  rates: Rates,
+  end: Int,
+  line: Line,
+  lags: Lags,
+) {
+  spec i = Int(sensor)
+  spec ticks = sampled_ticks(rates[i], earlier.tick, end)
+  spec values = layout.values(bytes, 0, sensor)
+  spec log = earlier.continued_log(sensor, bytes, rates, end, line, lags)
+  claim every time: Int {
+    if values.size <= ticks.size
+        and time >= ring.last_time(earlier.logs[i]) + 1_000 * lags[i].micros() {
+      stores_all_after(log, time, ticks, values, line)
+    }
+  }
+}
+
 // The ticks on which a sensor takes a sample, after `start` and up to and including `end`.
 pub spec fn sampled_ticks(rate: Rate, start: Int, end: Int) -> [Int] {
   decreases end - start

@@ -35,12 +35,28 @@ pub type Timeline {
   // The line that dated the last burst.
   pub readonly line: ProofOnly<Line?> = proof_only(none),
 }
-  // So the samples after the mark are later than all those before it.
+  // So with no lag, the samples after the mark are later than all those before it.
   claim every i in 0..3 { @rings[i].newest_time <= @last_mark.time }
   claim every method except [set_lag] { @lags == old @lags }
   claim every method except [release] {
     every i in 0..3 { @rings[i].reported == (old @rings)[i].reported }
   }
+
+  // Only a change of lag can start an overlap, and it wears off as time passes.
+  claim every method except [set_lag] { @has_worn_off_since(old self) }
+
+// How long after the last mark a sensor's samples still fall on time that earlier ones have
+// covered.
+spec fn Timeline.overlap(self, i: Int) -> Int {
+  require 0 <= i < 3
+
+  max(0, @rings[i].newest_time + 1_000 * @lags[i].micros() - @last_mark.time)
+}
+
+spec fn Timeline.has_worn_off_since(self, earlier: Timeline) -> Bool {
+  passed = @last_mark.time - earlier.last_mark.time
+  passed >= 0 and every i in 0..3 { @overlap(i) <= max(0, earlier.overlap(i) - passed) }
+}
 
 pub fn Timeline.new(start: Point, ring_capacity: Size) -> Timeline {
   require ring_capacity > 0
@@ -65,7 +81,16 @@ pub fn Timeline.peek(self, sensor: Sensor) -> Batch? { @rings[Int(sensor)].peek(
 
 pub fn Timeline.release(edit self, sensor: Sensor) { @rings[Int(sensor)].release() }
 
-pub fn Timeline.set_lag(edit self, sensor: Sensor, lag: Lag) { @lags[Int(sensor)] = lag }
+pub fn Timeline.set_lag(edit self, sensor: Sensor, lag: Lag) {
+  // An overlap grows by no more than its own sensor's lag does, and is never longer than that lag.
+  claim every i in 0..3 {
+    raise = 1_000 * (@lags[i] - (old @lags)[i]).micros()
+    @overlap(i) <= max(0, (old self).overlap(i) + raise)
+      and @overlap(i) <= 1_000 * @lags[i].micros()
+  }
+
+  @lags[Int(sensor)] = lag
+}
 
 // Goes on from a mark whose tick has no known relation to the earlier ones.
 pub fn Timeline.restart(edit self, start: Point, rates: Rates) {
@@ -98,7 +123,7 @@ pub fn Timeline.unpack(edit self, burst: [u8], tracker: Tracker, pace: Pace) -> 
   @line = proof_only(line)
   var at = 0
   while at < burst.size {
-    invariant at <= burst.size
+    invariant at <= burst.size and @has_worn_off_since(old self)
     invariant @ledger().with_burst(burst[at..], dating, at == 0) == outcome
     invariant if layout.mark(burst, at - 7) is some(mark) { @rates == mark.rates }
 
@@ -162,6 +187,21 @@ fn Timeline.add_run(edit self, bytes: [u8], run: Run, end: Int, line: Line) {
   claim @last_mark.time == line.exact_time_at(@last_mark.tick)
   claim @ledger() == (old self).ledger().continued(bytes, run.mark.rates, end, line, @lags)
 
+  // A lag costs no sample that's taken after the overlap, and so none at all if there's no overlap.
+  spec earlier = (old self).ledger()
+  claim every sensor: Sensor {
+    i = Int(sensor)
+    ledger.stores_all_after(
+      @rings[i].log,
+      (old @last_mark).time + (old self).overlap(i),
+      ledger.sampled_ticks(run.mark.rates[i], earlier.tick, end),
+      layout.values(bytes, 0, sensor),
+      line,
+    )
+  } by {
+    ledger.only_overlap_is_lost(earlier, sensor, bytes, run.mark.rates, end, line, @lags)
+  }
+
   start = @last_mark.tick
   end_time = line.time_at(end)
   for index in 0..3 {
@@ -175,7 +215,10 @@ fn Timeline.add_run(edit self, bytes: [u8], run: Run, end: Int, line: Line) {
       is_rate_steady: not missed_change(@rates[index], rate, start, end),
     }
 
-    add_series(edit @rings[index], bytes, series, line.earlier_by(@lags[index].micros() * 1_000))
+    lagged = line.earlier_by(@lags[index].micros() * 1_000)
+    spec ticks = ledger.sampled_ticks(rate, start, end)
+    prove ledger.timestamps(ticks, lagged, 0s) == ledger.timestamps(ticks, line, @lags[index])
+    add_series(edit @rings[index], bytes, series, lagged)
   }
 
   @last_mark = Point { tick: end, time: end_time }
@@ -241,6 +284,7 @@ fn add_series(edit ring: Ring, bytes: [u8], series: Series, line: Line) {
     }
 
     time = line.time_at((first + n) * period)
+    prove time == times[times.size - series.count + n]
     if time > ring.newest_time {
       ring.push(time, records.value_at(bytes, at))
     } else {

@@ -78,6 +78,8 @@ proof fn turns_are_settled_for(
 
   passed = tick - tracker.tick
   prove passed * tracker.shortest <= passed * truth.pace <= passed * tracker.longest
+
+  // `ticks` is the fewest that fill the time, so one turn less is too few.
   prove passed > ticks - counter_turn
   prove passed == ticks or passed >= ticks + counter_turn
 }

@@ -1,6 +1,6 @@
 # sampleclock
 
-A wearable's processor sleeps while its motion sensor queues hundreds of samples with almost no timestamps. This package drains that queue into one ring for each sensor, and works out when each sample was taken, allowing for clock drift, rate changes and overflow. It then tells the chip how full its queue may get before the next wakeup, so that it neither overflows nor keeps a sample waiting longer than you allow. You read batches in place, with any gaps marked between them.
+A wearable's processor sleeps while its motion sensor queues hundreds of samples with almost no timestamps. This package drains that queue into one ring for each sensor, and works out when each sample was taken, allowing for clock drift, rate changes and overflow. It takes each sensor's filter lag off those times, and then tells the chip how full its queue may get before the next wakeup, so that it neither overflows nor keeps a sample waiting longer than you allow. You read batches in place, with any gaps marked between them.
 
 ## Using it
 Add it to a Stet program with `stet add PATH/TO/THIS/FOLDER wear/sampleclock`.
@@ -18,7 +18,11 @@ fn main() {
     Reader.start(Settings { queue_capacity: 512, worst_delay: 100ms })
   }
 
-  with Chip = edit device { reader.set_rate(:accelerometer, :hz_100) }
+  with Chip = edit device {
+    // The filter lags by 20 ms, so the sample that's taken at 10 ms is dated at about -10 ms.
+    reader.set_lag(:accelerometer, 20ms)
+    reader.set_rate(:accelerometer, :hz_100)
+  }
 
   // The second wakeup is a whole second late.
   for delay_ns in [0, 1_000_000_000] {
@@ -43,13 +47,19 @@ fn main() {
 | `Reader.start(settings)` | Takes over the chip, with every sensor off. |
 | `set_rate(sensor, rate)` | Sets a rate from 0.78 Hz to 12.8 kHz, or `:off`. It fails with `:no_room` if the queue could overflow within `worst_delay`. |
 | `drain()` | Moves the queue into the rings, and leaves the right level for the next wakeup. |
-| `read(sensor, visit)` | Lends `visit` each batch or gap, oldest first. A sample has a `number`, a `time` in nanoseconds on the processor's clock, and a `value`. |
+| `read(sensor, visit)` | Lends `visit` each batch or gap, oldest first. A sample has a `number`, a `time` and a `value`. |
 | `rate(sensor)` | Returns the rate as of the last drain. |
 | `set_wait_limit(sensor, limit)` | Drains the queue, and limits how long that sensor's later samples wait. `none` removes the limit. It fails with `:too_soon`, and does nothing, if the limit is shorter than `worst_delay`. |
 | `wait_limit(sensor)` | Returns the limit. There's none at first. |
+| `set_lag(sensor, lag)` | Drains the queue, and takes `lag` off the timestamps of that sensor's later samples. A `Lag` is a Duration from 0 to 10 s, in whole microseconds. If it fails, the lag is as it was. |
+| `lag(sensor)` | Returns the lag, with no call on the bus. It's 0 at first. |
 | `sleep_bounds()` | Returns the `shortest` and `longest` times from when a read of the queue begins until the chip next signals, for choosing a sleep mode and setting a watchdog. It goes by the limits and rates as of the last drain, and makes no call on the bus. |
 
 `Settings` in sampleclock.stet also has the chip's clock tolerance (3% by default), the resolution of the processor's clock, the time that a reading of the counter may take and the size of the rings.
+
+**A sample's `time` is when it was taken, less its sensor's lag,** in nanoseconds on the processor's clock. So it's the time of the motion that the value shows, and may be negative soon after the processor starts. Samples that were taken before `set_lag` keep the old lag, even if you haven't read them, and those taken during it may have either. A lag can be set while its sensor is off, and lasts through rate changes, time spent off and `:clock_lost`. Waits, the level and the sleep's bounds don't depend on it. Wherever this page says how close a timestamp is to the truth, that's with its lag added back.
+
+**Raising a lag can cost samples.** Timestamps never repeat or go back, so any samples whose timestamps would are left out, as a counted gap. That lasts until as much time as you added has passed since that sensor's last sample, whether it's on or off. At 100 Hz, going from 20 ms to 22 ms costs nothing, and going to 55 ms costs three samples. Lowering a lag makes one step between timestamps longer, with no gap.
 
 `worst_delay` runs from the chip's signal until the read of the queue begins, and the chip can signal while the previous drain is still on the bus. So add the time that a full queue takes to drain, which is about 80 ms for 512 records at 400 kHz. A rate that the bus can't carry is then refused too.
 
@@ -67,23 +77,23 @@ demo/main.stet is a pedometer: `stet build demo/main.stet -o tmp/demo && tmp/dem
 
 ## How it works
 1. Each sensor samples at a fixed period of the chip's counter, so samples are counted back from the clock mark that follows them. Those that were due before the oldest survivor are the gap (timeline.stet).
-2. Each drain reads the counter between two readings of the processor's clock, and then again as a check. It tries again if the two disagree or were held up. A line from the previous mark into that window turns ticks into times (drift.stet).
+2. Each drain reads the counter between two readings of the processor's clock, and then again as a check. It tries again if the two disagree or were held up. A line from the previous mark into that window turns ticks into times (drift.stet), and each sensor's lag is taken off those.
 3. The wakeup level leaves room for all that the chip can write during `worst_delay`, at the fast end of its tolerance. It's also no more than the chip is sure to write from a limited sensor's sample until `worst_delay` before that limit, at the slow end (wakeup.stet).
 
 With steady drift, a timestamp is off by at most about one tick (39 µs), one reading of the counter and one step of the processor's clock. A reading takes at most `reading_limit` (250 µs), unless four in a row are held up. Drift that changes during a sleep is averaged over that sleep. NOTES.md says how soon those two errors are mended, and what `:clock_lost` can add.
 
-One damaged reading of the counter in a call of `start`, `drain`, `set_rate` or `set_wait_limit` leaves every sample within 1 ms of the truth. The call recovers, or fails and shows what that cost as a gap. That takes steady drift, prompt readings, and the default tolerance, clock step and reading limit. **Nothing is promised if several readings in one call are damaged, or the sound ones are held up.**
+One damaged reading of the counter in a call of `start`, `drain`, `set_rate`, `set_wait_limit` or `set_lag` leaves every sample within 1 ms of the truth. The call recovers, or fails and shows what that cost as a gap. That takes steady drift, prompt readings, and the default tolerance, clock step and reading limit. **Nothing is promised if several readings in one call are damaged, or the sound ones are held up.**
 
 With a sensor on, a healthy wakeup makes three calls on the bus: the queue, and the counter twice. On a bus that's slower than `reading_limit`, it makes five. With every sensor off, it also sets the level.
 
 ## What's proved
 These hold for calls that return, whatever the chip answers. The numbers are those of the rules in NOTES.md. layout.stet, ledger.stet and accuracy.stet define the right answers, separately from the code that works them out.
 
-- **Order (1).** Each sensor's timestamps strictly increase, within a batch and from one batch to the next.
-- **Values (2).** A drain that succeeds puts the value of every sample record that it read in its own sensor's ring, unchanged, once and in order, and adds no other sample. That goes for each burst, in a `set_rate`, a `set_wait_limit` or a drain that reads several. `read` hands over each of that sensor's unread samples once and in order, and leaves the other sensors alone. The only ones that it leaves out are the oldest of a full ring, which it gives as a gap.
-- **Gaps (3).** Each tick that a sensor was due to sample on, going by the chip's marks, is either a sample or counted in a gap before the survivors. Where the marks show that a rate change was lost, the gap is uncounted. `read` gives each gap in its place, and any count agrees with the marks. What a failed drain leaves out is counted by the next one, or marked by an uncounted gap.
+- **Order (1).** Each sensor's timestamps strictly increase, within a batch and from one batch to the next, however its lag changes.
+- **Values (2).** A drain that succeeds puts the value of every sample record that it read in its own sensor's ring, unchanged, once and in order, and adds no other sample. The one exception is a sample that a raised lag costs, which is counted as lost. That goes for each burst, in a `set_rate`, a `set_wait_limit`, a `set_lag` or a drain that reads several. `read` hands over each of that sensor's unread samples once and in order, and leaves the other sensors alone. The only ones that it leaves out are the oldest of a full ring, which it gives as a gap.
+- **Gaps (3).** Each tick that a sensor was due to sample on, going by the chip's marks, is either a sample or counted in a gap before those that are kept. Where the marks show that a rate change was lost, the gap is uncounted. `read` gives each gap in its place, and any count agrees with the marks. What a failed drain leaves out is counted by the next one, or marked by an uncounted gap.
 - **Wraps (3).** With steady drift within the tolerance, the tracker only takes in a reading with the true number of wraps, however long the sleep. It only refuses one if another number fits too.
-- **No stretching (4).** A sample gets the time of its own tick, on the one line that dates its burst, however many before it were lost. No later call changes it.
+- **No stretching (4).** A sample gets the time of its own tick, on the one line that dates its burst and less its lag, however many before it were lost. No later call changes it.
 - **Room (5).** The level that `start`, `drain` or `set_wait_limit` sets leaves room for the worst delay, on any tick and at any drift within the tolerance, at the rates that the chip reported. That includes the marks of one rate change. A rate is only changed under a level that's safe for both the old and the new, and only raised once the queue has been emptied under that level. `:no_room` means that no level is safe.
 - **Limits (9, 10).** A call that succeeds leaves the highest level that has that room and keeps every limit, at the rates that the chip reported. That is, whichever sample finds the queue empty, the samples and regular marks reach the level at least `worst_delay` before its limit, at any drift within the tolerance. A rate is only changed under the highest level that does so at the old rates, at the new ones, and for a sample that waits across the change. Only a `set_wait_limit` that succeeds changes a limit, and just that sensor's. It gives `:too_soon` exactly when the limit is shorter than `worst_delay`, and then changes nothing and makes no call on the bus.
 - **Sleeps (11).** For that level and those rates, `sleep_bounds` covers a read at any moment and any drift within the tolerance, and neither bound could be a microsecond tighter.
@@ -92,6 +102,7 @@ These hold for calls that return, whatever the chip answers. The numbers are tho
   - However large that earlier error was, if twice as much time has passed, what's left is no more than the window and the widest prompt one, or 680 µs by default.
   - The errors of the samples in between go evenly from the one to the other.
 - **Damaged readings (8).** A reading is only used if it agrees with the one before or after it. If the two were prompt and either was sound, the bounds above hold with a wider window, of at most 730 µs by default.
+- **Lags (12, 13).** Each lag is 0 after `start`. Only a `set_lag` that succeeds changes one, and just that sensor's. That call is otherwise one drain under the old lags, and fails only if the drain does. A lag costs a sample exactly when its timestamp wouldn't be later than that of the sensor's last. That can only start with a raise, and lasts no longer than the time that was added, so a sensor whose lag stays 0 loses none.
 - **Rates.** The reader never gives up a rate that you set without failing with `:clock_lost`, whatever else fails in that call.
 - **Resets (7).** With a sensor on, a drain that sets the level only succeeds if it then rules out a reset: by a reading that no counter within the tolerance could give if it had restarted during the drain, or by another burst whose marks show the expected rates.
 - Unpacking a burst doesn't allocate.
@@ -101,7 +112,7 @@ These hold for calls that return, whatever the chip answers. The numbers are tho
 - They cover one call at a time. That a whole session never overflows within the delay, keeps its limits and its sleeps' bounds, or stays close to the truth, is only tested. They take the chip's level to be the last one that it was given, and that it's set again after a reset is only tested.
 - The count of the counter's wraps is proved of the tracker, for steady drift. That a drain gives each mark the right wrap from it is only tested, and so are the time given to the first mark after `start` or `:clock_lost`, and that a reset is reported in time.
 - Two faults at once can still hide a reset: the last reading of a drain that sets the level, damaged into just what the counter would have shown, or a failed call that loses a rate change's marks when the reset left both the counter and the rates as expected.
-- They don't say that `start`, `drain`, `set_rate` or `set_wait_limit` succeeds on a healthy chip. Two parts of that are proved: a sound burst is unpacked whole, and the tracker accepts a steady clock within the tolerance if its wraps can be counted.
+- They don't say that `start`, `drain`, `set_rate`, `set_wait_limit` or `set_lag` succeeds on a healthy chip. Two parts of that are proved: a sound burst is unpacked whole, and the tracker accepts a steady clock within the tolerance if its wraps can be counted.
 - `read` is proved for the closures in this package, one of which checks everything that it's given (proved.stet). That a batch stays if your closure fails is only tested, and so is the size of the rings.
 
 ## What's only tested
@@ -110,6 +121,7 @@ These are compared with the simulator's own record of what it sampled, in exampl
 - That the queue never overflows until the chip has signaled for longer than the stated delay, at any tolerance, on buses of up to 700 µs a record, and with a stall in any call.
 - That no delivered sample waited longer than its limit, and that each sleep after a call that succeeded is within its bounds. That's tested on those buses, and on an instant bus with a stall or a fault in any call.
 - That a healthy wakeup makes three calls.
+- That each sample has the lag that was in force when it was really taken. Beside a session that only drains where another sets a lag, the levels, sleeps' bounds, failures and number of calls on the bus are the same, and timestamps differ by exactly the lag.
 - That timestamps are within 95 µs of the truth when a call takes 20 µs, at up to 3% drift, for as long as a week. Bus faults, resets between calls and stalls of a millisecond or more add nothing to that, unless all four readings are held up. That adds at most the shortest of the four stalls, and a change of drift adds at most half the change times the time between drains. After a calm two seconds, at most 340 µs of either is left on the generated sessions' buses.
 - That a reset just before or after any call on the bus is reported by the chip's first mark, even as the counter wraps.
 - That one damaged reading, in any call, keeps a whole session within 1 ms and makes no later call fail.

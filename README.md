@@ -87,32 +87,42 @@ One damaged reading of the counter in a call of `start`, `drain`, `set_rate`, `s
 With a sensor on, a healthy wakeup makes three calls on the bus: the queue, and the counter twice. On a bus that's slower than `reading_limit`, it makes five. With every sensor off, it also sets the level.
 
 ## What's proved
-These hold for calls that return, whatever the chip answers. The numbers are those of the rules in NOTES.md. layout.stet, ledger.stet and accuracy.stet define the right answers, separately from the code that works them out.
+Each of these is proved of one call, going by what the chip answered. The next section says what that leaves out. The numbers are those of the rules in NOTES.md.
+
+A *burst* is what one read of the queue returns. A *mark* is a record in it that gives the chip's counter and rates. A *reading* is a look at that counter, timed by the processor's clock, and it's *prompt* if it takes no longer than `reading_limit`.
 
 - **Order (1).** Each sensor's timestamps strictly increase, within a batch and from one batch to the next, however its lag changes.
-- **Values (2).** A drain that succeeds puts the value of every sample record that it read in its own sensor's ring, unchanged, once and in order, and adds no other sample. The one exception is a sample that a raised lag costs, which is counted as lost. That goes for each burst, in a `set_rate`, a `set_wait_limit`, a `set_lag` or a drain that reads several. `read` hands over each of that sensor's unread samples once and in order, and leaves the other sensors alone. The only ones that it leaves out are the oldest of a full ring, which it gives as a gap.
-- **Gaps (3).** Each tick that a sensor was due to sample on, going by the chip's marks, is either a sample or counted in a gap before those that are kept. Where the marks show that a rate change was lost, the gap is uncounted. `read` gives each gap in its place, and any count agrees with the marks. What a failed drain leaves out is counted by the next one, or marked by an uncounted gap.
-- **Wraps (3).** With steady drift within the tolerance, the tracker only takes in a reading with the true number of wraps, however long the sleep. It only refuses one if another number fits too.
-- **No stretching (4).** A sample gets the time of its own tick, on the one line that dates its burst and less its lag, however many before it were lost. No later call changes it.
-- **Room (5).** The level that `start`, `drain` or `set_wait_limit` sets leaves room for the worst delay, on any tick and at any drift within the tolerance, at the rates that the chip reported. That includes the marks of one rate change. A rate is only changed under a level that's safe for both the old and the new, and only raised once the queue has been emptied under that level. `:no_room` means that no level is safe.
-- **Limits (9, 10).** A call that succeeds leaves the highest level that has that room and keeps every limit, at the rates that the chip reported. That is, whichever sample finds the queue empty, the samples and regular marks reach the level at least `worst_delay` before its limit, at any drift within the tolerance. A rate is only changed under the highest level that does so at the old rates, at the new ones, and for a sample that waits across the change. Only a `set_wait_limit` that succeeds changes a limit, and just that sensor's. It gives `:too_soon` exactly when the limit is shorter than `worst_delay`, and then changes nothing and makes no call on the bus.
-- **Sleeps (11).** For that level and those rates, `sleep_bounds` covers a read at any moment and any drift within the tolerance, and neither bound could be a microsecond tighter.
-- **Accuracy (6).** Say that the drift is steady and within the tolerance from the previous mark until a drain reads the counter, no reading is damaged, and the drain succeeds. Call that reading's time, one clock step and 59 µs its *window*, which is at most 340 µs by default unless all four tries were held up. Apart from a few nanoseconds of rounding:
-  - The error at the reading is no more than the window, or the error at the previous mark if that's larger.
-  - However large that earlier error was, if twice as much time has passed, what's left is no more than the window and the widest prompt one, or 680 µs by default.
+- **Values (2).** After `start`, a call that succeeds puts every sample that it read in its own sensor's ring, unchanged, once and in order, and adds no other. The one exception is a sample that a raised lag costs, which is counted as lost. `read` hands over each of a sensor's unread samples once and in order, and leaves the other sensors alone. It only leaves out the oldest of a full ring, which it gives as a gap.
+- **Gaps (3).** Each sample that was due, going by the marks, is either kept or counted in a gap. If the marks of a rate change were lost, the gap is uncounted. `read` gives each gap in its place, and any count agrees with the marks. What a failed drain leaves out is counted by the next one, or marked by an uncounted gap.
+- **Wraps (3).** With steady drift within the tolerance, a sound reading is never given the wrong number of the counter's wraps, however long the sleep. It's only refused if another number fits too.
+- **No stretching (4).** A sample gets the time of its own tick, less its lag, however many before it were lost. All of a burst's ticks are dated at one even pace, and no later call changes a timestamp.
+- **Room (5).** The level that `start`, `drain` or `set_wait_limit` sets leaves room for the worst delay and the marks of one rate change, at the rates that the chip reported and any drift within the tolerance. A rate is only changed under a level that's safe for both the old and the new, and only raised once the queue has been emptied under that level. `:no_room` means that no level is safe.
+- **Limits (9, 10).** A level keeps a limit if the chip is sure to signal at least `worst_delay` before any sample's limit is up, at any drift within the tolerance.
+  - A call that succeeds leaves the highest level that has room and keeps every limit, at the rates that the chip reported.
+  - A rate is only changed under the highest level that does so at the old rates, at the new ones, and for a sample that waits across the change.
+  - Only a `set_wait_limit` that succeeds changes a limit, and just that sensor's. It gives `:too_soon` exactly when the limit is shorter than `worst_delay`, and then changes nothing and makes no call on the bus.
+- **Sleeps (11).** For the level and rates that a successful call leaves, `sleep_bounds` covers a read at any moment and any drift within the tolerance, and neither bound could be a microsecond tighter.
+- **Accuracy (6).** This is for a drain that succeeds, with no damaged reading, and with drift that has been steady and within the tolerance since the previous burst. A reading's *window* is the time that it took, plus one clock step and 59 µs. That's at most 340 µs by default, unless all four tries were held up. Apart from a few nanoseconds of rounding:
+  - The error at the reading is no more than the window, or the error at the end of the previous burst if that's larger.
+  - However large that earlier error was, once twice as much time has passed, what's left is no more than this window plus the widest prompt one, or 680 µs by default.
   - The errors of the samples in between go evenly from the one to the other.
-- **Damaged readings (8).** A reading is only used if it agrees with the one before or after it. If the two were prompt and either was sound, the bounds above hold with a wider window, of at most 730 µs by default.
-- **Lags (12, 13).** Each lag is 0 after `start`. Only a `set_lag` that succeeds changes one, and just that sensor's. That call is otherwise one drain under the old lags, and fails only if the drain does. A lag costs a sample exactly when its timestamp wouldn't be later than that of the sensor's last. That can only start with a raise, and lasts no longer than the time that was added, so a sensor whose lag stays 0 loses none.
-- **Rates.** The reader never gives up a rate that you set without failing with `:clock_lost`, whatever else fails in that call.
-- **Resets (7).** With a sensor on, a drain that sets the level only succeeds if it then rules out a reset: by a reading that no counter within the tolerance could give if it had restarted during the drain, or by another burst whose marks show the expected rates.
-- Unpacking a burst doesn't allocate.
+- **Damaged readings (8).** A reading only dates samples if it agrees with the one before or after it. If the two were prompt and either was sound, the bounds above hold with a wider window, of at most 730 µs by default.
+- **Lags (12, 13).** Each lag is 0 after `start`. Only a `set_lag` that succeeds changes one, and just that sensor's.
+  - `set_lag` first makes one drain under the old lags. It makes no other call on the bus, and fails only if that drain does.
+  - A lag costs a sample exactly when its timestamp wouldn't be later than that of the sensor's last. That can only start with a raise, and lasts no longer than the time that was added, so a lag that stays 0 costs nothing.
+  - That lags change nothing else, such as what later calls answer, is only tested.
+- **Rates.** If a drain finds that a sensor no longer has the rate that you set, it never accepts the new one without failing with `:clock_lost`, whatever else fails in that call. That a successful `set_rate` leaves the sensor at the rate you asked for is only tested. It takes the chip's word for that, and `rate` shows what the chip reports.
+- **Resets (7).** Only one part of this rule is proved. Setting the level just after a reset could put off the wakeup that reports it. So with a sensor on, a `drain` that sets the level only succeeds if it then rules out a reset, by the counter or by another burst's marks. That `set_rate` and `set_wait_limit` do so too is only tested, and so is that any reset is reported in time.
+- **Memory.** Moving a burst's samples into the rings doesn't allocate.
+
+layout.stet, ledger.stet and accuracy.stet define the right answers, separately from the code that works them out.
 
 ## Where the proofs stop
-- They're about the bytes and times that the port returned. It's assumed that the chip does what chip.stet says, that the bus doesn't damage a value or more than one reading of the counter in a call, and that the processor's clock is right.
+- They're about the bytes and times that the port returned. It's assumed that the chip does what chip.stet says, that the bus doesn't damage a value, more than one bit of a tag or a mark, or more than one reading in a call, and that the processor's clock is right.
 - They cover one call at a time. That a whole session never overflows within the delay, keeps its limits and its sleeps' bounds, or stays close to the truth, is only tested. They take the chip's level to be the last one that it was given, and that it's set again after a reset is only tested.
-- The count of the counter's wraps is proved of the tracker, for steady drift. That a drain gives each mark the right wrap from it is only tested, and so are the time given to the first mark after `start` or `:clock_lost`, and that a reset is reported in time.
-- Two faults at once can still hide a reset: the last reading of a drain that sets the level, damaged into just what the counter would have shown, or a failed call that loses a rate change's marks when the reset left both the counter and the rates as expected.
-- They don't say that `start`, `drain`, `set_rate`, `set_wait_limit` or `set_lag` succeeds on a healthy chip. Two parts of that are proved: a sound burst is unpacked whole, and the tracker accepts a steady clock within the tolerance if its wraps can be counted.
+- The count of wraps is proved for a reading. That each mark in the burst then gets the right wrap is only tested, and so is the time that's given to the first mark after `start` or `:clock_lost`.
+- Two faults at once can still hide a reset. One way is that the last reading of a drain that sets the level is damaged into just what the counter would have shown. The sensors can then stay off unreported until marks alone reach the level, which is about ten minutes for a queue of 512. The other is that a failed call loses a rate change's marks, when the reset left both the counter and the rates as expected.
+- They don't say that `start`, `drain`, `set_rate`, `set_wait_limit` or `set_lag` succeeds on a healthy chip. Two parts of that are proved: a sound burst is unpacked whole, and a steady clock within the tolerance is accepted if its wraps can be counted.
 - `read` is proved for the closures in this package, one of which checks everything that it's given (proved.stet). That a batch stays if your closure fails is only tested, and so is the size of the rings.
 
 ## What's only tested

@@ -31,3 +31,31 @@ These limits were accepted in earlier tickets, and are still there:
 - Four readings that were each held up by 50 ms put them 50 ms off.
 - With a sensor on through `:clock_lost` at 3% drift, they were 2 ms off at 400 kHz, or 33 ms if the failed drain stalled for 1 s.
 - 12.8 kHz on a 400 kHz bus is accepted with a `worst_delay` of 10 ms, and half the samples became gaps.
+
+## 2027-01-08, a second look
+The code is as it was for the review above, so its bug and its limits still stand. One more small bug was found.
+
+### What was tried
+- 220,000 random sessions, with 380 million samples, in a program that imports the package. They ran on a second model of the chip, written from chip.stet, which does what the simulator can't. It acts at any moment in a call, varies the order of a tick's samples, fails partway through a read and leaves rubbish in the buffer. The processor's clock started at up to 2^60 ns, and the chip was often running before `start`.
+  - They checked values, order, gap counts and the reports of resets, with bus faults, flipped bits, misread counters and resets that came in quick succession. Those with no faults also checked sleeps and overflow, and waits if they woke on time. 40,000 had stalls and wandering drift, and didn't check how close timestamps were.
+  - Three went past about a tick, a reading and a clock step, each after several resets within a few milliseconds. Two were still within 0.45 ms, and the third led to the bug below.
+- A released program that imports the package. Two simulated years at 12.5 Hz and 3% drift gave 813 million samples with no gap, all within 58 µs, in the same memory as one day.
+- The demo, and the benchmark. It took 17 to 23 ns a sample here, where README.md says 5. The commit that gave that figure took 15 to 23 ns, so most of the difference isn't from later changes.
+- The named gaps that the review above left out, and the outline of a real driver, with the results below.
+
+### Bugs
+1. **A reset while every sensor is off can cost a whole burst, many seconds later.** It's rare, and the loss is reported. It was only seen with the counter near zero, as it is just after power comes on, and a chip near the slow end of its tolerance.
+   - Input: `Settings { queue_capacity: 512, worst_delay: 100ms, tolerance_ppm: 50, clock_step: 1ms }`, on a simulated chip with `Options { drift_ppm: -45, clock_step: 1_000_000 }`. Call `start`, sleep for 1 ms, call `brown_out`, and sleep for 100 ms. Turn on the accelerometer at 100 Hz, which succeeds, and then wake on time and drain, 100 times.
+   - Right answer: every sample, as in the same session with no reset. NOTES.md says that such a reset can go unreported or cause one `:garbled`, and that "No sample is lost by it."
+   - What it did: three wakeups succeeded. The fourth, 20 s after the reset, failed with `:clock_lost`, and 495 samples became an uncounted gap.
+   - With the default tolerance and clock step, the first wakeup lost 496. That was with `Options { drift_ppm: -30_000, call_time: 160_000, clock_step: 30_518, first_counter: 0xffff_ffec }`, and the reset straight after `start`.
+
+### For the owner to decide
+These have a queue of 512, and a rate of 100 Hz unless another is given.
+1. **One damaged write of the level breaks a wait limit until the level next changes,** with no report. A flipped bit turned 39 into 295 as a limit of 500 ms was set. Samples then waited up to 2.9 s, and 100 wakeups never set the level again. README.md takes the chip's level to be the last one that it was given.
+2. **A stuck bit in the counter misdates samples on a slow bus.** With bit 10 of every reading stuck at 0, at 400 kHz, 50 drains all succeeded and samples were up to 40 ms off. On the default bus, half of them failed with `:garbled` instead. At 100 kHz, a stall of 50 ms and then one flipped bit put samples 9 ms off. README.md promises nothing in either case.
+3. **A processor's clock that's wrong for one drain can stop the reader for as long as it was ahead.** When it was an hour ahead, the next 728 drains failed with `:clock_lost`, so an hour of samples was lost. When it was 100 ms ahead, the drain succeeded, with samples up to 100 ms off. README.md assumes that this clock is right.
+4. **A record that's missing before a burst's first mark passes for overflow.** With the 101st left out, the drain succeeded, the gap came first, and the 100 samples before the hole were dated a period late. NOTES.md leaves it to the driver to fail such a read.
+5. **Changing drift misdates samples even if every wakeup is on time.** One sensor at 0.78 Hz sleeps for 5.5 minutes, and a change of 0.1% halfway through put samples 82 ms off. At 100 Hz, a chip that ran 20% slow for half a second put them 76 ms off, with no `:clock_lost`. README.md says that drift is averaged over a sleep.
+6. **A driver can't use a call that waits,** since the `Chip` port's calls aren't declared to. One that used `io.read` and `io.save` didn't compile, though `io.open`, which blocks, was accepted. README.md doesn't mention this.
+7. **The simulator panics if its queue is larger than the reader was told.** With the default `Options` and a `queue_capacity` of 256, a wakeup that was 1 s late stopped in `read_queue` with a range error. README.md doesn't say that the two have to match.

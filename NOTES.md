@@ -1,7 +1,7 @@
 # Notes
 
 ## Open questions
-- **What should a lag that's raised by a sample's spacing or more cost?** Going from 3 ms to 20 ms at 100 Hz would give the next sample a timestamp 7 ms before the last one's, which rule 1 forbids. The ticket doesn't say. For now the lag is set, and just the samples that would break rule 1 are left out, as a counted gap. That's one sample here, and at most 10 s of them. The call could be refused instead, which would lose none, but then a running sensor couldn't follow its filter.
+None.
 
 ## Rules that must always hold
 1. Each sensor's timestamps strictly increase.

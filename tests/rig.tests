@@ -176,6 +176,13 @@ pub fn Rig.wake(edit self, delay: Size = 0) {
   for sensor in Sensor.all { @read(sensor) }
 }
 
+// The same, and returns the number of calls that it made on the bus.
+pub fn Rig.calls_to_wake(edit self, delay: Size = 0) -> Int {
+  earlier = @traffic.calls
+  @wake(delay)
+  @traffic.calls - earlier
+}
+
 // Fails to set the level, so that the next drain has to. A sensor must be on already.
 pub fn Rig.put_level_in_doubt(edit self) {
   @device.plan(at_call(level_call, :refused))

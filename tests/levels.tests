@@ -1,0 +1,62 @@
+// The chip receives another level than it was sent, and doesn't say so.
+
+import ../chip { Chip }
+import ../sampleclock { Settings }
+import ./rig { Rig, ms, second }
+
+const settings = Settings { queue_capacity: 512, worst_delay: 100ms }
+
+data FlippedLevel { bits: Int }
+
+FlippedLevel is Chip {
+  forward now, read_counter, read_queue, set_rate
+
+  fn set_wakeup_level(self, level: Int) { Chip.set_wakeup_level(level ^ @bits) }
+}
+
+fn with_damaged_level(from: Duration?, to: Duration?, bits: Int) -> Rig {
+  var rig = Rig(settings)
+  rig.set_rate(:accelerometer, :hz_100)
+  rig.set_wait_limit(:accelerometer, from)
+  with Chip = edit rig.device, Chip = FlippedLevel { bits } {
+    rig.reader.set_wait_limit(:accelerometer, to)
+  }
+
+  rig
+}
+
+test "a level of 39 that arrives as 295 only breaks the limit for one wakeup" {
+  var rig = with_damaged_level(none, 500ms, 256)
+  expect rig.device.wakeup_level == 295
+  rig.wake()
+  expect rig.device.wakeup_level == 39
+
+  delivered = rig.audit(:accelerometer).true_times.size
+  for _ in 0..100 { expect rig.calls_to_wake() == 3 }
+  for taken in rig.audit(:accelerometer).true_times[delivered..] {
+    expect rig.wait_of(taken) <= 500 * ms
+  }
+}
+
+test "a level of 499 that arrives as 507 only loses samples once" {
+  var rig = with_damaged_level(500ms, none, 8)
+  expect rig.device.wakeup_level == 507
+  rig.wake(99 * ms)
+  expect rig.audit(:accelerometer).lost == 5 and rig.device.wakeup_level == 499
+
+  for _ in 0..100 { expect rig.calls_to_wake(99 * ms) == 3 }
+  rig.account_for_samples()
+  expect rig.audit(:accelerometer).lost == 5 and rig.audit(:accelerometer).uncounted_gaps == 0
+}
+
+test "a watchdog's drain mends a level that's past the queue's size" {
+  var rig = with_damaged_level(500ms, none, 512)
+  expect rig.device.wakeup_level == 1_011
+  rig.device.sleep(10 * second)
+  rig.drain()
+  expect rig.device.wakeup_level == 499
+
+  // Four of the 512 records that survive are marks.
+  rig.account_for_samples()
+  expect rig.audit(:accelerometer).lost == 492 and rig.audit(:accelerometer).uncounted_gaps == 0
+}

@@ -164,6 +164,14 @@ pub fn Reader.drain(edit self) fails Problem uses Chip {
       and @settings.budget().is_best(level, @requested, @limits)
   }
 
+  // It never trusts the chip's level after finding the queue full, or fuller than that level allows.
+  claim if succeeds and not Chip.set_wakeup_level returned _ {
+    last fetch returned fetched
+      and fetched.size < (@settings.queue_capacity + 1) * 7
+      and @level is some(level)
+      and not @settings.budget().is_overfull(fetched.size / 7 - 1, level, @requested)
+  }
+
   // Each burst that it reads is taken in. There's only a second if a reset couldn't be ruled out.
   claim 1 <= Chip.read_queue.calls.size <= 2
   claim Chip.read_queue.calls.size == 1 or Reader.rules_out_reset returned false

@@ -336,6 +336,16 @@ pub spec fn Budget.is_safe(self, level: Int, rates: Rates) -> Bool {
   }
 }
 
+// Whether waking within the delay always finds fewer records than this, whichever tick reaches the
+// level and however fast the chip runs within its tolerance.
+pub spec fn Budget.is_overfull(self, queued: Int, level: Int, rates: Rates) -> Bool {
+  every first: Int, ticks: Int {
+    if first > 0 and @could_pass(ticks) {
+      level - 1 + records_due(rates, first, first + ticks) < queued
+    }
+  }
+}
+
 // A tick lasts 39,062.5 ns, less the tolerance. Both sides here are in half femtoseconds.
 spec fn Budget.could_pass(self, ticks: Int) -> Bool {
   0 <= ticks * 78_125 * (1_000_000 - @tolerance_ppm) <= @worst_delay.micros() * 2_000_000_000

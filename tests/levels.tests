@@ -1,7 +1,8 @@
 // The chip receives another level than it was sent, and doesn't say so.
 
-import ../chip { Chip }
+import ../chip { Chip, Rates, Sensor }
 import ../sampleclock { Settings }
+import ../simulator { Options }
 import ./rig { Rig, ms, second }
 
 const settings = Settings { queue_capacity: 512, worst_delay: 100ms }
@@ -59,4 +60,41 @@ test "a watchdog's drain mends a level that's past the queue's size" {
   // Four of the 512 records that survive are marks.
   rig.account_for_samples()
   expect rig.audit(:accelerometer).lost == 492 and rig.audit(:accelerometer).uncounted_gaps == 0
+}
+
+type Capacity = Int where 8 <= it <= 512
+type Drift = Int where -30_000 <= it <= 30_000
+type Level = Int where 0 <= it < 1_024
+
+test "whatever level the chip has, a processor that wakes in time only loses samples once" (
+  queue_capacity: Capacity,
+  delay_ms: u8,
+  drift_ppm: Drift,
+  rates: Rates,
+  spare_ms: u8?,
+  wrong: Level,
+) {
+  worst_delay = Duration.from_ms(delay_ms) + 1us
+  var rig = Rig(Settings { queue_capacity, worst_delay }, Options { drift_ppm, call_time: 0 })
+  rig.set_wait_limit(:accelerometer, spare_ms.map(n => worst_delay + Duration.from_ms(n)))
+  for i, sensor in Sensor.all {
+    rig.set_rate(sensor, rates[i]) catch :no_room {}
+  }
+
+  right = rig.device.wakeup_level
+  watchdog = rig.reader.sleep_bounds().longest.micros() * 1_000
+  with Chip = edit rig.device { Chip.set_wakeup_level(wrong) }
+  for _ in 0..10 {
+    dropped = rig.device.dropped
+    if rig.device.wakeup_level > queue_capacity {
+      while rig.device.dropped == dropped { rig.device.sleep(watchdog) }
+    } else {
+      rig.device.sleep_until_woken(Int(delay_ms) * ms)
+    }
+
+    rig.drain()
+    if rig.device.dropped > dropped { expect dropped == 0 and rig.device.wakeup_level == right }
+  }
+
+  rig.account_for_samples()
 }

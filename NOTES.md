@@ -17,6 +17,7 @@ None.
 11. On a healthy chip, every sleep is within the bounds that I was given.
 12. A sample has the lag that its sensor had when it was taken, or either lag if one was being set. Setting a lag never changes another sensor's samples, or a sample that was taken before the call.
 13. A lag only costs me a sample whose timestamp would break rule 1. If I never set one, lags change nothing.
+14. After a successful drain that found an overflow, the chip has been given the right level again, and rule 7 still holds. A damaged write of the level can break rules 5, 9 and 11 until it's mended, as README.md says.
 
 ## Other rules
 - The chip is the one in chip.stet, and frees its queue's room as a read begins. A real chip needs a driver that presents it that way, and fails a read if records were dropped from the middle of it.
@@ -35,7 +36,8 @@ None.
 - If sensors stay on through `:clock_lost`, the first samples after it can also be off by the drift over the time that the failed drain took.
 - A chip that stays outside its tolerance keeps failing with `:clock_lost`, and each such drain's samples are dropped. `start` can fail with it too. If ticks are less than half their nominal length, it may be `:garbled` instead.
 - If turning on the first sensor fails on the bus and the chip is still idle, the next drain reports `:clock_lost` once, since a reset would look the same.
-- With a sensor on, a drain leaves alone a level that's already right. If it does set the level, it reads the counter again, and if that doesn't rule out a reset, it reads the queue again.
+- A queue is too full if it has more records than one less than the level, plus the most that the fastest chip can write on one tick and in `worst_delay` after it. A drain that fails doesn't remember that, so a damaged level then lasts for another wakeup.
+- With a sensor on, a drain leaves alone a level that's already right, unless the queue was too full. If it does set the level, it reads the counter again, and if that doesn't rule out a reset, it reads the queue again.
 - The first drain after a change of rate always sets the level, and so does any drain with every sensor off. A reset that went unnoticed could otherwise leave the chip's level at 1 for good.
 - While a rate changes, the level is the highest that has room and keeps every limit, whenever the change is made and even if it isn't. If the call fails, that level can stay until the next drain, so one wakeup may come early.
 - If setting or removing a limit fails, the reader keeps the old limit. The chip may have the level for either until the next drain.

@@ -65,6 +65,11 @@ fn main() {
 
 A sample's wait runs from when it's taken until the read of the queue that takes it begins. If you wake within `worst_delay`, no wait exceeds its sensor's limit, even while a rate changes or after that change fails on the bus. **A limit doesn't cover the burst's own time on the bus,** so allow for that if you need a sample in hand by a deadline. A limit lasts through rate changes, time spent off and `:clock_lost`, and has no effect while its sensor is off. If `set_wait_limit` fails with anything but `:too_soon`, call it again. Until then, only the looser of the old and new limits is promised.
 
+**The level can't be read back, so a damaged write of it isn't reported.** If a drain succeeds and finds the queue fuller than waking within `worst_delay` could have left it, as after any overflow, it gives the chip its level again. So a level that's too high can cost one wakeup's samples a gap or a longer wait. That has limits:
+- A level that's too low can last until it's next set, and wakes you early.
+- A level that's past the queue's size never signals, so **you need a watchdog that drains.** Set it for longer than `sleep_bounds().longest`.
+- A level that's only a little too high lasts while the queue is no fuller than a wakeup in time could leave it. It loses nothing meanwhile, but a sample can wait past its limit for those few extra records.
+
 A reader can go on after any failure, and shows the samples that it cost as a gap. After `:bus_fault` or `:garbled`, make the call again. After `:clock_lost`, the chip was reset, it drifted beyond its tolerance or you slept for too long, so set your rates again, and start over if that reports it too. A reset that turns a sensor off is reported by the call that it happened in, by that call's retry, or by a wakeup at the chip's first mark, about 1.28 s later.
 
 The chip's counter wraps every 47 hours. **At the default tolerance, a sleep of up to 32 days is always counted.** After a longer one, more than one number of wraps may fit the time slept. Then the drain fails with `:clock_lost`, drops what was queued and leaves uncounted gaps.
@@ -101,6 +106,7 @@ A *burst* is what one read of the queue returns. A *mark* is a record in it that
   - A call that succeeds leaves the highest level that has room and keeps every limit, at the rates that the chip reported.
   - A rate is only changed under the highest level that does so at the old rates, at the new ones, and for a sample that waits across the change.
   - Only a `set_wait_limit` that succeeds changes a limit, and just that sensor's. It gives `:too_soon` exactly when the limit is shorter than `worst_delay`, and then changes nothing and makes no call on the bus.
+- **A damaged level (14).** A drain that succeeds, and finds the queue full or fuller than waking in time could leave it, has sent the chip the right level. With a sensor on, that's the only reason that it repeats a level which isn't in doubt.
 - **Sleeps (11).** For the level and rates that a successful call leaves, `sleep_bounds` covers a read at any moment and any drift within the tolerance, and neither bound could be a microsecond tighter.
 - **Accuracy (6).** This is for a drain that succeeds, with no damaged reading, and with drift that has been steady and within the tolerance since the previous burst. A reading's *window* is the time that it took, plus one clock step and 59 µs. That's at most 340 µs by default, unless all four tries were held up. Apart from a few nanoseconds of rounding:
   - The error at the reading is no more than the window, or the error at the end of the previous burst if that's larger.
@@ -131,6 +137,7 @@ These are compared with the simulator's own record of what it sampled, in exampl
 - That the queue never overflows until the chip has signaled for longer than the stated delay, at any tolerance, on buses of up to 700 µs a record, and with a stall in any call.
 - That no delivered sample waited longer than its limit, and that each sleep after a call that succeeded is within its bounds. That's tested on those buses, and on an instant bus with a stall or a fault in any call.
 - That a healthy wakeup makes three calls.
+- That whatever level the chip received, waking in time or by a watchdog overflows the queue at most once.
 - That each sample has the lag that was in force when it was really taken. Beside a session that only drains where another sets a lag, the levels, sleeps' bounds, failures and number of calls on the bus are the same, and timestamps differ by exactly the lag.
 - That timestamps are within 95 µs of the truth when a call takes 20 µs, at up to 3% drift, for as long as a week. Bus faults, resets between calls and stalls of a millisecond or more add nothing to that, unless all four readings are held up. That adds at most the shortest of the four stalls, and a change of drift adds at most half the change times the time between drains. After a calm two seconds, at most 340 µs of either is left on the generated sessions' buses.
 - That a reset just before or after any call on the bus is reported by the chip's first mark, even as the counter wraps.

@@ -164,12 +164,22 @@ pub fn Reader.drain(edit self) fails Problem uses Chip {
       and @settings.budget().is_best(level, @requested, @limits)
   }
 
-  // It never trusts the chip's level after finding the queue full, or fuller than that level allows.
+  // It sets the level again if the queue was full, or fuller than waking in time leaves it.
   claim if succeeds and not Chip.set_wakeup_level returned _ {
     last fetch returned fetched
       and fetched.size < (@settings.queue_capacity + 1) * 7
       and @level is some(level)
       and not @settings.budget().is_overfull(fetched.size / 7 - 1, level, @requested)
+  }
+
+  // With a sensor on and a sound burst, that's its only reason to repeat a level.
+  claim before Chip.set_wakeup_level(level) {
+    last fetch returned fetched
+      and if old @level == level and fetched.closing.rates != chip.all_off {
+        Reader.take_in failed
+          or (old @settings).budget()
+            .is_overfull(fetched.size / 7 - 1, level, fetched.closing.rates)
+      }
   }
 
   // Each burst that it reads is taken in. There's only a second if a reset couldn't be ruled out.
@@ -222,6 +232,9 @@ pub fn Reader.drain(edit self) fails Problem uses Chip {
     @set_level(level) catch :bus_fault {}
     fail :clock_lost
   }
+
+  // The level can't be read back, so a queue that's too full is the only sign that it was damaged.
+  if fetched.queued() > @settings.budget().most_queued(level, @requested) { @level = none }
 
   // A chip that's reset signals at its first mark, unless a level reaches it first. So a level has
   // to be followed by a look at the counter. With every sensor off a reset can go unnoticed, so
@@ -590,6 +603,9 @@ fn Settings.slack(self) -> Size { @prompt_width() + drift.tick_limit }
 // A burst of `size` bytes that was asked for at `started`, and a reading of the counter after it.
 // `bounds` is that reading, widened for any damage that could have gone unseen.
 data Fetched { size: Size, closing: Mark, started: Int, reading: Reading, bounds: Reading }
+
+// The closing mark took no room in the queue.
+fn Fetched.queued(self) -> Int { @size / chip.record_size - 1 }
 
 spec fn Fetched.describes(self, buffer: [u8]) -> Bool {
   @size <= buffer.size

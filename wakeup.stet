@@ -175,18 +175,29 @@ fn Budget.level_with_room(self, rates: Rates) -> Int? {
   // needlessly.
   claim not @is_safe((result else 0) + 1, rates)
 
-  ticks = @most_ticks()
-
   // The tick that reaches the level finds at most `level - 1` records, and may add several at once.
-  arrivals = most_samples(rates[0], ticks)
+  arrivals = @most_arrivals(rates) + rate_change_marks
+  if arrivals <= @capacity { @capacity - arrivals + 1 } else { none }
+}
+
+// The most records that waking within the delay can find, if no rate changes.
+pub fn Budget.most_queued(self, level: Int, rates: Rates) -> Int {
+  claim every queued: Int { @is_overfull(queued, level, rates) == (queued > result) }
+  claim if @is_safe(level, rates) { result < @capacity }
+
+  level - 1 + @most_arrivals(rates)
+}
+
+// The most samples and regular marks that are queued on one tick and in the delay after it.
+fn Budget.most_arrivals(self, rates: Rates) -> Int {
+  // The worst tick is one on which everything is due at once.
+  claim result == records_due(rates, chip.mark_period, chip.mark_period + @most_ticks())
+
+  ticks = @most_ticks()
+  most_samples(rates[0], ticks)
     + most_samples(rates[1], ticks)
     + most_samples(rates[2], ticks)
     + (ticks / chip.mark_period + 1)
-    + rate_change_marks
-
-  // The worst tick is one on which everything is due at once.
-  prove records_written(rates, chip.mark_period, chip.mark_period + ticks) == arrivals
-  if arrivals <= @capacity { @capacity - arrivals + 1 } else { none }
 }
 
 // The most ticks that can begin during the delay, which is when the chip runs fastest.

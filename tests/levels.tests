@@ -62,6 +62,13 @@ test "a watchdog's drain mends a level that's past the queue's size" {
   expect rig.audit(:accelerometer).lost == 492 and rig.audit(:accelerometer).uncounted_gaps == 0
 }
 
+test "the level is only set again for more records than waking in time could find" {
+  // After 38 records, one tick and the 100 ms that follow can bring 11 samples and a mark.
+  (queued, calls) = each((50, 3), (51, 5))
+  var rig = with_damaged_level(none, 500ms, 39 ^ queued)
+  expect rig.calls_to_wake() == calls
+}
+
 type Capacity = Int where 8 <= it <= 512
 type Drift = Int where -30_000 <= it <= 30_000
 type Level = Int where 0 <= it < 1_024

@@ -47,8 +47,8 @@ test "overflow doesn't move any sample that survives it by even a nanosecond" {
   for queue_capacity in [64, 4_096] {
     var rig = Rig(Settings { ..settings, queue_capacity }, Options { drift_ppm: -7_000 })
     rig.set_rate(:gyroscope, :hz_200)
-    for _ in 0..3 {
-      rig.device.sleep(second)
+    for seconds in 1..=3 {
+      rig.device.sleep(seconds * second - rig.device.time)
       rig.drain()
       rig.read(:gyroscope)
     }

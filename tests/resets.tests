@@ -68,6 +68,12 @@ test "so is a reset just before or after any call of a drain" {
   rig.expect_recovery(:drain, at_call(position, each(Mishap.reset_before, :reset_after)))
 }
 
+test "so is a reset just before or after any call of a drain that finds an overflow" {
+  var rig = after_two_wakeups()
+  rig.device.sleep_until_woken(second)
+  rig.expect_recovery(:drain, at_call(each(0..5), each(Mishap.reset_before, :reset_after)))
+}
+
 test "so is a reset just before or after any call of set_rate" {
   var rig = after_two_wakeups()
   mishaps = at_call(each(0..13), each(Mishap.reset_before, :reset_after))

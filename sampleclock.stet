@@ -380,7 +380,13 @@ pub fn Reader.set_rate(edit self, sensor: Sensor, rate: Rate) fails Problem uses
     changed == sensor and new_rate == rate and last Reader.take_in returned _
   }
 
-  claim if succeeds { Chip.set_rate returned _ or @rate(sensor) == rate }
+  // It only succeeds once the chip itself has reported the rate.
+  claim if succeeds {
+    last fetch returned fetched
+      and fetched.closing.rates[Int(sensor)] == rate
+      and @rate(sensor) == rate
+  }
+
   claim if fails :no_room {
     Chip.set_rate never called and not budget.is_safe(1, with_rate(@requested, sensor, rate))
   }

@@ -18,6 +18,7 @@ None.
 12. A sample has the lag that its sensor had when it was taken, or either lag if one was being set. Setting a lag never changes another sensor's samples, or a sample that was taken before the call.
 13. A lag only costs me a sample whose timestamp would break rule 1. If I never set one, lags change nothing.
 14. After a successful drain that found an overflow, the chip has been given the right level again, and rule 7 still holds. A damaged write of the level can break rules 5, 9 and 11 until it's mended, as README.md says.
+15. If setting a rate succeeds, the chip has reported that rate.
 
 ## Other rules
 - The chip is the one in chip.stet, and frees its queue's room as a read begins. A real chip needs a driver that presents it that way, and fails a read if records were dropped from the middle of it.

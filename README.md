@@ -45,7 +45,7 @@ fn main() {
 | Call | What it does |
 |-|-|
 | `Reader.start(settings)` | Takes over the chip, with every sensor off. |
-| `set_rate(sensor, rate)` | Sets a rate from 0.78 Hz to 12.8 kHz, or `:off`. It fails with `:no_room` if the queue could overflow within `worst_delay`. |
+| `set_rate(sensor, rate)` | Sets a rate from 0.78 Hz to 12.8 kHz, or `:off`. It fails with `:no_room` if the queue could overflow within `worst_delay`. If the chip ignores the call, it fails with `:bus_fault` and costs no sample, or with `:clock_lost` if every sensor is off. |
 | `drain()` | Moves the queue into the rings, and leaves the right level for the next wakeup. |
 | `read(sensor, visit)` | Lends `visit` each batch or gap, oldest first. A sample has a `number`, a `time` and a `value`. |
 | `rate(sensor)` | Returns the rate as of the last drain. |
@@ -117,7 +117,7 @@ A *burst* is what one read of the queue returns. A *mark* is a record in it that
   - `set_lag` first makes one drain under the old lags. It makes no other call on the bus, and fails only if that drain does.
   - A lag costs a sample exactly when its timestamp wouldn't be later than that of the sensor's last. That can only start with a raise, and lasts no longer than the time that was added, so a lag that stays 0 costs nothing.
   - That lags change nothing else, such as what later calls answer, is only tested.
-- **Rates.** If a drain finds that a sensor no longer has the rate that you set, it never accepts the new one without failing with `:clock_lost`, whatever else fails in that call. That a successful `set_rate` leaves the sensor at the rate you asked for is only tested. It takes the chip's word for that, and `rate` shows what the chip reports.
+- **Rates.** If a drain finds that a sensor no longer has the rate that you set, it never accepts the new one without failing with `:clock_lost`, whatever else fails in that call. `set_rate` only succeeds if the chip's latest mark gives the rate that you asked for.
 - **Resets (7).** Only one part of this rule is proved. Setting the level just after a reset could put off the wakeup that reports it. So with a sensor on, a `drain` that sets the level only succeeds if it then rules out a reset, by the counter or by another burst's marks. That `set_rate` and `set_wait_limit` do so too is only tested, and so is that any reset is reported in time.
 - **Memory.** Moving a burst's samples into the rings doesn't allocate.
 
@@ -137,6 +137,7 @@ These are compared with the simulator's own record of what it sampled, in exampl
 - That the queue never overflows until the chip has signaled for longer than the stated delay, at any tolerance, on buses of up to 700 µs a record, and with a stall in any call.
 - That no delivered sample waited longer than its limit, and that each sleep after a call that succeeded is within its bounds. That's tested on those buses, and on an instant bus with a stall or a fault in any call.
 - That a healthy wakeup makes three calls.
+- That a rate which the chip ignores costs no sample.
 - That whatever level the chip received, waking in time or by a watchdog overflows the queue at most once.
 - That each sample has the lag that was in force when it was really taken. Beside a session that only drains where another sets a lag, the levels, sleeps' bounds, failures and number of calls on the bus are the same, and timestamps differ by exactly the lag.
 - That timestamps are within 95 µs of the truth when a call takes 20 µs, at up to 3% drift, for as long as a week. Bus faults, resets between calls and stalls of a millisecond or more add nothing to that, unless all four readings are held up. That adds at most the shortest of the four stalls, and a change of drift adds at most half the change times the time between drains. After a calm two seconds, at most 340 µs of either is left on the generated sessions' buses.

@@ -428,6 +428,7 @@ pub fn Reader.set_rate(edit self, sensor: Sensor, rate: Rate) fails Problem uses
 
   // This reads the change's marks before an overflow can take them.
   @drain()
+  if @rate(sensor) != rate { fail :bus_fault }  // The chip acknowledged the call and ignored it.
 }
 
 // A sensor's rate, as of the last drain.

@@ -1,6 +1,6 @@
 // The chip acknowledges a new rate, but changes nothing and writes no marks.
 
-import ../chip { Chip, Rate, Sensor }
+import ../chip { Chip, Rate, Rates, Sensor }
 import ../sampleclock { Settings }
 import ./rig { Rig, second }
 
@@ -41,4 +41,20 @@ test "a rate that's ignored fails, can be set again, and costs no sample" {
 test "with every sensor off, it can't be told from a reset" {
   var rig = Rig(settings)
   expect rig.set_ignored_rate(:accelerometer, :hz_100) fails :clock_lost
+}
+
+test "no ignored change costs a sample, even if it's never made again" (
+  rates: Rates,
+  sensor: Sensor,
+  rate: Rate,
+) {
+  if rates == chip.all_off or rate == rates[Int(sensor)] { return }
+  var rig = Rig(Settings { queue_capacity: 64, worst_delay: 1ms })
+  for i, other in Sensor.all { rig.set_rate(other, rates[i]) }
+  level = rig.device.wakeup_level
+  expect rig.set_ignored_rate(sensor, rate) fails :bus_fault
+  expect rig.device.wakeup_level == level
+  rig.wake(900_000)
+  rig.finish()
+  expect rig.has_no_gaps()
 }

@@ -634,6 +634,11 @@ fn fetch(edit buffer: [u8], settings: Settings) -> Fetched fails Problem {
         == checked.reading.widened(checked.witness else checked.reading, settings.tolerance_ppm)
   }
 
+  // It takes two failed readings for a fault to cost a burst that was read whole.
+  claim if fails :bus_fault {
+    Chip.read_queue failed or take_reading.calls.count(call => call.result is none) >= 2
+  }
+
   started = now()
   size = Chip.read_queue(edit buffer) catch BusFault(_) { fail :bus_fault }
   Checked { reading, witness } = checked_reading(settings)

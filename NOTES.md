@@ -19,6 +19,7 @@ None.
 13. A lag only costs me a sample whose timestamp would break rule 1. If I never set one, lags change nothing.
 14. After a successful drain that found an overflow, the chip has been given the right level again, and rule 7 still holds. A damaged write of the level can break rules 5, 9 and 11 until it's mended, as README.md says.
 15. If setting a rate succeeds, the chip has reported that rate.
+16. One failed reading of the counter, alone, never costs me a sample.
 
 ## Other rules
 - The chip is the one in chip.stet, and frees its queue's room as a read begins. A real chip needs a driver that presents it that way, and fails a read if records were dropped from the middle of it.
@@ -29,7 +30,7 @@ None.
 - A gap is uncounted if the marks of that sensor's rate change were lost, or if the reader restarted its clock, which gives all three sensors one. A gap that's still unread when an uncounted one follows it loses its count too.
 - A gap is reported as soon as it's known, even if no sample follows it yet, so two can come in a row.
 - A batch also ends where its ring's memory does. If there's no gap between two batches, no sample was lost between them.
-- The counter is read until two readings in a row agree and are prompt: the first within `reading_limit`, and both within twice that. After four tries, the quickest that agrees with a neighbor is used.
+- The counter is read until two readings in a row agree and are prompt: the first within `reading_limit`, and both within twice that. After four tries, the quickest that agrees with a neighbor is used. If a reading fails, the tries start again, once for each burst.
 - A tick is never dated as longer or shorter than the tolerance allows, unless that would leave timestamps further from a reading than `reading_limit`, `clock_step` and 59 µs together. Such an error is brought within that much by the first prompt reading that comes twice the error or more later, which is usually the next wakeup's. Until then, a tick is dated as no less than half its shortest length, and no more than twice its longest.
 - On a slow bus, the samples that are taken during a burst come before its reading, so part of an error is passed on to the next burst. That part is the burst's share of the time between wakeups, such as a sixtieth for 80 ms in 5 s.
 - If more than one number of the counter's wraps fits the time slept, within the tolerance, the drain fails with `:clock_lost`, even with every sensor off. If just one fits, the gap is counted.

@@ -87,6 +87,8 @@ demo/main.stet is a pedometer: `stet build demo/main.stet -o tmp/demo && tmp/dem
 
 With steady drift, a timestamp is off by at most about one tick (39 µs), one reading of the counter and one step of the processor's clock. A reading takes at most `reading_limit` (250 µs), unless four in a row are held up. Drift that changes during a sleep is averaged over that sleep. NOTES.md says how soon those two errors are mended, and what `:clock_lost` can add.
 
+**One failed reading of the counter, alone, never costs a sample.** The readings start again, which adds up to four calls on the bus, and your call succeeds with its samples dated as closely as ever. A reading that only looks for a reset after the level is set isn't tried again. It gives `:bus_fault`, and the burst is already in the rings. If a second reading fails, or another is damaged, the call may fail and show the cost as a gap.
+
 One damaged reading of the counter in a call of `start`, `drain`, `set_rate`, `set_wait_limit` or `set_lag` leaves every sample within 1 ms of the truth. The call recovers, or fails and shows what that cost as a gap. That takes steady drift, prompt readings, and the default tolerance, clock step and reading limit. **Nothing is promised if several readings in one call are damaged, or the sound ones are held up.**
 
 With a sensor on, a healthy wakeup makes three calls on the bus: the queue, and the counter twice. On a bus that's slower than `reading_limit`, it makes five. With every sensor off, it also sets the level.
@@ -113,6 +115,7 @@ A *burst* is what one read of the queue returns. A *mark* is a record in it that
   - However large that earlier error was, once twice as much time has passed, what's left is no more than this window plus the widest prompt one, or 680 µs by default.
   - The errors of the samples in between go evenly from the one to the other.
 - **Damaged readings (8).** A reading only dates samples if it agrees with the one before or after it. If the two were prompt and either was sound, the bounds above hold with a wider window, of at most 730 µs by default.
+- **Failed readings (16).** Once a burst has been read, it's only given up with `:bus_fault` if two readings fail.
 - **Lags (12, 13).** Each lag is 0 after `start`. Only a `set_lag` that succeeds changes one, and just that sensor's.
   - `set_lag` first makes one drain under the old lags. It makes no other call on the bus, and fails only if that drain does.
   - A lag costs a sample exactly when its timestamp wouldn't be later than that of the sensor's last. That can only start with a raise, and lasts no longer than the time that was added, so a lag that stays 0 costs nothing.
@@ -143,6 +146,7 @@ These are compared with the simulator's own record of what it sampled, in exampl
 - That timestamps are within 95 µs of the truth when a call takes 20 µs, at up to 3% drift, for as long as a week. Bus faults, resets between calls and stalls of a millisecond or more add nothing to that, unless all four readings are held up. That adds at most the shortest of the four stalls, and a change of drift adds at most half the change times the time between drains. After a calm two seconds, at most 340 µs of either is left on the generated sessions' buses.
 - That a reset just before or after any call on the bus is reported by the chip's first mark, even as the counter wraps.
 - That one damaged reading, in any call, keeps a whole session within 1 ms and makes no later call fail.
+- That a call with one failed reading succeeds, unless that reading only looks for a reset, and that its samples are dated as closely as ever.
 - That a sleep of 32 days is counted, at either end of the default tolerance.
 - That drift beyond the tolerance is never reported as damaged records, on any of those buses.
 - That wrong answers from the chip don't cause a panic. Indexes and arithmetic that aren't proved are checked at run time.

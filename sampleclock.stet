@@ -641,7 +641,12 @@ fn fetch(edit buffer: [u8], settings: Settings) -> Fetched fails Problem {
 
   started = now()
   size = Chip.read_queue(edit buffer) catch BusFault(_) { fail :bus_fault }
-  Checked { reading, witness } = checked_reading(settings)
+
+  // The burst can't be read again, but the counter can. Starting over checks it as well as ever.
+  Checked { reading, witness } = checked_reading(settings) catch :bus_fault {
+    checked_reading(settings)
+  }
+
   if reading.width() < 0 { fail :clock_lost }  // The processor's clock went back.
   bounds = reading.widened(witness else reading, settings.tolerance_ppm)
 

@@ -1,7 +1,7 @@
 import ../chip { Chip }
 import ../sampleclock { Reader, Settings }
 import ../simulator { Mishap, Options }
-import ./rig { Rig, at_call, level_call, ms, second, slow_bus, usual_error }
+import ./rig { Rig, at_call, failing_at, level_call, ms, second, slow_bus, usual_error }
 
 const settings = Settings { queue_capacity: 128, worst_delay: 100ms }
 
@@ -19,8 +19,9 @@ test "a failed drain costs at most its own burst, which is counted" {
   position = each(0..if sets_level { 5 } else { 3 })
   mishap = each(Mishap.refused, :reply_lost)
   rig.device.sleep(495_500_000)
-  rig.device.plan(at_call(position, mishap))
+  rig.device.plan(failing_at(position, mishap))
   expect rig.drain() fails :bus_fault
+  rig.device.plan([])
   rig.finish()
 
   is_burst_lost = position is 1..=2 or (position == 0 and mishap == :reply_lost)
@@ -30,8 +31,9 @@ test "a failed drain costs at most its own burst, which is counted" {
 
 test "the level stays safe wherever a rate change fails" {
   var rig = running()
-  rig.device.plan(at_call(each(0..13), each(Mishap.refused, :reply_lost)))
+  rig.device.plan(failing_at(each(0..13), each(Mishap.refused, :reply_lost)))
   expect rig.set_rate(:accelerometer, :hz_800) fails :bus_fault
+  rig.device.plan([])
   for _ in 0..2 { rig.wake(99 * ms) }
   rig.finish()
   expect rig.device.dropped == 0 and rig.worst_error() <= usual_error

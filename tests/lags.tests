@@ -3,7 +3,7 @@
 import ../chip { Sensor }
 import ../sampleclock { Lag, Settings, SleepBounds }
 import ../simulator { Mishap, Options }
-import ./rig { Rig, at_call, ms, second, usual_error }
+import ./rig { Rig, failing_at, ms, second, usual_error }
 
 const settings = Settings { queue_capacity: 512, worst_delay: 100ms }
 
@@ -86,8 +86,9 @@ test "setting a lag drains the queue, even if the lag is the same or its sensor 
 
 test "wherever setting a lag fails, the old one stays" {
   var rig = after_a_second()
-  rig.device.plan(at_call(each(0..3), each(Mishap.refused, :reply_lost)))
+  rig.device.plan(failing_at(each(0..3), each(Mishap.refused, :reply_lost)))
   expect rig.set_lag(:accelerometer, 5ms) fails :bus_fault
+  rig.device.plan([])
   expect rig.reader.lag(:accelerometer) == 20ms
   rig.finish_after(second)
 }

@@ -3,7 +3,7 @@
 import ../chip { Rate, Sensor }
 import ../sampleclock { Settings, SleepBounds }
 import ../simulator { Mishap, Options }
-import ./rig { Rig, Traffic, at_call, ms, second, slow_bus, usual_error }
+import ./rig { Rig, Traffic, failing_at, ms, second, slow_bus, usual_error }
 
 const settings = Settings { queue_capacity: 512, worst_delay: 100ms }
 const waking = 99 * ms
@@ -112,7 +112,7 @@ fn expect_limit_kept(sensor: Sensor, from: Rate, to: Rate, last_level: Int) {
     rig.wake(waking)
 
     // A stall leaves one sample at 100 Hz in the queue as the rate changes.
-    var mishaps = at_call(position, mishap)
+    var mishaps = failing_at(position, mishap)
     if position > 0 { mishaps[0] = :stall_after(stall) }
     rig.device.plan(mishaps)
     var has_failed = false
@@ -155,8 +155,9 @@ test "a limit lasts through a reset" {
 test "wherever setting a limit fails, the old one stays and the looser is kept" {
   (limit, level) = each((500ms, 3), (2s, 13))
   var rig = watching(1s)
-  rig.device.plan(at_call(each(0..7), each(Mishap.refused, :reply_lost)))
+  rig.device.plan(failing_at(each(0..7), each(Mishap.refused, :reply_lost)))
   expect rig.set_wait_limit(:accelerometer, limit) fails :bus_fault
+  rig.device.plan([])
   rig.wake(waking)
   expect rig.reader.wait_limit(:accelerometer) == 1s and rig.device.wakeup_level == 6
   rig.set_wait_limit(:accelerometer, limit)

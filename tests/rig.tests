@@ -21,6 +21,12 @@ pub fn at_call(position: Size, mishap: Mishap, count: Size = 1) -> List<Mishap> 
   List.filled(position, Mishap.smooth) + List.filled(count, mishap)
 }
 
+// Fails the reader's call at `position`. A reading is tried again, so that can take two faults, and
+// the second is left over if it doesn't.
+pub fn failing_at(position: Size, fault: Mishap) -> List<Mishap> {
+  at_call(position, fault, count: 2)
+}
+
 // Scrambles the time, so that every sample has its own value and all the bits are used.
 fn scrambled(sensor: Sensor, time: Int) -> Value {
   bits = u64(time / 1_000 * 4 + Int(sensor)) *% 0x9e37_79b9_7f4a_7c15

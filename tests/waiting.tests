@@ -9,7 +9,14 @@ type Capacity = Int where 8 <= it <= 512
 type Position = Int where 0 <= it <= 13
 type Call = drain | set_rate(Sensor, Rate) | turn_off(Sensor) | set_limit(Sensor, spare: u8?)
 
-data Turn { call: Call, sleeps_first: Bool, stall: Position?, fault: Position?, is_refused: Bool }
+data Turn {
+  call: Call,
+  sleeps_first: Bool,
+  stall: Position?,
+  fault: Position?,
+  is_refused: Bool,
+  fails_twice: Bool,
+}
 
 // The limit that governs a sensor's samples that are taken after `since`.
 data Promise { sensor: Sensor, since: Int, limit: Duration? }
@@ -38,10 +45,11 @@ fn Session.make(edit self, call: Call) {
 }
 
 fn Session.take_turn(edit self, turn: Turn) {
-  var mishaps = List.filled(14, Mishap.smooth)
+  var mishaps = List.filled(15, Mishap.smooth)
   if turn.stall is some(at) { mishaps[at] = :stall_after(@delay()) }
   if turn.fault is some(at) {
     mishaps[at] = if turn.is_refused { :refused } else { :reply_lost }
+    if turn.fails_twice { mishaps[at + 1] = mishaps[at] }
   }
 
   if turn.sleeps_first {

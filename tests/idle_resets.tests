@@ -1,8 +1,9 @@
 // Once a sensor has been turned on, an earlier reset with every sensor off costs nothing.
 
+import ../chip { Rate, Sensor }
 import ../sampleclock { Settings }
-import ../simulator { Options }
-import ./rig { Rig, ms, usual_error }
+import ../simulator { Mishap, Options }
+import ./rig { Rig, at_call, ms, second, usual_error }
 
 const settings = Settings { queue_capacity: 512, worst_delay: 100ms }
 
@@ -37,4 +38,89 @@ test "nor does one that passes for drift" {
   var rig = Rig(settings, options)
   rig.expect_harmless_reset()
   expect rig.worst_error() <= usual_error - 20_000 + options.call_time
+}
+
+// A reset only hides where it hardly moves the counter, and only hurts near the tolerance's ends.
+type Counter = Int where -60 <= it <= 20
+type Share = Int where 90 <= it <= 100
+type Micros = Int where 0 <= it <= 300
+
+data Scene {
+  is_coarse: Bool,
+  is_fast: Bool,
+  drift_percent: Share,
+  first_counter: Counter,
+  call_us: Micros,
+  was_on: Bool,
+  idle_ms: u8,
+}
+
+// The mishaps are met by the calls from `start` on, until the accelerometer is on.
+fn Scene.turn_on(self, mishaps: [Mishap]) -> Rig {
+  tolerance_ppm = if @is_coarse { 50 } else { 30_000 }
+  clock_step = if @is_coarse { 1ms } else { 31us }
+  small = Settings { queue_capacity: 16, worst_delay: 100ms, tolerance_ppm, clock_step }
+  options = Options {
+    drift_ppm: (if @is_fast { 1 } else { -1 }) * tolerance_ppm * @drift_percent / 100,
+    first_counter: u32.wrap(@first_counter),
+    call_time: @call_us * 1_000,
+    clock_step: clock_step.micros() * 1_000,
+  }
+
+  var rig = Rig(small, options, mishaps) catch _ { Rig(small, options) }
+  if @was_on {
+    rig.insist(:gyroscope, :hz_0_78)
+    rig.insist(:gyroscope, :off)
+  }
+
+  rig.device.sleep(Int(@idle_ms) * ms)
+  rig.insist(:accelerometer, :hz_6_25)
+  rig.device.plan([])
+  rig
+}
+
+// A restart can have to wait until timestamps wouldn't go back, which is within two clock steps.
+fn Rig.insist(edit self, sensor: Sensor, rate: Rate) {
+  for _ in 0..2 {
+    @set_rate(sensor, rate) catch _ {
+      @device.sleep(2 * ms)
+      continue
+    }
+
+    return
+  }
+
+  @set_rate(sensor, rate)
+}
+
+test "nor does one in any call, up to and including the one that turns the sensor on" (
+  scene: Scene,
+) {
+  for position in 0..if scene.was_on { 50 } else { 25 } {
+    var rig = scene.turn_on(at_call(position, :reset_before))
+
+    // resets.tests covers a reset that cuts the sensor off.
+    if rig.device.rates == chip.all_off { continue }
+    earlier = rig.device.history(:accelerometer).size
+    began = rig.device.time
+    for round in 0..20 { rig.wake(round * 137_000) }
+    rig.finish()
+    expect rig.audit(:accelerometer).true_times.count(taken => taken > began)
+      == rig.device.history(:accelerometer).size - earlier
+  }
+}
+
+test "a chip that stays just outside its tolerance is reported, however briefly its sensor is on" {
+  rate = each(Rate.off, :hz_100)
+  var rig = Rig(settings, Options { drift_ppm: each(-30_500, 30_500) })
+  {
+    while rig.device.time < second {
+      for next in [rate, :off] {
+        rig.set_rate(:accelerometer, next)
+        rig.device.sleep(10 * ms)
+      }
+    }
+  } catch :clock_lost {}
+
+  expect rig.device.time < second
 }

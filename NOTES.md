@@ -20,6 +20,7 @@ None.
 14. After a successful drain that found an overflow, the chip has been given the right level again, and rule 7 still holds. A damaged write of the level can break rules 5, 9 and 11 until it's mended, as README.md says.
 15. If setting a rate succeeds, the chip has reported that rate.
 16. One failed reading of the counter, alone, never costs me a sample.
+17. Once turning a sensor on has succeeded, an earlier reset with every sensor off fails no call and costs me no sample.
 
 ## Other rules
 - The chip is the one in chip.stet, and frees its queue's room as a read begins. A real chip needs a driver that presents it that way, and fails a read if records were dropped from the middle of it.
@@ -47,6 +48,6 @@ None.
 - A change of lag isn't marked unless it costs samples, so one batch can have samples with different lags.
 - Setting a lag drains the queue even if the lag stays the same, and fails just as that drain does.
 - A sleep is timed from the last read of the queue in a call. Its bounds aren't promised after `:bus_fault`, `:garbled` or `:clock_lost`, until a call succeeds. A signal that comes and goes during a call doesn't end a sleep.
-- A reset while every sensor is off can pass for drift, and go unreported, or cause one `:garbled`. No sample is lost by it.
+- A reset while every sensor is off can pass for drift, and go unreported, or cause `:garbled` or `:clock_lost` until a sensor is on. If it hides in the call that turns the first sensor on, timestamps can be off by one more tick, reading and clock step. That's mended as fast as the tolerance allows, which is never on a chip that's at its very limit.
 - The chip writes a mark every 1.28 s even with every sensor off, so an idle chip still wakes the processor when those fill the queue.
 - One flipped bit in a tag or a mark is detected, but two can pass. Values have no checksum, and are delivered as the bus gave them.

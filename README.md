@@ -70,7 +70,7 @@ A sample's wait runs from when it's taken until the read of the queue that takes
 - A level that's past the queue's size never signals, so **you need a watchdog that drains.** Set it for longer than `sleep_bounds().longest`.
 - A level that's only a little too high lasts while the queue is no fuller than a wakeup in time could leave it. It loses nothing meanwhile, but a sample can wait past its limit for those few extra records.
 
-A reader can go on after any failure, and shows the samples that it cost as a gap. After `:bus_fault` or `:garbled`, make the call again. After `:clock_lost`, the chip was reset, it drifted beyond its tolerance or you slept for too long, so set your rates again, and start over if that reports it too. A reset that turns a sensor off is reported by the call that it happened in, by that call's retry, or by a wakeup at the chip's first mark, about 1.28 s later.
+A reader can go on after any failure, and shows the samples that it cost as a gap. After `:bus_fault` or `:garbled`, make the call again. After `:clock_lost`, the chip was reset, it drifted beyond its tolerance or you slept for too long, so set your rates again, and start over if that reports it too. A reset that turns a sensor off is reported by the call that it happened in, by that call's retry, or by a wakeup at the chip's first mark, about 1.28 s later. A reset while every sensor is off may go unreported, or fail calls up to and including the one that turns the first sensor on. Once that call has succeeded, the reset fails no later call and costs no sample.
 
 The chip's counter wraps every 47 hours. **At the default tolerance, a sleep of up to 32 days is always counted.** After a longer one, more than one number of wraps may fit the time slept. Then the drain fails with `:clock_lost`, drops what was queued and leaves uncounted gaps.
 
@@ -145,6 +145,7 @@ These are compared with the simulator's own record of what it sampled, in exampl
 - That each sample has the lag that was in force when it was really taken. Beside a session that only drains where another sets a lag, the levels, sleeps' bounds, failures and number of calls on the bus are the same, and timestamps differ by exactly the lag.
 - That timestamps are within 95 µs of the truth when a call takes 20 µs, at up to 3% drift, for as long as a week. Bus faults, resets between calls and stalls of a millisecond or more add nothing to that, unless all four readings are held up. That adds at most the shortest of the four stalls, and a change of drift adds at most half the change times the time between drains. After a calm two seconds, at most 340 µs of either is left on the generated sessions' buses.
 - That a reset just before or after any call on the bus is reported by the chip's first mark, even as the counter wraps.
+- That a reset with every sensor off fails no call and costs no sample once a sensor has been turned on, and that a chip which stays outside its tolerance is reported even if it's mostly idle.
 - That one damaged reading, in any call, keeps a whole session within 1 ms and makes no later call fail.
 - That a call with one failed reading succeeds, unless that reading only looks for a reset, and that its samples are dated as closely as ever.
 - That a sleep of 32 days is counted, at either end of the default tolerance.

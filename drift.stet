@@ -200,6 +200,18 @@ pub fn Tracker.observe(edit self, reading: Reading) -> Bool {
   true
 }
 
+// Goes by the last reading alone, so that later ones aren't held to those before it.
+pub fn Tracker.forget_all_but(edit self, reading: Reading) {
+  proved require @has_seen(reading) and reading.before <= reading.after
+  claim @has_seen(reading)
+  claim every truth: Line {
+    if @allows(truth.pace) and accuracy.was_read(truth, @tick, reading) { @encloses(truth) }
+  }
+
+  @earliest = earliest_start(reading, @longest)
+  @latest = reading.after
+}
+
 // Whether this many ticks could have passed by the reading, at some pace within the tolerance.
 spec fn Tracker.fits(self, ticks: Int, reading: Reading) -> Bool {
   ticks >= 0

@@ -91,6 +91,9 @@ pub unique type Reader {
   // The wakeup level that was last set, or none if the chip may have another.
   level: Int?,
   limits: Limits = no_limits,
+
+  // When it last asked for a burst that showed a sensor on, or else for its first burst.
+  last_seen_on: Int,
 }
   claim every method { @settings == old @settings }
   claim every method except [set_wait_limit] { @limits == old @limits }
@@ -143,7 +146,7 @@ pub fn Reader.start(settings: Settings) -> Reader fails Problem uses Chip {
 
   ring_capacity = settings.ring_capacity else (3 * settings.queue_capacity)
   timeline = Timeline(tracker.first_point(closing.counter), ring_capacity)
-  Reader { settings, buffer, tracker, timeline, level }
+  Reader { settings, buffer, tracker, timeline, level, last_seen_on: started }
 }
 
 // Empties the chip's queue into the rings, and sets the level for the next wakeup. Call it whenever
@@ -331,11 +334,13 @@ fn Reader.take_in(edit self, fetched: Fetched) fails Problem {
     fail :clock_lost
   }
 
+  if closing.rates != chip.all_off { @note_sensor_on(fetched) }
+
   // The chip was only too fast during the burst, or the burst was held up for most of a day. A
   // damaged mark looks the same, so the clock isn't restarted from it.
   if not @tracker.can_place_burst(closing.counter, started, bounds) { fail :clock_lost }
 
-  pace = @tracker.steer_by(reading, @timeline.last_mark, @settings.slack())
+  pace = @tracker.steer_by(reading, @timeline.last_mark, @slack_for(fetched))
   spec line = Line { origin: @timeline.last_mark, pace }
   proof drift.steered_is_close(@tracker.narrowed_to(reading), line, reading, @settings.slack())
   proof drift.steered_is_close(@tracker.narrowed_to(reading), line, bounds, @settings.slack())
@@ -565,6 +570,29 @@ fn Reader.was_reset_before_change(self, burst: [u8]) -> Bool {
 // off before a change, a reset can't be told from a change that failed, and the worse is assumed.
 fn Reader.suggests_reset(self, rates: Rates) -> Bool {
   rates != @requested and (rates != @timeline.rates or rates == chip.all_off)
+}
+
+// With every sensor off, a reset that hardly moves the counter passes for drift.
+fn Reader.may_have_missed_reset(self, fetched: Fetched) -> Bool {
+  @timeline.rates == chip.all_off and @tracker.could_precede(0, @last_seen_on, fetched.bounds)
+}
+
+// The readings from before such a reset could contradict a much later one, and cost its burst.
+// They're only dropped when they must be, since it can take many to show a chip's drift.
+fn Reader.note_sensor_on(edit self, fetched: Fetched) {
+  proved require @tracker.has_seen(fetched.bounds) and fetched.bounds.before <= fetched.bounds.after
+  claim @tracker.has_seen(fetched.bounds) and @tracker.tick == old @tracker.tick
+
+  if @may_have_missed_reset(fetched) { @tracker.forget_all_but(fetched.bounds) }
+  @last_seen_on = fetched.started
+}
+
+// The error that a burst may leave for later. One with no samples can make up at once for a reset.
+fn Reader.slack_for(self, fetched: Fetched) -> Size {
+  claim result <= @settings.slack()
+
+  is_idle = fetched.closing.rates == chip.all_off
+  if is_idle and @may_have_missed_reset(fetched) { 0 } else { @settings.slack() }
 }
 
 // Gives up on the burst, which can't be dated, and starts again from its closing mark.

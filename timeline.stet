@@ -116,6 +116,7 @@ pub fn Timeline.unpack(edit self, burst: [u8], tracker: Tracker, pace: Pace) -> 
   spec outcome = (old self).ledger().with_burst(burst, dating, true)
   claim @ledger() == outcome.ledger and result == outcome.is_whole
   claim @line == dating.line and @last_mark.time == dating.line.exact_time_at(@last_mark.tick)
+  claim @last_mark.tick <= max(old @last_mark.tick, tracker.tick)
   claim if result and layout.mark(burst, burst.size - 7) is some(mark) { @rates == mark.rates }
 
   // One line dates the whole burst, so that not even the rounding depends on which marks survived.

@@ -107,6 +107,10 @@ test "nor does one in any call, up to and including the one that turns the senso
     rig.finish()
     expect rig.audit(:accelerometer).true_times.count(taken => taken > began)
       == rig.device.history(:accelerometer).size - earlier
+
+    // The reset can hide an error of one more tick, reading and clock step.
+    window = 41_000 + (scene.call_us + rig.settings.clock_step.micros()) * 1_000
+    expect rig.worst_error() <= 2 * window
   }
 }
 

@@ -48,6 +48,7 @@ None.
 - A change of lag isn't marked unless it costs samples, so one batch can have samples with different lags.
 - Setting a lag drains the queue even if the lag stays the same, and fails just as that drain does.
 - A sleep is timed from the last read of the queue in a call. Its bounds aren't promised after `:bus_fault`, `:garbled` or `:clock_lost`, until a call succeeds. A signal that comes and goes during a call doesn't end a sleep.
-- A reset while every sensor is off can pass for drift, and go unreported, or cause `:garbled` or `:clock_lost` until a sensor is on. If it hides in the call that turns the first sensor on, timestamps can be off by one more tick, reading and clock step. That's mended as fast as the tolerance allows, which is never on a chip that's at its very limit.
+- A reset while every sensor is off can pass for drift, and go unreported, or cause `:garbled` or `:clock_lost` until a sensor is on. With a clock that steps more slowly than a drain takes, retries with no pause between them can go on failing for many steps.
+- Such a reset, if it's unreported, can leave timestamps off by half as much again as a tick, a reading and a clock step, or by twice as much if it's during or just before the call that turns the first sensor on. That's mended as fast as the tolerance allows, which is never on a chip that's at its very limit.
 - The chip writes a mark every 1.28 s even with every sensor off, so an idle chip still wakes the processor when those fill the queue.
 - One flipped bit in a tag or a mark is detected, but two can pass. Values have no checksum, and are delivered as the bus gave them.

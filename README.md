@@ -85,7 +85,7 @@ demo/main.stet is a pedometer: `stet build demo/main.stet -o tmp/demo && tmp/dem
 2. Each drain reads the counter between two readings of the processor's clock, and then again as a check. It tries again if the two disagree or were held up. A line from the previous mark into that window turns ticks into times (drift.stet), and each sensor's lag is taken off those.
 3. The wakeup level leaves room for all that the chip can write during `worst_delay`, at the fast end of its tolerance. It's also no more than the chip is sure to write from a limited sensor's sample until `worst_delay` before that limit, at the slow end (wakeup.stet).
 
-With steady drift, a timestamp is off by at most about one tick (39 µs), one reading of the counter and one step of the processor's clock. A reading takes at most `reading_limit` (250 µs), unless four in a row are held up. Drift that changes during a sleep is averaged over that sleep. NOTES.md says how soon those two errors are mended, and what `:clock_lost` can add.
+With steady drift, a timestamp is off by at most about one tick (39 µs), one reading of the counter and one step of the processor's clock. A reading takes at most `reading_limit` (250 µs), unless four in a row are held up. Drift that changes during a sleep is averaged over that sleep. NOTES.md says how soon those two errors are mended, and what `:clock_lost` or an unreported reset can add.
 
 **One failed reading of the counter, alone, never costs a sample.** The readings start again, which adds up to four calls on the bus, and your call succeeds with its samples dated as closely as ever. A reading that only looks for a reset after the level is set isn't tried again. It gives `:bus_fault`, and the burst is already in the rings. If a second reading fails, or another is damaged, the call may fail and show the cost as a gap.
 
@@ -143,7 +143,7 @@ These are compared with the simulator's own record of what it sampled, in exampl
 - That a rate which the chip ignores costs no sample.
 - That whatever level the chip received, waking in time or by a watchdog overflows the queue at most once.
 - That each sample has the lag that was in force when it was really taken. Beside a session that only drains where another sets a lag, the levels, sleeps' bounds, failures and number of calls on the bus are the same, and timestamps differ by exactly the lag.
-- That timestamps are within 95 µs of the truth when a call takes 20 µs, at up to 3% drift, for as long as a week. Bus faults, resets between calls and stalls of a millisecond or more add nothing to that, unless all four readings are held up. That adds at most the shortest of the four stalls, and a change of drift adds at most half the change times the time between drains. After a calm two seconds, at most 340 µs of either is left on the generated sessions' buses.
+- That timestamps are within 95 µs of the truth when a call takes 20 µs, at up to 3% drift, for as long as a week. Bus faults, reported resets between calls and stalls of a millisecond or more add nothing to that, unless all four readings are held up. That adds at most the shortest of the four stalls, and a change of drift adds at most half the change times the time between drains. After a calm two seconds, at most 340 µs of either is left on the generated sessions' buses.
 - That a reset just before or after any call on the bus is reported by the chip's first mark, even as the counter wraps.
 - That a reset with every sensor off fails no call and costs no sample once a sensor has been turned on, and that a chip which stays outside its tolerance is reported even if it's mostly idle.
 - That one damaged reading, in any call, keeps a whole session within 1 ms and makes no later call fail.

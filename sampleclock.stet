@@ -334,8 +334,6 @@ fn Reader.take_in(edit self, fetched: Fetched) fails Problem {
     fail :clock_lost
   }
 
-  if closing.rates != chip.all_off { @note_sensor_on(fetched) }
-
   // The chip was only too fast during the burst, or the burst was held up for most of a day. A
   // damaged mark looks the same, so the clock isn't restarted from it.
   if not @tracker.can_place_burst(closing.counter, started, bounds) { fail :clock_lost }
@@ -344,6 +342,7 @@ fn Reader.take_in(edit self, fetched: Fetched) fails Problem {
   spec line = Line { origin: @timeline.last_mark, pace }
   proof drift.steered_is_close(@tracker.narrowed_to(reading), line, reading, @settings.slack())
   proof drift.steered_is_close(@tracker.narrowed_to(reading), line, bounds, @settings.slack())
+  if closing.rates != chip.all_off { @note_sensor_on(fetched) }
   if not @timeline.unpack(@buffer[..size], @tracker, pace) { fail :garbled }
   @requested = closing.rates
 }
@@ -588,11 +587,13 @@ fn Reader.note_sensor_on(edit self, fetched: Fetched) {
 }
 
 // The error that a burst may leave for later. One with no samples can make up at once for a reset.
+// It leaves half a reading's window alone, since a healthy chip's first mark can be that far off.
 fn Reader.slack_for(self, fetched: Fetched) -> Size {
   claim result <= @settings.slack()
 
-  is_idle = fetched.closing.rates == chip.all_off
-  if is_idle and @may_have_missed_reset(fetched) { 0 } else { @settings.slack() }
+  slack = @settings.slack()
+  if fetched.closing.rates != chip.all_off or not @may_have_missed_reset(fetched) { return slack }
+  min(slack, (fetched.reading.width() + drift.tick_limit) / 2)
 }
 
 // Gives up on the burst, which can't be dated, and starts again from its closing mark.

@@ -1,7 +1,7 @@
 # Notes
 
 ## Open questions
-None.
+- **Is a wakeup healthy if the processor is held up between two prompt readings?** Three calls are promised whenever the clock shows each reading to be prompt. But a late second reading can't show that the first was undamaged, which rule 8 needs. For now such a wakeup may make up to five calls.
 
 ## Rules that must always hold
 1. Each sensor's timestamps strictly increase.

@@ -91,7 +91,7 @@ With steady drift, a timestamp is off by at most about one tick (39 µs), one re
 
 One damaged reading of the counter in a call of `start`, `drain`, `set_rate`, `set_wait_limit` or `set_lag` leaves every sample within 1 ms of the truth. The call recovers, or fails and shows what that cost as a gap. That takes steady drift, prompt readings, and the default tolerance, clock step and reading limit. **Nothing is promised if several readings in one call are damaged, or the sound ones are held up.**
 
-With a sensor on, a healthy wakeup makes three calls on the bus: the queue, and the counter twice. On a bus that's slower than `reading_limit`, it makes five. With every sensor off, it also sets the level.
+With a sensor on, a healthy wakeup within `worst_delay` makes **three calls on the bus, whenever your clock shows each reading taking at most `reading_limit`:** the queue, and the counter twice. **Otherwise it makes five at most.** That happens on a slower bus, and when a coarse clock steps during a reading, since it can't then show that the reading was prompt. Being held up for more than a clock step between the two readings can count as a slow one too. With every sensor off, a wakeup also sets the level. One that finds the queue too full sets it and then looks for a reset.
 
 ## What's proved
 Each of these is proved of one call, going by what the chip answered. The next section says what that leaves out. The numbers are those of the rules in NOTES.md.
@@ -139,7 +139,7 @@ These are compared with the simulator's own record of what it sampled, in exampl
 - That every sample which was really taken is delivered or in a gap, and that the reader recovers from faults.
 - That the queue never overflows until the chip has signaled for longer than the stated delay, at any tolerance, on buses of up to 700 µs a record, and with a stall in any call.
 - That no delivered sample waited longer than its limit, and that each sleep after a call that succeeded is within its bounds. That's tested on those buses, and on an instant bus with a stall or a fault in any call.
-- That a healthy wakeup makes three calls.
+- That a healthy wakeup makes three calls if its readings are shown to be prompt, and otherwise at most five.
 - That a rate which the chip ignores costs no sample.
 - That whatever level the chip received, waking in time or by a watchdog overflows the queue at most once.
 - That each sample has the lag that was in force when it was really taken. Beside a session that only drains where another sets a lag, the levels, sleeps' bounds, failures and number of calls on the bus are the same, and timestamps differ by exactly the lag.

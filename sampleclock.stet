@@ -720,6 +720,16 @@ fn checked_reading(settings: Settings) -> Checked fails Problem {
     }
   }
 
+  // Two prompt readings are enough, if they agree and one comes straight after the other.
+  claim if take_reading.calls.size > 2
+      and take_reading.calls[0].result is some(first)
+      and take_reading.calls[1].result is some(second) {
+    not second.follows(first, settings.tolerance_ppm)
+      or second.before > first.after
+      or max(first.after - first.before, second.after - second.before)
+        > 1_000 * (settings.reading_limit.micros() + settings.clock_step.micros())
+  }
+
   var earlier = take_reading(settings), quickest: Reading? = none
   for _ in 1..most_readings {
     later = take_reading(settings)

@@ -1,0 +1,58 @@
+// A healthy wakeup makes three calls if its readings are shown to be prompt, or else five at most.
+
+import ../chip { Rates, Sensor }
+import ../sampleclock { Settings }
+import ../simulator { Options }
+import ./rig { Rig, ms }
+
+// Wakes `delay` after the signal, and returns whether the clock showed both readings to be prompt.
+fn Rig.wake_within_calls(edit self, options: Options, delay: Size) -> Bool {
+  @device.sleep_until_woken(delay)
+  shown = [1, 2, 3].map(calls => (@device.time + calls * options.call_time) / options.clock_step)
+  longest = max(shown[1] - shown[0], shown[2] - shown[1]) * options.clock_step
+  is_prompt = longest <= @settings.reading_limit.micros() * 1_000
+  calls = @calls_to_wake()
+  expect if is_prompt { calls == 3 } else { calls <= 5 }
+  is_prompt
+}
+
+test "a clock that steps by 1 ms only costs a call when it steps during a reading" {
+  options = Options { drift_ppm: 12_345, call_time: 160_000, clock_step: ms }
+  var rig = Rig(Settings { queue_capacity: 512, worst_delay: 100ms, clock_step: 1ms }, options)
+  rig.set_rate(:accelerometer, :hz_100)
+  var prompt = 0
+  for _ in 0..200 { prompt += Int(rig.wake_within_calls(options, 0)) }
+  expect 100 < prompt < 200
+  expect rig.has_no_gaps() and rig.worst_error() <= 900_000
+}
+
+type Drift = Int where -30_000 <= it <= 30_000
+type Micros = Int where 0 <= it <= 500
+type Step = Int where 1 <= it <= 2_000
+
+test "so it is with any clock, bus, rates and limit, however much of the delay is used" (
+  drift_ppm: Drift,
+  call_us: Micros,
+  limit_us: Micros,
+  step_us: Step,
+  rates: Rates,
+  spare_ms: u8?,
+) {
+  if rates == chip.all_off { return }
+  settings = Settings {
+    queue_capacity: 512,
+    worst_delay: 10ms,
+    clock_step: 1us * step_us,
+    reading_limit: 1us * limit_us,
+  }
+
+  options = Options { drift_ppm, call_time: call_us * 1_000, clock_step: step_us * 1_000 }
+  var rig = Rig(settings, options)
+  rig.set_wait_limit(:accelerometer, spare_ms.map(n => 10ms + Duration.from_ms(n)))
+  for i, sensor in Sensor.all { rig.set_rate(sensor, rates[i]) }
+  for round in 0..20 {
+    // A signal that came during the last call has used some of the delay.
+    is_hurried = round % 4 == 0 or rig.device.queued() >= rig.device.wakeup_level
+    _ = rig.wake_within_calls(options, if is_hurried { 0 } else { 10 * ms - call_us * 500 - 1 })
+  }
+}

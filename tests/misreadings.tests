@@ -119,3 +119,10 @@ test "a drain in which no two readings agree fails, and costs a counted gap" {
   expect rig.audit(:accelerometer).lost > 0 and rig.audit(:accelerometer).uncounted_gaps == 0
   expect rig.worst_error() <= ms
 }
+
+test "a damaged reading misdates nothing, even if another reading in that drain fails" {
+  var mishaps = List.filled(6, Mishap.smooth)
+  mishaps[each(1..6)] = :misread(u32(1 << each(0, 3, 5, 10, 31)))
+  mishaps[each(1..5)] = :refused
+  run_session(watch_settings, watch_chip, :hz_100, :drain, mishaps)
+}

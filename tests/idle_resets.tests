@@ -79,9 +79,9 @@ fn Scene.turn_on(self, mishaps: [Mishap]) -> Rig {
   rig
 }
 
-// A restart can have to wait until timestamps wouldn't go back, which is within two clock steps.
+// A restart has to wait until timestamps wouldn't go back, so one reset can fail several tries.
 fn Rig.insist(edit self, sensor: Sensor, rate: Rate) {
-  for _ in 0..2 {
+  for _ in 0..10 {
     @set_rate(sensor, rate) catch _ {
       @device.sleep(2 * ms)
       continue
@@ -93,9 +93,7 @@ fn Rig.insist(edit self, sensor: Sensor, rate: Rate) {
   @set_rate(sensor, rate)
 }
 
-test "nor does one in any call, up to and including the one that turns the sensor on" (
-  scene: Scene,
-) {
+fn expect_harmless_in_any_call(scene: Scene) {
   for position in 0..if scene.was_on { 50 } else { 25 } {
     var rig = scene.turn_on(at_call(position, :reset_before))
 
@@ -112,6 +110,26 @@ test "nor does one in any call, up to and including the one that turns the senso
     window = 41_000 + (scene.call_us + rig.settings.clock_step.micros()) * 1_000
     expect rig.worst_error() <= 2 * window
   }
+}
+
+test "nor does one in any call, up to and including the one that turns the sensor on" (
+  scene: Scene,
+) {
+  expect_harmless_in_any_call(scene)
+}
+
+test "nor does one whose restart has to wait twice" {
+  scene = Scene {
+    is_coarse: true,
+    is_fast: false,
+    drift_percent: 90,
+    first_counter: -44,
+    call_us: 26,
+    was_on: true,
+    idle_ms: 0,
+  }
+
+  expect_harmless_in_any_call(scene)
 }
 
 test "a chip that stays just outside its tolerance is reported, however briefly its sensor is on" {

@@ -79,9 +79,9 @@ fn Scene.turn_on(self, mishaps: [Mishap]) -> Rig {
   rig
 }
 
-// A restart has to wait until timestamps wouldn't go back, so one reset can fail several tries.
+// One reset can fail two tries, as when it garbles a burst first.
 fn Rig.insist(edit self, sensor: Sensor, rate: Rate) {
-  for _ in 0..10 {
+  for _ in 0..2 {
     @set_rate(sensor, rate) catch _ {
       @device.sleep(2 * ms)
       continue
@@ -118,14 +118,15 @@ test "nor does one in any call, up to and including the one that turns the senso
   expect_harmless_in_any_call(scene)
 }
 
-test "nor does one whose restart has to wait twice" {
+test "one that leaves timestamps ahead of a coarse clock doesn't keep failing the retries" {
+  (first_counter, call_us, was_on) = each((-44, 26, true), (-45, 112, false))
   scene = Scene {
     is_coarse: true,
     is_fast: false,
     drift_percent: 90,
-    first_counter: -44,
-    call_us: 26,
-    was_on: true,
+    first_counter,
+    call_us,
+    was_on,
     idle_ms: 0,
   }
 

@@ -35,7 +35,7 @@
 - A tick is never dated as longer or shorter than the tolerance allows, unless that would leave timestamps further from a reading than `reading_limit`, `clock_step` and 59 µs together. Such an error is brought within that much by the first prompt reading that comes twice the error or more later, which is usually the next wakeup's. Until then, a tick is dated as no less than half its shortest length, and no more than twice its longest.
 - On a slow bus, the samples that are taken during a burst come before its reading, so part of an error is passed on to the next burst. That part is the burst's share of the time between wakeups, such as a sixtieth for 80 ms in 5 s.
 - If more than one number of the counter's wraps fits the time slept, within the tolerance, the drain fails with `:clock_lost`, even with every sensor off. If just one fits, the gap is counted.
-- `:clock_lost` restarts the reader's clock, with two exceptions. If timestamps would go back, a later drain does it, and reports `:clock_lost` again. If the chip was only too fast during one burst, the burst was held up for a day or more, or no two readings agreed, the clock goes on, and the next drain counts that burst as lost.
+- `:clock_lost` restarts the reader's clock, with two exceptions. If timestamps would go back, a later drain does it, and reports `:clock_lost` again, unless they're only a little ahead after a reset with every sensor off. If the chip was only too fast during one burst, the burst was held up for a day or more, or no two readings agreed, the clock goes on, and the next drain counts that burst as lost.
 - If sensors stay on through `:clock_lost`, the first samples after it can also be off by the drift over the time that the failed drain took.
 - A chip that stays outside its tolerance keeps failing with `:clock_lost`, and each such drain's samples are dropped. `start` can fail with it too. If ticks are less than half their nominal length, it may be `:garbled` instead.
 - If turning on the first sensor fails on the bus and the chip is still idle, the next drain reports `:clock_lost` once, since a reset would look the same.
@@ -48,7 +48,7 @@
 - A change of lag isn't marked unless it costs samples, so one batch can have samples with different lags.
 - Setting a lag drains the queue even if the lag stays the same, and fails just as that drain does.
 - A sleep is timed from the last read of the queue in a call. Its bounds aren't promised after `:bus_fault`, `:garbled` or `:clock_lost`, until a call succeeds. A signal that comes and goes during a call doesn't end a sleep.
-- A reset while every sensor is off can pass for drift, and go unreported, or cause `:garbled` or `:clock_lost` until a sensor is on. With a clock that steps more slowly than a drain takes, retries with no pause between them can go on failing for many steps.
+- A reset while every sensor is off can pass for drift, and go unreported, or cause `:garbled` or `:clock_lost`, even more than once, until a sensor is on.
 - Such a reset, if it's unreported, can leave timestamps off by half as much again as a tick, a reading and a clock step, or by twice as much if it's during or just before the call that turns the first sensor on. That's mended as fast as the tolerance allows, which is never on a chip that's at its very limit.
 - The chip writes a mark every 1.28 s even with every sensor off, so an idle chip still wakes the processor when those fill the queue.
 - One flipped bit in a tag or a mark is detected, but two can pass. Values have no checksum, and are delivered as the bus gave them.

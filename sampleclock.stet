@@ -330,7 +330,7 @@ fn Reader.take_in(edit self, fetched: Fetched) fails Problem {
   Fetched { size, closing, reading, bounds, started } = fetched
   was_reset = @suggests_reset(closing.rates) or @was_reset_before_change(@buffer[..size])
   if was_reset or not @tracker.observe(bounds) {
-    @restart_clock(closing, bounds)
+    @restart_clock(fetched)
     fail :clock_lost
   }
 
@@ -597,9 +597,17 @@ fn Reader.slack_for(self, fetched: Fetched) -> Size {
 }
 
 // Gives up on the burst, which can't be dated, and starts again from its closing mark.
-fn Reader.restart_clock(edit self, closing: Mark, reading: Reading) {
-  tracker = Tracker(@settings.tolerance_ppm, reading)
-  start = tracker.first_point(closing.counter)
+fn Reader.restart_clock(edit self, fetched: Fetched) {
+  Fetched { closing, bounds, .. } = fetched
+  tracker = Tracker(@settings.tolerance_ppm, bounds)
+  var start = tracker.first_point(closing.counter)
+
+  // After an idle reset, drains that pass on the old clock could keep timestamps a little ahead for
+  // good. So it goes on from where they are, which adds nothing to their error.
+  if @may_have_missed_reset(fetched)
+      and @timeline.last_mark.time <= bounds.after + @settings.slack() {
+    start.time = max(start.time, @timeline.last_mark.time)
+  }
 
   // Timestamps mustn't go back, so a later drain has to do it if they've run ahead of the clock.
   if start.time < @timeline.last_mark.time { return }

@@ -108,7 +108,7 @@ A *burst* is what one read of the queue returns. A *mark* is a record in it that
   - A call that succeeds leaves the highest level that has room and keeps every limit, at the rates that the chip reported.
   - A rate is only changed under the highest level that does so at the old rates, at the new ones, and for a sample that waits across the change.
   - Only a `set_wait_limit` that succeeds changes a limit, and just that sensor's. It gives `:too_soon` exactly when the limit is shorter than `worst_delay`, and then changes nothing and makes no call on the bus.
-- **A damaged level (14).** A drain that succeeds, and finds the queue full or fuller than waking in time could leave it, has sent the chip the right level. With a sensor on, that's the only reason that it repeats a level which isn't in doubt.
+- **A damaged level (14).** A drain that succeeds, and finds the queue full or fuller than waking in time could leave it, has sent the chip the right level. NOTES.md says how full that is. With a sensor on, it's the only reason that a successful drain repeats a level which isn't in doubt.
 - **Sleeps (11).** For the level and rates that a successful call leaves, `sleep_bounds` covers a read at any moment and any drift within the tolerance, and neither bound could be a microsecond tighter.
 - **Accuracy (6).** This is for a drain that succeeds, with no damaged reading, and with drift that has been steady and within the tolerance since the previous burst. A reading's *window* is the time that it took, plus one clock step and 59 µs. That's at most 340 µs by default, unless all four tries were held up. Apart from a few nanoseconds of rounding:
   - The error at the reading is no more than the window, or the error at the end of the previous burst if that's larger.

@@ -154,6 +154,19 @@ test "any reset that turns a sensor off is reported by the chip's first mark" (
   }
 }
 
+test "so is one on a bus that's too slow for prompt readings, with the level in doubt" {
+  scene = Scene {
+    rates: [:off, :off, :hz_12_5],
+    call_us: 251,
+    record_us: 0,
+    counter: 0,
+    is_level_in_doubt: true,
+  }
+
+  var rig = scene.start()
+  rig.expect_report_of_any_reset(:drain, at_call(each(0..7), :reset_before))
+}
+
 test "so is one that comes just as the counter wraps" {
   call = each(
     Call.drain,

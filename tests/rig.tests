@@ -191,7 +191,8 @@ pub fn Rig.calls_to_wake(edit self, delay: Size = 0) -> Int {
 
 // Fails to set the level, so that the next drain has to. A sensor must be on already.
 pub fn Rig.put_level_in_doubt(edit self) {
-  @device.plan(at_call(level_call, :refused))
+  extra_readings = if @call_time > @settings.reading_limit.micros() * 1_000 { 2 } else { 0 }
+  @device.plan(at_call(level_call + extra_readings, :refused))
   faster = Rate.all[Int(@reader.rate(:magnetometer)) + 1]
   expect @set_rate(:magnetometer, faster) fails :bus_fault
 }

@@ -1,8 +1,5 @@
 # Notes
 
-## Open questions
-- **Is a wakeup healthy if the processor is held up between two prompt readings?** Three calls are promised whenever the clock shows each reading to be prompt. But a late second reading can't show that the first was undamaged, which rule 8 needs. For now such a wakeup may make up to five calls.
-
 ## Rules that must always hold
 1. Each sensor's timestamps strictly increase.
 2. I get each sensor's values as the chip took them: unchanged, in order, once, and never another sensor's.
@@ -31,7 +28,7 @@
 - A gap is uncounted if the marks of that sensor's rate change were lost, or if the reader restarted its clock, which gives all three sensors one. A gap that's still unread when an uncounted one follows it loses its count too.
 - A gap is reported as soon as it's known, even if no sample follows it yet, so two can come in a row.
 - A batch also ends where its ring's memory does. If there's no gap between two batches, no sample was lost between them.
-- The counter is read until two readings in a row agree and are prompt: the first within `reading_limit`, and both within twice that. After four tries, the quickest that agrees with a neighbor is used. If a reading fails, the tries start again, once for each burst.
+- The counter is read until two readings in a row agree and are prompt: the first within `reading_limit`, and both within twice that, so being held up between them counts as a slow reading. After four tries, the quickest that agrees with a neighbor is used. If a reading fails, the tries start again, once for each burst.
 - A tick is never dated as longer or shorter than the tolerance allows, unless that would leave timestamps further from a reading than `reading_limit`, `clock_step` and 59 µs together. Such an error is brought within that much by the first prompt reading that comes twice the error or more later, which is usually the next wakeup's. Until then, a tick is dated as no less than half its shortest length, and no more than twice its longest.
 - On a slow bus, the samples that are taken during a burst come before its reading, so part of an error is passed on to the next burst. That part is the burst's share of the time between wakeups, such as a sixtieth for 80 ms in 5 s.
 - If more than one number of the counter's wraps fits the time slept, within the tolerance, the drain fails with `:clock_lost`, even with every sensor off. If just one fits, the gap is counted.

@@ -91,7 +91,7 @@ With steady drift, a timestamp is off by at most about one tick (39 µs), one re
 
 One damaged reading of the counter in a call of `start`, `drain`, `set_rate`, `set_wait_limit` or `set_lag` leaves every sample within 1 ms of the truth. The call recovers, or fails and shows what that cost as a gap. That takes steady drift, prompt readings, and the default tolerance, clock step and reading limit. **Nothing is promised if several readings in one call are damaged, or the sound ones are held up.**
 
-With a sensor on, a healthy wakeup within `worst_delay` makes **three calls on the bus, whenever your clock shows each reading taking at most `reading_limit`:** the queue, and the counter twice. **Otherwise it makes five at most.** That happens on a slower bus, and when a coarse clock steps during a reading, since it can't then show that the reading was prompt. Being held up for more than a clock step between the two readings can count as a slow one too. With every sensor off, a wakeup also sets the level. One that finds the queue too full sets it and then looks for a reset.
+With a sensor on, a healthy wakeup within `worst_delay` makes **three calls on the bus, whenever your clock shows each reading taking at most `reading_limit`:** the queue, and the counter twice. **Otherwise it makes five at most.** That happens on a slower bus, and when a coarse clock steps during a reading, since it can't then show that the reading was prompt. Being held up for more than a clock step between the two readings counts as a slow one too. With every sensor off, a wakeup also sets the level. One that finds the queue too full sets it and then looks for a reset.
 
 ## What's proved
 Each of these is proved of one call, going by what the chip answered. The next section says what that leaves out. The numbers are those of the rules in NOTES.md.

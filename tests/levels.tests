@@ -3,7 +3,7 @@
 import ../chip { Chip, Rates, Sensor }
 import ../sampleclock { Settings }
 import ../simulator { Options }
-import ./rig { Rig, ms, second }
+import ./rig { Rig, at_call, ms, second }
 
 const settings = Settings { queue_capacity: 512, worst_delay: 100ms }
 
@@ -48,6 +48,26 @@ test "a level of 499 that arrives as 507 only loses samples once" {
   for _ in 0..100 { expect rig.calls_to_wake(99 * ms) == 3 }
   rig.account_for_samples()
   expect rig.audit(:accelerometer).lost == 5 and rig.audit(:accelerometer).uncounted_gaps == 0
+}
+
+test "a level of 499 that arrives as 243 loses nothing, and lasts until the level is next set" {
+  var rig = with_damaged_level(500ms, none, 256)
+  for _ in 0..10 { expect rig.calls_to_wake() == 3 }
+  expect rig.has_no_gaps() and rig.device.dropped == 0 and rig.device.wakeup_level == 243
+  rig.set_wait_limit(:accelerometer, 500ms)
+  expect rig.device.wakeup_level == 39
+}
+
+test "a damaged level outlasts a wakeup that fails, and the next one mends it" {
+  var rig = with_damaged_level(none, 500ms, 256)
+  rig.device.plan(at_call(1, :refused, count: 100))
+  expect rig.wake() fails :bus_fault
+  expect rig.device.wakeup_level == 295
+
+  rig.device.plan([])
+  rig.wake()
+  expect rig.audit(:accelerometer).batches[0] == "gap of 293" and rig.device.wakeup_level == 39
+  expect rig.audit(:accelerometer).lost == 293 and rig.audit(:accelerometer).uncounted_gaps == 0
 }
 
 test "a watchdog's drain mends a level that's past the queue's size" {

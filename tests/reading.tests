@@ -80,11 +80,50 @@ test "a sensor can change its rate, stop and start again with no gap" {
   expect rig.has_no_gaps() and rig.worst_error() <= usual_error
 }
 
+test "the samples from before and after time spent off come in one batch" {
+  var rig = Rig(Settings { ..settings, queue_capacity: 512 })
+  for (rate, millis) in [(chip.Rate.hz_100, 105), (chip.Rate.off, 1_000), (chip.Rate.hz_100, 100)] {
+    rig.set_rate(:accelerometer, rate)
+    rig.device.sleep(millis * ms)
+  }
+
+  rig.drain()
+  rig.read(:accelerometer)
+  audit = rig.audit(:accelerometer)
+  expect audit.batches == ["0 to 19"] and audit.times.size == 20
+  expect (audit.times[9] - 100 * ms).abs() <= usual_error
+  expect (audit.times[10] - 1_110 * ms).abs() <= usual_error
+}
+
 test "a rate or a delay that the queue has no room for is refused" {
   var rig = running()
   expect rig.set_rate(:gyroscope, :hz_3200) fails :no_room
   expect rig.device.rates[1] == :hz_100 and rig.reader.rate(:gyroscope) == :hz_100
   expect Rig(Settings { queue_capacity: 256, worst_delay: 1h }) fails :no_room
+}
+
+test "a queue needs three records to start, and four to turn a sensor on" {
+  expect Rig(Settings { ..settings, queue_capacity: 2 }) fails :no_room
+
+  var three = Rig(Settings { ..settings, queue_capacity: 3 })
+  expect three.device.wakeup_level == 1
+  expect three.set_rate(:accelerometer, :hz_6_25) fails :no_room
+
+  var four = Rig(Settings { ..settings, queue_capacity: 4 })
+  expect four.device.wakeup_level == 2
+  four.set_rate(:accelerometer, :hz_6_25)
+  expect four.device.wakeup_level == 1
+  expect four.set_rate(:accelerometer, :hz_12_5) fails :no_room
+  expect four.reader.rate(:accelerometer) == :hz_6_25 and four.device.rates[0] == :hz_6_25
+}
+
+test "the largest queue is delivered whole, and dated as closely as any other" {
+  var rig = Rig(Settings { ..settings, queue_capacity: 65_536 })
+  rig.set_rate(:accelerometer, :hz_100)
+  expect rig.device.wakeup_level == 65_523
+  rig.wake()
+  expect rig.audit(:accelerometer).times.size == 65_016
+  expect rig.has_no_gaps() and rig.worst_error() <= usual_error
 }
 
 test "an application that falls behind loses its oldest samples, and no other sensor's" {

@@ -1,7 +1,7 @@
 // A failure names its real cause, however far the chip drifts and however slow the bus is.
 
 import ../chip { Chip }
-import ../sampleclock { Reader, Settings, Tolerance }
+import ../sampleclock { Problem, Reader, Settings, Tolerance }
 import ../simulator { Drift, Options }
 import ./rig { Rig, at_call, ms }
 
@@ -73,4 +73,12 @@ test "start on a sound bus only fails for drift beyond the tolerance, and says s
   }
 
   expect rig.device.rates == chip.all_off
+}
+
+test "each problem is shown as a sentence" {
+  expect "{Problem.bus_fault}" == "a call on the bus failed"
+  expect "{Problem.garbled}" == "the chip's records were damaged"
+  expect "{Problem.clock_lost}" == "the chip's clock jumped, or drifted by more than tolerance_ppm"
+  expect "{Problem.no_room}" == "the queue could overflow within worst_delay at these rates"
+  expect "{Problem.too_soon}" == "a wait limit can't be shorter than worst_delay"
 }

@@ -52,6 +52,20 @@ fn Rig.expect_recovery(edit self, call: Call, mishaps: [Mishap]) {
   @finish()
 }
 
+test "a reset gives every sensor one uncounted gap, which skips one number" {
+  var rig = Rig(Settings { queue_capacity: 512, worst_delay: 100ms })
+  rig.set_rate(:accelerometer, :hz_100)
+  rig.wake()
+  expect rig.audit(:accelerometer).batches == ["0 to 495"]
+
+  rig.device.brown_out()
+  expect rig.wake() fails :clock_lost
+  rig.set_rate(:accelerometer, :hz_100)
+  rig.wake()
+  expect rig.audit(:accelerometer).batches == ["0 to 495", "uncounted gap", "497 to 992"]
+  expect rig.audit(each(Sensor.gyroscope, :magnetometer)).batches == ["uncounted gap"]
+}
+
 test "a reset just before a drain sets the level is reported within 1.4 s" {
   var rig = after_two_wakeups()
   rig.put_level_in_doubt()

@@ -48,6 +48,9 @@ pub data Audit {
   uncounted_gaps: Int = 0,
   worst_error: Int = 0,
   lag_changes: List<LagChange> = [],
+
+  // Each batch in turn, as "0 to 495", "gap of 12" or "uncounted gap".
+  batches: List<Text> = [],
 }
 
 // How far a timestamp is from the truth, with its lag added back. A sample that was taken while the
@@ -65,12 +68,15 @@ fn Audit.check(edit self, batch: Batch, history: [Taken]) {
       expect count > 0
       @next += count
       @lost += count
+      @batches.push("gap of {count}")
     }
     :gap(:uncounted) => {
       @is_in_uncounted_gap = true
       @uncounted_gaps += 1
+      @batches.push("uncounted gap")
     }
     :samples(samples) => {
+      @batches.push("{samples[0].number} to {samples[samples.size - 1].number}")
       if @is_in_uncounted_gap {
         while history[@next].value != samples[0].value { @next += 1 }
         @is_in_uncounted_gap = false

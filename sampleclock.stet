@@ -6,11 +6,11 @@
 pub module
 
 import ./accuracy
-import ./chip { BusFault, Chip, Rate, Rates, Sensor }
+import ./bus { Fetched, fetch }
+import ./chip { Chip, Rate, Rates, Sensor }
 import ./drift { Line, Reading, Tracker }
-import ./layout
 import ./ledger { Dating, Outcome }
-import ./records { Mark }
+import ./records
 import ./ring
 import ./timeline { Timeline }
 import ./wakeup { Budget, Limits, no_limits }
@@ -26,9 +26,6 @@ pub type Lag = timeline.Lag
 pub type ClockStep = Duration where 1us <= it <= 1s
 pub type ReadingLimit = Duration where 0s <= it <= 1s
 pub type RingCapacity = Size where it > 0
-
-// A bus that's always slower than `reading_limit` mustn't keep a drain from ending.
-const most_readings = 4
 
 pub data Settings {
   // The number of records that the chip's queue holds.
@@ -136,13 +133,13 @@ pub fn Reader.start(settings: Settings) -> Reader fails Problem uses Chip {
 
   level = settings.budget().level_for(chip.all_off, no_limits) else fail :no_room
   var buffer = List.filled((settings.queue_capacity + 1) * chip.record_size, u8(0))
-  for sensor in Sensor.all { send_rate(sensor, :off) }
+  for sensor in Sensor.all { bus.send_rate(sensor, :off) }
 
   Fetched { closing, bounds, started, .. } = fetch(edit buffer, settings)
   tracker = Tracker(settings.tolerance_ppm, bounds)
   if not tracker.can_place_burst(closing.counter, started, bounds) { fail :clock_lost }
   if closing.rates != chip.all_off { fail :garbled }
-  send_level(level)
+  bus.send_level(level)
 
   ring_capacity = settings.ring_capacity else (3 * settings.queue_capacity)
   timeline = Timeline(tracker.first_point(closing.counter), ring_capacity)
@@ -250,7 +247,7 @@ pub fn Reader.drain(edit self) fails Problem uses Chip {
 
 fn Reader.set_level(edit self, level: Int) fails Problem {
   @level = none
-  send_level(level)
+  bus.send_level(level)
   @level = level
 }
 
@@ -262,14 +259,14 @@ spec fn level_in_force(earlier: Int?) -> Int? {
 // Reads the counter again, to show that the chip hasn't been reset since the burst was asked for.
 fn Reader.rules_out_reset(self, fetched: Fetched) -> Bool fails Problem {
   claim if succeeds and result {
-    last take_reading returned reading and every truth: Line {
+    last bus.take_reading returned reading and every truth: Line {
       if accuracy.is_within(truth.pace, @settings.tolerance_ppm) {
         not accuracy.was_reset(truth, fetched.started, reading)
       }
     }
   }
 
-  @tracker.rules_out_reset(fetched.started, fetched.reading, take_reading(@settings))
+  @tracker.rules_out_reset(fetched.started, fetched.reading, bus.take_reading(@settings))
 }
 
 // Whether this is `earlier` with a burst entered, under its lags and on a line that goes on from
@@ -428,7 +425,7 @@ pub fn Reader.set_rate(edit self, sensor: Sensor, rate: Rate) fails Problem uses
   // A reset that went unnoticed has left the chip's level at 1, and the new rate could hide that
   // for good. So the next drain has to set the level, even if it seems right.
   @level = none
-  send_rate(sensor, rate)
+  bus.send_rate(sensor, rate)
 
   // This reads the change's marks before an overflow can take them.
   @drain()
@@ -634,151 +631,5 @@ fn Settings.budget(self) -> Budget {
   Budget { capacity: @queue_capacity, worst_delay: @worst_delay, tolerance_ppm: @tolerance_ppm }
 }
 
-// The greatest width of a reading that wasn't held up.
-fn Settings.prompt_width(self) -> Size { (@reading_limit + @clock_step).micros() * 1_000 }
-
-fn Settings.are_prompt(self, earlier: Reading, later: Reading) -> Bool {
-  earlier.width() <= @prompt_width() and later.after - earlier.before <= 2 * @prompt_width()
-}
-
 // The largest error that prompt readings can leave.
-fn Settings.slack(self) -> Size { @prompt_width() + drift.tick_limit }
-
-// A burst of `size` bytes that was asked for at `started`, and a reading of the counter after it.
-// `bounds` is that reading, widened for any damage that could have gone unseen.
-data Fetched { size: Size, closing: Mark, started: Int, reading: Reading, bounds: Reading }
-
-// The closing mark took no room in the queue.
-fn Fetched.queued(self) -> Int { @size / chip.record_size - 1 }
-
-spec fn Fetched.describes(self, buffer: [u8]) -> Bool {
-  @size <= buffer.size
-    and layout.mark(buffer[..@size], @size - 7) == @closing
-    and @bounds.includes(@reading)
-    and @reading.width() >= 0
-}
-
-// The queue is read first, since it's filling. The counter is read by a short call of its own,
-// which gives a narrow window, and is later than every sample.
-fn fetch(edit buffer: [u8], settings: Settings) -> Fetched fails Problem {
-  claim if succeeds { result.describes(buffer) } else { never fails :no_room }
-  claim Chip.read_queue.calls.size == 1
-  claim if succeeds {
-    any Chip.read_queue(burst) returned size { burst == buffer and size == result.size }
-      and last checked_reading returned checked
-      and result.reading == checked.reading
-      and result.bounds
-        == checked.reading.widened(checked.witness else checked.reading, settings.tolerance_ppm)
-  }
-
-  // It takes two failed readings for a fault to cost a burst that was read whole.
-  claim if fails :bus_fault {
-    Chip.read_queue failed or take_reading.calls.count(call => call.result is none) >= 2
-  }
-
-  started = now()
-  size = Chip.read_queue(edit buffer) catch BusFault(_) { fail :bus_fault }
-
-  // The burst can't be read again, but the counter can. Starting over checks it as well as ever.
-  Checked { reading, witness } = checked_reading(settings) catch :bus_fault {
-    checked_reading(settings)
-  }
-
-  if reading.width() < 0 { fail :clock_lost }  // The processor's clock went back.
-  bounds = reading.widened(witness else reading, settings.tolerance_ppm)
-
-  if not 0 <= size <= buffer.size { fail :garbled }
-  closing = records.closing_mark(buffer[..size]) else fail :garbled
-  if not drift.could_ever_precede(closing.counter, started, bounds) { fail :garbled }
-  Fetched { size, closing, started, reading, bounds }
-}
-
-// A reading, and the next one if they were both prompt.
-data Checked { reading: Reading, witness: Reading? }
-
-// A reading has no check of its own, so it's only used if it agrees with the one before or after
-// it. Timestamps can be off by as much as it's wide, so if none are prompt, the quickest is used.
-fn checked_reading(settings: Settings) -> Checked fails Problem {
-  claim if succeeds and result.witness is some(witness) {
-    take_reading.calls.size >= 2
-      and take_reading.calls[take_reading.calls.size - 2].result == result.reading
-      and take_reading.calls[take_reading.calls.size - 1].result == witness
-      and witness.follows(result.reading, settings.tolerance_ppm)
-      and result.reading.width() <= settings.prompt_width()
-      and witness.after - result.reading.before <= 2 * settings.prompt_width()
-  }
-
-  claim if succeeds and result.witness is none {
-    take_reading returned result.reading and take_reading.calls.size == 4 and every i in 1..4 {
-      if take_reading.calls[i - 1].result is some(earlier)
-          and take_reading.calls[i].result is some(later)
-          and later.follows(earlier, settings.tolerance_ppm) {
-        not settings.are_prompt(earlier, later)
-          and result.reading.width() <= min(earlier.width(), later.width())
-      }
-    }
-  }
-
-  claim if succeeds {
-    any i in 1..take_reading.calls.size {
-      take_reading.calls[i - 1].result is some(earlier)
-        and take_reading.calls[i].result is some(later)
-        and later.follows(earlier, settings.tolerance_ppm)
-        and (result.reading == earlier or result.reading == later)
-    }
-  }
-
-  // Two prompt readings are enough, if they agree and one comes straight after the other.
-  claim if take_reading.calls.size > 2
-      and take_reading.calls[0].result is some(first)
-      and take_reading.calls[1].result is some(second) {
-    not second.follows(first, settings.tolerance_ppm)
-      or second.before > first.after
-      or max(first.after - first.before, second.after - second.before)
-        > 1_000 * (settings.reading_limit.micros() + settings.clock_step.micros())
-  }
-
-  var earlier = take_reading(settings), quickest: Reading? = none
-  for _ in 1..most_readings {
-    later = take_reading(settings)
-    if later.follows(earlier, settings.tolerance_ppm) {
-      if settings.are_prompt(earlier, later) { return Checked { reading: earlier, witness: later } }
-      quickest = quicker(quickest else earlier, quicker(earlier, later))
-    }
-
-    earlier = later
-  }
-
-  reading = quickest else fail :clock_lost
-  Checked { reading, witness: none }
-}
-
-fn quicker(a: Reading, b: Reading) -> Reading {
-  if b.width() < a.width() { b } else { a }
-}
-
-fn take_reading(settings: Settings) -> Reading fails Problem {
-  // The counter is read between the two times, and the second allows for the clock's step.
-  claim before Chip.read_counter { now.calls.size == 1 }
-  claim if succeeds {
-    Chip.read_counter returned result.counter
-      and now.calls.size == 2
-      and now.calls[0].result == result.before
-      and now.calls[1].result == result.after - 1_000 * settings.clock_step.micros()
-  }
-
-  before = now()
-  counter = Chip.read_counter() catch BusFault(_) { fail :bus_fault }
-  Reading { counter, before, after: now() + settings.clock_step.micros() * 1_000 }
-}
-
-// Claims count the calls of this, which leaves a provider free to call `Chip.now` itself.
-fn now() -> Int { Chip.now() }
-
-fn send_rate(sensor: Sensor, rate: Rate) fails Problem {
-  Chip.set_rate(sensor, rate) catch BusFault(_) { fail :bus_fault }
-}
-
-fn send_level(level: Int) fails Problem {
-  Chip.set_wakeup_level(level) catch BusFault(_) { fail :bus_fault }
-}
+fn Settings.slack(self) -> Size { bus.prompt_width(self) + drift.tick_limit }

@@ -11,8 +11,8 @@ import ./sampleclock { Problem, Settings }
 const most_readings = 4
 
 // A burst of `size` bytes that was asked for at `started`, and a reading of the counter after it.
-// `bounds` is that reading, widened for any damage that could have gone unseen.
-pub data Fetched { size: Size, closing: Mark, started: Int, reading: Reading, bounds: Reading }
+// `widened` is that reading with room for any damage that could have gone unseen.
+pub data Fetched { size: Size, closing: Mark, started: Int, reading: Reading, widened: Reading }
 
 // The closing mark took no room in the queue.
 pub fn Fetched.queued(self) -> Int { @size / chip.record_size - 1 }
@@ -20,7 +20,7 @@ pub fn Fetched.queued(self) -> Int { @size / chip.record_size - 1 }
 pub spec fn Fetched.describes(self, buffer: [u8]) -> Bool {
   @size <= buffer.size
     and layout.mark(buffer[..@size], @size - 7) == @closing
-    and @bounds.includes(@reading)
+    and @widened.includes(@reading)
     and @reading.width() >= 0
 }
 
@@ -33,7 +33,7 @@ pub fn fetch(edit buffer: [u8], settings: Settings) -> Fetched fails Problem {
     any Chip.read_queue(burst) returned size { burst == buffer and size == result.size }
       and last checked_reading returned checked
       and result.reading == checked.reading
-      and result.bounds
+      and result.widened
         == checked.reading.widened(checked.witness else checked.reading, settings.tolerance_ppm)
   }
 
@@ -51,12 +51,12 @@ pub fn fetch(edit buffer: [u8], settings: Settings) -> Fetched fails Problem {
   }
 
   if reading.width() < 0 { fail :clock_lost }  // The processor's clock went back.
-  bounds = reading.widened(witness else reading, settings.tolerance_ppm)
+  widened = reading.widened(witness else reading, settings.tolerance_ppm)
 
   if not 0 <= size <= buffer.size { fail :garbled }
   closing = records.closing_mark(buffer[..size]) else fail :garbled
-  if not drift.could_ever_precede(closing.counter, started, bounds) { fail :garbled }
-  Fetched { size, closing, started, reading, bounds }
+  if not drift.could_ever_precede(closing.counter, started, widened) { fail :garbled }
+  Fetched { size, closing, started, reading, widened }
 }
 
 // A reading, and the next one if they were both prompt.

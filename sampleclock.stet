@@ -135,9 +135,9 @@ pub fn Reader.start(settings: Settings) -> Reader fails Problem uses Chip {
   var buffer = List.filled((settings.queue_capacity + 1) * chip.record_size, u8(0))
   for sensor in Sensor.all { bus.send_rate(sensor, :off) }
 
-  Fetched { closing, bounds, started, .. } = fetch(edit buffer, settings)
-  tracker = Tracker(settings.tolerance_ppm, bounds)
-  if not tracker.can_place_burst(closing.counter, started, bounds) { fail :clock_lost }
+  Fetched { closing, widened, started, .. } = fetch(edit buffer, settings)
+  tracker = Tracker(settings.tolerance_ppm, widened)
+  if not tracker.can_place_burst(closing.counter, started, widened) { fail :clock_lost }
   if closing.rates != chip.all_off { fail :garbled }
   bus.send_level(level)
 
@@ -221,7 +221,7 @@ pub fn Reader.drain(edit self) fails Problem uses Chip {
 
   // The line that dated them is close to the truth.
   claim if succeeds {
-    last fetch returned fetched and @is_on_time(fetched.reading) and @is_on_time(fetched.bounds)
+    last fetch returned fetched and @is_on_time(fetched.reading) and @is_on_time(fetched.widened)
   }
 
   fetched = fetch(edit @buffer, @settings)
@@ -321,24 +321,27 @@ fn Reader.take_in(edit self, fetched: Fetched) fails Problem {
   claim @has_entered(burst, old self, is_whole: succeeds)
     or (fails and @has_entered_nothing(old self))
   claim if fails :clock_lost { @has_entered_nothing(old self) } else { succeeds or fails :garbled }
-  claim if succeeds { @is_on_time(fetched.reading) and @is_on_time(fetched.bounds) }
+  claim if succeeds {
+    @is_on_time(fetched.reading) and @is_on_time(fetched.widened)
+  }
+
   claim if fails :garbled { @requested == old @requested }
 
-  Fetched { size, closing, reading, bounds, started } = fetched
+  Fetched { size, closing, reading, widened, started } = fetched
   was_reset = @suggests_reset(closing.rates) or @was_reset_before_change(@buffer[..size])
-  if was_reset or not @tracker.observe(bounds) {
+  if was_reset or not @tracker.observe(widened) {
     @restart_clock(fetched)
     fail :clock_lost
   }
 
   // The chip was only too fast during the burst, or the burst was held up for most of a day. A
   // damaged mark looks the same, so the clock isn't restarted from it.
-  if not @tracker.can_place_burst(closing.counter, started, bounds) { fail :clock_lost }
+  if not @tracker.can_place_burst(closing.counter, started, widened) { fail :clock_lost }
 
   pace = @tracker.steer_by(reading, @timeline.last_mark, @slack_for(fetched))
   spec line = Line { origin: @timeline.last_mark, pace }
   proof drift.steered_is_close(@tracker.narrowed_to(reading), line, reading, @settings.slack())
-  proof drift.steered_is_close(@tracker.narrowed_to(reading), line, bounds, @settings.slack())
+  proof drift.steered_is_close(@tracker.narrowed_to(reading), line, widened, @settings.slack())
   if closing.rates != chip.all_off { @note_sensor_on(fetched) }
   if not @timeline.unpack(@buffer[..size], @tracker, pace) { fail :garbled }
   @requested = closing.rates
@@ -570,16 +573,17 @@ fn Reader.suggests_reset(self, rates: Rates) -> Bool {
 
 // With every sensor off, a reset that hardly moves the counter passes for drift.
 fn Reader.may_have_missed_reset(self, fetched: Fetched) -> Bool {
-  @timeline.rates == chip.all_off and @tracker.could_precede(0, @last_seen_on, fetched.bounds)
+  @timeline.rates == chip.all_off and @tracker.could_precede(0, @last_seen_on, fetched.widened)
 }
 
 // The readings from before such a reset could contradict a much later one, and cost its burst.
 // They're only dropped when they must be, since it can take many to show a chip's drift.
 fn Reader.note_sensor_on(edit self, fetched: Fetched) {
-  proved require @tracker.has_seen(fetched.bounds) and fetched.bounds.before <= fetched.bounds.after
-  claim @tracker.has_seen(fetched.bounds) and @tracker.tick == old @tracker.tick
+  proved require @tracker.has_seen(fetched.widened)
+    and fetched.widened.before <= fetched.widened.after
+  claim @tracker.has_seen(fetched.widened) and @tracker.tick == old @tracker.tick
 
-  if @may_have_missed_reset(fetched) { @tracker.forget_all_but(fetched.bounds) }
+  if @may_have_missed_reset(fetched) { @tracker.forget_all_but(fetched.widened) }
   @last_seen_on = fetched.started
 }
 
@@ -595,14 +599,14 @@ fn Reader.slack_for(self, fetched: Fetched) -> Size {
 
 // Gives up on the burst, which can't be dated, and starts again from its closing mark.
 fn Reader.restart_clock(edit self, fetched: Fetched) {
-  Fetched { closing, bounds, .. } = fetched
-  tracker = Tracker(@settings.tolerance_ppm, bounds)
+  Fetched { closing, widened, .. } = fetched
+  tracker = Tracker(@settings.tolerance_ppm, widened)
   var start = tracker.first_point(closing.counter)
 
   // After an idle reset, drains that pass on the old clock could keep timestamps a little ahead for
   // good. So it goes on from where they are, which adds nothing to their error.
   if @may_have_missed_reset(fetched)
-      and @timeline.last_mark.time <= bounds.after + @settings.slack() {
+      and @timeline.last_mark.time <= widened.after + @settings.slack() {
     start.time = max(start.time, @timeline.last_mark.time)
   }
 

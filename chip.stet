@@ -63,6 +63,15 @@ pub type Rates = [Rate; 3]
 
 pub const all_off: Rates = [:off, :off, :off]
 
+internal fn with_rate(take rates: Rates, sensor: Sensor, rate: Rate) -> Rates {
+  claim every i in 0..3 {
+    result[i] == if i == Int(sensor) { rate } else { (old rates)[i] }
+  }
+
+  rates[Int(sensor)] = rate
+  rates
+}
+
 // Nanoseconds on the processor's clock, which has a range of 73 years.
 pub type ClockTime = Int where 0 <= it <= 1 << 61
 

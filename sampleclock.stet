@@ -7,13 +7,15 @@ pub module
 
 import ./accuracy
 import ./bus { Fetched, fetch }
-import ./chip { Chip, Rate, Rates, Sensor }
+import ./chip { Chip, Rate, Rates, Sensor, with_rate }
 import ./drift { Line, Reading, Tracker }
 import ./ledger { Dating, Outcome }
 import ./records
 import ./ring
 import ./timeline { Timeline }
 import ./wakeup { Budget, Limits, no_limits }
+
+part reader/bursts, reader/level, reader/terms
 
 pub type Sample = ring.Sample
 pub type Gap = ring.Gap
@@ -105,8 +107,6 @@ pub unique type Reader {
   claim every method except [read] {
     every sensor: Sensor { @ring(sensor).reported == (old self).ring(sensor).reported }
   }
-
-internal spec fn Reader.ring(self, sensor: Sensor) -> ring.Ring { @timeline.ring(sensor) }
 
 // Turns every sensor off, and discards what the chip had queued. This is the only call that
 // allocates.
@@ -245,106 +245,20 @@ pub fn Reader.drain(edit self) fails Problem uses Chip {
   if is_sampling and not @rules_out_reset(fetched) { @take_in(fetch(edit @buffer, @settings)) }
 }
 
-fn Reader.set_level(edit self, level: Int) fails Problem {
-  @level = none
-  bus.send_level(level)
-  @level = level
-}
-
-// The level that a call has last given the chip, or else the one that it had before.
-spec fn level_in_force(earlier: Int?) -> Int? {
-  if last Chip.set_wakeup_level(level) returned _ { level } else { earlier }
-}
-
-// Reads the counter again, to show that the chip hasn't been reset since the burst was asked for.
-fn Reader.rules_out_reset(self, fetched: Fetched) -> Bool fails Problem {
-  claim if succeeds and result {
-    last bus.take_reading returned reading and every truth: Line {
-      if accuracy.is_within(truth.pace, @settings.tolerance_ppm) {
-        not accuracy.was_reset(truth, fetched.started, reading)
-      }
-    }
+// Gives `visit` each batch and gap that's waiting for a sensor, oldest first, and removes them. The
+// samples aren't copied. If `visit` fails, that batch stays for the next call.
+pub fn Reader.read<E>(edit self, sensor: Sensor, visit: fn(Batch) fails E) fails E {
+  // proved.stet says what `visit` is given.
+  claim @ring(sensor).is_read_from((old self).ring(sensor))
+  claim if succeeds { @ring(sensor).reported == @ring(sensor).log.size }
+  claim every other: Sensor {
+    other == sensor or identical(@ring(other), (old self).ring(other))
   }
 
-  @tracker.rules_out_reset(fetched.started, fetched.reading, bus.take_reading(@settings))
-}
-
-// Whether this is `earlier` with a burst entered, under its lags and on a line that goes on from
-// its last mark.
-spec fn Reader.has_entered(self, burst: [u8], earlier: Reader, is_whole: Bool) -> Bool {
-  line = @timeline.line else return false
-  dating = Dating { last_tick: @tracker.tick, line, lags: earlier.timeline.lags }
-  line.origin == earlier.timeline.last_mark
-    and earlier.timeline.ledger().with_burst(burst, dating, true)
-      == Outcome { ledger: @timeline.ledger(), is_whole }
-}
-
-spec fn Reader.has_entered_nothing(self, earlier: Reader) -> Bool {
-  was = earlier.timeline.ledger()
-  current = @timeline.ledger()
-  current == was or current == was.restarted(current.tick, current.rates)
-}
-
-// Whether the reader still expects a rate that the application chose: the one that it last asked
-// for, or the one before if that call failed.
-spec fn Reader.has_kept_rate(self, sensor: Sensor, earlier: Reader) -> Bool {
-  i = Int(sensor)
-  @requested[i] == earlier.requested[i] or @requested[i] == earlier.timeline.rates[i]
-}
-
-// Whether the last burst's line is close to every steady clock within the tolerance that could have
-// given the reading, and the next line will go on from it.
-spec fn Reader.is_on_time(self, reading: Reading) -> Bool {
-  line = @timeline.line else return false
-  tick = @tracker.tick
-  tick.floor_mod(1 << 32) == reading.counter
-    and @timeline.last_mark.time == line.exact_time_at(@timeline.last_mark.tick)
-    and every truth: Line {
-      if accuracy.is_within(truth.pace, @settings.tolerance_ppm)
-          and accuracy.was_read(truth, tick, reading) {
-        slack = 1_000 * (@settings.reading_limit.micros() + @settings.clock_step.micros()) + 58_595
-        accuracy.is_close(line, truth, tick, reading, slack)
-      }
-    }
-}
-
-// Dates the burst that's in the buffer, and puts its samples in the rings.
-fn Reader.take_in(edit self, fetched: Fetched) fails Problem {
-  proved require fetched.describes(@buffer)
-  claim if succeeds {
-    @requested == fetched.closing.rates
-      and @requested == @timeline.rates
-      and (@requested == old @requested or @requested == old @timeline.rates)
+  while @timeline.peek(sensor) is some(batch) {
+    visit(batch)
+    @timeline.release(sensor)
   }
-
-  spec burst = (old @buffer)[..fetched.size]
-  claim @has_entered(burst, old self, is_whole: succeeds)
-    or (fails and @has_entered_nothing(old self))
-  claim if fails :clock_lost { @has_entered_nothing(old self) } else { succeeds or fails :garbled }
-  claim if succeeds {
-    @is_on_time(fetched.reading) and @is_on_time(fetched.widened)
-  }
-
-  claim if fails :garbled { @requested == old @requested }
-
-  Fetched { size, closing, reading, widened, started } = fetched
-  was_reset = @suggests_reset(closing.rates) or @was_reset_before_change(@buffer[..size])
-  if was_reset or not @tracker.observe(widened) {
-    @restart_clock(fetched)
-    fail :clock_lost
-  }
-
-  // The chip was only too fast during the burst, or the burst was held up for most of a day. A
-  // damaged mark looks the same, so the clock isn't restarted from it.
-  if not @tracker.can_place_burst(closing.counter, started, widened) { fail :clock_lost }
-
-  pace = @tracker.steer_by(reading, @timeline.last_mark, @slack_for(fetched))
-  spec line = Line { origin: @timeline.last_mark, pace }
-  proof drift.steered_is_close(@tracker.narrowed_to(reading), line, reading, @settings.slack())
-  proof drift.steered_is_close(@tracker.narrowed_to(reading), line, widened, @settings.slack())
-  if closing.rates != chip.all_off { @note_sensor_on(fetched) }
-  if not @timeline.unpack(@buffer[..size], @tracker, pace) { fail :garbled }
-  @requested = closing.rates
 }
 
 // Drains the queue, and changes one sensor's rate. After `:no_room`, the rate is as it was. After
@@ -537,103 +451,3 @@ pub fn Reader.sleep_bounds(self) -> SleepBounds {
   // Only a damaged mark gives rates that have no room, so the real rates could be any.
   SleepBounds { shortest: 0s, longest: budget.sleep_bounds(budget.capacity, chip.all_off).longest }
 }
-
-// Gives `visit` each batch and gap that's waiting for a sensor, oldest first, and removes them. The
-// samples aren't copied. If `visit` fails, that batch stays for the next call.
-pub fn Reader.read<E>(edit self, sensor: Sensor, visit: fn(Batch) fails E) fails E {
-  // proved.stet says what `visit` is given.
-  claim @ring(sensor).is_read_from((old self).ring(sensor))
-  claim if succeeds { @ring(sensor).reported == @ring(sensor).log.size }
-  claim every other: Sensor {
-    other == sensor or identical(@ring(other), (old self).ring(other))
-  }
-
-  while @timeline.peek(sensor) is some(batch) {
-    visit(batch)
-    @timeline.release(sensor)
-  }
-}
-
-// A reset just before a change of rate can leave the very rates that were asked for. Then only the
-// first of the change's marks shows that the sensors were off.
-fn Reader.was_reset_before_change(self, burst: [u8]) -> Bool {
-  if @requested == @timeline.rates or @timeline.rates == chip.all_off { return false }
-  first = records.first_run(burst) else return false
-  second = records.first_run(burst[first.size..]) else return false
-  are_its_marks =
-    first.mark.counter == second.mark.counter and first.size + second.size < burst.size
-  first.mark.rates == chip.all_off and (are_its_marks or @requested != chip.all_off)
-}
-
-// A reset can leave the counter looking right, but it also turns the sensors off. If they were all
-// off before a change, a reset can't be told from a change that failed, and the worse is assumed.
-fn Reader.suggests_reset(self, rates: Rates) -> Bool {
-  rates != @requested and (rates != @timeline.rates or rates == chip.all_off)
-}
-
-// With every sensor off, a reset that hardly moves the counter passes for drift.
-fn Reader.may_have_missed_reset(self, fetched: Fetched) -> Bool {
-  @timeline.rates == chip.all_off and @tracker.could_precede(0, @last_seen_on, fetched.widened)
-}
-
-// The readings from before such a reset could contradict a much later one, and cost its burst.
-// They're only dropped when they must be, since it can take many to show a chip's drift.
-fn Reader.note_sensor_on(edit self, fetched: Fetched) {
-  proved require @tracker.has_seen(fetched.widened)
-    and fetched.widened.before <= fetched.widened.after
-  claim @tracker.has_seen(fetched.widened) and @tracker.tick == old @tracker.tick
-
-  if @may_have_missed_reset(fetched) { @tracker.forget_all_but(fetched.widened) }
-  @last_seen_on = fetched.started
-}
-
-// The error that a burst may leave for later. One with no samples can make up at once for a reset.
-// It leaves half a reading's window alone, since a healthy chip's first mark can be that far off.
-fn Reader.slack_for(self, fetched: Fetched) -> Size {
-  claim result <= @settings.slack()
-
-  slack = @settings.slack()
-  if fetched.closing.rates != chip.all_off or not @may_have_missed_reset(fetched) { return slack }
-  min(slack, (fetched.reading.width() + drift.tick_limit) / 2)
-}
-
-// Gives up on the burst, which can't be dated, and starts again from its closing mark.
-fn Reader.restart_clock(edit self, fetched: Fetched) {
-  Fetched { closing, widened, .. } = fetched
-  tracker = Tracker(@settings.tolerance_ppm, widened)
-  var start = tracker.first_point(closing.counter)
-
-  // After an idle reset, drains that pass on the old clock could keep timestamps a little ahead for
-  // good. So it goes on from where they are, which adds nothing to their error.
-  if @may_have_missed_reset(fetched)
-      and @timeline.last_mark.time <= widened.after + @settings.slack() {
-    start.time = max(start.time, @timeline.last_mark.time)
-  }
-
-  // Timestamps mustn't go back, so a later drain has to do it if they've run ahead of the clock.
-  if start.time < @timeline.last_mark.time { return }
-  @tracker = tracker
-  @timeline.restart(start, closing.rates)
-  @requested = closing.rates
-}
-
-fn with_rate(take rates: Rates, sensor: Sensor, rate: Rate) -> Rates {
-  claim every i in 0..3 {
-    result[i] == if i == Int(sensor) { rate } else { (old rates)[i] }
-  }
-
-  rates[Int(sensor)] = rate
-  rates
-}
-
-fn Settings.budget(self) -> Budget {
-  // The claims about levels use this too, so they wouldn't notice a slip here.
-  claim result.capacity == @queue_capacity
-    and result.worst_delay == @worst_delay
-    and result.tolerance_ppm == @tolerance_ppm
-
-  Budget { capacity: @queue_capacity, worst_delay: @worst_delay, tolerance_ppm: @tolerance_ppm }
-}
-
-// The largest error that prompt readings can leave.
-fn Settings.slack(self) -> Size { bus.prompt_width(self) + drift.tick_limit }

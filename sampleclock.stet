@@ -87,8 +87,11 @@ pub unique type Reader {
   // the chip took them.
   requested: Rates = chip.all_off,
 
-  // The wakeup level that was last set, or none if the chip may have another.
+  // The wakeup level that was last sent to the chip, or none if that call failed.
   level: Int?,
+
+  // Whether a rate has been sent since that level was.
+  is_level_stale: Bool = false,
   limits: Limits = no_limits,
 
   // When it last asked for a burst that showed a sensor on, or else for its first burst.
@@ -159,8 +162,8 @@ pub fn Reader.drain(edit self) fails Problem uses Chip {
     last fetch returned fetched
       and @requested == fetched.closing.rates
       and @requested == @timeline.rates
-      and @level == level_in_force(old @level)
-      and @level is some(level)
+      and @trusted_level() == level_in_force((old self).trusted_level())
+      and @trusted_level() is some(level)
       and @settings.budget().is_best(level, @requested, @limits)
   }
 
@@ -168,14 +171,14 @@ pub fn Reader.drain(edit self) fails Problem uses Chip {
   claim if succeeds and not Chip.set_wakeup_level returned _ {
     last fetch returned fetched
       and fetched.size < (@settings.queue_capacity + 1) * 7
-      and @level is some(level)
+      and @trusted_level() is some(level)
       and not @settings.budget().is_overfull(fetched.size / 7 - 1, level, @requested)
   }
 
   // With a sensor on and a sound burst, that's its only reason to repeat a level.
   claim before Chip.set_wakeup_level(level) {
     last fetch returned fetched
-      and if old @level == level and fetched.closing.rates != chip.all_off {
+      and if (old self).trusted_level() == level and fetched.closing.rates != chip.all_off {
         Reader.take_in failed
           or (old @settings).budget()
             .is_overfull(fetched.size / 7 - 1, level, fetched.closing.rates)
@@ -233,16 +236,14 @@ pub fn Reader.drain(edit self) fails Problem uses Chip {
     fail :clock_lost
   }
 
-  // The level can't be read back, so a queue that's too full is the only sign that it was damaged.
-  if fetched.queued() > @settings.budget().most_queued(level, @requested) { @level = none }
-
-  // A chip that's reset signals at its first mark, unless a level reaches it first. So a level has
-  // to be followed by a look at the counter. With every sensor off a reset can go unnoticed, so
-  // the level is set even if it seems right.
-  is_sampling = @requested != chip.all_off
-  if is_sampling and @level == level { return }
+  if not @needs_level(level, fetched) { return }
   @set_level(level)
-  if is_sampling and not @rules_out_reset(fetched) { @take_in(fetch(edit @buffer, @settings)) }
+
+  // A chip that's reset signals at its first mark, unless a level reaches it first. So with a
+  // sensor on, a level has to be followed by a look for a reset.
+  if @requested != chip.all_off and not @rules_out_reset(fetched) {
+    @take_in(fetch(edit @buffer, @settings))
+  }
 }
 
 // Gives `visit` each batch and gap that's waiting for a sensor, oldest first, and removes them. The
@@ -269,7 +270,7 @@ pub fn Reader.set_rate(edit self, sensor: Sensor, rate: Rate) fails Problem uses
   spec budget = (old @settings).budget()
   claim before Chip.set_rate(changed, new_rate) {
     last fetch returned fetched
-      and level_in_force(old @level) is some(in_force)
+      and level_in_force((old self).trusted_level()) is some(in_force)
       and budget.is_best_for_change(
         in_force,
         fetched.closing.rates,
@@ -280,7 +281,7 @@ pub fn Reader.set_rate(edit self, sensor: Sensor, rate: Rate) fails Problem uses
 
   // It leaves the best level for the rates that it ends with.
   claim if succeeds or fails :no_room {
-    level_in_force(old @level) is some(in_force)
+    level_in_force((old self).trusted_level()) is some(in_force)
       and budget.is_best(in_force, @timeline.rates, @limits)
   }
 
@@ -338,10 +339,7 @@ pub fn Reader.set_rate(edit self, sensor: Sensor, rate: Rate) fails Problem uses
   }
 
   @requested = rates
-
-  // A reset that went unnoticed has left the chip's level at 1, and the new rate could hide that
-  // for good. So the next drain has to set the level, even if it seems right.
-  @level = none
+  @is_level_stale = true
   bus.send_rate(sensor, rate)
 
   // This reads the change's marks before an overflow can take them.
@@ -376,7 +374,7 @@ pub fn Reader.set_wait_limit(edit self, sensor: Sensor, limit: Duration?) fails 
   }
 
   claim if succeeds {
-    level_in_force(old @level) is some(level)
+    level_in_force((old self).trusted_level()) is some(level)
       and @settings.budget().is_best(level, @timeline.rates, @limits)
   }
 

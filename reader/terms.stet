@@ -4,6 +4,11 @@ part of sampleclock
 
 internal spec fn Reader.ring(self, sensor: Sensor) -> ring.Ring { @timeline.ring(sensor) }
 
+// The level that the chip can be taken to have, or none if it may have another.
+spec fn Reader.trusted_level(self) -> Int? {
+  if @is_level_stale { none } else { @level }
+}
+
 // The level that a call has last given the chip, or else the one that it had before.
 spec fn level_in_force(earlier: Int?) -> Int? {
   if last Chip.set_wakeup_level(level) returned _ { level } else { earlier }

@@ -8,14 +8,14 @@ pub module
 import ./accuracy
 import ./bus { Fetched, fetch }
 import ./chip { Chip, Rate, Rates, Sensor, with_rate }
-import ./drift { Line, Reading, Tracker }
+import ./drift { Line, Pace, Point, Reading, Tracker }
 import ./ledger { Dating, Outcome }
 import ./records
 import ./ring
 import ./timeline { Timeline }
 import ./wakeup { Budget, Limits, no_limits }
 
-part reader/bursts, reader/level, reader/terms
+part reader/bursts, reader/level, reader/resets, reader/terms
 
 pub type Sample = ring.Sample
 pub type Gap = ring.Gap
@@ -94,8 +94,9 @@ pub unique type Reader {
   is_level_stale: Bool = false,
   limits: Limits = no_limits,
 
-  // When it last asked for a burst that showed a sensor on, or else for its first burst.
-  last_seen_on: Int,
+  // A reset that went unnoticed can only have come after this time. It's when the reader last asked
+  // for a burst that showed a sensor on, or else for its first burst.
+  resets_known_until: Int,
 }
   claim every method { @settings == old @settings }
   claim every method except [set_wait_limit] { @limits == old @limits }
@@ -146,7 +147,7 @@ pub fn Reader.start(settings: Settings) -> Reader fails Problem uses Chip {
 
   ring_capacity = settings.ring_capacity else (3 * settings.queue_capacity)
   timeline = Timeline(tracker.first_point(closing.counter), ring_capacity)
-  Reader { settings, buffer, tracker, timeline, level, last_seen_on: started }
+  Reader { settings, buffer, tracker, timeline, level, resets_known_until: started }
 }
 
 // Empties the chip's queue into the rings, and sets the level for the next wakeup. Call it whenever

@@ -192,12 +192,15 @@ pub fn Budget.most_queued(self, level: Int, rates: Rates) -> Int {
 fn Budget.most_arrivals(self, rates: Rates) -> Int {
   // The worst tick is one on which everything is due at once.
   claim result == records_due(rates, chip.mark_period, chip.mark_period + @most_ticks())
+  claim every first: Int, ticks: Int {
+    if first > 0 and @could_pass(ticks) { records_due(rates, first, first + ticks) <= result }
+  }
 
-  ticks = @most_ticks()
-  most_samples(rates[0], ticks)
-    + most_samples(rates[1], ticks)
-    + most_samples(rates[2], ticks)
-    + (ticks / chip.mark_period + 1)
+  most_ticks = @most_ticks()
+  proof mark_tick_brings_most(rates[0], most_ticks)
+  proof mark_tick_brings_most(rates[1], most_ticks)
+  proof mark_tick_brings_most(rates[2], most_ticks)
+  count_records(rates, chip.mark_period, chip.mark_period + most_ticks)
 }
 
 // The most ticks that can begin during the delay, which is when the chip runs fastest.
@@ -205,16 +208,6 @@ fn Budget.most_ticks(self) -> Size {
   claim every ticks: Int { @could_pass(ticks) == (0 <= ticks <= result) }
 
   Int(i128(@worst_delay.micros()) * chip.ticks_per_second / (1_000_000 - @tolerance_ppm))
-}
-
-// The most samples that are taken on one tick and the `ticks` after it.
-fn most_samples(rate: Rate, ticks: Size) -> Size {
-  claim result == samples_taken(rate, chip.mark_period, chip.mark_period + ticks)
-  claim every first: Int, more: Int {
-    if first > 0 and 0 <= more <= ticks { samples_taken(rate, first, first + more) <= result }
-  }
-
-  if rate.period() is some(period) { ticks / period + 1 } else { 0 }
 }
 
 // Whether this is the highest level that's safe and keeps every limit.

@@ -1,5 +1,12 @@
 part of wakeup
 
+proof fn mark_tick_brings_most(rate: Rate, ticks: Size) {
+  spec most = samples_taken(rate, chip.mark_period, chip.mark_period + ticks)
+  claim every first: Int, more: Int {
+    if first > 0 and 0 <= more <= ticks { samples_taken(rate, first, first + more) <= most }
+  }
+}
+
 proof fn first_sample_gets_least_help(rates: Rates, period: Period, spare: Size) {
   require any rate: Rate { rate.period() == period }
   claim every taken: Int, last: Int {

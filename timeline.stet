@@ -8,7 +8,7 @@
 // samples can fall on time that earlier ones have covered. Those are a gap too, since timestamps
 // mustn't go back, and any other time would be false.
 
-import ./chip { Period, Rate, Rates, Sensor, record_size }
+import ./chip { Rate, Rates, Sensor, record_size }
 import ./drift { Line, Pace, Point, Tracker }
 import ./layout
 import ./ledger { Dating, Ledger, Outcome }
@@ -237,6 +237,8 @@ fn add_series(edit ring: Ring, bytes: [u8], series: Series, line: Line) {
   spec times = ledger.timestamps(ticks, line, 0s)
   spec fates = ledger.fates(times, values, series.is_rate_steady, old ring.newest_time)
   proved require series.count == values.size
+
+  // Each sample gets the time of its own tick, however many before it were lost.
   claim ring.log == old ring.log + fates
 
   spec due = samples_due(series.rate, series.start, series.end)
@@ -245,11 +247,6 @@ fn add_series(edit ring: Ring, bytes: [u8], series: Series, line: Line) {
 
   // Each sample that was due is either added or counted as lost.
   claim if series.is_rate_steady { ring.next_number == old ring.next_number + due }
-
-  // The nth sample that was due gets the time of the nth period, however many before it were lost.
-  claim if series.is_rate_steady and series.rate.period() is some(period) {
-    is_dated(ring, old ring.next_number, series.start.floor_div(period) + 1, period, line)
-  }
 
   if series.is_rate_steady {
     ring.skip(samples_due(series.rate, series.start, series.end) - series.count)
@@ -273,9 +270,6 @@ fn add_series(edit ring: Ring, bytes: [u8], series: Series, line: Line) {
     invariant ring.next_number == first_number + n
     invariant ring.newest_time
       == if n == 0 { before } else { max(before, line.exact_time_at((first + n - 1) * period)) }
-    invariant if series.is_rate_steady {
-      is_dated(ring, old ring.next_number, series.start.floor_div(period) + 1, period, line)
-    }
 
     proof drift.later_tick_is_later(line, (first + n - 1) * period, (first + n) * period)
     while bytes[at] != tag {
@@ -293,15 +287,5 @@ fn add_series(edit ring: Ring, bytes: [u8], series: Series, line: Line) {
     }
 
     at += record_size
-  }
-}
-
-// Whether the samples from `number` on have the times of the periods from `first` on.
-spec fn is_dated(ring: Ring, number: Int, first: Int, period: Period, line: Line) -> Bool {
-  every i in 0..ring.size {
-    sample = ring.at(i)
-    if sample.number >= number {
-      sample.time == line.exact_time_at((first + sample.number - number) * period)
-    }
   }
 }

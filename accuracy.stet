@@ -16,7 +16,7 @@ pub spec fn was_read(truth: Line, tick: Int, reading: Reading) -> Bool {
   truth.exact_time_at(tick) <= reading.after and reading.before <= truth.exact_time_at(tick + 1)
 }
 
-// How far the counter went from one reading to another, if that's less than a turn.
+// How far the counter went from one reading to another, if that's less than a wrap.
 pub spec fn ticks_between(earlier: Reading, later: Reading) -> Int {
   (Int(later.counter) - earlier.counter).floor_mod(1 << 32)
 }
@@ -41,7 +41,7 @@ pub spec fn error(line: Line, truth: Line, tick: Int) -> Int {
   distance(line.exact_time_at(tick), truth.exact_time_at(tick))
 }
 
-// 4 ns, and one more for each turn of the counter.
+// 4 ns, and one more for each wrap of the counter.
 pub spec fn rounding(ticks: Int) -> Int { 4 + ticks / (1 << 32) }
 
 spec fn distance(a: Int, b: Int) -> Int { max(a - b, b - a) }

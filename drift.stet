@@ -14,7 +14,7 @@ part proofs/drift
 
 const pace_unit = 1 << 32
 const nominal_pace = 1_000_000_000 * pace_unit / chip.ticks_per_second
-const counter_turn = 1 << 32
+const ticks_per_wrap = 1 << 32
 
 // A correction that's made over this many ticks goes halfway into the learned pace.
 const learning_ticks = 1 << 14
@@ -160,7 +160,7 @@ pub fn Tracker.new(tolerance_ppm: Tolerance, reading: Reading) -> Tracker {
   Tracker {
     shortest: nominal_pace - leeway(tolerance_ppm),
     longest,
-    tick: counter_turn + reading.counter,  // This leaves room for earlier ticks.
+    tick: ticks_per_wrap + reading.counter,  // This leaves room for earlier ticks.
     earliest: earliest_start(reading, longest),
     latest: reading.after,
   }
@@ -171,26 +171,26 @@ fn earliest_start(reading: Reading, longest: ChipPace) -> Int {
 }
 
 // Takes in a new reading. Returns false, and changes nothing, if no clock within the tolerance
-// could have given it, or if more than one number of turns could have.
+// could have given it, or if more than one number of wraps could have.
 pub fn Tracker.observe(edit self, reading: Reading) -> Bool {
   claim if result { @has_seen(reading) } else { self == old self }
   claim @shortest == old @shortest and @longest == old @longest
 
-  // If a reading is taken in, its tick is the true one, however many turns have passed.
+  // If a reading is taken in, its tick is the true one, however many wraps have passed.
   claim every truth: Line, tick: Int {
     if result and (old self).leads_to(truth, tick, reading) { @tick == tick and @encloses(truth) }
   }
 
-  // A steady clock within the tolerance is only refused if another number of turns fits too.
+  // A steady clock within the tolerance is only refused if another number of wraps fits too.
   claim every truth: Line, tick: Int {
     if not result and (old self).leads_to(truth, tick, reading) {
-      @fits(tick - @tick + counter_turn, reading) or @fits(tick - @tick - counter_turn, reading)
+      @fits(tick - @tick + ticks_per_wrap, reading) or @fits(tick - @tick - ticks_per_wrap, reading)
     }
   }
 
   ticks = @fewest_ticks_until(reading)
-  proof turns_are_settled(self, ticks, reading)
-  if @earliest + span(ticks + counter_turn, @shortest) <= reading.after { return false }
+  proof wraps_are_settled(self, ticks, reading)
+  if @earliest + span(ticks + ticks_per_wrap, @shortest) <= reading.after { return false }
   earliest = max(@earliest + span(ticks, @shortest), earliest_start(reading, @longest))
   latest = min(@latest + span(ticks, @longest) + 1, reading.after)
   if earliest > latest { return false }
@@ -219,7 +219,7 @@ spec fn Tracker.fits(self, ticks: Int, reading: Reading) -> Bool {
     and @latest + (ticks * @longest).floor_div(pace_unit) + 1 >= reading.before - 58_595
 }
 
-// The counter gives the part of a turn. The whole turns are the fewest that fill the time on the
+// The counter gives the part of a wrap. The whole wraps are the fewest that fill the time on the
 // slowest chip.
 fn Tracker.fewest_ticks_until(self, reading: Reading) -> Int {
   claim @is_fewest(result, reading)
@@ -227,8 +227,8 @@ fn Tracker.fewest_ticks_until(self, reading: Reading) -> Int {
   part = Int(reading.counter -% u32.wrap(@tick))
   shortfall = earliest_start(reading, @longest) - (@latest + span(part, @longest) + 1)
 
-  // A pace is also the length of a turn in nanoseconds.
-  part + Int(max(shortfall, 0)).ceil_div(@longest) * counter_turn
+  // A pace is also the length of a wrap in nanoseconds.
+  part + Int(max(shortfall, 0)).ceil_div(@longest) * ticks_per_wrap
 }
 
 // Returns the last tick, up to the one that was read, on which the counter had this value.
@@ -338,12 +338,12 @@ fn could_precede_at(pace: ChipPace, counter: u32, since: Int, reading: Reading) 
 }
 
 // Whether `tick_of` is right for each mark of a burst that was asked for at `since`. It is for
-// less than a turn, and a queue's marks span less than half of one.
+// less than a wrap, and a queue's marks span less than half of one.
 pub fn Tracker.can_place_burst(self, closing: u32, since: Int, reading: Reading) -> Bool {
   age = Int(reading.counter -% closing)
   @could_precede(closing, since, reading)
-    and age <= counter_turn / 2
-    and span(age + counter_turn - 1, @shortest) > reading.after - since
+    and age <= ticks_per_wrap / 2
+    and span(age + ticks_per_wrap - 1, @shortest) > reading.after - since
 }
 
 // Whether `later` shows that no reset has put the counter back to zero since a time. It has to

@@ -21,7 +21,7 @@ fn Tracker.follow(edit self, edit point: Point, reading: Reading, slack: Size = 
 
 expect Line { origin: Point { tick: 5, time: 7 }, pace: nominal_pace }.time_at(25_605) == second + 7
 
-test "the estimate stays in the window, across turns of the counter" {
+test "the estimate stays in the window, across wraps of the counter" {
   drift_ppm = each(-30_000, -123, 0, 29_000, 30_000)
   step = each(3, 1_000, 50_000, 3 << 30, 5 << 32)
   var tracker = Tracker(30_000, reading_at(0, drift_ppm))
@@ -103,20 +103,20 @@ test "a mark from just before a reading is told from one that's older or later" 
 
 type Share = Int where -100 <= it <= 100
 
-test "a reading is taken in if just one number of turns fits, and refused otherwise" (
+test "a reading is taken in if just one number of wraps fits, and refused otherwise" (
   tolerance_ppm: Tolerance,
   drift_percent: Share,
   counter: u32,
 ) {
   drift_ppm = tolerance_ppm * drift_percent / 100
-  for turns in 0..50 {
-    ticks = turns * (1 << 32) + counter
+  for wraps in 0..50 {
+    ticks = wraps * (1 << 32) + counter
     slept = true_time(ticks, drift_ppm)
 
-    // How far the time slept is from fitting one turn more or fewer.
+    // How far the time slept is from fitting one wrap more or fewer.
     clearance = min(
       true_time(ticks + (1 << 32), tolerance_ppm) - slept,
-      if turns == 0 { second } else { slept - true_time(ticks - (1 << 32), -tolerance_ppm) },
+      if wraps == 0 { second } else { slept - true_time(ticks - (1 << 32), -tolerance_ppm) },
     )
 
     var tracker = Tracker(tolerance_ppm, reading_at(0, drift_ppm))

@@ -2,6 +2,7 @@
 // taken, and chooses how full the queue may get before the next wakeup.
 //
 // The calls that reach the chip need a provider of `chip.Chip`, such as `simulator.SimulatedChip`.
+// This file has the public types and calls, and their helpers are in reader/.
 
 pub module
 
@@ -55,13 +56,21 @@ pub data Settings {
 
 // The reader can go on after any of these, and shows any samples that it cost as a gap.
 pub type Problem =
+  // A call on the bus failed, or the chip ignored a new rate.
   | bus_fault
+
+  // A burst had records that the chip couldn't have written.
   | garbled
 
   // The chip was reset, drifted beyond the tolerance, or went unread for too long to count the
-  // turns of its counter. Its sensors may now be off.
+  // wraps of its counter. Or no two readings of that counter agreed, or the processor's clock went
+  // back. The sensors may now be off.
   | clock_lost
+
+  // At these rates, no level leaves room for `worst_delay`.
   | no_room
+
+  // A wait limit was shorter than `worst_delay`.
   | too_soon
 
 Problem is Shown {

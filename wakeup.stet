@@ -5,7 +5,7 @@ import ./chip { Period, Rate, Rates }
 part proofs/wakeup
 
 // The queue holds a mark at least every `mark_period` ticks, so up to this size its oldest record
-// is less than one turn of the counter old.
+// is less than one wrap of the counter old.
 pub type QueueCapacity = Int where 1 <= it <= 1 << 16
 
 // How much longer or shorter than nominal a tick may be, in parts per million.

@@ -45,28 +45,28 @@ spec fn Tracker.is_fewest(self, ticks: Int, reading: Reading) -> Bool {
   soonest = reading.before - @longest / pace_unit - 1
   end = @latest + (ticks * @longest).floor_div(pace_unit) + 1
   ticks >= 0
-    and (@tick + ticks).floor_mod(counter_turn) == reading.counter
+    and (@tick + ticks).floor_mod(ticks_per_wrap) == reading.counter
     and end >= soonest
-    and (ticks < counter_turn or end - @longest < soonest)
+    and (ticks < ticks_per_wrap or end - @longest < soonest)
 }
 
-// Either the fewest turns are the true ones, or both they and the true ones have a neighbor that
+// Either the fewest wraps are the true ones, or both they and the true ones have a neighbor that
 // fits.
 spec fn Tracker.is_settled(self, ticks: Int, tick: Int, reading: Reading) -> Bool {
   tick == @tick + ticks
-    or (@fits(ticks + counter_turn, reading) and @fits(tick - @tick - counter_turn, reading))
+    or (@fits(ticks + ticks_per_wrap, reading) and @fits(tick - @tick - ticks_per_wrap, reading))
 }
 
-proof fn turns_are_settled(tracker: Tracker, ticks: Int, reading: Reading) {
+proof fn wraps_are_settled(tracker: Tracker, ticks: Int, reading: Reading) {
   require tracker.is_fewest(ticks, reading)
   claim every truth: Line, tick: Int {
     if tracker.leads_to(truth, tick, reading) { tracker.is_settled(ticks, tick, reading) }
   } by {
-    turns_are_settled_for(tracker, ticks, reading, truth, tick)
+    wraps_are_settled_for(tracker, ticks, reading, truth, tick)
   }
 }
 
-proof fn turns_are_settled_for(
+proof fn wraps_are_settled_for(
   tracker: Tracker,
   ticks: Int,
   reading: Reading,
@@ -79,7 +79,7 @@ proof fn turns_are_settled_for(
   passed = tick - tracker.tick
   prove passed * tracker.shortest <= passed * truth.pace <= passed * tracker.longest
 
-  // `ticks` is the fewest that fill the time, so one turn less is too few.
-  prove passed > ticks - counter_turn
-  prove passed == ticks or passed >= ticks + counter_turn
+  // `ticks` is the fewest that fill the time, so one wrap less is too few.
+  prove passed > ticks - ticks_per_wrap
+  prove passed == ticks or passed >= ticks + ticks_per_wrap
 }

@@ -1,4 +1,4 @@
-// A sleep of many turns of the counter is counted rightly, or else refused.
+// A sleep of many wraps of the counter is counted rightly, or else refused.
 
 import ../simulator { Options }
 import ./rig { Rig, ms, second, watch_settings }

@@ -59,7 +59,7 @@ test "overflow doesn't move any sample that survives it by even a nanosecond" {
   expect times[0].size < times[1].size / 2 and times[0].all(time => times[1].has(time))
 }
 
-test "a sleep of more than a turn of the counter is counted" {
+test "a sleep of more than a wrap of the counter is counted" {
   var rig = Rig(settings, Options { drift_ppm: 25_000 })
   rig.set_rate(:magnetometer, :hz_0_78)
   rig.wake(50 * 3_600 * second)

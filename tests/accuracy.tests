@@ -2,41 +2,36 @@
 
 import ../sampleclock { Settings }
 import ../simulator { Mishap, Options }
-import ./rig { Rig, at_call, ms, second, slow_bus, usual_error }
-
-const settings = Settings { queue_capacity: 512, worst_delay: 100ms }
-
-// The usual error allows for a call of 20 us.
-const slow_bus_error = usual_error - 20_000 + slow_bus.call_time
+import ./support/rig { Rig, at_call, ms, second, usual_error }
+import ./support/setups { at_100_hz, slow_bus, usual_settings }
 
 fn each_stall(time: Size) -> Mishap { each(Mishap.stall_before(time), :stall_after(time)) }
 
 test "a stall in any call of start misdates nothing" {
   (tolerance_ppm, drift_ppm) = each((50, 20), (30_000, 30_000), (30_000, -30_000))
   stall = at_call(each(0..7), each_stall(50 * ms))
-  var rig = Rig(Settings { ..settings, tolerance_ppm }, Options { drift_ppm }, stall)
+  var rig = Rig(Settings { ..usual_settings, tolerance_ppm }, Options { drift_ppm }, stall)
   rig.set_rate(:accelerometer, :hz_100)
   while rig.device.time < 300 * second { rig.wake() }
   expect rig.has_no_gaps() and rig.worst_error() <= usual_error
 }
 
 test "a stall in any call of the first wakeup misdates nothing" {
-  var rig = Rig(settings, Options { drift_ppm: each(-20_000, 20_000) })
-  rig.set_rate(:accelerometer, :hz_100)
+  var rig = at_100_hz(options: Options { drift_ppm: each(-20_000, 20_000) })
   rig.device.plan(at_call(each(0..5), each_stall(50 * ms)))
   for _ in 0..3 { rig.wake() }
   expect rig.has_no_gaps() and rig.worst_error() <= usual_error
 }
 
 test "a long burst adds nothing to the error, and a longer call adds only its own time" {
-  var rig = Rig(settings, Options { ..slow_bus, drift_ppm: each(-30_000, 0, 20_000, 30_000) })
+  var rig = Rig(usual_settings, Options { ..slow_bus, drift_ppm: each(-30_000, 0, 20_000, 30_000) })
   rig.set_rate(:accelerometer, :hz_800)
   for _ in 0..20 { rig.wake() }
-  expect rig.has_no_gaps() and rig.worst_error() <= slow_bus_error
+  expect rig.has_no_gaps() and rig.worst_error() <= rig.error_bound()
 }
 
 test "the counter is read until two readings in a row are prompt, and at most four times" {
-  var rig = Rig(settings, Options { call_time: 250_000 })
+  var rig = Rig(usual_settings, Options { call_time: 250_000 })
   stalls = each(0..7)
   rig.device.plan(at_call(1, :stall_after(1), count: stalls))
   began = rig.device.time
@@ -45,8 +40,7 @@ test "the counter is read until two readings in a row are prompt, and at most fo
 }
 
 test "if every reading is held up, the quickest is used" {
-  var rig = Rig(settings, Options { drift_ppm: 20_000 })
-  rig.set_rate(:accelerometer, :hz_100)
+  var rig = at_100_hz(options: Options { drift_ppm: 20_000 })
   var stalls = at_call(1, :stall_after(50 * ms), count: 4)
   stalls[each(1..=4)] = :stall_after(2 * ms)
   rig.device.plan(stalls)
@@ -57,15 +51,14 @@ test "if every reading is held up, the quickest is used" {
 test "if every reading of start is held up, that's mended before the first sample" {
   (tolerance_ppm, drift_ppm) = each((50, 20), (30_000, 30_000), (30_000, -30_000))
   stalls = at_call(4, each_stall(50 * ms), count: 4)
-  var rig = Rig(Settings { ..settings, tolerance_ppm }, Options { drift_ppm }, stalls)
+  var rig = Rig(Settings { ..usual_settings, tolerance_ppm }, Options { drift_ppm }, stalls)
   rig.set_rate(:accelerometer, :hz_100)
   for _ in 0..3 { rig.wake() }
   expect rig.has_no_gaps() and rig.worst_error() <= usual_error
 }
 
 test "if every reading of a wakeup is held up, the next wakeup mends it" {
-  var rig = Rig(settings, Options { drift_ppm: each(-30_000, 20_000, 30_000) })
-  rig.set_rate(:accelerometer, :hz_100)
+  var rig = at_100_hz(options: Options { drift_ppm: each(-30_000, 20_000, 30_000) })
   rig.device.plan(at_call(1, each_stall(50 * ms), count: 4))
   for _ in 0..2 { rig.wake() }
   expect rig.worst_error() <= 50 * ms + usual_error
@@ -76,8 +69,7 @@ test "if every reading of a wakeup is held up, the next wakeup mends it" {
 }
 
 test "on a slow bus, each wakeup leaves only the share of an error that its burst's time is" {
-  var rig = Rig(settings, Options { ..slow_bus, drift_ppm: each(-20_000, 20_000) })
-  rig.set_rate(:accelerometer, :hz_100)
+  var rig = at_100_hz(options: Options { ..slow_bus, drift_ppm: each(-20_000, 20_000) })
   rig.device.plan(at_call(1, each_stall(50 * ms), count: 4))
   for _ in 0..2 { rig.wake() }
 
@@ -85,12 +77,12 @@ test "on a slow bus, each wakeup leaves only the share of an error that its burs
   for share in [60, 60 * 60] {
     rig.forget_errors()
     rig.wake()
-    expect rig.worst_error() <= 50 * ms / share + slow_bus_error
+    expect rig.worst_error() <= 50 * ms / share + rig.error_bound()
   }
 }
 
 test "the error doesn't grow over a week of drift" {
-  var rig = Rig(settings, Options { drift_ppm: each(-30_000, 12_345, 30_000) })
+  var rig = Rig(usual_settings, Options { drift_ppm: each(-30_000, 12_345, 30_000) })
   rig.set_rate(:magnetometer, :hz_0_78)
   while rig.device.time < 7 * 24 * 3_600 * second { rig.wake() }
   expect rig.has_no_gaps() and rig.worst_error() <= usual_error
@@ -98,7 +90,7 @@ test "the error doesn't grow over a week of drift" {
 
 test "with prompt readings, no two samples are dated further apart or closer than the tolerance allows" {
   var rig = Rig(
-    Settings { ..settings, worst_delay: 10ms },
+    Settings { ..usual_settings, worst_delay: 10ms },
     Options { call_time: 240_000, drift_ppm: each(-30_000, 30_000) },
   )
   rig.set_rate(:gyroscope, :hz_6400)

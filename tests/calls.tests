@@ -3,7 +3,8 @@
 import ../chip { Rates, Sensor }
 import ../sampleclock { Settings }
 import ../simulator { Options }
-import ./rig { Rig, ms }
+import ./support/rig { Rig, ms }
+import ./support/setups { Drift, at_100_hz, usual_settings }
 
 // Wakes `delay` after the signal, and returns whether the clock showed both readings to be prompt.
 fn Rig.wake_within_calls(edit self, options: Options, delay: Size) -> Bool {
@@ -18,15 +19,13 @@ fn Rig.wake_within_calls(edit self, options: Options, delay: Size) -> Bool {
 
 test "a clock that steps by 1 ms only costs a call when it steps during a reading" {
   options = Options { drift_ppm: 12_345, call_time: 160_000, clock_step: ms }
-  var rig = Rig(Settings { queue_capacity: 512, worst_delay: 100ms, clock_step: 1ms }, options)
-  rig.set_rate(:accelerometer, :hz_100)
+  var rig = at_100_hz(Settings { ..usual_settings, clock_step: 1ms }, options)
   var prompt = 0
   for _ in 0..200 { prompt += Int(rig.wake_within_calls(options, 0)) }
   expect 100 < prompt < 200
   expect rig.has_no_gaps() and rig.worst_error() <= 900_000
 }
 
-type Drift = Int where -30_000 <= it <= 30_000
 type Micros = Int where 0 <= it <= 500
 type Step = Int where 1 <= it <= 2_000
 

@@ -1,9 +1,10 @@
 // Chips and buses that give wrong answers without reporting a failure.
 
-import ../chip { Chip, ClockTime, Rate, Sensor, Value }
+import ../chip { Chip, ClockTime, Sensor, Value }
 import ../sampleclock { Reader, Sample, Settings, SleepBounds }
 import ../simulator { Options, SimulatedChip }
-import ./rig { Rig, ms, slow_bus, usual_error }
+import ./support/rig { ms }
+import ./support/setups { at_100_hz, slow_bus, watch_settings }
 
 const settings = Settings { queue_capacity: 32, worst_delay: 10ms }
 
@@ -65,8 +66,7 @@ test "one flipped bit in a tag or a mark costs a counted gap, and misdates nothi
 }
 
 test "a counter that's read too high after a long burst costs a counted gap, and misdates nothing" {
-  var rig = Rig(Settings { queue_capacity: 512, worst_delay: 200ms }, slow_bus)
-  rig.set_rate(:accelerometer, :hz_100)
+  var rig = at_100_hz(watch_settings, slow_bus)
   rig.device.sleep_until_woken()
 
   // The burst takes about 2,000 ticks, so a fast enough chip would explain the first of these.
@@ -82,7 +82,7 @@ test "a counter that's read too high after a long burst costs a counted gap, and
   rig.wake()
   rig.finish()
   expect rig.audit(:accelerometer).lost > 0 and rig.audit(:accelerometer).uncounted_gaps == 0
-  expect rig.worst_error() <= usual_error + slow_bus.call_time
+  expect rig.worst_error() <= rig.error_bound()
 }
 
 test "no answers make the reader panic, or its timestamps go back" (drains: List<(u8, Damage?)>) {

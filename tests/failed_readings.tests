@@ -3,11 +3,11 @@
 import ../chip { BusFault, Chip, Rate, Rates, Sensor }
 import ../sampleclock { Settings }
 import ../simulator { Mishap, Options }
-import ./rig { Rig, at_call, usual_error }
+import ./support/rig { Rig, at_call, usual_error }
+import ./support/setups { Drift, at_100_hz, usual_settings }
 
 fn after_a_wakeup() -> Rig {
-  var rig = Rig(Settings { queue_capacity: 512, worst_delay: 100ms })
-  rig.set_rate(:accelerometer, :hz_100)
+  var rig = at_100_hz()
   rig.wake()
   rig
 }
@@ -57,7 +57,6 @@ OneFailure is Chip {
   }
 }
 
-type Drift = Int where -30_000 <= it <= 30_000
 type Micros = Int where 0 <= it <= 500
 type Call = drain | set_rate(Sensor, Rate) | set_wait_limit(Sensor) | set_lag(Sensor)
 
@@ -88,7 +87,7 @@ test "whichever reading fails in any call, every sample is delivered and dated a
     }
 
     rig.finish()
-    expect rig.has_no_gaps() and rig.worst_error() <= usual_error - 20_000 + options.call_time
+    expect rig.has_no_gaps() and rig.worst_error() <= rig.error_bound()
   }
 }
 
@@ -96,8 +95,8 @@ test "start succeeds whichever reading fails" {
   (call_time, readings) = each((20_000, 2), (300_000, 4))
   mishaps = at_call(4 + each(0..readings), each(Mishap.refused, :reply_lost))
   options = Options { call_time, drift_ppm: each(-30_000, 30_000) }
-  var rig = Rig(Settings { queue_capacity: 512, worst_delay: 100ms }, options, mishaps)
+  var rig = Rig(usual_settings, options, mishaps)
   rig.set_rate(:accelerometer, :hz_100)
   rig.wake()
-  expect rig.has_no_gaps() and rig.worst_error() <= usual_error - 20_000 + call_time
+  expect rig.has_no_gaps() and rig.worst_error() <= rig.error_bound()
 }

@@ -1,13 +1,13 @@
 import ../chip { Chip }
 import ../sampleclock { Reader, Settings }
 import ../simulator { Mishap, Options }
-import ./rig { Rig, at_call, failing_at, level_call, ms, second, slow_bus, usual_error }
+import ./support/rig { Rig, at_call, failing_at, level_call, ms, second, usual_error }
+import ./support/setups { at_100_hz, slow_bus, usual_settings, watch_settings }
 
-const settings = Settings { queue_capacity: 128, worst_delay: 100ms }
+const settings = Settings { ..usual_settings, queue_capacity: 128 }
 
 fn running() -> Rig {
-  var rig = Rig(settings, Options { drift_ppm: 9_000, first_counter: 1_000_000 })
-  rig.set_rate(:accelerometer, :hz_100)
+  var rig = at_100_hz(settings, Options { drift_ppm: 9_000, first_counter: 1_000_000 })
   rig.wake()
   rig
 }
@@ -101,8 +101,7 @@ test "drift beyond the tolerance is reported, and not given wrong times" {
 }
 
 test "on a slow bus too, a chip that stays too fast is reported as that, with a gap each time" {
-  var rig = Rig(Settings { queue_capacity: 512, worst_delay: 200ms }, slow_bus)
-  rig.set_rate(:accelerometer, :hz_100)
+  var rig = at_100_hz(watch_settings, slow_bus)
   rig.device.set_drift(each(35_000, 500_000))
   for wakeups in 1..=5 {
     expect rig.wake() fails :clock_lost

@@ -3,9 +3,8 @@
 import ../chip { Rate, Sensor }
 import ../sampleclock { Settings }
 import ../simulator { Mishap, Options }
-import ./rig { Rig, at_call, ms, second, usual_error }
-
-const settings = Settings { queue_capacity: 512, worst_delay: 100ms }
+import ./support/rig { Rig, at_call, ms, second }
+import ./support/setups { usual_settings }
 
 fn Rig.expect_harmless_reset(edit self) {
   @device.brown_out()
@@ -18,13 +17,13 @@ fn Rig.expect_harmless_reset(edit self) {
 
 test "a reset that hides in a step of the processor's clock fails no wakeup" {
   var rig = Rig(
-    Settings { ..settings, tolerance_ppm: 50, clock_step: 1ms },
+    Settings { ..usual_settings, tolerance_ppm: 50, clock_step: 1ms },
     Options { drift_ppm: -45, clock_step: ms },
   )
 
   rig.device.sleep(ms)
   rig.expect_harmless_reset()
-  expect rig.worst_error() <= usual_error - 31_000 + ms
+  expect rig.worst_error() <= rig.error_bound()
 }
 
 test "nor does one that passes for drift" {
@@ -35,9 +34,9 @@ test "nor does one that passes for drift" {
     clock_step: 30_518,
   }
 
-  var rig = Rig(settings, options)
+  var rig = Rig(usual_settings, options)
   rig.expect_harmless_reset()
-  expect rig.worst_error() <= usual_error - 20_000 + options.call_time
+  expect rig.worst_error() <= rig.error_bound()
 }
 
 // A reset only hides where it hardly moves the counter, and only hurts near the tolerance's ends.
@@ -135,7 +134,7 @@ test "one that leaves timestamps ahead of a coarse clock doesn't keep failing th
 
 test "a chip that stays just outside its tolerance is reported, however briefly its sensor is on" {
   rate = each(Rate.off, :hz_100)
-  var rig = Rig(settings, Options { drift_ppm: each(-30_500, 30_500) })
+  var rig = Rig(usual_settings, Options { drift_ppm: each(-30_500, 30_500) })
   {
     while rig.device.time < second {
       for next in [rate, :off] {

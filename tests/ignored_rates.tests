@@ -2,9 +2,8 @@
 
 import ../chip { Chip, Rate, Rates, Sensor }
 import ../sampleclock { Settings }
-import ./rig { Rig, second }
-
-const settings = Settings { queue_capacity: 512, worst_delay: 100ms }
+import ./support/rig { Rig, second }
+import ./support/setups { at_100_hz, usual_settings }
 
 data Deaf {}
 
@@ -19,8 +18,7 @@ fn Rig.set_ignored_rate(edit self, sensor: Sensor, rate: Rate) {
 }
 
 fn after_a_second() -> Rig {
-  var rig = Rig(settings)
-  rig.set_rate(:accelerometer, :hz_100)
+  var rig = at_100_hz()
   rig.device.sleep(second)
   rig
 }
@@ -39,7 +37,7 @@ test "a rate that's ignored fails, can be set again, and costs no sample" {
 }
 
 test "with every sensor off, it can't be told from a reset" {
-  var rig = Rig(settings)
+  var rig = Rig(usual_settings)
   expect rig.set_ignored_rate(:accelerometer, :hz_100) fails :clock_lost
 }
 

@@ -3,9 +3,9 @@
 import ../chip { Rate, Rates, Sensor }
 import ../sampleclock { Lag, Problem, Sample, Settings }
 import ../simulator { Mishap, Options }
-import ./rig { Rig, at_call, ms }
+import ./support/rig { Rig, at_call, ms }
+import ./support/setups { Drift }
 
-type Drift = Int where -30_000 <= it <= 30_000
 type Position = Int where 0 <= it <= 4
 type Trouble = stall(u8) | refused | reply_lost | reset | misread(u32)
 

@@ -1,14 +1,13 @@
 // Filter lags. The rig measures each timestamp against the lag that its sample should have.
 
 import ../chip { Sensor }
-import ../sampleclock { Lag, Settings, SleepBounds }
+import ../sampleclock { Lag, SleepBounds }
 import ../simulator { Mishap, Options }
-import ./rig { Rig, failing_at, ms, second, usual_error }
-
-const settings = Settings { queue_capacity: 512, worst_delay: 100ms }
+import ./support/rig { Rig, failing_at, ms, second, usual_error }
+import ./support/setups { usual_settings }
 
 fn lagging(lag: Lag) -> Rig {
-  var rig = Rig(settings)
+  var rig = Rig(usual_settings)
   rig.set_lag(:accelerometer, lag)
   rig.set_rate(:accelerometer, :hz_100)
   rig
@@ -29,13 +28,13 @@ fn Rig.finish_after(edit self, time: Size) {
 }
 
 test "a lag is 0 at first, and can only be from 0 to 10 s" {
-  expect Rig(settings).reader.lag(each(Sensor.all)) == 0s
+  expect Rig(usual_settings).reader.lag(each(Sensor.all)) == 0s
   expect Lag.of(each(0s, 1us, 10s)) is not none
   expect Lag.of(each(-1us, 10s + 1us)) is none
 }
 
 fn fifty_wakeups(drift_ppm: Int, accelerometer: Lag, gyroscope: Lag) -> Rig {
-  var rig = Rig(settings, Options { drift_ppm })
+  var rig = Rig(usual_settings, Options { drift_ppm })
   rig.set_lag(:accelerometer, accelerometer)
   rig.set_lag(:gyroscope, gyroscope)
   for sensor in Sensor.all { rig.set_rate(sensor, :hz_100) }

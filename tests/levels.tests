@@ -3,9 +3,8 @@
 import ../chip { Chip, Rates, Sensor }
 import ../sampleclock { Settings }
 import ../simulator { Options }
-import ./rig { Rig, at_call, ms, second }
-
-const settings = Settings { queue_capacity: 512, worst_delay: 100ms }
+import ./support/rig { Rig, at_call, ms, second }
+import ./support/setups { Capacity, Drift, at_100_hz }
 
 data FlippedLevel { bits: Int }
 
@@ -16,8 +15,7 @@ FlippedLevel is Chip {
 }
 
 fn with_damaged_level(from: Duration?, to: Duration?, bits: Int) -> Rig {
-  var rig = Rig(settings)
-  rig.set_rate(:accelerometer, :hz_100)
+  var rig = at_100_hz()
   rig.set_wait_limit(:accelerometer, from)
   with Chip = edit rig.device, Chip = FlippedLevel { bits } {
     rig.reader.set_wait_limit(:accelerometer, to)
@@ -89,8 +87,6 @@ test "the level is only set again for more records than waking in time could fin
   expect rig.calls_to_wake() == calls
 }
 
-type Capacity = Int where 8 <= it <= 512
-type Drift = Int where -30_000 <= it <= 30_000
 type Level = Int where 0 <= it < 1_024
 
 test "whatever level the chip has, a processor that wakes in time only loses samples once" (

@@ -1,15 +1,15 @@
 // Wait limits, on a watch that always takes 99 ms to wake.
 
 import ../chip { Rate, Sensor }
-import ../sampleclock { Settings, SleepBounds }
+import ../sampleclock { SleepBounds }
 import ../simulator { Mishap, Options }
-import ./rig { Rig, Traffic, failing_at, ms, second, slow_bus, usual_error }
+import ./support/rig { Rig, Traffic, failing_at, ms, second, usual_error }
+import ./support/setups { at_100_hz, slow_bus, usual_settings }
 
-const settings = Settings { queue_capacity: 512, worst_delay: 100ms }
 const waking = 99 * ms
 
 fn watching(limit: Duration?, drift_ppm: Int = 0) -> Rig {
-  var rig = Rig(settings, Options { drift_ppm })
+  var rig = Rig(usual_settings, Options { drift_ppm })
   rig.set_rate(:accelerometer, :hz_6_25)
   if limit is not none { rig.set_wait_limit(:accelerometer, limit) }
   rig
@@ -167,8 +167,7 @@ test "wherever setting a limit fails, the old one stays and the looser is kept" 
 }
 
 test "the sleep after a new limit is in bounds, even if the burst before it took longer" {
-  var rig = Rig(settings, slow_bus)
-  rig.set_rate(:accelerometer, :hz_100)
+  var rig = at_100_hz(options: slow_bus)
   rig.device.sleep_until_woken()
   rig.set_wait_limit(:accelerometer, 130ms)
   rig.sleep_within_bounds()

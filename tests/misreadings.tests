@@ -3,10 +3,11 @@
 import ../chip { Rate }
 import ../sampleclock { Settings }
 import ../simulator { Mishap, Options }
-import ./rig { Rig, after_two_wakeups, at_call, ms, watch_chip, watch_settings }
+import ./support/rig { Rig, at_call, ms }
+import ./support/setups { Drift, watch_after_two_wakeups, watch_chip, watch_settings }
 
 test "bit 9 or 10 flipped in a drain's first reading misdates nothing" {
-  var rig = after_two_wakeups()
+  var rig = watch_after_two_wakeups()
   rig.device.plan(at_call(1, :misread(u32(1 << each(10, 9)))))
   rig.wake() catch _ {}
   for _ in 0..3 {
@@ -66,7 +67,6 @@ test "nor does any bit, in any reading of start, set_rate, set_wait_limit or a d
   run_session(watch_settings, watch_chip, :hz_100, victim, mishaps)
 }
 
-type Drift = Int where -30_000 <= it <= 30_000
 type Prompt = Int where 0 <= it <= 250
 type Running = Rate where it != :off
 
@@ -112,7 +112,7 @@ test "nor does it when the counter is read at the very start or end of each read
 }
 
 test "a drain in which no two readings agree fails, and costs a counted gap" {
-  var rig = after_two_wakeups()
+  var rig = watch_after_two_wakeups()
   rig.device.plan([:smooth, :misread(1 << 10), :smooth, :misread(1 << 11)])
   expect rig.wake() fails :clock_lost
   rig.finish()

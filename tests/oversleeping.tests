@@ -1,7 +1,8 @@
 // A sleep of many wraps of the counter is counted rightly, or else refused.
 
 import ../simulator { Options }
-import ./rig { Rig, ms, second, watch_settings }
+import ./support/rig { Rig, ms, second }
+import ./support/setups { watch_settings }
 
 const hour = 3_600 * second
 const day = 24 * hour

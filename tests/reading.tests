@@ -1,9 +1,10 @@
-import ../chip { Sensor }
+import ../chip { Rate, Sensor }
 import ../sampleclock { Settings }
 import ../simulator { Options }
-import ./rig { Rig, ms, second, usual_error }
+import ./support/rig { Rig, ms, second, usual_error }
+import ./support/setups { at_100_hz, usual_settings }
 
-const settings = Settings { queue_capacity: 256, worst_delay: 100ms }
+const settings = Settings { ..usual_settings, queue_capacity: 256 }
 
 fn running(options: Options = Options {}) -> Rig {
   var rig = Rig(settings, options)
@@ -45,7 +46,7 @@ test "oversleeping leaves a counted gap, and the samples beside it keep their ti
 test "overflow doesn't move any sample that survives it by even a nanosecond" {
   var times = List<List<Int>>()
   for queue_capacity in [64, 4_096] {
-    var rig = Rig(Settings { ..settings, queue_capacity }, Options { drift_ppm: -7_000 })
+    var rig = Rig(Settings { ..usual_settings, queue_capacity }, Options { drift_ppm: -7_000 })
     rig.set_rate(:gyroscope, :hz_200)
     for seconds in 1..=3 {
       rig.device.sleep(seconds * second - rig.device.time)
@@ -69,7 +70,7 @@ test "a sleep of more than a wrap of the counter is counted" {
 
 test "a sensor can change its rate, stop and start again with no gap" {
   var rig = running(Options { drift_ppm: -20_000 })
-  for rate in [chip.Rate.hz_1600, :hz_0_78, :off, :hz_400] {
+  for rate in [Rate.hz_1600, :hz_0_78, :off, :hz_400] {
     rig.device.sleep(33 * ms)
     rig.set_rate(:gyroscope, rate)
     expect rig.reader.rate(:gyroscope) == rate
@@ -81,8 +82,8 @@ test "a sensor can change its rate, stop and start again with no gap" {
 }
 
 test "the samples from before and after time spent off come in one batch" {
-  var rig = Rig(Settings { ..settings, queue_capacity: 512 })
-  for (rate, millis) in [(chip.Rate.hz_100, 105), (chip.Rate.off, 1_000), (chip.Rate.hz_100, 100)] {
+  var rig = Rig(usual_settings)
+  for (rate, millis) in [(Rate.hz_100, 105), (Rate.off, 1_000), (Rate.hz_100, 100)] {
     rig.set_rate(:accelerometer, rate)
     rig.device.sleep(millis * ms)
   }
@@ -103,13 +104,13 @@ test "a rate or a delay that the queue has no room for is refused" {
 }
 
 test "a queue needs three records to start, and four to turn a sensor on" {
-  expect Rig(Settings { ..settings, queue_capacity: 2 }) fails :no_room
+  expect Rig(Settings { ..usual_settings, queue_capacity: 2 }) fails :no_room
 
-  var three = Rig(Settings { ..settings, queue_capacity: 3 })
+  var three = Rig(Settings { ..usual_settings, queue_capacity: 3 })
   expect three.device.wakeup_level == 1
   expect three.set_rate(:accelerometer, :hz_6_25) fails :no_room
 
-  var four = Rig(Settings { ..settings, queue_capacity: 4 })
+  var four = Rig(Settings { ..usual_settings, queue_capacity: 4 })
   expect four.device.wakeup_level == 2
   four.set_rate(:accelerometer, :hz_6_25)
   expect four.device.wakeup_level == 1
@@ -118,8 +119,7 @@ test "a queue needs three records to start, and four to turn a sensor on" {
 }
 
 test "the largest queue is delivered whole, and dated as closely as any other" {
-  var rig = Rig(Settings { ..settings, queue_capacity: 65_536 })
-  rig.set_rate(:accelerometer, :hz_100)
+  var rig = at_100_hz(Settings { ..usual_settings, queue_capacity: 65_536 })
   expect rig.device.wakeup_level == 65_523
   rig.wake()
   expect rig.audit(:accelerometer).times.size == 65_016

@@ -2,8 +2,9 @@
 
 import ../chip { Chip }
 import ../sampleclock { Problem, Reader, Settings, Tolerance }
-import ../simulator { Drift, Options }
-import ./rig { Rig, at_call, ms }
+import ../simulator { Options }
+import ./support/rig { Rig, at_call, ms }
+import ./support/setups { Drift }
 
 type Micros = Int where 0 <= it <= 700
 type Position = Int where 0 <= it <= 7

@@ -3,7 +3,8 @@
 import ../chip { Rate, Rates, Sensor }
 import ../sampleclock { Lag, Settings }
 import ../simulator { Mishap, Options }
-import ./rig { Rig, after_two_wakeups, at_call, level_call, ms, second, watch_settings }
+import ./support/rig { Rig, at_call, level_call, ms, second }
+import ./support/setups { Drift, at_100_hz, watch_after_two_wakeups, watch_settings }
 
 type Call =
   | drain
@@ -53,8 +54,7 @@ fn Rig.expect_recovery(edit self, call: Call, mishaps: [Mishap]) {
 }
 
 test "a reset gives every sensor one uncounted gap, which skips one number" {
-  var rig = Rig(Settings { queue_capacity: 512, worst_delay: 100ms })
-  rig.set_rate(:accelerometer, :hz_100)
+  var rig = at_100_hz()
   rig.wake()
   expect rig.audit(:accelerometer).batches == ["0 to 495"]
 
@@ -67,14 +67,14 @@ test "a reset gives every sensor one uncounted gap, which skips one number" {
 }
 
 test "a reset just before a drain sets the level is reported within 1.4 s" {
-  var rig = after_two_wakeups()
+  var rig = watch_after_two_wakeups()
   rig.put_level_in_doubt()
   rig.device.sleep_until_woken()
   rig.expect_recovery(:drain, at_call(level_call, :reset_before))
 }
 
 test "so is a reset just before or after any call of a drain" {
-  var rig = after_two_wakeups()
+  var rig = watch_after_two_wakeups()
   sets_level = each(false, true)
   if sets_level { rig.put_level_in_doubt() }
   position = each(0..if sets_level { 5 } else { 3 })
@@ -83,30 +83,29 @@ test "so is a reset just before or after any call of a drain" {
 }
 
 test "so is a reset just before or after any call of a drain that finds an overflow" {
-  var rig = after_two_wakeups()
+  var rig = watch_after_two_wakeups()
   rig.device.sleep_until_woken(second)
   rig.expect_recovery(:drain, at_call(each(0..5), each(Mishap.reset_before, :reset_after)))
 }
 
 test "so is a reset just before or after any call of set_rate" {
-  var rig = after_two_wakeups()
+  var rig = watch_after_two_wakeups()
   mishaps = at_call(each(0..13), each(Mishap.reset_before, :reset_after))
   rig.expect_recovery(:set_rate(:gyroscope, :hz_100), mishaps)
 }
 
 test "so is a reset just before or after any call of set_wait_limit" {
-  var rig = after_two_wakeups()
+  var rig = watch_after_two_wakeups()
   mishaps = at_call(each(0..7), each(Mishap.reset_before, :reset_after))
   rig.expect_recovery(:set_wait_limit(:accelerometer, 250), mishaps)
 }
 
 test "so is a reset just before or after any call of set_lag" {
-  var rig = after_two_wakeups()
+  var rig = watch_after_two_wakeups()
   mishaps = at_call(each(0..3), each(Mishap.reset_before, :reset_after))
   rig.expect_recovery(:set_lag(:accelerometer, 20ms), mishaps)
 }
 
-type Drift = Int where -30_000 <= it <= 30_000
 type Position = Int where 0 <= it <= 16
 
 // The counter is at about `counter` as the call begins. Near zero, a reset hardly moves it.

@@ -3,9 +3,9 @@
 import ../chip { Rate, Sensor }
 import ../sampleclock { Settings }
 import ../simulator { Mishap, Options }
-import ./rig { Rig, at_call, ms, usual_error }
+import ./support/rig { Rig, at_call, ms, usual_error }
+import ./support/setups { Drift }
 
-type Drift = Int where -30_000 <= it <= 30_000
 type Capacity = Int where 8 <= it <= 100
 type Millis = Int where 0 <= it <= 1_500
 type Share = Int where 0 <= it <= 100

@@ -3,9 +3,9 @@
 import ../chip { Rate, Rates, Sensor }
 import ../sampleclock { Settings, Tolerance }
 import ../simulator { Mishap, Options }
-import ./rig { Rig }
+import ./support/rig { Rig }
+import ./support/setups { Capacity }
 
-type Capacity = Int where 8 <= it <= 512
 type Position = Int where 0 <= it <= 13
 type Call = drain | set_rate(Sensor, Rate) | turn_off(Sensor) | set_limit(Sensor, spare: u8?)
 

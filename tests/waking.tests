@@ -4,9 +4,9 @@
 import ../chip { Rate, Sensor }
 import ../sampleclock { Settings, Tolerance }
 import ../simulator { Mishap, Options }
-import ./rig { Rig, at_call, ms, slow_bus }
+import ./support/rig { Rig, at_call, ms }
+import ./support/setups { Capacity, slow_bus }
 
-type Capacity = Int where 8 <= it <= 512
 type Micros = Int where 0 <= it <= 700
 type Millis = Int where 0 <= it <= 150
 type Position = Int where 0 <= it <= 17

@@ -1,17 +1,14 @@
 // A reader on a simulated chip, which checks all that it delivers against what the chip really did.
 
-import ../chip { Chip, Rate, Sensor, Value }
-import ../sampleclock { Batch, Lag, Reader, Settings }
-import ../simulator { Mishap, Options, SimulatedChip, Taken }
+import ../../chip { Chip, Rate, Sensor, Value }
+import ../../sampleclock { Batch, Lag, Reader, Settings }
+import ../../simulator { Mishap, Options, SimulatedChip, Taken }
 
 pub const ms = 1_000_000
 pub const second = 1_000 * ms
 
-// A tick, a call on the bus and the default clock step add up to 91 us.
+// How far off a timestamp may be, with the default settings and chip.
 pub const usual_error = 95_000
-
-// A bus of 400 kHz, on which 512 records take about 80 ms.
-pub const slow_bus = Options { call_time: 160_000, record_time: 157_500 }
 
 // The position of the call that sets the level, in a healthy drain that does so.
 pub const level_call = 3
@@ -229,6 +226,10 @@ pub fn Rig.has_no_gaps(self) -> Bool {
 
 pub fn Rig.worst_error(self) -> Int { @audits.map(audit => audit.worst_error).max() else 0 }
 
+// How far off a timestamp may be on this rig: a slow tick with 3 us to spare, a call on the bus and
+// a step of the processor's clock.
+pub fn Rig.error_bound(self) -> Int { 44_000 + @call_time + @settings.clock_step.micros() * 1_000 }
+
 // How long a delivered sample waited. A read begins as it reaches the chip, which is halfway
 // through a call that isn't held up first.
 pub fn Rig.wait_of(self, taken: Int) -> Int {
@@ -251,15 +252,4 @@ pub fn Rig.longest_wait(self, sensor: Sensor) -> Int {
 
 pub fn Rig.forget_errors(edit self) {
   for edit audit in @audits { audit.worst_error = 0 }
-}
-
-// A queue of 512 records on a 400 kHz bus, and a chip that's 2% fast.
-pub const watch_settings = Settings { queue_capacity: 512, worst_delay: 200ms }
-pub const watch_chip = Options { drift_ppm: 20_000, call_time: 100_000, record_time: 157_500 }
-
-pub fn after_two_wakeups() -> Rig {
-  var rig = Rig(watch_settings, watch_chip)
-  rig.set_rate(:accelerometer, :hz_100)
-  for _ in 0..2 { rig.wake() }
-  rig
 }

@@ -12,13 +12,13 @@ test "a stall in any call of start misdates nothing" {
   stall = at_call(each(0..7), each_stall(50 * ms))
   var rig = Rig(Settings { ..usual_settings, tolerance_ppm }, Options { drift_ppm }, stall)
   rig.set_rate(:accelerometer, :hz_100)
-  while rig.device.time < 300 * second { rig.wake() }
+  while rig.wire.device.time < 300 * second { rig.wake() }
   expect rig.has_no_gaps() and rig.worst_error() <= usual_error
 }
 
 test "a stall in any call of the first wakeup misdates nothing" {
   var rig = at_100_hz(options: Options { drift_ppm: each(-20_000, 20_000) })
-  rig.device.plan(at_call(each(0..5), each_stall(50 * ms)))
+  rig.wire.device.plan(at_call(each(0..5), each_stall(50 * ms)))
   for _ in 0..3 { rig.wake() }
   expect rig.has_no_gaps() and rig.worst_error() <= usual_error
 }
@@ -33,17 +33,17 @@ test "a long burst adds nothing to the error, and a longer call adds only its ow
 test "the counter is read until two readings in a row are prompt, and at most four times" {
   var rig = Rig(usual_settings, Options { call_time: 250_000 })
   stalls = each(0..7)
-  rig.device.plan(at_call(1, :stall_after(1), count: stalls))
-  began = rig.device.time
+  rig.wire.device.plan(at_call(1, :stall_after(1), count: stalls))
+  began = rig.wire.device.time
   rig.drain()
-  expect (rig.device.time - began) / 250_000 == 2 + min(stalls + 2, 4)
+  expect (rig.wire.device.time - began) / 250_000 == 2 + min(stalls + 2, 4)
 }
 
 test "if every reading is held up, the quickest is used" {
   var rig = at_100_hz(options: Options { drift_ppm: 20_000 })
   var stalls = at_call(1, :stall_after(50 * ms), count: 4)
   stalls[each(1..=4)] = :stall_after(2 * ms)
-  rig.device.plan(stalls)
+  rig.wire.device.plan(stalls)
   rig.wake()
   expect rig.worst_error() <= 2 * ms + usual_error
 }
@@ -59,7 +59,7 @@ test "if every reading of start is held up, that's mended before the first sampl
 
 test "if every reading of a wakeup is held up, the next wakeup mends it" {
   var rig = at_100_hz(options: Options { drift_ppm: each(-30_000, 20_000, 30_000) })
-  rig.device.plan(at_call(1, each_stall(50 * ms), count: 4))
+  rig.wire.device.plan(at_call(1, each_stall(50 * ms), count: 4))
   for _ in 0..2 { rig.wake() }
   expect rig.worst_error() <= 50 * ms + usual_error
 
@@ -70,7 +70,7 @@ test "if every reading of a wakeup is held up, the next wakeup mends it" {
 
 test "on a slow bus, each wakeup leaves only the share of an error that its burst's time is" {
   var rig = at_100_hz(options: Options { ..slow_bus, drift_ppm: each(-20_000, 20_000) })
-  rig.device.plan(at_call(1, each_stall(50 * ms), count: 4))
+  rig.wire.device.plan(at_call(1, each_stall(50 * ms), count: 4))
   for _ in 0..2 { rig.wake() }
 
   // A burst takes 80 ms of each 5 s.
@@ -84,7 +84,7 @@ test "on a slow bus, each wakeup leaves only the share of an error that its burs
 test "the error doesn't grow over a week of drift" {
   var rig = Rig(usual_settings, Options { drift_ppm: each(-30_000, 12_345, 30_000) })
   rig.set_rate(:magnetometer, :hz_0_78)
-  while rig.device.time < 7 * 24 * 3_600 * second { rig.wake() }
+  while rig.wire.device.time < 7 * 24 * 3_600 * second { rig.wake() }
   expect rig.has_no_gaps() and rig.worst_error() <= usual_error
 }
 
@@ -95,7 +95,7 @@ test "with prompt readings, no two samples are dated further apart or closer tha
   )
   rig.set_rate(:gyroscope, :hz_6400)
   for round in 0..200 {
-    rig.device.sleep(round * 7_919)
+    rig.wire.device.sleep(round * 7_919)
     rig.drain()
     rig.read(:gyroscope)
   }

@@ -5,15 +5,17 @@ import ../sampleclock { Settings }
 import ../simulator { Options }
 import ./support/rig { Rig, ms }
 import ./support/setups { Drift, at_100_hz, usual_settings }
+import ./support/wire { three_calls }
 
 // Wakes `delay` after the signal, and returns whether the clock showed both readings to be prompt.
 fn Rig.wake_within_calls(edit self, options: Options, delay: Size) -> Bool {
-  @device.sleep_until_woken(delay)
-  shown = [1, 2, 3].map(calls => (@device.time + calls * options.call_time) / options.clock_step)
+  @wire.device.sleep_until_woken(delay)
+  shown =
+    [1, 2, 3].map(calls => (@wire.device.time + calls * options.call_time) / options.clock_step)
   longest = max(shown[1] - shown[0], shown[2] - shown[1]) * options.clock_step
   is_prompt = longest <= @settings.reading_limit.micros() * 1_000
   calls = @calls_to_wake()
-  expect if is_prompt { calls == 3 } else { calls <= 5 }
+  expect if is_prompt { calls == three_calls } else { calls.size <= 5 }
   is_prompt
 }
 
@@ -51,7 +53,7 @@ test "so it is with any clock, bus, rates and limit, however much of the delay i
   for i, sensor in Sensor.all { rig.set_rate(sensor, rates[i]) }
   for round in 0..20 {
     // A signal that came during the last call has used some of the delay.
-    is_hurried = round % 4 == 0 or rig.device.queued() >= rig.device.wakeup_level
+    is_hurried = round % 4 == 0 or rig.wire.device.queued() >= rig.wire.device.wakeup_level
     _ = rig.wake_within_calls(options, if is_hurried { 0 } else { 10 * ms - call_us * 500 - 1 })
   }
 }

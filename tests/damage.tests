@@ -67,11 +67,11 @@ test "one flipped bit in a tag or a mark costs a counted gap, and misdates nothi
 
 test "a counter that's read too high after a long burst costs a counted gap, and misdates nothing" {
   var rig = at_100_hz(watch_settings, slow_bus)
-  rig.device.sleep_until_woken()
+  rig.wire.device.sleep_until_woken()
 
   // The burst takes about 2,000 ticks, so a fast enough chip would explain the first of these.
   (counter_shift, is_plausible) = each((u32(1_024), true), (u32(4_096), false))
-  with Chip = edit rig.device, Chip = Damage { counter_shift } {
+  with Chip = edit rig.wire.device, Chip = Damage { counter_shift } {
     if is_plausible {
       expect rig.reader.drain() fails :clock_lost
     } else {

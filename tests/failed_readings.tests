@@ -15,7 +15,7 @@ fn after_a_wakeup() -> Rig {
 test "a wakeup delivers its whole burst, though either reading fails" {
   var rig = after_a_wakeup()
   earlier = rig.audit(:accelerometer).times.size
-  rig.device.plan(at_call(each(1, 2), each(Mishap.refused, :reply_lost)))
+  rig.wire.device.plan(at_call(each(1, 2), each(Mishap.refused, :reply_lost)))
   rig.wake()
   expect rig.audit(:accelerometer).times.size == earlier + 495
   for _ in 0..3 { rig.wake() }
@@ -25,9 +25,9 @@ test "a wakeup delivers its whole burst, though either reading fails" {
 
 test "if every reading fails, the burst is a counted gap" {
   var rig = after_a_wakeup()
-  rig.device.plan(at_call(1, :refused, count: 100))
+  rig.wire.device.plan(at_call(1, :refused, count: 100))
   expect rig.wake() fails :bus_fault
-  rig.device.plan([])
+  rig.wire.device.plan([])
   rig.wake()
   expect rig.audit(:accelerometer).lost == 495 and rig.audit(:accelerometer).uncounted_gaps == 0
 }
@@ -72,8 +72,8 @@ test "whichever reading fails in any call, every sample is delivered and dated a
   for sound in 0..17 {
     var rig = Rig(settings, options), bus = OneFailure { sound }
     for i, sensor in Sensor.all { rig.set_rate(sensor, rates[i]) }
-    rig.device.sleep_until_woken()
-    with Chip = edit rig.device, Chip = edit bus {
+    rig.wire.device.sleep_until_woken()
+    with Chip = edit rig.wire.device, Chip = edit bus {
       {
         match call {
           :drain => rig.reader.drain()

@@ -18,10 +18,10 @@ test "a failed drain costs at most its own burst, which is counted" {
   if sets_level { rig.put_level_in_doubt() }
   position = each(0..if sets_level { 5 } else { 3 })
   mishap = each(Mishap.refused, :reply_lost)
-  rig.device.sleep(495_500_000)
-  rig.device.plan(failing_at(position, mishap))
+  rig.wire.device.sleep(495_500_000)
+  rig.wire.device.plan(failing_at(position, mishap))
   expect rig.drain() fails :bus_fault
-  rig.device.plan([])
+  rig.wire.device.plan([])
   rig.finish()
 
   is_burst_lost = position is 1..=2 or (position == 0 and mishap == :reply_lost)
@@ -31,17 +31,17 @@ test "a failed drain costs at most its own burst, which is counted" {
 
 test "the level stays safe wherever a rate change fails" {
   var rig = running()
-  rig.device.plan(failing_at(each(0..13), each(Mishap.refused, :reply_lost)))
+  rig.wire.device.plan(failing_at(each(0..13), each(Mishap.refused, :reply_lost)))
   expect rig.set_rate(:accelerometer, :hz_800) fails :bus_fault
-  rig.device.plan([])
+  rig.wire.device.plan([])
   for _ in 0..2 { rig.wake(99 * ms) }
   rig.finish()
-  expect rig.device.dropped == 0 and rig.worst_error() <= usual_error
+  expect rig.wire.device.dropped == 0 and rig.worst_error() <= usual_error
 }
 
 test "a rate change whose marks overflow leaves an uncounted gap" {
   var rig = running()
-  rig.device.plan(at_call(7, :stall_after(2 * second)))
+  rig.wire.device.plan(at_call(7, :stall_after(2 * second)))
   rig.set_rate(:accelerometer, :hz_400)
   rig.finish()
   expect rig.audit(:accelerometer).uncounted_gaps == 1 and rig.audit(:gyroscope).uncounted_gaps == 0
@@ -50,8 +50,8 @@ test "a rate change whose marks overflow leaves an uncounted gap" {
 
 test "a reader goes on after the chip is reset" {
   var rig = running()
-  rig.device.sleep(200 * ms)
-  rig.device.brown_out()
+  rig.wire.device.sleep(200 * ms)
+  rig.wire.device.brown_out()
   expect rig.wake() fails :clock_lost
   expect rig.reader.rate(:accelerometer) == :off
   rig.set_rate(:accelerometer, :hz_100)
@@ -64,26 +64,26 @@ test "a reader goes on after the chip is reset" {
 
 test "a reset is reported even if the bus then fails" {
   var rig = running()
-  rig.device.brown_out()
-  rig.device.plan(at_call(level_call, each(Mishap.refused, :reply_lost)))
+  rig.wire.device.brown_out()
+  rig.wire.device.plan(at_call(level_call, each(Mishap.refused, :reply_lost)))
   expect rig.wake() fails :clock_lost
   rig.set_rate(:accelerometer, :hz_100)
   rig.wake(99 * ms)
   rig.finish()
-  expect rig.audit(:accelerometer).uncounted_gaps == 1 and rig.device.dropped == 0
+  expect rig.audit(:accelerometer).uncounted_gaps == 1 and rig.wire.device.dropped == 0
 }
 
 test "a restart waits until timestamps wouldn't go back" {
   // With such a coarse clock, a fast chip's timestamps get 100 ms ahead of a fresh estimate.
   options = Options { first_counter: 1_000_000, drift_ppm: 25_000 }
   var rig = Rig(Settings { ..settings, clock_step: 200ms }, options)
-  rig.device.sleep(10 * second)
+  rig.wire.device.sleep(10 * second)
   rig.set_rate(:accelerometer, :hz_400)
-  rig.device.sleep(20 * ms)
+  rig.wire.device.sleep(20 * ms)
   rig.drain()
-  rig.device.brown_out()
+  rig.wire.device.brown_out()
   for _ in 0..3 { expect rig.drain() fails :clock_lost }
-  rig.device.sleep(100 * ms)
+  rig.wire.device.sleep(100 * ms)
   expect rig.drain() fails :clock_lost
   rig.set_rate(:accelerometer, :hz_400)
   rig.wake()
@@ -92,9 +92,9 @@ test "a restart waits until timestamps wouldn't go back" {
 
 test "drift beyond the tolerance is reported, and not given wrong times" {
   var rig = running()
-  rig.device.set_drift(each(-31_000, 31_000))
+  rig.wire.device.set_drift(each(-31_000, 31_000))
   expect rig.wake() fails :clock_lost
-  rig.device.set_drift(0)
+  rig.wire.device.set_drift(0)
   rig.wake()
   rig.finish()
   expect rig.audit(:accelerometer).uncounted_gaps == 1 and rig.worst_error() <= usual_error
@@ -102,7 +102,7 @@ test "drift beyond the tolerance is reported, and not given wrong times" {
 
 test "on a slow bus too, a chip that stays too fast is reported as that, with a gap each time" {
   var rig = at_100_hz(watch_settings, slow_bus)
-  rig.device.set_drift(each(35_000, 500_000))
+  rig.wire.device.set_drift(each(35_000, 500_000))
   for wakeups in 1..=5 {
     expect rig.wake() fails :clock_lost
     rig.read(:accelerometer)
@@ -112,27 +112,27 @@ test "on a slow bus too, a chip that stays too fast is reported as that, with a 
 
 test "starting again takes over a chip that's running" {
   var rig = running()
-  rig.device.sleep(200 * ms)
-  var reader = with Chip = edit rig.device { Reader.start(settings) }
-  expect rig.device.rates == chip.all_off
-  with Chip = edit rig.device { reader.drain() }
+  rig.wire.device.sleep(200 * ms)
+  var reader = with Chip = edit rig.wire.device { Reader.start(settings) }
+  expect rig.wire.device.rates == chip.all_off
+  with Chip = edit rig.wire.device { reader.drain() }
   reader.read(:accelerometer, _ => panic("nothing was sampled for this reader"))
 }
 
 test "a reset is noticed even when the counter happens to look right" {
   var rig = Rig(settings)
   rig.set_rate(:accelerometer, :hz_400)
-  rig.device.sleep(5 * ms)
-  rig.device.brown_out()
+  rig.wire.device.sleep(5 * ms)
+  rig.wire.device.brown_out()
   expect rig.wake() fails :clock_lost
   rig.finish()
 }
 
 test "a reset that moves an idle chip's counter by a few ticks is reported once" {
   var rig = Rig(settings, Options { drift_ppm: -29_998 })
-  rig.device.sleep(20_000)
-  rig.device.brown_out()
-  rig.device.sleep(2 * second)
+  rig.wire.device.sleep(20_000)
+  rig.wire.device.brown_out()
+  rig.wire.device.sleep(2 * second)
   var reports = 0
   for _ in 0..50 {
     rig.drain() catch :clock_lost { reports += 1 }

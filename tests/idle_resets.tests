@@ -7,12 +7,12 @@ import ./support/rig { Rig, at_call, ms, second }
 import ./support/setups { usual_settings }
 
 fn Rig.expect_harmless_reset(edit self) {
-  @device.brown_out()
-  @device.sleep(100 * ms)
+  @wire.device.brown_out()
+  @wire.device.sleep(100 * ms)
   @set_rate(:accelerometer, :hz_100) catch _ { @set_rate(:accelerometer, :hz_100) }
   for _ in 0..100 { @wake() }
   @finish()
-  expect @audit(:accelerometer).times.size == @device.history(:accelerometer).size
+  expect @audit(:accelerometer).times.size == @wire.device.history(:accelerometer).size
 }
 
 test "a reset that hides in a step of the processor's clock fails no wakeup" {
@@ -21,7 +21,7 @@ test "a reset that hides in a step of the processor's clock fails no wakeup" {
     Options { drift_ppm: -45, clock_step: ms },
   )
 
-  rig.device.sleep(ms)
+  rig.wire.device.sleep(ms)
   rig.expect_harmless_reset()
   expect rig.worst_error() <= rig.error_bound()
 }
@@ -72,9 +72,9 @@ fn Scene.turn_on(self, mishaps: [Mishap]) -> Rig {
     rig.insist(:gyroscope, :off)
   }
 
-  rig.device.sleep(Int(@idle_ms) * ms)
+  rig.wire.device.sleep(Int(@idle_ms) * ms)
   rig.insist(:accelerometer, :hz_6_25)
-  rig.device.plan([])
+  rig.wire.device.plan([])
   rig
 }
 
@@ -82,7 +82,7 @@ fn Scene.turn_on(self, mishaps: [Mishap]) -> Rig {
 fn Rig.insist(edit self, sensor: Sensor, rate: Rate) {
   for _ in 0..2 {
     @set_rate(sensor, rate) catch _ {
-      @device.sleep(2 * ms)
+      @wire.device.sleep(2 * ms)
       continue
     }
 
@@ -97,13 +97,13 @@ fn expect_harmless_in_any_call(scene: Scene) {
     var rig = scene.turn_on(at_call(position, :reset_before))
 
     // resets.tests covers a reset that cuts the sensor off.
-    if rig.device.rates == chip.all_off { continue }
-    earlier = rig.device.history(:accelerometer).size
-    began = rig.device.time
+    if rig.wire.device.rates == chip.all_off { continue }
+    earlier = rig.wire.device.history(:accelerometer).size
+    began = rig.wire.device.time
     for round in 0..20 { rig.wake(round * 137_000) }
     rig.finish()
     expect rig.audit(:accelerometer).true_times.count(taken => taken > began)
-      == rig.device.history(:accelerometer).size - earlier
+      == rig.wire.device.history(:accelerometer).size - earlier
 
     // The reset can hide an error of one more tick, reading and clock step.
     window = 41_000 + (scene.call_us + rig.settings.clock_step.micros()) * 1_000
@@ -136,13 +136,13 @@ test "a chip that stays just outside its tolerance is reported, however briefly 
   rate = each(Rate.off, :hz_100)
   var rig = Rig(usual_settings, Options { drift_ppm: each(-30_500, 30_500) })
   {
-    while rig.device.time < second {
+    while rig.wire.device.time < second {
       for next in [rate, :off] {
         rig.set_rate(:accelerometer, next)
-        rig.device.sleep(10 * ms)
+        rig.wire.device.sleep(10 * ms)
       }
     }
   } catch :clock_lost {}
 
-  expect rig.device.time < second
+  expect rig.wire.device.time < second
 }

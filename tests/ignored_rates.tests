@@ -14,12 +14,12 @@ Deaf is Chip {
 }
 
 fn Rig.set_ignored_rate(edit self, sensor: Sensor, rate: Rate) {
-  with Chip = edit @device, Chip = Deaf {} { @reader.set_rate(sensor, rate) }
+  with Chip = edit @wire.device, Chip = Deaf {} { @reader.set_rate(sensor, rate) }
 }
 
 fn after_a_second() -> Rig {
   var rig = at_100_hz()
-  rig.device.sleep(second)
+  rig.wire.device.sleep(second)
   rig
 }
 
@@ -49,9 +49,9 @@ test "no ignored change costs a sample, even if it's never made again" (
   if rates == chip.all_off or rate == rates[Int(sensor)] { return }
   var rig = Rig(Settings { queue_capacity: 64, worst_delay: 1ms })
   for i, other in Sensor.all { rig.set_rate(other, rates[i]) }
-  level = rig.device.wakeup_level
+  level = rig.wire.device.wakeup_level
   expect rig.set_ignored_rate(sensor, rate) fails :bus_fault
-  expect rig.device.wakeup_level == level
+  expect rig.wire.device.wakeup_level == level
   rig.wake(900_000)
   rig.finish()
   expect rig.has_no_gaps()

@@ -40,9 +40,9 @@ fn Step.new_lag(self) -> (Sensor, Lag)? {
 fn Rig.attempt(edit self, step: Step, sets_lags: Bool) -> Problem? {
   {
     match step {
-      :sleep(millis) => @device.sleep(Int(millis) * ms)
+      :sleep(millis) => @wire.device.sleep(Int(millis) * ms)
       :wake => {
-        @device.sleep_until_woken()
+        @wire.device.sleep_until_woken()
         @drain()
       }
       :read(_) => {}
@@ -55,7 +55,7 @@ fn Rig.attempt(edit self, step: Step, sets_lags: Bool) -> Problem? {
           @drain()
         }
       }
-      :plan(position, trouble) => @device.plan(at_call(position, trouble.mishap()))
+      :plan(position, trouble) => @wire.device.plan(at_call(position, trouble.mishap()))
     }
   } catch problem {
     return problem
@@ -100,7 +100,8 @@ test "whatever happens, lags only move timestamps and leave out those that would
   for step in opening + steps + [Step.wake] {
     problem = rig.attempt(step, sets_lags: true)
     expect problem == twin.attempt(step, sets_lags: false)
-    expect rig.traffic == twin.traffic and rig.reader.sleep_bounds() == twin.reader.sleep_bounds()
+    expect rig.wire.traffic == twin.wire.traffic
+      and rig.reader.sleep_bounds() == twin.reader.sleep_bounds()
     for i, sensor in Sensor.all {
       for sample in twin.unread(sensor) { expected[i].add(sample) }
     }

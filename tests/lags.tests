@@ -3,8 +3,10 @@
 import ../chip { Sensor }
 import ../sampleclock { Lag, SleepBounds }
 import ../simulator { Mishap, Options }
+import ./support/audit
 import ./support/rig { Rig, failing_at, ms, second, usual_error }
 import ./support/setups { usual_settings }
+import ./support/wire { three_calls }
 
 fn lagging(lag: Lag) -> Rig {
   var rig = Rig(usual_settings)
@@ -16,12 +18,12 @@ fn lagging(lag: Lag) -> Rig {
 // The accelerometer has 100 samples in the chip's queue, with a lag of 20 ms.
 fn after_a_second() -> Rig {
   var rig = lagging(20ms)
-  rig.device.sleep(second)
+  rig.wire.device.sleep(second)
   rig
 }
 
 fn Rig.finish_after(edit self, time: Size) {
-  @device.sleep(time)
+  @wire.device.sleep(time)
   @drain()
   @finish()
   expect @worst_error() <= usual_error
@@ -80,14 +82,14 @@ test "setting a lag drains the queue, even if the lag is the same or its sensor 
   var rig = after_a_second()
   rig.set_lag(each(Sensor.all), 20ms)
   rig.read(:accelerometer)
-  expect rig.device.queued() == 0 and rig.audit(:accelerometer).times.size == 100
+  expect rig.wire.device.queued() == 0 and rig.audit(:accelerometer).times.size == 100
 }
 
 test "wherever setting a lag fails, the old one stays" {
   var rig = after_a_second()
-  rig.device.plan(failing_at(each(0..3), each(Mishap.refused, :reply_lost)))
+  rig.wire.device.plan(failing_at(each(0..3), each(Mishap.refused, :reply_lost)))
   expect rig.set_lag(:accelerometer, 5ms) fails :bus_fault
-  rig.device.plan([])
+  rig.wire.device.plan([])
   expect rig.reader.lag(:accelerometer) == 20ms
   rig.finish_after(second)
 }
@@ -98,7 +100,7 @@ test "a lag lasts through an overflow and a reset" {
   expect rig.audit(:accelerometer).lost > 0 and rig.audit(:accelerometer).uncounted_gaps == 0
   delivered = rig.audit(:accelerometer).times.size
 
-  rig.device.brown_out()
+  rig.wire.device.brown_out()
   expect rig.wake() fails :clock_lost
   rig.set_rate(:accelerometer, :hz_100)
   expect rig.reader.lag(:accelerometer) == 20ms
@@ -109,14 +111,9 @@ test "a lag lasts through an overflow and a reset" {
 test "the level, the sleep's bounds and a wakeup's three calls don't depend on the lag" {
   var rig = lagging(each(0s, 5s))
   rig.set_wait_limit(:accelerometer, 2s)
-  expect rig.device.wakeup_level == 186
+  expect rig.wire.device.wakeup_level == 186
   expect rig.reader.sleep_bounds() == SleepBounds { shortest: 1_775_100us, longest: 1_905_500us }
-  for _ in 0..10 {
-    earlier = rig.traffic.calls
-    rig.wake()
-    expect rig.traffic.calls == earlier + 3
-  }
-
+  for _ in 0..10 { expect rig.calls_to_wake() == three_calls }
   expect rig.longest_wait(:accelerometer) <= 2 * second
 }
 
@@ -146,7 +143,7 @@ test "time spent off makes up for a raise" {
   var rig = after_a_second()
   rig.set_rate(:accelerometer, :off)
   rig.set_lag(:accelerometer, 1_005ms)
-  rig.device.sleep(off_ms * ms)
+  rig.wire.device.sleep(off_ms * ms)
   rig.set_rate(:accelerometer, :hz_100)
   rig.finish_after(2 * second)
   expect rig.audit(:accelerometer).lost == lost
@@ -162,7 +159,7 @@ test "a raise that's undone before the next sample costs nothing" {
 test "a reset soon after a raise is reported once, and timestamps still don't go back" {
   var rig = after_a_second()
   rig.set_lag(:accelerometer, 10s)
-  rig.device.brown_out()
+  rig.wire.device.brown_out()
   expect rig.wake() fails :clock_lost
   rig.set_rate(:accelerometer, :hz_100)
   for _ in 0..2 { rig.wake() }

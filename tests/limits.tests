@@ -3,8 +3,9 @@
 import ../chip { Rate, Sensor }
 import ../sampleclock { SleepBounds }
 import ../simulator { Mishap, Options }
-import ./support/rig { Rig, Traffic, failing_at, ms, second, usual_error }
+import ./support/rig { Rig, failing_at, ms, second, usual_error }
 import ./support/setups { at_100_hz, slow_bus, usual_settings }
+import ./support/wire { three_calls }
 
 const waking = 99 * ms
 
@@ -18,13 +19,13 @@ fn watching(limit: Duration?, drift_ppm: Int = 0) -> Rig {
 test "a limit lowers the level until it's removed" {
   var rig = watching(none)
   expect Sensor.all.all(sensor => rig.reader.wait_limit(sensor) is none)
-  expect rig.device.wakeup_level == 509
+  expect rig.wire.device.wakeup_level == 509
   expect rig.reader.sleep_bounds() == SleepBounds { shortest: 69_995_200us, longest: 74_654_400us }
   rig.set_wait_limit(:accelerometer, 1s)
-  expect rig.reader.wait_limit(:accelerometer) == 1s and rig.device.wakeup_level == 6
+  expect rig.reader.wait_limit(:accelerometer) == 1s and rig.wire.device.wakeup_level == 6
   expect rig.reader.sleep_bounds() == SleepBounds { shortest: 620_800us, longest: 988_800us }
   rig.set_wait_limit(:accelerometer, none)
-  expect rig.reader.wait_limit(:accelerometer) is none and rig.device.wakeup_level == 509
+  expect rig.reader.wait_limit(:accelerometer) is none and rig.wire.device.wakeup_level == 509
 }
 
 test "no sample is late or lost and each sleep is in bounds, at either end of the tolerance" {
@@ -41,7 +42,7 @@ test "no sample is late or lost and each sleep is in bounds, at either end of th
 
 test "the level is as high as the limit allows, to the microsecond" {
   (limit, level) = each((924_000us, 6), (923_999us, 5), (24h * 365, 509), (100ms, 1))
-  expect watching(limit).device.wakeup_level == level
+  expect watching(limit).wire.device.wakeup_level == level
 }
 
 test "at level 1, a sleep can end at once" {
@@ -51,52 +52,52 @@ test "at level 1, a sleep can end at once" {
 
 test "a limit that's shorter than the delay is refused, with no call on the bus" {
   var rig = watching(100ms)
-  rig.traffic = Traffic {}
+  earlier = rig.wire.traffic
   expect rig.set_wait_limit(each(Sensor.all), each(99_999us, 0s, -1s)) fails :too_soon
   expect Sensor.all.map(sensor => rig.reader.wait_limit(sensor)) == [100ms, none, none]
-  expect rig.traffic.calls == 0
+  expect rig.wire.traffic == earlier
 }
 
 test "setting or removing a limit drains the queue" {
   var rig = watching(1s)
-  rig.device.sleep(500 * ms)
+  rig.wire.device.sleep(500 * ms)
   rig.set_wait_limit(each(Sensor.all), each(some(200ms), some(1s), none))
   rig.read(:accelerometer)
-  expect rig.device.queued() == 0 and rig.audit(:accelerometer).times.size == 3
+  expect rig.wire.device.queued() == 0 and rig.audit(:accelerometer).times.size == 3
 }
 
 test "another sensor's samples help to fill the queue, and a limit lasts while its sensor is off" {
   var rig = watching(1s)
   rig.set_rate(:gyroscope, :hz_100)
-  expect rig.device.wakeup_level == 94
+  expect rig.wire.device.wakeup_level == 94
   expect rig.reader.sleep_bounds() == SleepBounds { shortest: 834_200us, longest: 916_700us }
   rig.set_wait_limit(:gyroscope, 200ms)
-  expect rig.device.wakeup_level == 10
+  expect rig.wire.device.wakeup_level == 10
   expect rig.reader.sleep_bounds() == SleepBounds { shortest: 67_900us, longest: 103_000us }
   rig.set_rate(:gyroscope, :off)
-  expect rig.device.wakeup_level == 6
+  expect rig.wire.device.wakeup_level == 6
   rig.set_rate(:gyroscope, :hz_100)
-  expect rig.device.wakeup_level == 10
+  expect rig.wire.device.wakeup_level == 10
 }
 
 test "room decides the level when it's the tighter of the two" {
   var rig = watching(1s)
   rig.set_rate(:gyroscope, :hz_1600)
-  expect rig.device.wakeup_level == 344
+  expect rig.wire.device.wakeup_level == 344
   expect rig.set_rate(:gyroscope, :hz_6400) fails :no_room
-  expect rig.device.wakeup_level == 344
+  expect rig.wire.device.wakeup_level == 344
 }
 
 test "the records on a sample's own tick count too" {
   var rig = watching(1s)
   rig.set_wait_limit(:magnetometer, 100ms)
-  expect rig.device.wakeup_level == 6
+  expect rig.wire.device.wakeup_level == 6
   rig.set_rate(:magnetometer, :hz_0_78)
-  expect rig.device.wakeup_level == 3
+  expect rig.wire.device.wakeup_level == 3
   rig.set_rate(:accelerometer, :off)
-  expect rig.device.wakeup_level == 2
+  expect rig.wire.device.wakeup_level == 2
   rig.set_rate(:magnetometer, :off)
-  expect rig.device.wakeup_level == 510
+  expect rig.wire.device.wakeup_level == 510
   expect rig.reader.sleep_bounds()
     == SleepBounds { shortest: 631_974_400us, longest: 672_384_000us }
 }
@@ -114,13 +115,13 @@ fn expect_limit_kept(sensor: Sensor, from: Rate, to: Rate, last_level: Int) {
     // A stall leaves one sample at 100 Hz in the queue as the rate changes.
     var mishaps = failing_at(position, mishap)
     if position > 0 { mishaps[0] = :stall_after(stall) }
-    rig.device.plan(mishaps)
+    rig.wire.device.plan(mishaps)
     var has_failed = false
     rig.set_rate(sensor, to) catch :bus_fault { has_failed = true }
-    rig.device.plan([])
+    rig.wire.device.plan([])
     rig.wake(waking)
     rig.set_rate(sensor, to)
-    expect rig.device.wakeup_level == last_level
+    expect rig.wire.device.wakeup_level == last_level
     rig.finish()
     expect rig.longest_wait(:accelerometer) <= second
     if not has_failed { break }
@@ -143,41 +144,37 @@ test "a limit is kept wherever its own sensor's change fails" {
 test "a limit lasts through a reset" {
   var rig = watching(1s)
   rig.wake(waking)
-  rig.device.sleep(300 * ms)
-  rig.device.brown_out()
-  reset_at = rig.device.time
+  rig.wire.device.sleep(300 * ms)
+  rig.wire.device.brown_out()
+  reset_at = rig.wire.device.time
   expect rig.wake(waking) fails :clock_lost
-  expect rig.device.time - reset_at <= 1_400 * ms
+  expect rig.wire.device.time - reset_at <= 1_400 * ms
   rig.set_rate(:accelerometer, :hz_6_25)
-  expect rig.reader.wait_limit(:accelerometer) == 1s and rig.device.wakeup_level == 6
+  expect rig.reader.wait_limit(:accelerometer) == 1s and rig.wire.device.wakeup_level == 6
 }
 
 test "wherever setting a limit fails, the old one stays and the looser is kept" {
   (limit, level) = each((500ms, 3), (2s, 13))
   var rig = watching(1s)
-  rig.device.plan(failing_at(each(0..7), each(Mishap.refused, :reply_lost)))
+  rig.wire.device.plan(failing_at(each(0..7), each(Mishap.refused, :reply_lost)))
   expect rig.set_wait_limit(:accelerometer, limit) fails :bus_fault
-  rig.device.plan([])
+  rig.wire.device.plan([])
   rig.wake(waking)
-  expect rig.reader.wait_limit(:accelerometer) == 1s and rig.device.wakeup_level == 6
+  expect rig.reader.wait_limit(:accelerometer) == 1s and rig.wire.device.wakeup_level == 6
   rig.set_wait_limit(:accelerometer, limit)
-  expect rig.device.wakeup_level == level
+  expect rig.wire.device.wakeup_level == level
   rig.finish()
   expect rig.longest_wait(:accelerometer) <= max(limit, 1s).ms() * ms
 }
 
 test "the sleep after a new limit is in bounds, even if the burst before it took longer" {
   var rig = at_100_hz(options: slow_bus)
-  rig.device.sleep_until_woken()
+  rig.wire.device.sleep_until_woken()
   rig.set_wait_limit(:accelerometer, 130ms)
   rig.sleep_within_bounds()
 }
 
 test "a healthy wakeup makes three calls, and doesn't set the level" {
   var rig = watching(each(none, some(1s)))
-  for _ in 0..10 {
-    rig.traffic = Traffic {}
-    rig.wake(waking)
-    expect rig.traffic.calls == 3 and rig.traffic.levels.is_empty()
-  }
+  for _ in 0..10 { expect rig.calls_to_wake(waking) == three_calls }
 }

@@ -8,7 +8,7 @@ import ./support/setups { Drift, watch_after_two_wakeups, watch_chip, watch_sett
 
 test "bit 9 or 10 flipped in a drain's first reading misdates nothing" {
   var rig = watch_after_two_wakeups()
-  rig.device.plan(at_call(1, :misread(u32(1 << each(10, 9)))))
+  rig.wire.device.plan(at_call(1, :misread(u32(1 << each(10, 9)))))
   rig.wake() catch _ {}
   for _ in 0..3 {
     rig.wake() catch _ {}
@@ -33,7 +33,7 @@ fn run_session(
     Rig(settings, options)
   }
 
-  rig.device.plan(if victim == :set_rate { mishaps } else { [] })
+  rig.wire.device.plan(if victim == :set_rate { mishaps } else { [] })
   rig.set_rate(:accelerometer, rate) catch _ {
     expect victim == :set_rate
     rig.set_rate(:accelerometer, rate)
@@ -41,15 +41,15 @@ fn run_session(
 
   for wakeup in 0..7 {
     is_victim = victim is :drain | :set_wait_limit and wakeup == 2
-    rig.device.plan(if is_victim { mishaps } else { [] })
+    rig.wire.device.plan(if is_victim { mishaps } else { [] })
     if is_victim and victim == :set_wait_limit {
       limit = settings.worst_delay * 2
-      rig.device.sleep_until_woken()
+      rig.wire.device.sleep_until_woken()
       rig.set_wait_limit(:accelerometer, limit) catch _ {
         rig.set_wait_limit(:accelerometer, limit)
       }
 
-      rig.device.plan([])
+      rig.wire.device.plan([])
     }
 
     rig.wake() catch _ { expect is_victim and victim == :drain }
@@ -113,7 +113,7 @@ test "nor does it when the counter is read at the very start or end of each read
 
 test "a drain in which no two readings agree fails, and costs a counted gap" {
   var rig = watch_after_two_wakeups()
-  rig.device.plan([:smooth, :misread(1 << 10), :smooth, :misread(1 << 11)])
+  rig.wire.device.plan([:smooth, :misread(1 << 10), :smooth, :misread(1 << 11)])
   expect rig.wake() fails :clock_lost
   rig.finish()
   expect rig.audit(:accelerometer).lost > 0 and rig.audit(:accelerometer).uncounted_gaps == 0

@@ -1,6 +1,7 @@
 import ../chip { Rate, Sensor }
 import ../sampleclock { Settings }
 import ../simulator { Options }
+import ./support/audit
 import ./support/rig { Rig, ms, second, usual_error }
 import ./support/setups { at_100_hz, usual_settings }
 
@@ -19,7 +20,7 @@ test "every sample arrives with its time, whatever the drift, as the counter wra
   var rig = running(Options { drift_ppm, first_counter: 0xffff_0000, clock_step: each(1, 30_518) })
   for _ in 0..10 { rig.wake(99 * ms) }
   rig.finish()
-  expect rig.has_no_gaps() and rig.device.dropped == 0
+  expect rig.has_no_gaps() and rig.wire.device.dropped == 0
   expect rig.audit(:accelerometer).times.size > 1_500
   expect rig.worst_error() <= usual_error
 }
@@ -27,7 +28,7 @@ test "every sample arrives with its time, whatever the drift, as the counter wra
 test "times follow a drift that keeps changing" {
   var rig = running()
   for round in 0..40 {
-    rig.device.set_drift(500 * round)
+    rig.wire.device.set_drift(500 * round)
     rig.wake()
   }
 
@@ -49,7 +50,7 @@ test "overflow doesn't move any sample that survives it by even a nanosecond" {
     var rig = Rig(Settings { ..usual_settings, queue_capacity }, Options { drift_ppm: -7_000 })
     rig.set_rate(:gyroscope, :hz_200)
     for seconds in 1..=3 {
-      rig.device.sleep(seconds * second - rig.device.time)
+      rig.wire.device.sleep(seconds * second - rig.wire.device.time)
       rig.drain()
       rig.read(:gyroscope)
     }
@@ -71,7 +72,7 @@ test "a sleep of more than a wrap of the counter is counted" {
 test "a sensor can change its rate, stop and start again with no gap" {
   var rig = running(Options { drift_ppm: -20_000 })
   for rate in [Rate.hz_1600, :hz_0_78, :off, :hz_400] {
-    rig.device.sleep(33 * ms)
+    rig.wire.device.sleep(33 * ms)
     rig.set_rate(:gyroscope, rate)
     expect rig.reader.rate(:gyroscope) == rate
     rig.wake(99 * ms)
@@ -85,7 +86,7 @@ test "the samples from before and after time spent off come in one batch" {
   var rig = Rig(usual_settings)
   for (rate, millis) in [(Rate.hz_100, 105), (Rate.off, 1_000), (Rate.hz_100, 100)] {
     rig.set_rate(:accelerometer, rate)
-    rig.device.sleep(millis * ms)
+    rig.wire.device.sleep(millis * ms)
   }
 
   rig.drain()
@@ -99,7 +100,7 @@ test "the samples from before and after time spent off come in one batch" {
 test "a rate or a delay that the queue has no room for is refused" {
   var rig = running()
   expect rig.set_rate(:gyroscope, :hz_3200) fails :no_room
-  expect rig.device.rates[1] == :hz_100 and rig.reader.rate(:gyroscope) == :hz_100
+  expect rig.wire.device.rates[1] == :hz_100 and rig.reader.rate(:gyroscope) == :hz_100
   expect Rig(Settings { queue_capacity: 256, worst_delay: 1h }) fails :no_room
 }
 
@@ -107,20 +108,20 @@ test "a queue needs three records to start, and four to turn a sensor on" {
   expect Rig(Settings { ..usual_settings, queue_capacity: 2 }) fails :no_room
 
   var three = Rig(Settings { ..usual_settings, queue_capacity: 3 })
-  expect three.device.wakeup_level == 1
+  expect three.wire.device.wakeup_level == 1
   expect three.set_rate(:accelerometer, :hz_6_25) fails :no_room
 
   var four = Rig(Settings { ..usual_settings, queue_capacity: 4 })
-  expect four.device.wakeup_level == 2
+  expect four.wire.device.wakeup_level == 2
   four.set_rate(:accelerometer, :hz_6_25)
-  expect four.device.wakeup_level == 1
+  expect four.wire.device.wakeup_level == 1
   expect four.set_rate(:accelerometer, :hz_12_5) fails :no_room
-  expect four.reader.rate(:accelerometer) == :hz_6_25 and four.device.rates[0] == :hz_6_25
+  expect four.reader.rate(:accelerometer) == :hz_6_25 and four.wire.device.rates[0] == :hz_6_25
 }
 
 test "the largest queue is delivered whole, and dated as closely as any other" {
   var rig = at_100_hz(Settings { ..usual_settings, queue_capacity: 65_536 })
-  expect rig.device.wakeup_level == 65_523
+  expect rig.wire.device.wakeup_level == 65_523
   rig.wake()
   expect rig.audit(:accelerometer).times.size == 65_016
   expect rig.has_no_gaps() and rig.worst_error() <= usual_error
@@ -129,7 +130,7 @@ test "the largest queue is delivered whole, and dated as closely as any other" {
 test "an application that falls behind loses its oldest samples, and no other sensor's" {
   var rig = running()
   for _ in 0..8 {
-    rig.device.sleep_until_woken()
+    rig.wire.device.sleep_until_woken()
     rig.drain()
   }
 
@@ -142,7 +143,7 @@ data Busy {}
 
 test "a batch stays if the application fails on it" {
   var rig = running()
-  rig.device.sleep(100 * ms)
+  rig.wire.device.sleep(100 * ms)
   rig.drain()
   expect rig.reader.read(:gyroscope, _ => fail Busy {}) fails Busy {}
   rig.finish()

@@ -24,12 +24,12 @@ test "a drain on a sound bus only fails for drift beyond the tolerance, and says
     {
       match step {
         :set_drift(drift_ppm) => {
-          rig.device.set_drift(drift_ppm)
+          rig.wire.device.set_drift(drift_ppm)
           has_strayed |= drift_ppm.abs() > tolerance_ppm
         }
-        :sleep(millis) => rig.device.sleep(Int(millis) * ms)
+        :sleep(millis) => rig.wire.device.sleep(Int(millis) * ms)
         :stall(position, millis) =>
-          rig.device.plan(at_call(position, :stall_after(Int(millis) * ms)))
+          rig.wire.device.plan(at_call(position, :stall_after(Int(millis) * ms)))
         :drain => rig.drain()
         :wake => rig.wake()
       }
@@ -40,13 +40,13 @@ test "a drain on a sound bus only fails for drift beyond the tolerance, and says
 
   // Once it's back within the tolerance, the reader recovers. Reports can go on while a restart
   // waits for timestamps that are ahead of the clock.
-  rig.device.set_drift(0)
-  rig.device.plan([])
-  rig.device.sleep(200 * ms)
-  deadline = rig.device.time + 100 * ms
+  rig.wire.device.set_drift(0)
+  rig.wire.device.plan([])
+  rig.wire.device.sleep(200 * ms)
+  deadline = rig.wire.device.time + 100 * ms
   loop {
     rig.account_for_samples() catch :clock_lost {
-      expect has_strayed and rig.device.time < deadline
+      expect has_strayed and rig.wire.device.time < deadline
       continue
     }
 
@@ -64,16 +64,16 @@ test "start on a sound bus only fails for drift beyond the tolerance, and says s
 ) {
   var rig = Rig(settings, Options { record_time: record_us * 1_000 })
   rig.set_rate(:gyroscope, :hz_400)
-  rig.device.set_drift(drift_ppm)
-  rig.device.sleep_until_woken()
-  with Chip = edit rig.device {
+  rig.wire.device.set_drift(drift_ppm)
+  rig.wire.device.sleep_until_woken()
+  with Chip = edit rig.wire.device {
     _ = Reader.start(Settings { ..settings, tolerance_ppm }) catch problem {
       expect problem == :clock_lost and drift_ppm.abs() > tolerance_ppm
       return
     }
   }
 
-  expect rig.device.rates == chip.all_off
+  expect rig.wire.device.rates == chip.all_off
 }
 
 test "each problem is shown as a sentence" {

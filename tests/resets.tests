@@ -25,24 +25,24 @@ fn Rig.make(edit self, call: Call) {
 // Whether a call says :clock_lost, or its retry does if it fails another way.
 fn Rig.is_told_by(edit self, call: Call, mishaps: [Mishap]) -> Bool {
   for plan in [copy mishaps, []] {
-    @device.plan(plan)
+    @wire.device.plan(plan)
     @make(call) catch problem {
       if problem != :clock_lost { continue }
-      @device.plan([])
+      @wire.device.plan([])
       return true
     }
 
     break
   }
 
-  @device.plan([])
+  @wire.device.plan([])
   false
 }
 
 fn Rig.expect_recovery(edit self, call: Call, mishaps: [Mishap]) {
   if not @is_told_by(call, mishaps) { expect @wake() fails :clock_lost }
-  reset_at = @device.cut_off_at else panic("the call never met its reset")
-  expect @device.time - reset_at <= 1_400 * ms
+  reset_at = @wire.device.cut_off_at else panic("the call never met its reset")
+  expect @wire.device.time - reset_at <= 1_400 * ms
 
   // The rig checks that the new samples are later than the old ones.
   @set_rate(:accelerometer, :hz_100)
@@ -58,7 +58,7 @@ test "a reset gives every sensor one uncounted gap, which skips one number" {
   rig.wake()
   expect rig.audit(:accelerometer).batches == ["0 to 495"]
 
-  rig.device.brown_out()
+  rig.wire.device.brown_out()
   expect rig.wake() fails :clock_lost
   rig.set_rate(:accelerometer, :hz_100)
   rig.wake()
@@ -69,7 +69,7 @@ test "a reset gives every sensor one uncounted gap, which skips one number" {
 test "a reset just before a drain sets the level is reported within 1.4 s" {
   var rig = watch_after_two_wakeups()
   rig.put_level_in_doubt()
-  rig.device.sleep_until_woken()
+  rig.wire.device.sleep_until_woken()
   rig.expect_recovery(:drain, at_call(level_call, :reset_before))
 }
 
@@ -78,13 +78,13 @@ test "so is a reset just before or after any call of a drain" {
   sets_level = each(false, true)
   if sets_level { rig.put_level_in_doubt() }
   position = each(0..if sets_level { 5 } else { 3 })
-  rig.device.sleep_until_woken()
+  rig.wire.device.sleep_until_woken()
   rig.expect_recovery(:drain, at_call(position, each(Mishap.reset_before, :reset_after)))
 }
 
 test "so is a reset just before or after any call of a drain that finds an overflow" {
   var rig = watch_after_two_wakeups()
-  rig.device.sleep_until_woken(second)
+  rig.wire.device.sleep_until_woken(second)
   rig.expect_recovery(:drain, at_call(each(0..5), each(Mishap.reset_before, :reset_after)))
 }
 
@@ -129,26 +129,26 @@ fn Scene.start(self) -> Rig {
   }
 
   var rig = Rig(Settings { queue_capacity: 64, worst_delay: 1ms }, options)
-  rig.device.sleep(800 * ms)
+  rig.wire.device.sleep(800 * ms)
   for sensor in Sensor.all { rig.set_rate(sensor, @rates[Int(sensor)]) }
   if @has_limit { rig.set_wait_limit(:accelerometer, 50ms) }
   if @is_level_in_doubt and @rates != chip.all_off and @rates[2] != :hz_12800 {
     rig.put_level_in_doubt()
   }
 
-  rig.device.sleep(second - rig.device.time)
+  rig.wire.device.sleep(second - rig.wire.device.time)
   rig
 }
 
 fn Rig.expect_report_of_any_reset(edit self, call: Call, mishaps: [Mishap]) {
   is_told = @is_told_by(call, mishaps)
-  reset_at = @device.cut_off_at else return
+  reset_at = @wire.device.cut_off_at else return
   if is_told { return }
 
   // The first mark comes after 1.28 s, or 3% more. A call that's held up can outlast that.
-  deadline = max(reset_at + 1_319 * ms, @device.time)
-  @device.sleep_until_woken()
-  expect @device.time <= deadline
+  deadline = max(reset_at + 1_319 * ms, @wire.device.time)
+  @wire.device.sleep_until_woken()
+  expect @wire.device.time <= deadline
   expect @drain() fails :clock_lost
 }
 
@@ -212,8 +212,8 @@ test "a healthy wakeup has the usual level and three calls, even as the counter 
     scene = Scene { rates: [:hz_100, :off, :off], call_us, record_us: 0, counter: i32(counter) }
     var rig = scene.start()
     rig.drain()
-    expect (rig.device.time - second) / (Int(call_us) * 1_000) == 3
-    expect rig.device.wakeup_level == 61
+    expect (rig.wire.device.time - second) / (Int(call_us) * 1_000) == 3
+    expect rig.wire.device.wakeup_level == 61
     rig.finish()
     expect rig.has_no_gaps()
   }
@@ -224,5 +224,5 @@ test "a reset that goes unnoticed as the first sensor is turned on doesn't leave
   var rig = Rig(watch_settings, Options { call_time: 1_000 })
   mishaps = at_call(each(0..=16), each(Mishap.reset_before, :reset_after))
   if rig.is_told_by(:set_rate(:accelerometer, :hz_100), mishaps) { return }
-  if rig.device.cut_off_at is none { expect rig.device.wakeup_level == 489 }
+  if rig.wire.device.cut_off_at is none { expect rig.wire.device.wakeup_level == 489 }
 }

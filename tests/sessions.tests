@@ -44,13 +44,13 @@ fn Step.mishaps(self) -> List<Mishap> {
 
 fn Rig.perform(edit self, step: Step) {
   match step {
-    :sleep(millis) => @device.sleep(millis * ms)
+    :sleep(millis) => @wire.device.sleep(millis * ms)
     :drain => @drain()
     :read(sensor) => @read(sensor)
     :set_rate(sensor, rate) => @set_rate(sensor, rate)
-    :plan(_) | :hold_up_readings(_, _) => @device.plan(step.mishaps())
-    :set_drift(drift_ppm) => @device.set_drift(drift_ppm)
-    :brown_out => @device.brown_out()
+    :plan(_) | :hold_up_readings(_, _) => @wire.device.plan(step.mishaps())
+    :set_drift(drift_ppm) => @wire.device.set_drift(drift_ppm)
+    :brown_out => @wire.device.brown_out()
   }
 }
 
@@ -100,7 +100,7 @@ test "whatever happens, each sample is delivered in order and on time, or is in 
     Rig(settings, Options { first_counter, drift_ppm, record_time: Int(record_us) * 1_000 }, stalls)
   var excuses = Excuses { least_drift: drift_ppm, most_drift: drift_ppm }
   excuses.note_plan(stalls)
-  rig.device.plan([])
+  rig.wire.device.plan([])
   rig.set_rate(:gyroscope, :hz_100)
 
   var has_met_trouble = false, drift = drift_ppm
@@ -108,28 +108,28 @@ test "whatever happens, each sample is delivered in order and on time, or is in 
     has_met_trouble |= step is :plan(_) | :brown_out
     excuses.note_plan(step.mishaps())
     if step is :set_drift(next) { drift = next }
-    began = rig.device.time
+    began = rig.wire.device.time
     var has_drained = step is :drain | :set_rate(_, _)
     rig.perform(step) catch problem {
       expect problem == :no_room or has_met_trouble
       has_drained = false
     }
 
-    excuses.note_drift(drift, rig.device.time)
+    excuses.note_drift(drift, rig.wire.device.time)
     if has_drained { excuses.last_drain = began }
   }
 
   // Once the trouble has passed, the reader recovers, with at most one more report. That needn't be
   // on the first drain, since a reset that barely moves the counter can pass for drift at first.
-  rig.device.plan([])
-  rig.device.sleep(2_000 * ms)
+  rig.wire.device.plan([])
+  rig.wire.device.sleep(2_000 * ms)
   var reports = 0
   rig.finish() catch :clock_lost {
     reports += 1
     rig.finish()
   }
 
-  excuses.note_drift(drift, rig.device.time)
+  excuses.note_drift(drift, rig.wire.device.time)
   excused = excuses.held_up + excuses.averaging
   expect rig.worst_error() <= usual_error + excused
   expect has_met_trouble or Sensor.all.all(sensor => rig.audit(sensor).uncounted_gaps == 0)
@@ -165,15 +165,15 @@ test "a processor that wakes in time loses nothing" (
       match turn {
         :wake(early) => rig.wake(delay_ms * (100 - early) * ms / 100)
         :change_when_woken(early, sensor, rate) => {
-          rig.device.sleep_until_woken(delay_ms * (100 - early) * ms / 100)
+          rig.wire.device.sleep_until_woken(delay_ms * (100 - early) * ms / 100)
           rig.set_rate(sensor, rate)
         }
         :change(sensor, rate) => {
           // The processor is held up for the whole delay, just after the rate has changed. A
           // drain's calls come before that, and four more if the level is lowered.
-          drain_calls = 3 + Int(rig.device.rates == chip.all_off)
+          drain_calls = 3 + Int(rig.wire.device.rates == chip.all_off)
           earlier_calls = drain_calls + 4 * Int(Int(rate) > Int(rig.reader.rate(sensor)))
-          rig.device.plan(
+          rig.wire.device.plan(
             List.filled(earlier_calls, Mishap.smooth) + [Mishap.stall_after(delay_ms * ms)]
           )
           rig.set_rate(sensor, rate)
@@ -181,10 +181,10 @@ test "a processor that wakes in time loses nothing" (
       }
     } catch :no_room {}
 
-    rig.device.plan([])
+    rig.wire.device.plan([])
     for sensor in Sensor.all { rig.read(sensor) }
   }
 
   rig.finish()
-  expect rig.device.dropped == 0 and rig.has_no_gaps()
+  expect rig.wire.device.dropped == 0 and rig.has_no_gaps()
 }

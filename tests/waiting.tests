@@ -30,9 +30,9 @@ fn Session.set_limit(edit self, sensor: Sensor, spare: u8?) {
   limit = spare.map(n => @rig.settings.worst_delay + 100us * Int(n).pow(2))
   before = @promises.last_where(made => made.sensor == sensor)?.limit
   looser = if before is some(a) and limit is some(b) { some(max(a, b)) } else { none }
-  @promises.push(Promise { sensor, since: @rig.device.time, limit: looser })
+  @promises.push(Promise { sensor, since: @rig.wire.device.time, limit: looser })
   @rig.set_wait_limit(sensor, limit)
-  @promises.push(Promise { sensor, since: @rig.device.time, limit })
+  @promises.push(Promise { sensor, since: @rig.wire.device.time, limit })
 }
 
 fn Session.make(edit self, call: Call) {
@@ -54,11 +54,11 @@ fn Session.take_turn(edit self, turn: Turn) {
 
   if turn.sleeps_first {
     if not @has_failed { @rig.sleep_within_bounds() }
-    @rig.device.sleep_until_woken(@delay())
+    @rig.wire.device.sleep_until_woken(@delay())
   }
 
   @has_failed = false
-  @rig.device.plan(mishaps)
+  @rig.wire.device.plan(mishaps)
 
   // After a failure to turn on the first sensor, a drain reports :clock_lost.
   @make(turn.call) catch problem {
@@ -66,10 +66,10 @@ fn Session.take_turn(edit self, turn: Turn) {
     @has_failed = true
   }
 
-  @rig.device.plan([])
+  @rig.wire.device.plan([])
 
   // A signal that came on before or during the call may have used up the delay.
-  if @rig.device.queued() >= @rig.device.wakeup_level {
+  if @rig.wire.device.queued() >= @rig.wire.device.wakeup_level {
     @rig.drain() catch :clock_lost {}
   }
 
@@ -105,7 +105,7 @@ test "no sample is late and none overflows, whatever is changed, held up or fail
   for turn in turns { session.take_turn(turn) }
   session.rig.wake(session.delay()) catch :clock_lost {}
   session.rig.finish()
-  expect session.rig.device.dropped == 0
+  expect session.rig.wire.device.dropped == 0
   for sensor in Sensor.all {
     for taken in session.rig.audit(sensor).true_times {
       promise =

@@ -37,14 +37,14 @@ fn Board.start(self, worst_delay: Duration) -> Rig {
 type Action = drain | set_rate(Sensor, Rate) | set_highest_rate(Sensor)
 
 fn Rig.act(edit self, action: Action, mishaps: [Mishap] = []) {
-  @device.plan(mishaps)
+  @wire.device.plan(mishaps)
   match action {
     :drain => @drain()
     :set_rate(sensor, rate) => @set_rate(sensor, rate) catch :no_room {}
     :set_highest_rate(sensor) => @set_rate(sensor, @highest_rate(sensor))
   }
 
-  @device.plan([])
+  @wire.device.plan([])
   for sensor in Sensor.all { @read(sensor) }
 }
 
@@ -66,7 +66,7 @@ test "the queue lasts out the delay, whichever call the processor is held up in"
 ) {
   var rig = board.start(Duration.from_ms(delay_ms))
   for (action, position) in turns {
-    rig.device.sleep_until_woken(delay_ms * ms)
+    rig.wire.device.sleep_until_woken(delay_ms * ms)
     rig.act(action, at_call(position, :stall_after(delay_ms * ms)))
   }
 
@@ -86,15 +86,15 @@ fn expect_no_loss(board: Board, waking_ms: Millis, actions: [Action], spares_ms:
   }
 
   for action in actions {
-    if rig.device.queued() < rig.device.wakeup_level { rig.sleep_within_bounds() }
-    rig.device.sleep_until_woken(waking_ms * ms)
+    if rig.wire.device.queued() < rig.wire.device.wakeup_level { rig.sleep_within_bounds() }
+    rig.wire.device.sleep_until_woken(waking_ms * ms)
     rig.act(action)
   }
 
   // This reads every ring after each call, as an application has to on a busy bus.
   for sensor in Sensor.all { rig.act(:set_rate(sensor, :off)) }
   rig.finish()
-  expect rig.device.dropped == 0 and rig.has_no_gaps()
+  expect rig.wire.device.dropped == 0 and rig.has_no_gaps()
 
   // The simulator can wake a nanosecond later than it's asked to.
   for sensor in Sensor.all {
@@ -132,10 +132,10 @@ test "nor is it with wait limits, and then no sample is late either" (
 test "what's queued during a long burst doesn't take the room that a faster rate needs" {
   var rig = Rig(Settings { queue_capacity: 512, worst_delay: 140ms }, slow_bus)
   rig.set_rate(:gyroscope, :hz_1600)
-  rig.device.sleep_until_woken(139 * ms)
+  rig.wire.device.sleep_until_woken(139 * ms)
   rig.act(:set_rate(:gyroscope, :hz_3200), at_call(each(0..15), :stall_after(130 * ms)))
   rig.finish()
-  expect rig.device.dropped == 0
+  expect rig.wire.device.dropped == 0
 }
 
 test "a rate that the bus can't carry leaves gaps, or is refused if the delay covers a drain" {
@@ -143,7 +143,7 @@ test "a rate that the bus can't carry leaves gaps, or is refused if the delay co
   rig.set_rate(:gyroscope, :hz_12800)
   for _ in 0..5 { rig.wake() }
   rig.finish()
-  expect rig.device.dropped > 0 and rig.audit(:gyroscope).lost > 0
+  expect rig.wire.device.dropped > 0 and rig.audit(:gyroscope).lost > 0
 
   var careful = Rig(Settings { queue_capacity: 512, worst_delay: 92ms }, slow_bus)
   expect careful.set_rate(:gyroscope, each(Rate.hz_6400, :hz_12800)) fails :no_room
@@ -153,7 +153,7 @@ test "the default rings hold all that one call brings, on a bus that barely keep
   options = Options { record_time: 290_000 }
   var rig = Rig(Settings { queue_capacity: 512, worst_delay: 150ms }, options)
   rig.act(:set_rate(:gyroscope, :hz_3200))
-  rig.device.sleep_until_woken(150 * ms)
+  rig.wire.device.sleep_until_woken(150 * ms)
   rig.act(:set_rate(:magnetometer, :hz_25))
   expect rig.audit(:gyroscope).times.size > 2 * 512 and rig.has_no_gaps()
 }
@@ -163,7 +163,7 @@ test "the first level lasts out a long delay with every sensor off" {
   var rig = Rig(settings, Options { ..slow_bus, drift_ppm: 500_000 })
 
   // Eight marks, 0.64 s apart, and a rate change can follow the six that don't wake anyone.
-  expect rig.device.wakeup_level == 7
+  expect rig.wire.device.wakeup_level == 7
   rig.wake(5_000 * ms)
-  expect rig.device.dropped == 0
+  expect rig.wire.device.dropped == 0
 }

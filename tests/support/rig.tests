@@ -1,8 +1,10 @@
 // A reader on a simulated chip, which checks all that it delivers against what the chip really did.
 
 import ../../chip { Chip, Rate, Sensor, Value }
-import ../../sampleclock { Batch, Lag, Reader, Settings }
-import ../../simulator { Mishap, Options, SimulatedChip, Taken }
+import ../../sampleclock { Lag, Reader, Settings }
+import ../../simulator { Mishap, Options, SimulatedChip }
+import ./audit { Audit, LagChange }
+import ./wire { BusCall, Wire }
 
 pub const ms = 1_000_000
 pub const second = 1_000 * ms
@@ -30,111 +32,10 @@ fn scrambled(sensor: Sensor, time: Int) -> Value {
   Value { x: i16.wrap(bits), y: i16.wrap(bits >> 16), z: i16.wrap(bits >> 32) }
 }
 
-// A call of `set_lag` that succeeded.
-pub data LagChange { began: Int, returned: Int, from: Lag, to: Lag }
-
-// What an application has been given for one sensor.
-pub data Audit {
-  // The place in the chip's history of the first sample that's neither delivered nor counted lost.
-  next: Int = 0,
-  is_in_uncounted_gap: Bool = false,
-  times: List<Int> = [],
-  true_times: List<Int> = [],
-  numbers: List<Int> = [],
-  lost: Int = 0,
-  uncounted_gaps: Int = 0,
-  worst_error: Int = 0,
-  lag_changes: List<LagChange> = [],
-
-  // Each batch in turn, as "0 to 495", "gap of 12" or "uncounted gap".
-  batches: List<Text> = [],
-}
-
-// How far a timestamp is from the truth, with its lag added back. A sample that was taken while the
-// lag was being set may have either.
-fn Audit.error_of(self, time: Int, taken: Int) -> Int {
-  change = @lag_changes.last_where(made => made.began < taken) else return (time - taken).abs()
-  with_old = (time + change.from.micros() * 1_000 - taken).abs()
-  with_new = (time + change.to.micros() * 1_000 - taken).abs()
-  if taken > change.returned { with_new } else { min(with_old, with_new) }
-}
-
-fn Audit.check(edit self, batch: Batch, history: [Taken]) {
-  match batch {
-    :gap(:lost(count)) => {
-      expect count > 0
-      @next += count
-      @lost += count
-      @batches.push("gap of {count}")
-    }
-    :gap(:uncounted) => {
-      @is_in_uncounted_gap = true
-      @uncounted_gaps += 1
-      @batches.push("uncounted gap")
-    }
-    :samples(samples) => {
-      @batches.push("{samples[0].number} to {samples[samples.size - 1].number}")
-      if @is_in_uncounted_gap {
-        while history[@next].value != samples[0].value { @next += 1 }
-        @is_in_uncounted_gap = false
-      }
-
-      for sample in samples {
-        taken = history[@next]
-        expect sample.value == taken.value
-        if @times.last() is some(previous) { expect sample.time > previous }
-        @times.push(sample.time)
-        @true_times.push(taken.time)
-        @numbers.push(sample.number)
-        @worst_error = max(@worst_error, @error_of(sample.time, taken.time))
-        @next += 1
-      }
-    }
-  }
-}
-
-// What the reader has done on the bus.
-pub data Traffic {
-  calls: Int = 0,
-  levels: List<Int> = [],
-
-  // When each read of the queue that succeeded was called.
-  reads: List<Int> = [],
-}
-
-Traffic is Chip {
-  forward now
-
-  fn read_counter(edit self) -> u32 {
-    @calls += 1
-    Chip.read_counter()
-  }
-
-  fn read_queue(edit self, edit burst: [u8]) -> Int {
-    @calls += 1
-    began = Chip.now()
-    size = Chip.read_queue(edit burst)
-    @reads.push(began)
-    size
-  }
-
-  fn set_rate(edit self, sensor: Sensor, rate: Rate) {
-    @calls += 1
-    Chip.set_rate(sensor, rate)
-  }
-
-  fn set_wakeup_level(edit self, level: Int) {
-    @calls += 1
-    @levels.push(level)
-    Chip.set_wakeup_level(level)
-  }
-}
-
 pub unique type Rig {
-  pub device: SimulatedChip,
+  pub wire: Wire,
   pub reader: Reader,
   pub settings: Settings,
-  pub traffic: Traffic,
   call_time: Size,
   audits: List<Audit>,
 }
@@ -142,60 +43,53 @@ pub unique type Rig {
 pub fn Rig.new(settings: Settings, options: Options = Options {}, mishaps: [Mishap] = []) -> Rig {
   var device = SimulatedChip(scrambled, Options { ..options, capacity: settings.queue_capacity })
   device.plan(mishaps)
-  var traffic = Traffic {}
-  reader = with Chip = edit device, Chip = edit traffic { Reader.start(settings) }
-  Rig {
-    device,
-    reader,
-    settings,
-    traffic,
-    call_time: options.call_time,
-    audits: List.filled(3, Audit {}),
-  }
+  var wire = Wire(device)
+  reader = with Chip = edit wire { Reader.start(settings) }
+  Rig { wire, reader, settings, call_time: options.call_time, audits: List.filled(3, Audit {}) }
 }
 
 pub fn Rig.drain(edit self) {
-  with Chip = edit @device, Chip = edit @traffic { @reader.drain() }
+  with Chip = edit @wire { @reader.drain() }
 }
 
 pub fn Rig.set_rate(edit self, sensor: Sensor, rate: Rate) {
-  with Chip = edit @device, Chip = edit @traffic { @reader.set_rate(sensor, rate) }
+  with Chip = edit @wire { @reader.set_rate(sensor, rate) }
 }
 
 pub fn Rig.set_wait_limit(edit self, sensor: Sensor, limit: Duration?) {
-  with Chip = edit @device, Chip = edit @traffic { @reader.set_wait_limit(sensor, limit) }
+  with Chip = edit @wire { @reader.set_wait_limit(sensor, limit) }
 }
 
 pub fn Rig.set_lag(edit self, sensor: Sensor, lag: Lag) {
-  began = @device.time
-  with Chip = edit @device, Chip = edit @traffic { @reader.set_lag(sensor, lag) }
+  began = @wire.device.time
+  with Chip = edit @wire { @reader.set_lag(sensor, lag) }
   edit changes = @audits[Int(sensor)].lag_changes
   from = changes.last()?.to else 0s
-  changes.push(LagChange { began, returned: @device.time, from, to: lag })
+  changes.push(LagChange { began, returned: @wire.device.time, from, to: lag })
 }
 
 pub fn Rig.read(edit self, sensor: Sensor) {
-  @reader.read(sensor, batch => @audits[Int(sensor)].check(batch, @device.history(sensor)))
+  @reader.read(sensor, batch => @audits[Int(sensor)].check(batch, @wire.device.history(sensor)))
 }
 
 // Sleeps until the chip's signal and `delay` more, and then drains and reads everything.
 pub fn Rig.wake(edit self, delay: Size = 0) {
-  @device.sleep_until_woken(delay)
+  @wire.device.sleep_until_woken(delay)
   @drain()
   for sensor in Sensor.all { @read(sensor) }
 }
 
-// The same, and returns the number of calls that it made on the bus.
-pub fn Rig.calls_to_wake(edit self, delay: Size = 0) -> Int {
-  earlier = @traffic.calls
+// The same, and returns the calls that it made on the bus.
+pub fn Rig.calls_to_wake(edit self, delay: Size = 0) -> List<BusCall> {
+  earlier = @wire.traffic.calls.size
   @wake(delay)
-  @traffic.calls - earlier
+  copy @wire.traffic.calls[earlier..]
 }
 
 // Fails to set the level, so that the next drain has to. A sensor must be on already.
 pub fn Rig.put_level_in_doubt(edit self) {
   extra_readings = if @call_time > @settings.reading_limit.micros() * 1_000 { 2 } else { 0 }
-  @device.plan(at_call(level_call + extra_readings, :refused))
+  @wire.device.plan(at_call(level_call + extra_readings, :refused))
   faster = Rate.all[Int(@reader.rate(:magnetometer)) + 1]
   expect @set_rate(:magnetometer, faster) fails :bus_fault
 }
@@ -206,7 +100,7 @@ pub fn Rig.account_for_samples(edit self) {
     @set_rate(sensor, :off)
     @read(sensor)
     audit = @audit(sensor)
-    unseen = @device.history(sensor).size - audit.next
+    unseen = @wire.device.history(sensor).size - audit.next
     expect unseen == 0 or (unseen > 0 and audit.is_in_uncounted_gap)
   }
 }
@@ -215,7 +109,9 @@ pub fn Rig.finish(edit self) {
   @account_for_samples()
 
   // The queue only ever overflowed after the chip had signaled for longer than the stated delay.
-  if @device.soonest_drop is some(waited) { expect waited > @settings.worst_delay.micros() * 1_000 }
+  if @wire.device.soonest_drop is some(waited) {
+    expect waited > @settings.worst_delay.micros() * 1_000
+  }
 }
 
 pub fn Rig.audit(self, sensor: Sensor) -> read Audit { @audits[Int(sensor)] }
@@ -234,15 +130,15 @@ pub fn Rig.error_bound(self) -> Int { 44_000 + @call_time + @settings.clock_step
 // through a call that isn't held up first.
 pub fn Rig.wait_of(self, taken: Int) -> Int {
   called = taken - @call_time / 2
-  @traffic.reads[@traffic.reads.partition_point(time => time < called)] - called
+  @wire.traffic.reads[@wire.traffic.reads.partition_point(time => time < called)] - called
 }
 
 // Sleeps until the chip signals, and expects that to be within the reader's bounds. The simulator
 // wakes up to a nanosecond after the signal.
 pub fn Rig.sleep_within_bounds(edit self) {
   bounds = @reader.sleep_bounds()
-  @device.sleep_until_woken()
-  slept = @device.time - (@traffic.reads[@traffic.reads.size - 1] + @call_time / 2)
+  @wire.device.sleep_until_woken()
+  slept = @wire.device.time - (@wire.traffic.reads[@wire.traffic.reads.size - 1] + @call_time / 2)
   expect bounds.shortest.micros() * 1_000 <= slept <= bounds.longest.micros() * 1_000 + 1
 }
 

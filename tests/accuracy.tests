@@ -1,11 +1,10 @@
 // How close timestamps stay to the truth when the processor is held up.
 
 import ../sampleclock { Settings }
-import ../simulator { Mishap, Options }
-import ./support/rig { Rig, at_call, ms, second, usual_error }
+import ../simulator { Options }
+import ./support/rig { Rig, ms, second, usual_error }
 import ./support/setups { at_100_hz, slow_bus, usual_settings }
-
-fn each_stall(time: Size) -> Mishap { each(Mishap.stall_before(time), :stall_after(time)) }
+import ./support/wire { at_call, at_every_reading, at_reading, each_stall, most_readings }
 
 test "a stall in any call of start misdates nothing" {
   (tolerance_ppm, drift_ppm) = each((50, 20), (30_000, 30_000), (30_000, -30_000))
@@ -18,7 +17,7 @@ test "a stall in any call of start misdates nothing" {
 
 test "a stall in any call of the first wakeup misdates nothing" {
   var rig = at_100_hz(options: Options { drift_ppm: each(-20_000, 20_000) })
-  rig.wire.device.plan(at_call(each(0..5), each_stall(50 * ms)))
+  rig.wire.plan(at_call(each(0..5), each_stall(50 * ms)))
   for _ in 0..3 { rig.wake() }
   expect rig.has_no_gaps() and rig.worst_error() <= usual_error
 }
@@ -33,7 +32,7 @@ test "a long burst adds nothing to the error, and a longer call adds only its ow
 test "the counter is read until two readings in a row are prompt, and at most four times" {
   var rig = Rig(usual_settings, Options { call_time: 250_000 })
   stalls = each(0..7)
-  rig.wire.device.plan(at_call(1, :stall_after(1), count: stalls))
+  rig.wire.plan(at_reading(0, :stall_after(1), count: stalls))
   began = rig.wire.device.time
   rig.drain()
   expect (rig.wire.device.time - began) / 250_000 == 2 + min(stalls + 2, 4)
@@ -41,16 +40,15 @@ test "the counter is read until two readings in a row are prompt, and at most fo
 
 test "if every reading is held up, the quickest is used" {
   var rig = at_100_hz(options: Options { drift_ppm: 20_000 })
-  var stalls = at_call(1, :stall_after(50 * ms), count: 4)
-  stalls[each(1..=4)] = :stall_after(2 * ms)
-  rig.wire.device.plan(stalls)
+  quickest = at_reading(each(0..most_readings), :stall_after(2 * ms))
+  rig.wire.plan(at_every_reading(:stall_after(50 * ms)) + quickest)
   rig.wake()
   expect rig.worst_error() <= 2 * ms + usual_error
 }
 
 test "if every reading of start is held up, that's mended before the first sample" {
   (tolerance_ppm, drift_ppm) = each((50, 20), (30_000, 30_000), (30_000, -30_000))
-  stalls = at_call(4, each_stall(50 * ms), count: 4)
+  stalls = at_every_reading(each_stall(50 * ms))
   var rig = Rig(Settings { ..usual_settings, tolerance_ppm }, Options { drift_ppm }, stalls)
   rig.set_rate(:accelerometer, :hz_100)
   for _ in 0..3 { rig.wake() }
@@ -59,7 +57,7 @@ test "if every reading of start is held up, that's mended before the first sampl
 
 test "if every reading of a wakeup is held up, the next wakeup mends it" {
   var rig = at_100_hz(options: Options { drift_ppm: each(-30_000, 20_000, 30_000) })
-  rig.wire.device.plan(at_call(1, each_stall(50 * ms), count: 4))
+  rig.wire.plan(at_every_reading(each_stall(50 * ms)))
   for _ in 0..2 { rig.wake() }
   expect rig.worst_error() <= 50 * ms + usual_error
 
@@ -70,7 +68,7 @@ test "if every reading of a wakeup is held up, the next wakeup mends it" {
 
 test "on a slow bus, each wakeup leaves only the share of an error that its burst's time is" {
   var rig = at_100_hz(options: Options { ..slow_bus, drift_ppm: each(-20_000, 20_000) })
-  rig.wire.device.plan(at_call(1, each_stall(50 * ms), count: 4))
+  rig.wire.plan(at_every_reading(each_stall(50 * ms)))
   for _ in 0..2 { rig.wake() }
 
   // A burst takes 80 ms of each 5 s.

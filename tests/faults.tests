@@ -1,8 +1,9 @@
 import ../chip { Chip }
 import ../sampleclock { Reader, Settings }
-import ../simulator { Mishap, Options }
-import ./support/rig { Rig, at_call, failing_at, level_call, ms, second, usual_error }
+import ../simulator { Options }
+import ./support/rig { Rig, ms, second, usual_error }
 import ./support/setups { at_100_hz, slow_bus, usual_settings, watch_settings }
+import ./support/wire { at_first, each_failure, failing_at }
 
 const settings = Settings { ..usual_settings, queue_capacity: 128 }
 
@@ -17,11 +18,11 @@ test "a failed drain costs at most its own burst, which is counted" {
   sets_level = each(false, true)
   if sets_level { rig.put_level_in_doubt() }
   position = each(0..if sets_level { 5 } else { 3 })
-  mishap = each(Mishap.refused, :reply_lost)
+  mishap = each_failure()
   rig.wire.device.sleep(495_500_000)
-  rig.wire.device.plan(failing_at(position, mishap))
+  rig.wire.plan(failing_at(position, mishap))
   expect rig.drain() fails :bus_fault
-  rig.wire.device.plan([])
+  rig.wire.plan([])
   rig.finish()
 
   is_burst_lost = position is 1..=2 or (position == 0 and mishap == :reply_lost)
@@ -31,9 +32,9 @@ test "a failed drain costs at most its own burst, which is counted" {
 
 test "the level stays safe wherever a rate change fails" {
   var rig = running()
-  rig.wire.device.plan(failing_at(each(0..13), each(Mishap.refused, :reply_lost)))
+  rig.wire.plan(failing_at(each(0..13), each_failure()))
   expect rig.set_rate(:accelerometer, :hz_800) fails :bus_fault
-  rig.wire.device.plan([])
+  rig.wire.plan([])
   for _ in 0..2 { rig.wake(99 * ms) }
   rig.finish()
   expect rig.wire.device.dropped == 0 and rig.worst_error() <= usual_error
@@ -41,7 +42,7 @@ test "the level stays safe wherever a rate change fails" {
 
 test "a rate change whose marks overflow leaves an uncounted gap" {
   var rig = running()
-  rig.wire.device.plan(at_call(7, :stall_after(2 * second)))
+  rig.wire.plan(at_first(:set_rate, :stall_after(2 * second)))
   rig.set_rate(:accelerometer, :hz_400)
   rig.finish()
   expect rig.audit(:accelerometer).uncounted_gaps == 1 and rig.audit(:gyroscope).uncounted_gaps == 0
@@ -65,7 +66,7 @@ test "a reader goes on after the chip is reset" {
 test "a reset is reported even if the bus then fails" {
   var rig = running()
   rig.wire.device.brown_out()
-  rig.wire.device.plan(at_call(level_call, each(Mishap.refused, :reply_lost)))
+  rig.wire.plan(at_first(:set_level, each_failure()))
   expect rig.wake() fails :clock_lost
   rig.set_rate(:accelerometer, :hz_100)
   rig.wake(99 * ms)

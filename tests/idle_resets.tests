@@ -2,9 +2,10 @@
 
 import ../chip { Rate, Sensor }
 import ../sampleclock { Settings }
-import ../simulator { Mishap, Options }
-import ./support/rig { Rig, at_call, ms, second }
+import ../simulator { Options }
+import ./support/rig { Rig, ms, second }
 import ./support/setups { usual_settings }
+import ./support/wire { Fault, at_call }
 
 fn Rig.expect_harmless_reset(edit self) {
   @wire.device.brown_out()
@@ -54,8 +55,8 @@ data Scene {
   idle_ms: u8,
 }
 
-// The mishaps are met by the calls from `start` on, until the accelerometer is on.
-fn Scene.turn_on(self, mishaps: [Mishap]) -> Rig {
+// The faults are met by the calls from `start` on, until the accelerometer is on.
+fn Scene.turn_on(self, faults: [Fault]) -> Rig {
   tolerance_ppm = if @is_coarse { 50 } else { 30_000 }
   clock_step = if @is_coarse { 1ms } else { 31us }
   small = Settings { queue_capacity: 16, worst_delay: 100ms, tolerance_ppm, clock_step }
@@ -66,7 +67,7 @@ fn Scene.turn_on(self, mishaps: [Mishap]) -> Rig {
     clock_step: clock_step.micros() * 1_000,
   }
 
-  var rig = Rig(small, options, mishaps) catch _ { Rig(small, options) }
+  var rig = Rig(small, options, faults) catch _ { Rig(small, options) }
   if @was_on {
     rig.insist(:gyroscope, :hz_0_78)
     rig.insist(:gyroscope, :off)
@@ -74,7 +75,7 @@ fn Scene.turn_on(self, mishaps: [Mishap]) -> Rig {
 
   rig.wire.device.sleep(Int(@idle_ms) * ms)
   rig.insist(:accelerometer, :hz_6_25)
-  rig.wire.device.plan([])
+  rig.wire.plan([])
   rig
 }
 

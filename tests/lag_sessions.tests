@@ -3,8 +3,9 @@
 import ../chip { Rate, Rates, Sensor }
 import ../sampleclock { Lag, Problem, Sample, Settings }
 import ../simulator { Mishap, Options }
-import ./support/rig { Rig, at_call, ms }
+import ./support/rig { Rig, ms }
 import ./support/setups { Drift }
+import ./support/wire { at_call }
 
 type Position = Int where 0 <= it <= 4
 type Trouble = stall(u8) | refused | reply_lost | reset | misread(u32)
@@ -55,7 +56,7 @@ fn Rig.attempt(edit self, step: Step, sets_lags: Bool) -> Problem? {
           @drain()
         }
       }
-      :plan(position, trouble) => @wire.device.plan(at_call(position, trouble.mishap()))
+      :plan(position, trouble) => @wire.plan(at_call(position, trouble.mishap()))
     }
   } catch problem {
     return problem

@@ -2,11 +2,10 @@
 
 import ../chip { Sensor }
 import ../sampleclock { Lag, SleepBounds }
-import ../simulator { Mishap, Options }
-import ./support/audit
-import ./support/rig { Rig, failing_at, ms, second, usual_error }
+import ../simulator { Options }
+import ./support/rig { Rig, ms, second, usual_error }
 import ./support/setups { usual_settings }
-import ./support/wire { three_calls }
+import ./support/wire { each_failure, failing_at, three_calls }
 
 fn lagging(lag: Lag) -> Rig {
   var rig = Rig(usual_settings)
@@ -87,9 +86,9 @@ test "setting a lag drains the queue, even if the lag is the same or its sensor 
 
 test "wherever setting a lag fails, the old one stays" {
   var rig = after_a_second()
-  rig.wire.device.plan(failing_at(each(0..3), each(Mishap.refused, :reply_lost)))
+  rig.wire.plan(failing_at(each(0..3), each_failure()))
   expect rig.set_lag(:accelerometer, 5ms) fails :bus_fault
-  rig.wire.device.plan([])
+  rig.wire.plan([])
   expect rig.reader.lag(:accelerometer) == 20ms
   rig.finish_after(second)
 }

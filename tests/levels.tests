@@ -3,9 +3,9 @@
 import ../chip { Chip, Rates, Sensor }
 import ../sampleclock { Settings }
 import ../simulator { Options }
-import ./support/rig { Rig, at_call, ms, second }
+import ./support/rig { Rig, ms, second }
 import ./support/setups { Capacity, Drift, at_100_hz }
-import ./support/wire { BusCall, three_calls }
+import ./support/wire { BusCall, refusing_readings, three_calls }
 
 data FlippedLevel { bits: Int }
 
@@ -59,11 +59,11 @@ test "a level of 499 that arrives as 243 loses nothing, and lasts until the leve
 
 test "a damaged level outlasts a wakeup that fails, and the next one mends it" {
   var rig = with_damaged_level(none, 500ms, 256)
-  rig.wire.device.plan(at_call(1, :refused, count: 100))
+  rig.wire.plan(refusing_readings())
   expect rig.wake() fails :bus_fault
   expect rig.wire.device.wakeup_level == 295
 
-  rig.wire.device.plan([])
+  rig.wire.plan([])
   rig.wake()
   expect rig.audit(:accelerometer).batches[0] == "gap of 293" and rig.wire.device.wakeup_level == 39
   expect rig.audit(:accelerometer).lost == 293 and rig.audit(:accelerometer).uncounted_gaps == 0

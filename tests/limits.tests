@@ -2,10 +2,10 @@
 
 import ../chip { Rate, Sensor }
 import ../sampleclock { SleepBounds }
-import ../simulator { Mishap, Options }
-import ./support/rig { Rig, failing_at, ms, second, usual_error }
+import ../simulator { Options }
+import ./support/rig { Rig, ms, second, usual_error }
 import ./support/setups { at_100_hz, slow_bus, usual_settings }
-import ./support/wire { three_calls }
+import ./support/wire { at_first, each_failure, failing_at, three_calls }
 
 const waking = 99 * ms
 
@@ -104,7 +104,7 @@ test "the records on a sample's own tick count too" {
 
 // Has each call of a change fail in turn, and makes it again only after the next wakeup.
 fn expect_limit_kept(sensor: Sensor, from: Rate, to: Rate, last_level: Int) {
-  mishap = each(Mishap.refused, :reply_lost)
+  mishap = each_failure()
   (drift_ppm, stall) = each((0, 0), (-30_000, 10 * ms))
   var position = 0
   loop {
@@ -113,12 +113,10 @@ fn expect_limit_kept(sensor: Sensor, from: Rate, to: Rate, last_level: Int) {
     rig.wake(waking)
 
     // A stall leaves one sample at 100 Hz in the queue as the rate changes.
-    var mishaps = failing_at(position, mishap)
-    if position > 0 { mishaps[0] = :stall_after(stall) }
-    rig.wire.device.plan(mishaps)
+    rig.wire.plan(at_first(:read_queue, :stall_after(stall)) + failing_at(position, mishap))
     var has_failed = false
     rig.set_rate(sensor, to) catch :bus_fault { has_failed = true }
-    rig.wire.device.plan([])
+    rig.wire.plan([])
     rig.wake(waking)
     rig.set_rate(sensor, to)
     expect rig.wire.device.wakeup_level == last_level
@@ -156,9 +154,9 @@ test "a limit lasts through a reset" {
 test "wherever setting a limit fails, the old one stays and the looser is kept" {
   (limit, level) = each((500ms, 3), (2s, 13))
   var rig = watching(1s)
-  rig.wire.device.plan(failing_at(each(0..7), each(Mishap.refused, :reply_lost)))
+  rig.wire.plan(failing_at(each(0..7), each_failure()))
   expect rig.set_wait_limit(:accelerometer, limit) fails :bus_fault
-  rig.wire.device.plan([])
+  rig.wire.plan([])
   rig.wake(waking)
   expect rig.reader.wait_limit(:accelerometer) == 1s and rig.wire.device.wakeup_level == 6
   rig.set_wait_limit(:accelerometer, limit)

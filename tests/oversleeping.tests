@@ -1,9 +1,9 @@
 // A sleep of many wraps of the counter is counted rightly, or else refused.
 
 import ../simulator { Options }
-import ./support/audit
 import ./support/rig { Rig, ms, second }
 import ./support/setups { watch_settings }
+import ./support/wire { at_first }
 
 const hour = 3_600 * second
 const day = 24 * hour
@@ -43,7 +43,7 @@ test "a sleep of about a wrap in the middle of a drain isn't counted as before i
   var rig = after_sleeping(60 * second, 0)
 
   // After the second of these, only the burst's older marks are a wrap behind the counter.
-  rig.wire.device.plan([:stall_after(each(50 * hour, 167_750 * second))])
+  rig.wire.plan(at_first(:read_queue, :stall_after(each(50 * hour, 167_750 * second))))
   expect rig.drain() fails :clock_lost
   rig.finish()
   expect rig.audit(:accelerometer).uncounted_gaps == 0 and rig.worst_error() <= ms

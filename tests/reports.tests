@@ -3,8 +3,9 @@
 import ../chip { Chip }
 import ../sampleclock { Problem, Reader, Settings, Tolerance }
 import ../simulator { Options }
-import ./support/rig { Rig, at_call, ms }
+import ./support/rig { Rig, ms }
 import ./support/setups { Drift }
+import ./support/wire { at_call }
 
 type Micros = Int where 0 <= it <= 700
 type Position = Int where 0 <= it <= 7
@@ -28,8 +29,7 @@ test "a drain on a sound bus only fails for drift beyond the tolerance, and says
           has_strayed |= drift_ppm.abs() > tolerance_ppm
         }
         :sleep(millis) => rig.wire.device.sleep(Int(millis) * ms)
-        :stall(position, millis) =>
-          rig.wire.device.plan(at_call(position, :stall_after(Int(millis) * ms)))
+        :stall(position, millis) => rig.wire.plan(at_call(position, :stall_after(Int(millis) * ms)))
         :drain => rig.drain()
         :wake => rig.wake()
       }
@@ -41,7 +41,7 @@ test "a drain on a sound bus only fails for drift beyond the tolerance, and says
   // Once it's back within the tolerance, the reader recovers. Reports can go on while a restart
   // waits for timestamps that are ahead of the clock.
   rig.wire.device.set_drift(0)
-  rig.wire.device.plan([])
+  rig.wire.plan([])
   rig.wire.device.sleep(200 * ms)
   deadline = rig.wire.device.time + 100 * ms
   loop {

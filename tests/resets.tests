@@ -3,8 +3,9 @@
 import ../chip { Rate, Rates, Sensor }
 import ../sampleclock { Lag, Settings }
 import ../simulator { Mishap, Options }
-import ./support/rig { Rig, at_call, level_call, ms, second }
+import ./support/rig { Rig, ms, second }
 import ./support/setups { Drift, at_100_hz, watch_after_two_wakeups, watch_settings }
+import ./support/wire { Fault, at_call, at_first, each_reset }
 
 type Call =
   | drain
@@ -23,24 +24,24 @@ fn Rig.make(edit self, call: Call) {
 }
 
 // Whether a call says :clock_lost, or its retry does if it fails another way.
-fn Rig.is_told_by(edit self, call: Call, mishaps: [Mishap]) -> Bool {
-  for plan in [copy mishaps, []] {
-    @wire.device.plan(plan)
+fn Rig.is_told_by(edit self, call: Call, faults: [Fault]) -> Bool {
+  for plan in [copy faults, []] {
+    @wire.plan(plan)
     @make(call) catch problem {
       if problem != :clock_lost { continue }
-      @wire.device.plan([])
+      @wire.plan([])
       return true
     }
 
     break
   }
 
-  @wire.device.plan([])
+  @wire.plan([])
   false
 }
 
-fn Rig.expect_recovery(edit self, call: Call, mishaps: [Mishap]) {
-  if not @is_told_by(call, mishaps) { expect @wake() fails :clock_lost }
+fn Rig.expect_recovery(edit self, call: Call, faults: [Fault]) {
+  if not @is_told_by(call, faults) { expect @wake() fails :clock_lost }
   reset_at = @wire.device.cut_off_at else panic("the call never met its reset")
   expect @wire.device.time - reset_at <= 1_400 * ms
 
@@ -70,7 +71,7 @@ test "a reset just before a drain sets the level is reported within 1.4 s" {
   var rig = watch_after_two_wakeups()
   rig.put_level_in_doubt()
   rig.wire.device.sleep_until_woken()
-  rig.expect_recovery(:drain, at_call(level_call, :reset_before))
+  rig.expect_recovery(:drain, at_first(:set_level, :reset_before))
 }
 
 test "so is a reset just before or after any call of a drain" {
@@ -79,31 +80,31 @@ test "so is a reset just before or after any call of a drain" {
   if sets_level { rig.put_level_in_doubt() }
   position = each(0..if sets_level { 5 } else { 3 })
   rig.wire.device.sleep_until_woken()
-  rig.expect_recovery(:drain, at_call(position, each(Mishap.reset_before, :reset_after)))
+  rig.expect_recovery(:drain, at_call(position, each_reset()))
 }
 
 test "so is a reset just before or after any call of a drain that finds an overflow" {
   var rig = watch_after_two_wakeups()
   rig.wire.device.sleep_until_woken(second)
-  rig.expect_recovery(:drain, at_call(each(0..5), each(Mishap.reset_before, :reset_after)))
+  rig.expect_recovery(:drain, at_call(each(0..5), each_reset()))
 }
 
 test "so is a reset just before or after any call of set_rate" {
   var rig = watch_after_two_wakeups()
-  mishaps = at_call(each(0..13), each(Mishap.reset_before, :reset_after))
-  rig.expect_recovery(:set_rate(:gyroscope, :hz_100), mishaps)
+  faults = at_call(each(0..13), each_reset())
+  rig.expect_recovery(:set_rate(:gyroscope, :hz_100), faults)
 }
 
 test "so is a reset just before or after any call of set_wait_limit" {
   var rig = watch_after_two_wakeups()
-  mishaps = at_call(each(0..7), each(Mishap.reset_before, :reset_after))
-  rig.expect_recovery(:set_wait_limit(:accelerometer, 250), mishaps)
+  faults = at_call(each(0..7), each_reset())
+  rig.expect_recovery(:set_wait_limit(:accelerometer, 250), faults)
 }
 
 test "so is a reset just before or after any call of set_lag" {
   var rig = watch_after_two_wakeups()
-  mishaps = at_call(each(0..3), each(Mishap.reset_before, :reset_after))
-  rig.expect_recovery(:set_lag(:accelerometer, 20ms), mishaps)
+  faults = at_call(each(0..3), each_reset())
+  rig.expect_recovery(:set_lag(:accelerometer, 20ms), faults)
 }
 
 type Position = Int where 0 <= it <= 16
@@ -140,8 +141,8 @@ fn Scene.start(self) -> Rig {
   rig
 }
 
-fn Rig.expect_report_of_any_reset(edit self, call: Call, mishaps: [Mishap]) {
-  is_told = @is_told_by(call, mishaps)
+fn Rig.expect_report_of_any_reset(edit self, call: Call, faults: [Fault]) {
+  is_told = @is_told_by(call, faults)
   reset_at = @wire.device.cut_off_at else return
   if is_told { return }
 
@@ -157,12 +158,12 @@ test "any reset that turns a sensor off is reported by the chip's first mark" (
   call: Call,
   stall: (Position, u8)?,
 ) {
+  var stalls = List<Fault>()
+  if stall is some((at, millis)) { stalls = at_call(at, :stall_before(Int(millis) * ms)) }
   for position in 0..=16 {
     for reset in [Mishap.reset_before, :reset_after] {
-      var rig = scene.start(), mishaps = List.filled(17, Mishap.smooth)
-      if stall is some((at, millis)) { mishaps[at] = :stall_before(Int(millis) * ms) }
-      mishaps[position] = reset
-      rig.expect_report_of_any_reset(call, mishaps)
+      var rig = scene.start()
+      rig.expect_report_of_any_reset(call, stalls + at_call(position, reset))
     }
   }
 }
@@ -189,7 +190,7 @@ test "so is one that comes just as the counter wraps" {
     :set_wait_limit(:accelerometer, 250),
   )
 
-  mishaps = at_call(each(0..=16), each(Mishap.reset_before, :reset_after))
+  faults = at_call(each(0..=16), each_reset())
   (is_level_in_doubt, has_limit) = each((false, false), (true, false), (false, true))
   for counter in -40..=4 {
     scene = Scene {
@@ -202,7 +203,7 @@ test "so is one that comes just as the counter wraps" {
     }
 
     var rig = scene.start()
-    rig.expect_report_of_any_reset(call, mishaps)
+    rig.expect_report_of_any_reset(call, faults)
   }
 }
 
@@ -222,7 +223,7 @@ test "a healthy wakeup has the usual level and three calls, even as the counter 
 test "a reset that goes unnoticed as the first sensor is turned on doesn't leave the level at 1" {
   // The counter is still so near zero that a reset passes for drift.
   var rig = Rig(watch_settings, Options { call_time: 1_000 })
-  mishaps = at_call(each(0..=16), each(Mishap.reset_before, :reset_after))
-  if rig.is_told_by(:set_rate(:accelerometer, :hz_100), mishaps) { return }
+  faults = at_call(each(0..=16), each_reset())
+  if rig.is_told_by(:set_rate(:accelerometer, :hz_100), faults) { return }
   if rig.wire.device.cut_off_at is none { expect rig.wire.device.wakeup_level == 489 }
 }

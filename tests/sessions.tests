@@ -3,8 +3,9 @@
 import ../chip { Rate, Sensor }
 import ../sampleclock { Settings }
 import ../simulator { Mishap, Options }
-import ./support/rig { Rig, at_call, ms, usual_error }
+import ./support/rig { Rig, ms, usual_error }
 import ./support/setups { Drift }
+import ./support/wire { Fault, at_every_reading, at_first, in_order, most_readings }
 
 type Capacity = Int where 8 <= it <= 100
 type Millis = Int where 0 <= it <= 1_500
@@ -31,12 +32,12 @@ fn Hitch.mishap(self) -> Mishap {
   }
 }
 
-fn Step.mishaps(self) -> List<Mishap> {
+fn Step.faults(self) -> List<Fault> {
   match self {
-    :plan(hitches) => hitches.map(hitch => hitch.mishap())
+    :plan(hitches) => in_order(hitches.map(hitch => hitch.mishap()))
     :hold_up_readings(millis, is_after) => {
       hitch: Hitch = if is_after { :stall_after(millis) } else { :stall_before(millis) }
-      at_call(1, hitch.mishap(), count: 4)
+      at_every_reading(hitch.mishap())
     }
     else => []
   }
@@ -48,7 +49,7 @@ fn Rig.perform(edit self, step: Step) {
     :drain => @drain()
     :read(sensor) => @read(sensor)
     :set_rate(sensor, rate) => @set_rate(sensor, rate)
-    :plan(_) | :hold_up_readings(_, _) => @wire.device.plan(step.mishaps())
+    :plan(_) | :hold_up_readings(_, _) => @wire.plan(step.faults())
     :set_drift(drift_ppm) => @wire.device.set_drift(drift_ppm)
     :brown_out => @wire.device.brown_out()
   }
@@ -67,13 +68,15 @@ type Excuses {
   averaging: Int = 0,
 }
 
-fn Excuses.note_plan(edit self, mishaps: [Mishap]) {
-  stalls = mishaps.map(mishap => match mishap {
+fn Excuses.note_plan(edit self, faults: [Fault]) {
+  stalls = faults.map(fault => match fault.mishap {
     :stall_before(time) | :stall_after(time) => time
     else => 0
   })
 
-  for end in 4..=stalls.size { @held_up = max(@held_up, stalls[end - 4..end].min() else 0) }
+  for end in most_readings..=stalls.size {
+    @held_up = max(@held_up, stalls[end - most_readings..end].min() else 0)
+  }
 }
 
 fn Excuses.note_drift(edit self, drift_ppm: Int, now: Int) {
@@ -95,18 +98,18 @@ test "whatever happens, each sample is delivered in order and on time, or is in 
   steps: List<Step>,
 ) {
   settings = Settings { queue_capacity, ring_capacity, worst_delay: 10ms }
-  stalls = start_stalls.map(millis => Hitch.stall_after(millis).mishap())
+  stalls = in_order(start_stalls.map(millis => Hitch.stall_after(millis).mishap()))
   var rig =
     Rig(settings, Options { first_counter, drift_ppm, record_time: Int(record_us) * 1_000 }, stalls)
   var excuses = Excuses { least_drift: drift_ppm, most_drift: drift_ppm }
   excuses.note_plan(stalls)
-  rig.wire.device.plan([])
+  rig.wire.plan([])
   rig.set_rate(:gyroscope, :hz_100)
 
   var has_met_trouble = false, drift = drift_ppm
   for step in steps {
     has_met_trouble |= step is :plan(_) | :brown_out
-    excuses.note_plan(step.mishaps())
+    excuses.note_plan(step.faults())
     if step is :set_drift(next) { drift = next }
     began = rig.wire.device.time
     var has_drained = step is :drain | :set_rate(_, _)
@@ -121,7 +124,7 @@ test "whatever happens, each sample is delivered in order and on time, or is in 
 
   // Once the trouble has passed, the reader recovers, with at most one more report. That needn't be
   // on the first drain, since a reset that barely moves the counter can pass for drift at first.
-  rig.wire.device.plan([])
+  rig.wire.plan([])
   rig.wire.device.sleep(2_000 * ms)
   var reports = 0
   rig.finish() catch :clock_lost {
@@ -169,19 +172,14 @@ test "a processor that wakes in time loses nothing" (
           rig.set_rate(sensor, rate)
         }
         :change(sensor, rate) => {
-          // The processor is held up for the whole delay, just after the rate has changed. A
-          // drain's calls come before that, and four more if the level is lowered.
-          drain_calls = 3 + Int(rig.wire.device.rates == chip.all_off)
-          earlier_calls = drain_calls + 4 * Int(Int(rate) > Int(rig.reader.rate(sensor)))
-          rig.wire.device.plan(
-            List.filled(earlier_calls, Mishap.smooth) + [Mishap.stall_after(delay_ms * ms)]
-          )
+          // The processor is held up for the whole delay, just after the rate has changed.
+          rig.wire.plan(at_first(:set_rate, :stall_after(delay_ms * ms)))
           rig.set_rate(sensor, rate)
         }
       }
     } catch :no_room {}
 
-    rig.wire.device.plan([])
+    rig.wire.plan([])
     for sensor in Sensor.all { rig.read(sensor) }
   }
 

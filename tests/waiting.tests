@@ -5,6 +5,7 @@ import ../sampleclock { Settings, Tolerance }
 import ../simulator { Mishap, Options }
 import ./support/rig { Rig }
 import ./support/setups { Capacity }
+import ./support/wire { Fault, at_call }
 
 type Position = Int where 0 <= it <= 13
 type Call = drain | set_rate(Sensor, Rate) | turn_off(Sensor) | set_limit(Sensor, spare: u8?)
@@ -45,11 +46,11 @@ fn Session.make(edit self, call: Call) {
 }
 
 fn Session.take_turn(edit self, turn: Turn) {
-  var mishaps = List.filled(15, Mishap.smooth)
-  if turn.stall is some(at) { mishaps[at] = :stall_after(@delay()) }
+  var faults = List<Fault>()
+  if turn.stall is some(at) { faults += at_call(at, :stall_after(@delay())) }
   if turn.fault is some(at) {
-    mishaps[at] = if turn.is_refused { :refused } else { :reply_lost }
-    if turn.fails_twice { mishaps[at + 1] = mishaps[at] }
+    failure: Mishap = if turn.is_refused { :refused } else { :reply_lost }
+    faults += at_call(at, failure, count: if turn.fails_twice { 2 } else { 1 })
   }
 
   if turn.sleeps_first {
@@ -58,7 +59,7 @@ fn Session.take_turn(edit self, turn: Turn) {
   }
 
   @has_failed = false
-  @rig.wire.device.plan(mishaps)
+  @rig.wire.plan(faults)
 
   // After a failure to turn on the first sensor, a drain reports :clock_lost.
   @make(turn.call) catch problem {
@@ -66,7 +67,7 @@ fn Session.take_turn(edit self, turn: Turn) {
     @has_failed = true
   }
 
-  @rig.wire.device.plan([])
+  @rig.wire.plan([])
 
   // A signal that came on before or during the call may have used up the delay.
   if @rig.wire.device.queued() >= @rig.wire.device.wakeup_level {

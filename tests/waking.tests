@@ -3,9 +3,10 @@
 
 import ../chip { Rate, Sensor }
 import ../sampleclock { Settings, Tolerance }
-import ../simulator { Mishap, Options }
-import ./support/rig { Rig, at_call, ms }
+import ../simulator { Options }
+import ./support/rig { Rig, ms }
 import ./support/setups { Capacity, slow_bus }
+import ./support/wire { Fault, at_call }
 
 type Micros = Int where 0 <= it <= 700
 type Millis = Int where 0 <= it <= 150
@@ -36,15 +37,15 @@ fn Board.start(self, worst_delay: Duration) -> Rig {
 // The highest rate that's accepted leaves the least room.
 type Action = drain | set_rate(Sensor, Rate) | set_highest_rate(Sensor)
 
-fn Rig.act(edit self, action: Action, mishaps: [Mishap] = []) {
-  @wire.device.plan(mishaps)
+fn Rig.act(edit self, action: Action, faults: [Fault] = []) {
+  @wire.plan(faults)
   match action {
     :drain => @drain()
     :set_rate(sensor, rate) => @set_rate(sensor, rate) catch :no_room {}
     :set_highest_rate(sensor) => @set_rate(sensor, @highest_rate(sensor))
   }
 
-  @wire.device.plan([])
+  @wire.plan([])
   for sensor in Sensor.all { @read(sensor) }
 }
 

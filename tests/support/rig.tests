@@ -2,29 +2,15 @@
 
 import ../../chip { Chip, Rate, Sensor, Value }
 import ../../sampleclock { Lag, Reader, Settings }
-import ../../simulator { Mishap, Options, SimulatedChip }
+import ../../simulator { Options, SimulatedChip }
 import ./audit { Audit, LagChange }
-import ./wire { BusCall, Wire }
+import ./wire { BusCall, Fault, Wire, at_first }
 
 pub const ms = 1_000_000
 pub const second = 1_000 * ms
 
 // How far off a timestamp may be, with the default settings and chip.
 pub const usual_error = 95_000
-
-// The position of the call that sets the level, in a healthy drain that does so.
-pub const level_call = 3
-
-// Has `count` calls from `position` on meet a mishap, and those before them go smoothly.
-pub fn at_call(position: Size, mishap: Mishap, count: Size = 1) -> List<Mishap> {
-  List.filled(position, Mishap.smooth) + List.filled(count, mishap)
-}
-
-// Fails the reader's call at `position`. A reading is tried again, so that can take two faults, and
-// the second is left over if it doesn't.
-pub fn failing_at(position: Size, fault: Mishap) -> List<Mishap> {
-  at_call(position, fault, count: 2)
-}
 
 // Scrambles the time, so that every sample has its own value and all the bits are used.
 fn scrambled(sensor: Sensor, time: Int) -> Value {
@@ -40,10 +26,10 @@ pub unique type Rig {
   audits: List<Audit>,
 }
 
-pub fn Rig.new(settings: Settings, options: Options = Options {}, mishaps: [Mishap] = []) -> Rig {
-  var device = SimulatedChip(scrambled, Options { ..options, capacity: settings.queue_capacity })
-  device.plan(mishaps)
+pub fn Rig.new(settings: Settings, options: Options = Options {}, faults: [Fault] = []) -> Rig {
+  device = SimulatedChip(scrambled, Options { ..options, capacity: settings.queue_capacity })
   var wire = Wire(device)
+  wire.plan(faults)
   reader = with Chip = edit wire { Reader.start(settings) }
   Rig { wire, reader, settings, call_time: options.call_time, audits: List.filled(3, Audit {}) }
 }
@@ -88,8 +74,7 @@ pub fn Rig.calls_to_wake(edit self, delay: Size = 0) -> List<BusCall> {
 
 // Fails to set the level, so that the next drain has to. A sensor must be on already.
 pub fn Rig.put_level_in_doubt(edit self) {
-  extra_readings = if @call_time > @settings.reading_limit.micros() * 1_000 { 2 } else { 0 }
-  @wire.device.plan(at_call(level_call + extra_readings, :refused))
+  @wire.plan(at_first(:set_level, :refused))
   faster = Rate.all[Int(@reader.rate(:magnetometer)) + 1]
   expect @set_rate(:magnetometer, faster) fails :bus_fault
 }

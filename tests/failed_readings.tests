@@ -1,9 +1,9 @@
 // One failed reading of the counter, alone, never costs a sample.
 
-import ../chip { Rate, Rates, Sensor }
+import ../chip { Rates, Sensor }
 import ../sampleclock { Settings }
 import ../simulator { Options }
-import ./support/rig { Rig, usual_error }
+import ./support/rig { Call, Rig, usual_error }
 import ./support/setups { Drift, at_100_hz, usual_settings }
 import ./support/wire { at_reading, each_failure, refusing_readings }
 
@@ -34,7 +34,6 @@ test "if every reading fails, the burst is a counted gap" {
 }
 
 type Micros = Int where 0 <= it <= 500
-type Call = drain | set_rate(Sensor, Rate) | set_wait_limit(Sensor) | set_lag(Sensor)
 
 test "whichever reading fails in any call, every sample is delivered and dated as closely as ever" (
   drift_ppm: Drift,
@@ -50,14 +49,7 @@ test "whichever reading fails in any call, every sample is delivered and dated a
     for i, sensor in Sensor.all { rig.set_rate(sensor, rates[i]) }
     rig.wire.device.sleep_until_woken()
     rig.wire.plan(at_reading(sound, :reply_lost))
-    {
-      match call {
-        :drain => rig.drain()
-        :set_rate(sensor, rate) => rig.set_rate(sensor, rate)
-        :set_wait_limit(sensor) => rig.set_wait_limit(sensor, 50ms)
-        :set_lag(sensor) => rig.set_lag(sensor, 0s)
-      }
-    } catch :bus_fault {
+    rig.make(call.without_lag()) catch :bus_fault {
       // A reading that only looks for a reset isn't tried again.
       expect rig.wire.traffic.calls.last_items(2) == [:set_level, :read_counter]
     }

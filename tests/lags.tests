@@ -3,6 +3,7 @@
 import ../chip { Sensor }
 import ../sampleclock { Lag, SleepBounds }
 import ../simulator { Options }
+import ./support/audit
 import ./support/rig { Rig, ms, second, usual_error }
 import ./support/setups { usual_settings }
 import ./support/wire { each_failure, failing_at, three_calls }

@@ -3,7 +3,7 @@
 import ../chip { Rate }
 import ../sampleclock { Settings }
 import ../simulator { Options }
-import ./support/rig { Rig, ms }
+import ./support/rig { Call, Rig, ms }
 import ./support/setups { Drift, watch_after_two_wakeups, watch_chip, watch_settings }
 import ./support/wire { Fault, at_call, at_reading, each_stall, most_readings }
 
@@ -20,46 +20,62 @@ test "bit 9 or 10 flipped in a drain's first reading misdates nothing" {
   expect rig.worst_error() <= ms
 }
 
-type Victim = start | set_rate | set_wait_limit | drain
+data Session { settings: Settings, options: Options, rate: Rate }
 
-// Only the call that meets the faults may fail. It's then made again, unless it's a drain.
-fn run_session(settings: Settings, options: Options, rate: Rate, victim: Victim, faults: [Fault]) {
-  var rig = Rig(settings, options, if victim == :start { faults } else { [] }) catch _ {
-    Rig(settings, options)
-  }
+const watch = Session { settings: watch_settings, options: watch_chip, rate: :hz_100 }
+const small_queue = Settings { queue_capacity: 32, worst_delay: 1ms }
 
-  rig.wire.plan(if victim == :set_rate { faults } else { [] })
-  rig.set_rate(:accelerometer, rate) catch _ {
-    expect victim == :set_rate
-    rig.set_rate(:accelerometer, rate)
-  }
+fn Session.turn_on(self) -> Call { :set_rate(:accelerometer, @rate) }
 
-  for wakeup in 0..7 {
-    is_victim = victim is :drain | :set_wait_limit and wakeup == 2
-    rig.wire.plan(if is_victim { faults } else { [] })
-    if is_victim and victim == :set_wait_limit {
-      limit = settings.worst_delay * 2
-      rig.wire.device.sleep_until_woken()
-      rig.set_wait_limit(:accelerometer, limit) catch _ {
-        rig.set_wait_limit(:accelerometer, limit)
-      }
-
-      rig.wire.plan([])
-    }
-
-    rig.wake() catch _ { expect is_victim and victim == :drain }
-  }
-
-  rig.finish()
-  expect rig.worst_error() <= ms and rig.audit(:accelerometer).times.size > 0
+// The calls after `start` that the faults can be aimed at.
+fn Session.targets(self) -> List<Call> {
+  [@turn_on(), :set_wait_limit(:accelerometer, @settings.worst_delay), :drain]
 }
 
-test "nor does any bit, in any reading of start, set_rate, set_wait_limit or a drain" {
+// Runs up to a call, which is made at the third wakeup unless it turns the sensor on.
+fn Session.run_until(self, call: Call) -> Rig {
+  var rig = Rig(@settings, @options)
+  if call == @turn_on() { return rig }
+  rig.make(@turn_on())
+  for _ in 0..2 { rig.wake() }
+  rig.wire.device.sleep_until_woken()
+  rig
+}
+
+// Only the call that meets the faults may fail. It's then made again, unless it's a drain.
+fn Session.expect_harmless(self, faults: [Fault], call: Call) {
+  var rig = @run_until(call)
+  rig.wire.plan(faults)
+  rig.make(call) catch _ {
+    if call != :drain { rig.make(call) }
+  }
+
+  rig.expect_sound_wakeups()
+}
+
+fn Session.expect_harmless_in_start(self, faults: [Fault]) {
+  var rig = Rig(@settings, @options, faults) catch _ { Rig(@settings, @options) }
+  rig.wire.plan([])
+  rig.make(@turn_on())
+  rig.expect_sound_wakeups()
+}
+
+fn Rig.expect_sound_wakeups(edit self) {
+  @wire.plan([])
+  @read_all()
+  for _ in 0..7 { @wake() }
+  @finish()
+  expect @worst_error() <= ms and @audit(:accelerometer).times.size > 0
+}
+
+test "a flipped bit in any reading of start misdates nothing" {
+  watch.expect_harmless_in_start(at_call(each(0..7), :misread(u32(1 << each(0..32)))))
+}
+
+test "a flipped bit in any reading of set_rate, set_wait_limit or a drain misdates nothing" {
   set_time_limit(120s)
-  (victim, calls) =
-    each((Victim.start, 7), (Victim.set_rate, 14), (Victim.set_wait_limit, 7), (Victim.drain, 5))
-  faults = at_call(each(0..calls), :misread(u32(1 << each(0..32))))
-  run_session(watch_settings, watch_chip, :hz_100, victim, faults)
+  faults = at_call(each(0..14), :misread(u32(1 << each(0..32))))
+  watch.expect_harmless(faults, each(watch.targets()))
 }
 
 type Prompt = Int where 0 <= it <= 250
@@ -72,11 +88,9 @@ test "nor does any damage to one reading, at any drift, on any bus that's prompt
   call_us: Prompt,
   record_us: u8,
   rate: Running,
-  victim: Victim,
   bits: u32,
 ) {
   set_time_limit(120s)
-  settings = Settings { queue_capacity: 32, worst_delay: 1ms }
   options = Options {
     drift_ppm,
     first_counter,
@@ -84,9 +98,12 @@ test "nor does any damage to one reading, at any drift, on any bus that's prompt
     record_time: Int(record_us) * 1_000,
   }
 
+  session = Session { settings: small_queue, options, rate }
   for position in 0..14 {
     for flipped in [bits, bits & 15] {
-      run_session(settings, options, rate, victim, at_call(position, :misread(flipped)))
+      faults = at_call(position, :misread(flipped))
+      session.expect_harmless_in_start(faults)
+      for call in session.targets() { session.expect_harmless(faults, call) }
     }
   }
 }
@@ -98,7 +115,7 @@ test "nor does it when the counter is read at the very start or end of each read
   (damaged, slow) = each((0, 1), (1, 0))
   faults = at_reading(damaged, :misread(bits)) + at_reading(slow, each_stall(250_000))
   options = Options { drift_ppm, call_time: 0, record_time }
-  run_session(Settings { queue_capacity: 32, worst_delay: 1ms }, options, :hz_400, :drain, faults)
+  Session { settings: small_queue, options, rate: :hz_400 }.expect_harmless(faults, :drain)
 }
 
 test "a drain in which no two readings agree fails, and costs a counted gap" {
@@ -114,5 +131,5 @@ test "a damaged reading misdates nothing, even if another reading in that drain 
   // The tries start again after the failure, so there can be more than the usual number.
   damage = at_reading(each(0..=most_readings), :misread(u32(1 << each(0, 3, 5, 10, 31))))
   faults = damage + at_reading(each(0..most_readings), :refused)
-  run_session(watch_settings, watch_chip, :hz_100, :drain, faults)
+  watch.expect_harmless(faults, :drain)
 }

@@ -1,6 +1,7 @@
 // A sleep of many wraps of the counter is counted rightly, or else refused.
 
 import ../simulator { Options }
+import ./support/audit
 import ./support/rig { Rig, ms, second }
 import ./support/setups { watch_settings }
 import ./support/wire { at_first }

@@ -1,6 +1,7 @@
 import ../chip { Rate, Sensor }
 import ../sampleclock { Settings }
 import ../simulator { Options }
+import ./support/audit
 import ./support/rig { Rig, ms, second, usual_error }
 import ./support/setups { at_100_hz, usual_settings }
 

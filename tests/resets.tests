@@ -1,27 +1,11 @@
 // A reset that turns a sensor off is reported promptly, wherever in a call it comes.
 
-import ../chip { Rate, Rates, Sensor }
-import ../sampleclock { Lag, Settings }
+import ../chip { Rates, Sensor }
+import ../sampleclock { Settings }
 import ../simulator { Mishap, Options }
-import ./support/rig { Rig, ms, second }
+import ./support/rig { Call, Rig, ms, second }
 import ./support/setups { Drift, at_100_hz, watch_after_two_wakeups, watch_settings }
 import ./support/wire { Fault, at_call, at_first, each_reset }
-
-type Call =
-  | drain
-  | set_rate(Sensor, Rate)
-  | set_wait_limit(Sensor, spare_ms: u8)
-  | set_lag(Sensor, Lag)
-
-fn Rig.make(edit self, call: Call) {
-  match call {
-    :drain => @drain()
-    :set_rate(sensor, rate) => @set_rate(sensor, rate)
-    :set_wait_limit(sensor, spare_ms) =>
-      @set_wait_limit(sensor, @settings.worst_delay + Duration.from_ms(spare_ms))
-    :set_lag(sensor, lag) => @set_lag(sensor, lag)
-  }
-}
 
 // Whether a call says :clock_lost, or its retry does if it fails another way.
 fn Rig.is_told_by(edit self, call: Call, faults: [Fault]) -> Bool {
@@ -98,7 +82,7 @@ test "so is a reset just before or after any call of set_rate" {
 test "so is a reset just before or after any call of set_wait_limit" {
   var rig = watch_after_two_wakeups()
   faults = at_call(each(0..7), each_reset())
-  rig.expect_recovery(:set_wait_limit(:accelerometer, 250), faults)
+  rig.expect_recovery(:set_wait_limit(:accelerometer, 250ms), faults)
 }
 
 test "so is a reset just before or after any call of set_lag" {
@@ -187,7 +171,7 @@ test "so is one that comes just as the counter wraps" {
     :set_rate(:gyroscope, :hz_100),
     :set_rate(:accelerometer, :hz_200),
     :set_rate(:accelerometer, :off),
-    :set_wait_limit(:accelerometer, 250),
+    :set_wait_limit(:accelerometer, 250ms),
   )
 
   faults = at_call(each(0..=16), each_reset())

@@ -180,7 +180,7 @@ test "a processor that wakes in time loses nothing" (
     } catch :no_room {}
 
     rig.wire.plan([])
-    for sensor in Sensor.all { rig.read(sensor) }
+    rig.read_all()
   }
 
   rig.finish()

@@ -1,14 +1,13 @@
 // Generated sessions of an application that sets limits and always wakes within its stated delay.
 
-import ../chip { Rate, Rates, Sensor }
+import ../chip { Rates, Sensor }
 import ../sampleclock { Settings, Tolerance }
 import ../simulator { Mishap, Options }
-import ./support/rig { Rig }
+import ./support/rig { Call, Rig, Spare }
 import ./support/setups { Capacity }
 import ./support/wire { Fault, at_call }
 
 type Position = Int where 0 <= it <= 13
-type Call = drain | set_rate(Sensor, Rate) | turn_off(Sensor) | set_limit(Sensor, spare: u8?)
 
 data Turn {
   call: Call,
@@ -27,22 +26,18 @@ unique type Session { rig: Rig, promises: List<Promise> = [], has_failed: Bool =
 // The simulator wakes up to a nanosecond after the signal.
 fn Session.delay(self) -> Size { @rig.settings.worst_delay.micros() * 1_000 - 1 }
 
-fn Session.set_limit(edit self, sensor: Sensor, spare: u8?) {
-  limit = spare.map(n => @rig.settings.worst_delay + 100us * Int(n).pow(2))
+fn Session.make(edit self, call: Call) {
+  :set_wait_limit(sensor, spare) = call else {
+    @rig.make(call.without_lag()) catch :no_room { expect call is :set_rate(_, _) }
+    return
+  }
+
+  limit = @rig.limit_with(spare)
   before = @promises.last_where(made => made.sensor == sensor)?.limit
   looser = if before is some(a) and limit is some(b) { some(max(a, b)) } else { none }
   @promises.push(Promise { sensor, since: @rig.wire.device.time, limit: looser })
-  @rig.set_wait_limit(sensor, limit)
+  @rig.make(call)
   @promises.push(Promise { sensor, since: @rig.wire.device.time, limit })
-}
-
-fn Session.make(edit self, call: Call) {
-  match call {
-    :drain => @rig.drain()
-    :set_rate(sensor, rate) => @rig.set_rate(sensor, rate) catch :no_room {}
-    :turn_off(sensor) => @rig.set_rate(sensor, :off)
-    :set_limit(sensor, spare) => @set_limit(sensor, spare)
-  }
 }
 
 fn Session.take_turn(edit self, turn: Turn) {
@@ -74,7 +69,7 @@ fn Session.take_turn(edit self, turn: Turn) {
     @rig.drain() catch :clock_lost {}
   }
 
-  for sensor in Sensor.all { @rig.read(sensor) }
+  @rig.read_all()
 }
 
 test "no sample is late and none overflows, whatever is changed, held up or fails" (
@@ -84,7 +79,7 @@ test "no sample is late and none overflows, whatever is changed, held up or fail
   is_fastest: Bool,
   first_counter: u32,
   rates: Rates,
-  spares: [u8?; 3],
+  spares: [Spare?; 3],
   turns: List<Turn>,
 ) {
   var session = Session {
@@ -99,7 +94,7 @@ test "no sample is late and none overflows, whatever is changed, held up or fail
   }
 
   for i, sensor in Sensor.all {
-    session.make(:set_limit(sensor, spares[i]))
+    session.make(:set_wait_limit(sensor, spares[i]))
     session.make(:set_rate(sensor, rates[i]))
   }
 

@@ -4,7 +4,7 @@
 import ../chip { Rate, Sensor }
 import ../sampleclock { Settings, Tolerance }
 import ../simulator { Options }
-import ./support/rig { Rig, ms }
+import ./support/rig { Call, Rig, ms }
 import ./support/setups { Capacity, slow_bus }
 import ./support/wire { Fault, at_call }
 
@@ -34,47 +34,28 @@ fn Board.start(self, worst_delay: Duration) -> Rig {
   )
 }
 
-// The highest rate that's accepted leaves the least room.
-type Action = drain | set_rate(Sensor, Rate) | set_highest_rate(Sensor)
-
-fn Rig.act(edit self, action: Action, faults: [Fault] = []) {
+fn Rig.make_and_read(edit self, call: Call, faults: [Fault] = []) {
   @wire.plan(faults)
-  match action {
-    :drain => @drain()
-    :set_rate(sensor, rate) => @set_rate(sensor, rate) catch :no_room {}
-    :set_highest_rate(sensor) => @set_rate(sensor, @highest_rate(sensor))
-  }
-
+  @make(call.without_lag()) catch :no_room { expect call is :set_rate(_, _) }
   @wire.plan([])
-  for sensor in Sensor.all { @read(sensor) }
-}
-
-// Tries the rates on another chip, so as to leave this one's queue as it is.
-fn Rig.highest_rate(self, sensor: Sensor) -> Rate {
-  var trial = Rig(@settings)
-  for other in Sensor.all { trial.set_rate(other, @reader.rate(other)) }
-  for rate in Rate.all {
-    trial.set_rate(sensor, rate) catch :no_room {}
-  }
-
-  trial.reader.rate(sensor)
+  @read_all()
 }
 
 test "the queue lasts out the delay, whichever call the processor is held up in" (
   board: Board,
   delay_ms: Millis,
-  turns: List<(Action, Position)>,
+  turns: List<(Call, Position)>,
 ) {
   var rig = board.start(Duration.from_ms(delay_ms))
-  for (action, position) in turns {
+  for (call, position) in turns {
     rig.wire.device.sleep_until_woken(delay_ms * ms)
-    rig.act(action, at_call(position, :stall_after(delay_ms * ms)))
+    rig.make_and_read(call, at_call(position, :stall_after(delay_ms * ms)))
   }
 
   rig.finish()
 }
 
-fn expect_no_loss(board: Board, waking_ms: Millis, actions: [Action], spares_ms: [u8?] = []) {
+fn expect_no_loss(board: Board, waking_ms: Millis, calls: [Call], spares_ms: [u8?] = []) {
   // On a slow bus, a drain reads the queue, tries the counter four times, sets the level and reads
   // the counter again. set_rate may lower the level before the next read.
   drain_us = (board.queue_capacity + 1) * board.record_us + 8 * board.call_us
@@ -86,14 +67,15 @@ fn expect_no_loss(board: Board, waking_ms: Millis, actions: [Action], spares_ms:
     )
   }
 
-  for action in actions {
+  for call in calls {
+    if call is :set_wait_limit(_, _) { continue }  // Every wait is judged by the limits above.
     if rig.wire.device.queued() < rig.wire.device.wakeup_level { rig.sleep_within_bounds() }
     rig.wire.device.sleep_until_woken(waking_ms * ms)
-    rig.act(action)
+    rig.make_and_read(call)
   }
 
   // This reads every ring after each call, as an application has to on a busy bus.
-  for sensor in Sensor.all { rig.act(:set_rate(sensor, :off)) }
+  for sensor in Sensor.all { rig.make_and_read(:set_rate(sensor, :off)) }
   rig.finish()
   expect rig.wire.device.dropped == 0 and rig.has_no_gaps()
 
@@ -108,33 +90,33 @@ fn expect_no_loss(board: Board, waking_ms: Millis, actions: [Action], spares_ms:
 test "nothing is lost on any bus, if the stated delay allows for a drain in progress" (
   board: Board,
   waking_ms: Millis,
-  actions: List<Action>,
+  calls: List<Call>,
 ) {
-  expect_no_loss(board, waking_ms, actions)
+  expect_no_loss(board, waking_ms, calls)
 }
 
 test "nor is it when the calls take up nearly all of that delay" {
   board = Board { queue_capacity: 16, tolerance_ppm: 0, pace: :nominal, call_us: 653, record_us: 2 }
-  var actions: List<Action> = [:set_highest_rate(:gyroscope), :set_highest_rate(:accelerometer)]
-  actions.grow_by(7, :drain)
-  actions += [:set_highest_rate(:magnetometer), :drain, :drain, :set_rate(:magnetometer, :hz_25)]
-  expect_no_loss(board, 0, actions)
+  var calls: List<Call> = [:set_highest_rate(:gyroscope), :set_highest_rate(:accelerometer)]
+  calls.grow_by(7, :drain)
+  calls += [:set_highest_rate(:magnetometer), :drain, :drain, :set_rate(:magnetometer, :hz_25)]
+  expect_no_loss(board, 0, calls)
 }
 
 test "nor is it with wait limits, and then no sample is late either" (
   board: Board,
   waking_ms: Millis,
-  actions: List<Action>,
+  calls: List<Call>,
   spares_ms: [u8?; 3],
 ) {
-  expect_no_loss(board, waking_ms, actions, spares_ms)
+  expect_no_loss(board, waking_ms, calls, spares_ms)
 }
 
 test "what's queued during a long burst doesn't take the room that a faster rate needs" {
   var rig = Rig(Settings { queue_capacity: 512, worst_delay: 140ms }, slow_bus)
   rig.set_rate(:gyroscope, :hz_1600)
   rig.wire.device.sleep_until_woken(139 * ms)
-  rig.act(:set_rate(:gyroscope, :hz_3200), at_call(each(0..15), :stall_after(130 * ms)))
+  rig.make_and_read(:set_rate(:gyroscope, :hz_3200), at_call(each(0..15), :stall_after(130 * ms)))
   rig.finish()
   expect rig.wire.device.dropped == 0
 }
@@ -153,9 +135,9 @@ test "a rate that the bus can't carry leaves gaps, or is refused if the delay co
 test "the default rings hold all that one call brings, on a bus that barely keeps up" {
   options = Options { record_time: 290_000 }
   var rig = Rig(Settings { queue_capacity: 512, worst_delay: 150ms }, options)
-  rig.act(:set_rate(:gyroscope, :hz_3200))
+  rig.make_and_read(:set_rate(:gyroscope, :hz_3200))
   rig.wire.device.sleep_until_woken(150 * ms)
-  rig.act(:set_rate(:magnetometer, :hz_25))
+  rig.make_and_read(:set_rate(:magnetometer, :hz_25))
   expect rig.audit(:gyroscope).times.size > 2 * 512 and rig.has_no_gaps()
 }
 

@@ -54,15 +54,64 @@ pub fn Rig.set_lag(edit self, sensor: Sensor, lag: Lag) {
   changes.push(LagChange { began, returned: @wire.device.time, from, to: lag })
 }
 
+// How much longer than `worst_delay` a wait limit is.
+pub type Spare = Duration where 0s <= it <= 7s
+
+// One of the reader's calls, as a value that a test can generate or pass on.
+pub type Call =
+  | drain
+  | set_rate(Sensor, Rate)
+
+  // A generated rate is seldom one of these two. The highest that's accepted leaves the least room.
+  | set_highest_rate(Sensor)
+  | turn_off(Sensor)
+  | set_wait_limit(Sensor, Spare?)
+  | set_lag(Sensor, Lag)
+
+// A raised lag can cost samples, so this is for a test that expects to get them all.
+pub fn Call.without_lag(self) -> Call {
+  if self is :set_lag(sensor, _) { :set_lag(sensor, 0s) } else { self }
+}
+
+pub fn Rig.make(edit self, call: Call) {
+  match call {
+    :drain => @drain()
+    :set_rate(sensor, rate) => @set_rate(sensor, rate)
+    :set_highest_rate(sensor) => @set_rate(sensor, @highest_rate(sensor))
+    :turn_off(sensor) => @set_rate(sensor, :off)
+    :set_wait_limit(sensor, spare) => @set_wait_limit(sensor, @limit_with(spare))
+    :set_lag(sensor, lag) => @set_lag(sensor, lag)
+  }
+}
+
+pub fn Rig.limit_with(self, spare: Spare?) -> Duration? {
+  spare.map(time => @settings.worst_delay + time)
+}
+
+// Tries the rates on another chip, so as to leave this one's queue as it is.
+fn Rig.highest_rate(self, sensor: Sensor) -> Rate {
+  var trial = Rig(@settings)
+  for i, other in Sensor.all { trial.set_rate(other, @wire.device.rates[i]) }
+  for rate in Rate.all {
+    trial.set_rate(sensor, rate) catch :no_room {}
+  }
+
+  trial.reader.rate(sensor)
+}
+
 pub fn Rig.read(edit self, sensor: Sensor) {
   @reader.read(sensor, batch => @audits[Int(sensor)].check(batch, @wire.device.history(sensor)))
+}
+
+pub fn Rig.read_all(edit self) {
+  for sensor in Sensor.all { @read(sensor) }
 }
 
 // Sleeps until the chip's signal and `delay` more, and then drains and reads everything.
 pub fn Rig.wake(edit self, delay: Size = 0) {
   @wire.device.sleep_until_woken(delay)
   @drain()
-  for sensor in Sensor.all { @read(sensor) }
+  @read_all()
 }
 
 // The same, and returns the calls that it made on the bus.

@@ -2,22 +2,26 @@
 
 import ../sampleclock { Settings }
 import ../simulator { Options }
-import ./support/rig { Rig, ms, second, usual_error }
+import ./support/rig { Rig, ms, rehearse_start, second, usual_error }
 import ./support/setups { at_100_hz, slow_bus, usual_settings }
-import ./support/wire { at_call, at_every_reading, at_reading, each_stall, most_readings }
+import ./support/wire {
+  at_call, at_every_reading, at_reading, each_call, each_stall, most_readings, three_calls,
+}
 
 test "a stall in any call of start misdates nothing" {
   (tolerance_ppm, drift_ppm) = each((50, 20), (30_000, 30_000), (30_000, -30_000))
-  stall = at_call(each(0..7), each_stall(50 * ms))
-  var rig = Rig(Settings { ..usual_settings, tolerance_ppm }, Options { drift_ppm }, stall)
+  settings = Settings { ..usual_settings, tolerance_ppm }
+  options = Options { drift_ppm }
+  position = each_call(rehearse_start(settings, options))
+  var rig = Rig(settings, options, at_call(position, each_stall(50 * ms)))
   rig.set_rate(:accelerometer, :hz_100)
   while rig.wire.device.time < 300 * second { rig.wake() }
   expect rig.has_no_gaps() and rig.worst_error() <= usual_error
 }
 
-test "a stall in any call of the first wakeup misdates nothing" {
+test "a stall in any call of the first two wakeups misdates nothing" {
   var rig = at_100_hz(options: Options { drift_ppm: each(-20_000, 20_000) })
-  rig.wire.plan(at_call(each(0..5), each_stall(50 * ms)))
+  rig.wire.plan(at_call(each_call(three_calls + three_calls), each_stall(50 * ms)))
   for _ in 0..3 { rig.wake() }
   expect rig.has_no_gaps() and rig.worst_error() <= usual_error
 }
@@ -43,7 +47,7 @@ test "if every reading is held up, the quickest is used" {
   quickest = at_reading(each(0..most_readings), :stall_after(2 * ms))
   rig.wire.plan(at_every_reading(:stall_after(50 * ms)) + quickest)
   rig.wake()
-  expect rig.worst_error() <= 2 * ms + usual_error
+  expect rig.wire.has_met_plan() and rig.worst_error() <= 2 * ms + usual_error
 }
 
 test "if every reading of start is held up, that's mended before the first sample" {

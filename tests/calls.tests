@@ -5,7 +5,7 @@ import ../sampleclock { Settings }
 import ../simulator { Options }
 import ./support/rig { Rig, ms }
 import ./support/setups { Drift, at_100_hz, usual_settings }
-import ./support/wire { three_calls }
+import ./support/wire { slow_change_calls, slow_drain_calls, three_calls }
 
 // Wakes `delay` after the signal, and returns whether the clock showed both readings to be prompt.
 fn Rig.wake_within_calls(edit self, options: Options, delay: Size) -> Bool {
@@ -56,4 +56,11 @@ test "so it is with any clock, bus, rates and limit, however much of the delay i
     is_hurried = round % 4 == 0 or rig.wire.device.queued() >= rig.wire.device.wakeup_level
     _ = rig.wake_within_calls(options, if is_hurried { 0 } else { 10 * ms - call_us * 500 - 1 })
   }
+}
+
+test "generated faults reach every call of a drain or a change of rate, even on a slow bus" {
+  var rig = at_100_hz(options: Options { call_time: 300_000, first_counter: 1_000_000 })
+  rig.put_level_in_doubt()
+  expect rig.calls_to_make(:drain).size == slow_drain_calls
+  expect rig.calls_to_make(:set_rate(:accelerometer, :hz_200)).size == slow_change_calls
 }

@@ -1,9 +1,9 @@
 import ../chip { Chip }
 import ../sampleclock { Reader, Settings }
 import ../simulator { Options }
-import ./support/rig { Rig, ms, second, usual_error }
+import ./support/rig { Call, Rig, ms, rehearse, second, usual_error }
 import ./support/setups { at_100_hz, slow_bus, usual_settings, watch_settings }
-import ./support/wire { at_first, each_failure, failing_at }
+import ./support/wire { at_first, each_call, each_failure, failing_at, level_calls, three_calls }
 
 const settings = Settings { ..usual_settings, queue_capacity: 128 }
 
@@ -17,7 +17,8 @@ test "a failed drain costs at most its own burst, which is counted" {
   var rig = running()
   sets_level = each(false, true)
   if sets_level { rig.put_level_in_doubt() }
-  position = each(0..if sets_level { 5 } else { 3 })
+  calls = if sets_level { three_calls + level_calls } else { three_calls }
+  position = each_call(calls)
   mishap = each_failure()
   rig.wire.device.sleep(495_500_000)
   rig.wire.plan(failing_at(position, mishap))
@@ -25,15 +26,21 @@ test "a failed drain costs at most its own burst, which is counted" {
   rig.wire.plan([])
   rig.finish()
 
-  is_burst_lost = position is 1..=2 or (position == 0 and mishap == :reply_lost)
+  is_burst_lost = if calls[position] == :read_queue {
+    mishap == :reply_lost
+  } else {
+    position < three_calls.size
+  }
+
   expect rig.audit(:accelerometer).lost == if is_burst_lost { 50 } else { 0 }
   expect rig.audit(:accelerometer).uncounted_gaps == 0 and rig.worst_error() <= usual_error
 }
 
 test "the level stays safe wherever a rate change fails" {
   var rig = running()
-  rig.wire.plan(failing_at(each(0..13), each_failure()))
-  expect rig.set_rate(:accelerometer, :hz_800) fails :bus_fault
+  change = Call.set_rate(:accelerometer, :hz_800)
+  rig.wire.plan(failing_at(each_call(rehearse(running(), change)), each_failure()))
+  expect rig.make(change) fails :bus_fault
   rig.wire.plan([])
   for _ in 0..2 { rig.wake(99 * ms) }
   rig.finish()
@@ -68,6 +75,7 @@ test "a reset is reported even if the bus then fails" {
   rig.wire.device.brown_out()
   rig.wire.plan(at_first(:set_level, each_failure()))
   expect rig.wake() fails :clock_lost
+  expect rig.wire.has_met_plan()
   rig.set_rate(:accelerometer, :hz_100)
   rig.wake(99 * ms)
   rig.finish()

@@ -94,7 +94,7 @@ fn Rig.insist(edit self, sensor: Sensor, rate: Rate) {
 }
 
 fn expect_harmless_in_any_call(scene: Scene) {
-  for position in 0..if scene.was_on { 50 } else { 25 } {
+  for position in 0..scene.turn_on([]).wire.traffic.calls.size {
     var rig = scene.turn_on(at_call(position, :reset_before))
 
     // resets.tests covers a reset that cuts the sensor off.

@@ -5,9 +5,8 @@ import ../sampleclock { Lag, Problem, Sample, Settings }
 import ../simulator { Mishap, Options }
 import ./support/rig { Rig, ms }
 import ./support/setups { Drift }
-import ./support/wire { at_call }
+import ./support/wire { DrainPosition, at_call }
 
-type Position = Int where 0 <= it <= 4
 type Trouble = stall(u8) | refused | reply_lost | reset | misread(u32)
 
 type Step =
@@ -18,7 +17,7 @@ type Step =
   | set_wait_limit(Sensor, spare_ms: u8)
   | set_lag(Sensor, Lag)
   | set_short_lag(Sensor, micros: u16)
-  | plan(Position, Trouble)
+  | plan(DrainPosition, Trouble)
 
 fn Trouble.mishap(self) -> Mishap {
   match self {

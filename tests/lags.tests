@@ -4,9 +4,9 @@ import ../chip { Sensor }
 import ../sampleclock { Lag, SleepBounds }
 import ../simulator { Options }
 import ./support/audit
-import ./support/rig { Rig, ms, second, usual_error }
+import ./support/rig { Call, Rig, ms, rehearse, second, usual_error }
 import ./support/setups { usual_settings }
-import ./support/wire { each_failure, failing_at, three_calls }
+import ./support/wire { each_call, each_failure, failing_at, three_calls }
 
 fn lagging(lag: Lag) -> Rig {
   var rig = Rig(usual_settings)
@@ -87,8 +87,9 @@ test "setting a lag drains the queue, even if the lag is the same or its sensor 
 
 test "wherever setting a lag fails, the old one stays" {
   var rig = after_a_second()
-  rig.wire.plan(failing_at(each(0..3), each_failure()))
-  expect rig.set_lag(:accelerometer, 5ms) fails :bus_fault
+  call = Call.set_lag(:accelerometer, 5ms)
+  rig.wire.plan(failing_at(each_call(rehearse(after_a_second(), call)), each_failure()))
+  expect rig.make(call) fails :bus_fault
   rig.wire.plan([])
   expect rig.reader.lag(:accelerometer) == 20ms
   rig.finish_after(second)

@@ -5,7 +5,7 @@ import ../sampleclock { Settings }
 import ../simulator { Options }
 import ./support/rig { Rig, ms, second }
 import ./support/setups { Capacity, Drift, at_100_hz }
-import ./support/wire { BusCall, refusing_readings, three_calls }
+import ./support/wire { BusCall, level_calls, refusing_readings, three_calls }
 
 data FlippedLevel { bits: Int }
 
@@ -83,7 +83,7 @@ test "a watchdog's drain mends a level that's past the queue's size" {
 
 test "the level is only set again for more records than waking in time could find" {
   // After 38 records, one tick and the 100 ms that follow can bring 11 samples and a mark.
-  (queued, more) = each((50, List<BusCall>()), (51, [:set_level, :read_counter]))
+  (queued, more) = each((50, List<BusCall>()), (51, level_calls))
   var rig = with_damaged_level(none, 500ms, 39 ^ queued)
   expect rig.calls_to_wake() == three_calls + more
 }

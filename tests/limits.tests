@@ -3,9 +3,9 @@
 import ../chip { Rate, Sensor }
 import ../sampleclock { SleepBounds }
 import ../simulator { Options }
-import ./support/rig { Rig, ms, second, usual_error }
-import ./support/setups { at_100_hz, slow_bus, usual_settings }
-import ./support/wire { at_first, each_failure, failing_at, three_calls }
+import ./support/rig { Call, Rig, ms, rehearse, second, usual_error }
+import ./support/setups { Drift, at_100_hz, slow_bus, usual_settings }
+import ./support/wire { at_first, each_call, each_failure, failing_at, three_calls }
 
 const waking = 99 * ms
 
@@ -102,31 +102,33 @@ test "the records on a sample's own tick count too" {
     == SleepBounds { shortest: 631_974_400us, longest: 672_384_000us }
 }
 
-// Has each call of a change fail in turn, and makes it again only after the next wakeup.
-fn expect_limit_kept(sensor: Sensor, from: Rate, to: Rate, last_level: Int) {
-  mishap = each_failure()
-  (drift_ppm, stall) = each((0, 0), (-30_000, 10 * ms))
-  var position = 0
-  loop {
-    var rig = watching(1s, drift_ppm)
-    rig.set_rate(sensor, from)
-    rig.wake(waking)
+fn woken_with(sensor: Sensor, rate: Rate, drift_ppm: Drift) -> Rig {
+  var rig = watching(1s, drift_ppm)
+  rig.set_rate(sensor, rate)
+  rig.wake(waking)
+  rig
+}
 
-    // A stall leaves one sample at 100 Hz in the queue as the rate changes.
-    rig.wire.plan(at_first(:read_queue, :stall_after(stall)) + failing_at(position, mishap))
-    var has_failed = false
-    rig.set_rate(sensor, to) catch :bus_fault { has_failed = true }
+// Has each call of a change fail in turn, and then none. It's only made again after a wakeup.
+fn expect_limit_kept(sensor: Sensor, from: Rate, to: Rate, last_level: Int) {
+  failure = each_failure()
+  change = Call.set_rate(sensor, to)
+
+  // A stall leaves one sample at 100 Hz in the queue as the rate changes.
+  (drift_ppm, held_up) = each((0, 0), (-30_000, 10 * ms))
+  stall = at_first(:read_queue, :stall_after(held_up))
+  calls = rehearse(woken_with(sensor, from, drift_ppm), change, stall)
+  for position in 0..=calls.size {
+    var rig = woken_with(sensor, from, drift_ppm)
+    rig.wire.plan(stall + failing_at(position, failure))
+    if position < calls.size { expect rig.make(change) fails :bus_fault } else { rig.make(change) }
     rig.wire.plan([])
     rig.wake(waking)
-    rig.set_rate(sensor, to)
+    rig.make(change)
     expect rig.wire.device.wakeup_level == last_level
     rig.finish()
     expect rig.longest_wait(:accelerometer) <= second
-    if not has_failed { break }
-    position += 1
   }
-
-  expect position >= 9
 }
 
 test "a limit is kept wherever another sensor's change fails" {
@@ -154,8 +156,9 @@ test "a limit lasts through a reset" {
 test "wherever setting a limit fails, the old one stays and the looser is kept" {
   (limit, level) = each((500ms, 3), (2s, 13))
   var rig = watching(1s)
-  rig.wire.plan(failing_at(each(0..7), each_failure()))
-  expect rig.set_wait_limit(:accelerometer, limit) fails :bus_fault
+  call = Call.set_wait_limit(:accelerometer, limit - rig.settings.worst_delay)
+  rig.wire.plan(failing_at(each_call(rehearse(watching(1s), call)), each_failure()))
+  expect rig.make(call) fails :bus_fault
   rig.wire.plan([])
   rig.wake(waking)
   expect rig.reader.wait_limit(:accelerometer) == 1s and rig.wire.device.wakeup_level == 6

@@ -2,10 +2,10 @@
 
 import ../chip { Rate }
 import ../sampleclock { Settings }
-import ../simulator { Options }
-import ./support/rig { Call, Rig, ms }
+import ../simulator { Mishap, Options }
+import ./support/rig { Call, Rig, ms, rehearse, rehearse_start }
 import ./support/setups { Drift, watch_after_two_wakeups, watch_chip, watch_settings }
-import ./support/wire { Fault, at_call, at_reading, each_stall, most_readings }
+import ./support/wire { Fault, at_reading, count_readings, each_reading, each_stall, most_readings }
 
 test "bit 9 or 10 flipped in a drain's first reading misdates nothing" {
   var rig = watch_after_two_wakeups()
@@ -69,13 +69,15 @@ fn Rig.expect_sound_wakeups(edit self) {
 }
 
 test "a flipped bit in any reading of start misdates nothing" {
-  watch.expect_harmless_in_start(at_call(each(0..7), :misread(u32(1 << each(0..32)))))
+  position = each_reading(rehearse_start(watch.settings, watch.options))
+  watch.expect_harmless_in_start(at_reading(position, :misread(u32(1 << each(0..32)))))
 }
 
 test "a flipped bit in any reading of set_rate, set_wait_limit or a drain misdates nothing" {
   set_time_limit(120s)
-  faults = at_call(each(0..14), :misread(u32(1 << each(0..32))))
-  watch.expect_harmless(faults, each(watch.targets()))
+  call = each(watch.targets())
+  position = each_reading(rehearse(watch.run_until(call), call))
+  watch.expect_harmless(at_reading(position, :misread(u32(1 << each(0..32)))), call)
 }
 
 type Prompt = Int where 0 <= it <= 250
@@ -99,11 +101,15 @@ test "nor does any damage to one reading, at any drift, on any bus that's prompt
   }
 
   session = Session { settings: small_queue, options, rate }
-  for position in 0..14 {
-    for flipped in [bits, bits & 15] {
-      faults = at_call(position, :misread(flipped))
-      session.expect_harmless_in_start(faults)
-      for call in session.targets() { session.expect_harmless(faults, call) }
+  for damage in [Mishap.misread(bits), :misread(bits & 15)] {
+    for position in 0..count_readings(rehearse_start(small_queue, options)) {
+      session.expect_harmless_in_start(at_reading(position, damage))
+    }
+
+    for call in session.targets() {
+      for position in 0..count_readings(rehearse(session.run_until(call), call)) {
+        session.expect_harmless(at_reading(position, damage), call)
+      }
     }
   }
 }

@@ -5,11 +5,10 @@ import ../sampleclock { Problem, Reader, Settings, Tolerance }
 import ../simulator { Options }
 import ./support/rig { Rig, ms }
 import ./support/setups { Drift }
-import ./support/wire { at_call }
+import ./support/wire { DrainPosition, at_call }
 
 type Micros = Int where 0 <= it <= 700
-type Position = Int where 0 <= it <= 7
-type Step = set_drift(Drift) | sleep(u8) | stall(Position, u8) | drain | wake
+type Step = set_drift(Drift) | sleep(u8) | stall(DrainPosition, u8) | drain | wake
 
 const settings = Settings { queue_capacity: 64, worst_delay: 10ms }
 

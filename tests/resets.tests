@@ -1,11 +1,11 @@
 // A reset that turns a sensor off is reported promptly, wherever in a call it comes.
 
 import ../chip { Rates, Sensor }
-import ../sampleclock { Settings }
+import ../sampleclock { Problem, Settings }
 import ../simulator { Mishap, Options }
-import ./support/rig { Call, Rig, ms, second }
+import ./support/rig { Call, Rig, ms, rehearse, second }
 import ./support/setups { Drift, at_100_hz, watch_after_two_wakeups, watch_settings }
-import ./support/wire { Fault, at_call, at_first, each_reset }
+import ./support/wire { Fault, Position, at_call, at_first, each_call, each_reset }
 
 // Whether a call says :clock_lost, or its retry does if it fails another way.
 fn Rig.is_told_by(edit self, call: Call, faults: [Fault]) -> Bool {
@@ -51,47 +51,44 @@ test "a reset gives every sensor one uncounted gap, which skips one number" {
   expect rig.audit(each(Sensor.gyroscope, :magnetometer)).batches == ["uncounted gap"]
 }
 
-test "a reset just before a drain sets the level is reported within 1.4 s" {
+fn woken_watch(delay: Size = 0, is_level_in_doubt: Bool = false) -> Rig {
   var rig = watch_after_two_wakeups()
-  rig.put_level_in_doubt()
-  rig.wire.device.sleep_until_woken()
+  if is_level_in_doubt { rig.put_level_in_doubt() }
+  rig.wire.device.sleep_until_woken(delay)
+  rig
+}
+
+test "a reset just before a drain sets the level is reported within 1.4 s" {
+  var rig = woken_watch(is_level_in_doubt: true)
   rig.expect_recovery(:drain, at_first(:set_level, :reset_before))
 }
 
-test "so is a reset just before or after any call of a drain" {
-  var rig = watch_after_two_wakeups()
-  sets_level = each(false, true)
-  if sets_level { rig.put_level_in_doubt() }
-  position = each(0..if sets_level { 5 } else { 3 })
-  rig.wire.device.sleep_until_woken()
-  rig.expect_recovery(:drain, at_call(position, each_reset()))
+// Tries a reset just before and just after each of its calls on the bus.
+fn expect_recovery_anywhere_in(call: Call, set_up: fn() -> Rig fails Problem) {
+  var rig = set_up()
+  rig.expect_recovery(call, at_call(each_call(rehearse(set_up(), call)), each_reset()))
 }
 
-test "so is a reset just before or after any call of a drain that finds an overflow" {
-  var rig = watch_after_two_wakeups()
-  rig.wire.device.sleep_until_woken(second)
-  rig.expect_recovery(:drain, at_call(each(0..5), each_reset()))
+test "a reset anywhere in a drain is reported within 1.4 s" {
+  is_level_in_doubt = each(false, true)
+  expect_recovery_anywhere_in(:drain, () => woken_watch(0, is_level_in_doubt))
 }
 
-test "so is a reset just before or after any call of set_rate" {
-  var rig = watch_after_two_wakeups()
-  faults = at_call(each(0..13), each_reset())
-  rig.expect_recovery(:set_rate(:gyroscope, :hz_100), faults)
+test "a reset anywhere in a drain that finds an overflow is reported within 1.4 s" {
+  expect_recovery_anywhere_in(:drain, () => woken_watch(second))
 }
 
-test "so is a reset just before or after any call of set_wait_limit" {
-  var rig = watch_after_two_wakeups()
-  faults = at_call(each(0..7), each_reset())
-  rig.expect_recovery(:set_wait_limit(:accelerometer, 250ms), faults)
+test "a reset anywhere in set_rate is reported within 1.4 s" {
+  expect_recovery_anywhere_in(:set_rate(:gyroscope, :hz_100), watch_after_two_wakeups)
 }
 
-test "so is a reset just before or after any call of set_lag" {
-  var rig = watch_after_two_wakeups()
-  faults = at_call(each(0..3), each_reset())
-  rig.expect_recovery(:set_lag(:accelerometer, 20ms), faults)
+test "a reset anywhere in set_wait_limit is reported within 1.4 s" {
+  expect_recovery_anywhere_in(:set_wait_limit(:accelerometer, 250ms), watch_after_two_wakeups)
 }
 
-type Position = Int where 0 <= it <= 16
+test "a reset anywhere in set_lag is reported within 1.4 s" {
+  expect_recovery_anywhere_in(:set_lag(:accelerometer, 20ms), watch_after_two_wakeups)
+}
 
 // The counter is at about `counter` as the call begins. Near zero, a reset hardly moves it.
 data Scene {
@@ -125,7 +122,7 @@ fn Scene.start(self) -> Rig {
   rig
 }
 
-fn Rig.expect_report_of_any_reset(edit self, call: Call, faults: [Fault]) {
+fn Rig.expect_report_if_cut_off(edit self, call: Call, faults: [Fault]) {
   is_told = @is_told_by(call, faults)
   reset_at = @wire.device.cut_off_at else return
   if is_told { return }
@@ -137,6 +134,15 @@ fn Rig.expect_report_of_any_reset(edit self, call: Call, faults: [Fault]) {
   expect @drain() fails :clock_lost
 }
 
+fn Scene.expect_every_reset_reported(self, call: Call, stalls: [Fault] = []) {
+  for position in 0..rehearse(@start(), call, stalls).size {
+    for reset in [Mishap.reset_before, :reset_after] {
+      var rig = @start()
+      rig.expect_report_if_cut_off(call, stalls + at_call(position, reset))
+    }
+  }
+}
+
 test "any reset that turns a sensor off is reported by the chip's first mark" (
   scene: Scene,
   call: Call,
@@ -144,12 +150,7 @@ test "any reset that turns a sensor off is reported by the chip's first mark" (
 ) {
   var stalls = List<Fault>()
   if stall is some((at, millis)) { stalls = at_call(at, :stall_before(Int(millis) * ms)) }
-  for position in 0..=16 {
-    for reset in [Mishap.reset_before, :reset_after] {
-      var rig = scene.start()
-      rig.expect_report_of_any_reset(call, stalls + at_call(position, reset))
-    }
-  }
+  scene.expect_every_reset_reported(call, stalls)
 }
 
 test "so is one on a bus that's too slow for prompt readings, with the level in doubt" {
@@ -161,8 +162,7 @@ test "so is one on a bus that's too slow for prompt readings, with the level in 
     is_level_in_doubt: true,
   }
 
-  var rig = scene.start()
-  rig.expect_report_of_any_reset(:drain, at_call(each(0..7), :reset_before))
+  scene.expect_every_reset_reported(:drain)
 }
 
 test "so is one that comes just as the counter wraps" {
@@ -174,7 +174,6 @@ test "so is one that comes just as the counter wraps" {
     :set_wait_limit(:accelerometer, 250ms),
   )
 
-  faults = at_call(each(0..=16), each_reset())
   (is_level_in_doubt, has_limit) = each((false, false), (true, false), (false, true))
   for counter in -40..=4 {
     scene = Scene {
@@ -186,8 +185,7 @@ test "so is one that comes just as the counter wraps" {
       has_limit,
     }
 
-    var rig = scene.start()
-    rig.expect_report_of_any_reset(call, faults)
+    scene.expect_every_reset_reported(call)
   }
 }
 
@@ -206,8 +204,10 @@ test "a healthy wakeup has the usual level and three calls, even as the counter 
 
 test "a reset that goes unnoticed as the first sensor is turned on doesn't leave the level at 1" {
   // The counter is still so near zero that a reset passes for drift.
-  var rig = Rig(watch_settings, Options { call_time: 1_000 })
-  faults = at_call(each(0..=16), each_reset())
-  if rig.is_told_by(:set_rate(:accelerometer, :hz_100), faults) { return }
+  options = Options { call_time: 1_000 }
+  turn_on = Call.set_rate(:accelerometer, :hz_100)
+  position = each_call(rehearse(Rig(watch_settings, options), turn_on))
+  var rig = Rig(watch_settings, options)
+  if rig.is_told_by(turn_on, at_call(position, each_reset())) { return }
   if rig.wire.device.cut_off_at is none { expect rig.wire.device.wakeup_level == 489 }
 }

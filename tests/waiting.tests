@@ -5,9 +5,7 @@ import ../sampleclock { Settings, Tolerance }
 import ../simulator { Mishap, Options }
 import ./support/rig { Call, Rig, Spare }
 import ./support/setups { Capacity }
-import ./support/wire { Fault, at_call }
-
-type Position = Int where 0 <= it <= 13
+import ./support/wire { Fault, Position, at_call }
 
 data Turn {
   call: Call,

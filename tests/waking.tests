@@ -4,13 +4,12 @@
 import ../chip { Rate, Sensor }
 import ../sampleclock { Settings, Tolerance }
 import ../simulator { Options }
-import ./support/rig { Call, Rig, ms }
-import ./support/setups { Capacity, slow_bus }
-import ./support/wire { Fault, at_call }
+import ./support/rig { Call, Rig, ms, rehearse }
+import ./support/setups { Capacity, slow_bus, usual_settings }
+import ./support/wire { Fault, Position, at_call, each_call }
 
 type Micros = Int where 0 <= it <= 700
 type Millis = Int where 0 <= it <= 150
-type Position = Int where 0 <= it <= 17
 type Pace = fastest | nominal | slowest
 
 data Board {
@@ -112,11 +111,18 @@ test "nor is it with wait limits, and then no sample is late either" (
   expect_no_loss(board, waking_ms, calls, spares_ms)
 }
 
-test "what's queued during a long burst doesn't take the room that a faster rate needs" {
-  var rig = Rig(Settings { queue_capacity: 512, worst_delay: 140ms }, slow_bus)
+fn woken_late_on_a_slow_bus() -> Rig {
+  var rig = Rig(Settings { ..usual_settings, worst_delay: 140ms }, slow_bus)
   rig.set_rate(:gyroscope, :hz_1600)
   rig.wire.device.sleep_until_woken(139 * ms)
-  rig.make_and_read(:set_rate(:gyroscope, :hz_3200), at_call(each(0..15), :stall_after(130 * ms)))
+  rig
+}
+
+test "what's queued during a long burst doesn't take the room that a faster rate needs" {
+  faster = Call.set_rate(:gyroscope, :hz_3200)
+  position = each_call(rehearse(woken_late_on_a_slow_bus(), faster))
+  var rig = woken_late_on_a_slow_bus()
+  rig.make_and_read(faster, at_call(position, :stall_after(each(0, 130 * ms))))
   rig.finish()
   expect rig.wire.device.dropped == 0
 }

@@ -84,6 +84,24 @@ pub fn Rig.make(edit self, call: Call) {
   }
 }
 
+// The same, and returns the calls that it made on the bus.
+pub fn Rig.calls_to_make(edit self, call: Call) -> List<BusCall> {
+  earlier = @wire.traffic.calls.size
+  @make(call)
+  copy @wire.traffic.calls[earlier..]
+}
+
+// Makes a call on a second rig, which was set up just as the one under test was. A test that tries
+// a fault at each of these calls then leaves none out, however they change.
+pub fn rehearse(take twin: Rig, call: Call, stalls: [Fault] = []) -> List<BusCall> {
+  twin.wire.plan(stalls)
+  twin.calls_to_make(call)
+}
+
+pub fn rehearse_start(settings: Settings, options: Options) -> List<BusCall> {
+  Rig(settings, options).wire.traffic.calls
+}
+
 pub fn Rig.limit_with(self, spare: Spare?) -> Duration? {
   spare.map(time => @settings.worst_delay + time)
 }
@@ -116,9 +134,10 @@ pub fn Rig.wake(edit self, delay: Size = 0) {
 
 // The same, and returns the calls that it made on the bus.
 pub fn Rig.calls_to_wake(edit self, delay: Size = 0) -> List<BusCall> {
-  earlier = @wire.traffic.calls.size
-  @wake(delay)
-  copy @wire.traffic.calls[earlier..]
+  @wire.device.sleep_until_woken(delay)
+  calls = @calls_to_make(:drain)
+  @read_all()
+  calls
 }
 
 // Fails to set the level, so that the next drain has to. A sensor must be on already.

@@ -33,15 +33,6 @@ test "a long burst adds nothing to the error, and a longer call adds only its ow
   expect rig.has_no_gaps() and rig.worst_error() <= rig.error_bound()
 }
 
-test "the counter is read until two readings in a row are prompt, and at most four times" {
-  var rig = Rig(usual_settings, Options { call_time: 250_000 })
-  stalls = each(0..7)
-  rig.wire.plan(at_reading(0, :stall_after(1), count: stalls))
-  began = rig.wire.device.time
-  rig.drain()
-  expect (rig.wire.device.time - began) / 250_000 == 2 + min(stalls + 2, 4)
-}
-
 test "if every reading is held up, the quickest is used" {
   var rig = at_100_hz(options: Options { drift_ppm: 20_000 })
   quickest = at_reading(each(0..most_readings), :stall_after(2 * ms))

@@ -6,7 +6,7 @@ import ../simulator { Options }
 import ./support/audit
 import ./support/rig { Call, Rig, ms, rehearse, second, usual_error }
 import ./support/setups { usual_settings }
-import ./support/wire { each_call, each_failure, failing_at, three_calls }
+import ./support/wire { each_call, each_failure, failing_at }
 
 fn lagging(lag: Lag) -> Rig {
   var rig = Rig(usual_settings)
@@ -109,12 +109,12 @@ test "a lag lasts through an overflow and a reset" {
   expect rig.audit(:accelerometer).times.size == delivered + 100
 }
 
-test "the level, the sleep's bounds and a wakeup's three calls don't depend on the lag" {
+test "the level, the sleep's bounds and a sample's wait don't depend on the lag" {
   var rig = lagging(each(0s, 5s))
   rig.set_wait_limit(:accelerometer, 2s)
   expect rig.wire.device.wakeup_level == 186
   expect rig.reader.sleep_bounds() == SleepBounds { shortest: 1_775_100us, longest: 1_905_500us }
-  for _ in 0..10 { expect rig.calls_to_wake() == three_calls }
+  for _ in 0..10 { rig.wake() }
   expect rig.longest_wait(:accelerometer) <= 2 * second
 }
 

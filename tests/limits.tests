@@ -5,7 +5,7 @@ import ../sampleclock { SleepBounds }
 import ../simulator { Options }
 import ./support/rig { Call, Rig, ms, rehearse, second, usual_error }
 import ./support/setups { Drift, at_100_hz, slow_bus, usual_settings }
-import ./support/wire { at_first, each_call, each_failure, failing_at, three_calls }
+import ./support/wire { at_first, each_call, each_failure, failing_at }
 
 const waking = 99 * ms
 
@@ -173,9 +173,4 @@ test "the sleep after a new limit is in bounds, even if the burst before it took
   rig.wire.device.sleep_until_woken()
   rig.set_wait_limit(:accelerometer, 130ms)
   rig.sleep_within_bounds()
-}
-
-test "a healthy wakeup makes three calls, and doesn't set the level" {
-  var rig = watching(each(none, some(1s)))
-  for _ in 0..10 { expect rig.calls_to_wake(waking) == three_calls }
 }

@@ -189,19 +189,6 @@ test "so is one that comes just as the counter wraps" {
   }
 }
 
-test "a healthy wakeup has the usual level and three calls, even as the counter wraps" {
-  call_us = u8(each(1, 40, 250))
-  for counter in -60..=60 {
-    scene = Scene { rates: [:hz_100, :off, :off], call_us, record_us: 0, counter: i32(counter) }
-    var rig = scene.start()
-    rig.drain()
-    expect (rig.wire.device.time - second) / (Int(call_us) * 1_000) == 3
-    expect rig.wire.device.wakeup_level == 61
-    rig.finish()
-    expect rig.has_no_gaps()
-  }
-}
-
 test "a reset that goes unnoticed as the first sensor is turned on doesn't leave the level at 1" {
   // The counter is still so near zero that a reset passes for drift.
   options = Options { call_time: 1_000 }

@@ -3,9 +3,48 @@
 import ../chip { Rates, Sensor }
 import ../sampleclock { Settings }
 import ../simulator { Options }
-import ./support/rig { Rig, ms }
+import ./support/rig { Rig, ms, second }
 import ./support/setups { Drift, at_100_hz, usual_settings }
-import ./support/wire { slow_change_calls, slow_drain_calls, three_calls }
+import ./support/wire {
+  BusCall, at_reading, most_readings, slow_change_calls, slow_drain_calls, three_calls,
+}
+
+test "a healthy wakeup makes three calls and doesn't set the level, with or without a wait limit" {
+  var rig = Rig(usual_settings)
+  rig.set_rate(:accelerometer, :hz_6_25)
+  if each(false, true) { rig.set_wait_limit(:accelerometer, 1s) }
+  for _ in 0..10 { expect rig.calls_to_wake(99 * ms) == three_calls }
+}
+
+test "a lag adds no call to a wakeup" {
+  var rig = Rig(usual_settings)
+  rig.set_lag(:accelerometer, each(0s, 5s))
+  rig.set_rate(:accelerometer, :hz_100)
+  rig.set_wait_limit(:accelerometer, 2s)
+  for _ in 0..10 { expect rig.calls_to_wake() == three_calls }
+}
+
+test "a healthy wakeup has the usual level and three calls, even as the counter wraps" {
+  call_time = each(1_000, 40_000, 250_000)
+  for counter in -60..=60 {
+    options = Options { call_time, first_counter: u32.wrap(counter - chip.ticks_per_second) }
+    var rig = Rig(Settings { queue_capacity: 64, worst_delay: 1ms }, options)
+    rig.wire.device.sleep(800 * ms)
+    rig.set_rate(:accelerometer, :hz_100)
+    rig.wire.device.sleep(second - rig.wire.device.time)
+    expect rig.calls_to_make(:drain) == three_calls and rig.wire.device.wakeup_level == 61
+    rig.finish()
+    expect rig.has_no_gaps()
+  }
+}
+
+test "the counter is read until two readings in a row are prompt, and at most four times" {
+  var rig = Rig(usual_settings, Options { call_time: 250_000 })
+  stalls = each(0..=most_readings + 2)
+  rig.wire.plan(at_reading(0, :stall_after(1), count: stalls))
+  readings = List.filled(min(stalls + 2, 4), BusCall.read_counter)
+  expect rig.calls_to_make(:drain) == [BusCall.read_queue] + readings + [BusCall.set_level]
+}
 
 // Wakes `delay` after the signal, and returns whether the clock showed both readings to be prompt.
 fn Rig.wake_within_calls(edit self, options: Options, delay: Size) -> Bool {
@@ -31,7 +70,7 @@ test "a clock that steps by 1 ms only costs a call when it steps during a readin
 type Micros = Int where 0 <= it <= 500
 type Step = Int where 1 <= it <= 2_000
 
-test "so it is with any clock, bus, rates and limit, however much of the delay is used" (
+test "a wakeup in time makes three calls if its readings are prompt, and never more than five" (
   drift_ppm: Drift,
   call_us: Micros,
   limit_us: Micros,

@@ -1,9 +1,9 @@
-// How close timestamps stay to the truth when the processor is held up.
+// How close timestamps stay to the truth as the chip drifts and the processor is held up.
 
 import ../sampleclock { Settings }
 import ../simulator { Options }
 import ./support/rig { Rig, ms, rehearse_start, second, usual_error }
-import ./support/setups { at_100_hz, slow_bus, usual_settings }
+import ./support/setups { at_100_hz, slow_bus, usual_settings, with_three_sensors }
 import ./support/wire {
   at_call, at_every_reading, at_reading, each_call, each_stall, most_readings, three_calls,
 }
@@ -72,6 +72,16 @@ test "on a slow bus, each wakeup leaves only the share of an error that its burs
     rig.wake()
     expect rig.worst_error() <= 50 * ms / share + rig.error_bound()
   }
+}
+
+test "times follow a drift that keeps changing" {
+  var rig = with_three_sensors()
+  for round in 0..40 {
+    rig.wire.device.set_drift(500 * round)
+    rig.wake()
+  }
+
+  expect rig.worst_error() <= usual_error
 }
 
 test "the error doesn't grow over a week of drift" {

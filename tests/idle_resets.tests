@@ -1,11 +1,24 @@
-// Once a sensor has been turned on, an earlier reset with every sensor off costs nothing.
+// The chip is reset while every sensor is off. Once one has been turned on, that costs nothing.
 
 import ../chip { Rate, Sensor }
 import ../sampleclock { Settings }
 import ../simulator { Options }
 import ./support/rig { Rig, ms, second }
-import ./support/setups { usual_settings }
+import ./support/setups { short_queue, usual_settings }
 import ./support/wire { Fault, at_call }
+
+test "a reset that moves an idle chip's counter by a few ticks is reported once" {
+  var rig = Rig(short_queue, Options { drift_ppm: -29_998 })
+  rig.wire.device.sleep(20_000)
+  rig.wire.device.brown_out()
+  rig.wire.device.sleep(2 * second)
+  var reports = 0
+  for _ in 0..50 {
+    rig.drain() catch :clock_lost { reports += 1 }
+  }
+
+  expect reports == 1
+}
 
 fn Rig.expect_harmless_reset(edit self) {
   @wire.device.brown_out()

@@ -3,9 +3,77 @@
 import ../chip { Rates, Sensor }
 import ../sampleclock { Problem, Settings }
 import ../simulator { Mishap, Options }
-import ./support/rig { Call, Rig, ms, rehearse, second }
-import ./support/setups { Drift, at_100_hz, watch_after_two_wakeups, watch_settings }
-import ./support/wire { Fault, Position, at_call, at_first, each_call, each_reset }
+import ./support/rig { Call, Rig, ms, rehearse, second, usual_error }
+import ./support/setups {
+  Drift, at_100_hz, short_queue, short_queue_after_a_wakeup, watch_after_two_wakeups,
+  watch_settings,
+}
+import ./support/wire { Fault, Position, at_call, at_first, each_call, each_failure, each_reset }
+
+test "a reset gives every sensor one uncounted gap, which skips one number" {
+  var rig = at_100_hz()
+  rig.wake()
+  expect rig.audit(:accelerometer).batches == ["0 to 495"]
+
+  rig.wire.device.brown_out()
+  expect rig.wake() fails :clock_lost
+  rig.set_rate(:accelerometer, :hz_100)
+  rig.wake()
+  expect rig.audit(:accelerometer).batches == ["0 to 495", "uncounted gap", "497 to 992"]
+  expect rig.audit(each(Sensor.gyroscope, :magnetometer)).batches == ["uncounted gap"]
+}
+
+test "a reader goes on after the chip is reset" {
+  var rig = short_queue_after_a_wakeup()
+  rig.wire.device.sleep(200 * ms)
+  rig.wire.device.brown_out()
+  expect rig.wake() fails :clock_lost
+  expect rig.reader.rate(:accelerometer) == :off
+  rig.set_rate(:accelerometer, :hz_100)
+  rig.wake()
+  rig.finish()
+  expect rig.audit(:accelerometer).uncounted_gaps == 1
+    and rig.audit(:accelerometer).times.size > 200
+  expect rig.worst_error() <= usual_error
+}
+
+test "a reset is reported even if the bus then fails" {
+  var rig = short_queue_after_a_wakeup()
+  rig.wire.device.brown_out()
+  rig.wire.plan(at_first(:set_level, each_failure()))
+  expect rig.wake() fails :clock_lost
+  expect rig.wire.has_met_plan()
+  rig.set_rate(:accelerometer, :hz_100)
+  rig.wake(99 * ms)
+  rig.finish()
+  expect rig.audit(:accelerometer).uncounted_gaps == 1 and rig.wire.device.dropped == 0
+}
+
+test "a reset is noticed even when the counter happens to look right" {
+  var rig = Rig(short_queue)
+  rig.set_rate(:accelerometer, :hz_400)
+  rig.wire.device.sleep(5 * ms)
+  rig.wire.device.brown_out()
+  expect rig.wake() fails :clock_lost
+  rig.finish()
+}
+
+test "a restart waits until timestamps wouldn't go back" {
+  // With such a coarse clock, a fast chip's timestamps get 100 ms ahead of a fresh estimate.
+  options = Options { first_counter: 1_000_000, drift_ppm: 25_000 }
+  var rig = Rig(Settings { ..short_queue, clock_step: 200ms }, options)
+  rig.wire.device.sleep(10 * second)
+  rig.set_rate(:accelerometer, :hz_400)
+  rig.wire.device.sleep(20 * ms)
+  rig.drain()
+  rig.wire.device.brown_out()
+  for _ in 0..3 { expect rig.drain() fails :clock_lost }
+  rig.wire.device.sleep(100 * ms)
+  expect rig.drain() fails :clock_lost
+  rig.set_rate(:accelerometer, :hz_400)
+  rig.wake()
+  rig.finish()
+}
 
 // Whether a call says :clock_lost, or its retry does if it fails another way.
 fn Rig.is_told_by(edit self, call: Call, faults: [Fault]) -> Bool {
@@ -36,19 +104,6 @@ fn Rig.expect_recovery(edit self, call: Call, faults: [Fault]) {
   @wake()
   expect not @audit(:accelerometer).is_in_uncounted_gap and @worst_error() <= ms
   @finish()
-}
-
-test "a reset gives every sensor one uncounted gap, which skips one number" {
-  var rig = at_100_hz()
-  rig.wake()
-  expect rig.audit(:accelerometer).batches == ["0 to 495"]
-
-  rig.wire.device.brown_out()
-  expect rig.wake() fails :clock_lost
-  rig.set_rate(:accelerometer, :hz_100)
-  rig.wake()
-  expect rig.audit(:accelerometer).batches == ["0 to 495", "uncounted gap", "497 to 992"]
-  expect rig.audit(each(Sensor.gyroscope, :magnetometer)).batches == ["uncounted gap"]
 }
 
 fn woken_watch(delay: Size = 0, is_level_in_doubt: Bool = false) -> Rig {

@@ -9,6 +9,8 @@ pub type Drift = Int where -30_000 <= it <= 30_000
 pub type Capacity = Int where 8 <= it <= 512
 
 pub const usual_settings = Settings { queue_capacity: 512, worst_delay: 100ms }
+pub const short_queue = Settings { ..usual_settings, queue_capacity: 128 }
+pub const half_queue = Settings { ..usual_settings, queue_capacity: 256 }
 
 expect Rig(usual_settings).error_bound() == usual_error
 
@@ -29,5 +31,20 @@ pub fn at_100_hz(settings: Settings = usual_settings, options: Options = Options
 pub fn watch_after_two_wakeups() -> Rig {
   var rig = at_100_hz(watch_settings, watch_chip)
   for _ in 0..2 { rig.wake() }
+  rig
+}
+
+// The counter is far from zero, so any reset shows in it.
+pub fn short_queue_after_a_wakeup() -> Rig {
+  var rig = at_100_hz(short_queue, Options { drift_ppm: 9_000, first_counter: 1_000_000 })
+  rig.wake()
+  rig
+}
+
+pub fn with_three_sensors(options: Options = Options {}) -> Rig {
+  var rig = Rig(half_queue, options)
+  rig.set_rate(:accelerometer, :hz_200)
+  rig.set_rate(:gyroscope, :hz_100)
+  rig.set_rate(:magnetometer, :hz_12_5)
   rig
 }

@@ -2,12 +2,20 @@
 
 import ../simulator { Options }
 import ./support/audit
-import ./support/rig { Rig, ms, second }
-import ./support/setups { watch_settings }
+import ./support/rig { Rig, ms, second, usual_error }
+import ./support/setups { half_queue, watch_settings }
 import ./support/wire { at_first }
 
 const hour = 3_600 * second
 const day = 24 * hour
+
+test "a sleep of more than a wrap of the counter is counted" {
+  var rig = Rig(half_queue, Options { drift_ppm: 25_000 })
+  rig.set_rate(:magnetometer, :hz_0_78)
+  rig.wake(50 * hour)
+  rig.finish()
+  expect rig.audit(:magnetometer).lost > 140_000 and rig.worst_error() <= usual_error
+}
 
 fn after_sleeping(time: Int, drift_ppm: Int) -> Rig {
   var rig = Rig(watch_settings, Options { drift_ppm })

@@ -3,9 +3,29 @@
 import ../chip { Chip }
 import ../sampleclock { Problem, Reader, Settings, Tolerance }
 import ../simulator { Options }
-import ./support/rig { Rig, ms }
-import ./support/setups { Drift }
+import ./support/rig { Rig, ms, usual_error }
+import ./support/setups { Drift, at_100_hz, short_queue_after_a_wakeup, slow_bus, watch_settings }
 import ./support/wire { DrainPosition, at_call }
+
+test "drift beyond the tolerance is reported, and not given wrong times" {
+  var rig = short_queue_after_a_wakeup()
+  rig.wire.device.set_drift(each(-31_000, 31_000))
+  expect rig.wake() fails :clock_lost
+  rig.wire.device.set_drift(0)
+  rig.wake()
+  rig.finish()
+  expect rig.audit(:accelerometer).uncounted_gaps == 1 and rig.worst_error() <= usual_error
+}
+
+test "on a slow bus, a chip that stays too fast is reported as that, with a gap each time" {
+  var rig = at_100_hz(watch_settings, slow_bus)
+  rig.wire.device.set_drift(each(35_000, 500_000))
+  for wakeups in 1..=5 {
+    expect rig.wake() fails :clock_lost
+    rig.read(:accelerometer)
+    expect rig.audit(:accelerometer).uncounted_gaps == wakeups
+  }
+}
 
 type Micros = Int where 0 <= it <= 700
 type Step = set_drift(Drift) | sleep(u8) | stall(DrainPosition, u8) | drain | wake

@@ -4,12 +4,10 @@ import ../chip { Rate, Sensor }
 import ../sampleclock { Settings }
 import ../simulator { Mishap, Options }
 import ./support/rig { Rig, ms, usual_error }
-import ./support/setups { Drift }
-import ./support/wire { Fault, at_every_reading, at_first, in_order, most_readings }
+import ./support/setups { Drift, SmallCapacity }
+import ./support/wire { Fault, at_every_reading, in_order, most_readings }
 
-type Capacity = Int where 8 <= it <= 100
 type Millis = Int where 0 <= it <= 1_500
-type Share = Int where 0 <= it <= 100
 type Hitch = smooth | stall_before(u8) | stall_after(u8) | refused | reply_lost
 
 type Step =
@@ -89,8 +87,8 @@ fn Excuses.note_drift(edit self, drift_ppm: Int, now: Int) {
 const slack = 340_000
 
 test "whatever happens, each sample is delivered in order and on time, or is in a gap" (
-  queue_capacity: Capacity,
-  ring_capacity: Capacity,
+  queue_capacity: SmallCapacity,
+  ring_capacity: SmallCapacity,
   first_counter: u32,
   drift_ppm: Drift,
   record_us: u8,
@@ -151,38 +149,4 @@ test "whatever happens, each sample is delivered in order and on time, or is in 
 fn Rig.sample_again(edit self) {
   @set_rate(:gyroscope, :hz_100)
   for _ in 0..2 { @wake() }
-}
-
-type Turn = wake(Share) | change_when_woken(Share, Sensor, Rate) | change(Sensor, Rate)
-
-test "a processor that wakes in time loses nothing" (
-  queue_capacity: Capacity,
-  delay_ms: Share,
-  is_fastest: Bool,
-  turns: List<Turn>,
-) {
-  settings = Settings { queue_capacity, worst_delay: Duration.from_ms(delay_ms) }
-  var rig = Rig(settings, Options { drift_ppm: if is_fastest { 30_000 } else { 0 }, call_time: 0 })
-  for turn in turns {
-    {
-      match turn {
-        :wake(early) => rig.wake(delay_ms * (100 - early) * ms / 100)
-        :change_when_woken(early, sensor, rate) => {
-          rig.wire.device.sleep_until_woken(delay_ms * (100 - early) * ms / 100)
-          rig.set_rate(sensor, rate)
-        }
-        :change(sensor, rate) => {
-          // The processor is held up for the whole delay, just after the rate has changed.
-          rig.wire.plan(at_first(:set_rate, :stall_after(delay_ms * ms)))
-          rig.set_rate(sensor, rate)
-        }
-      }
-    } catch :no_room {}
-
-    rig.wire.plan([])
-    rig.read_all()
-  }
-
-  rig.finish()
-  expect rig.wire.device.dropped == 0 and rig.has_no_gaps()
 }

@@ -7,6 +7,7 @@ import ./rig { Rig, usual_error }
 // Any drift that's within the default tolerance.
 pub type Drift = Int where -30_000 <= it <= 30_000
 pub type Capacity = Int where 8 <= it <= 512
+pub type SmallCapacity = Int where 8 <= it <= 100
 
 pub const usual_settings = Settings { queue_capacity: 512, worst_delay: 100ms }
 pub const short_queue = Settings { ..usual_settings, queue_capacity: 128 }

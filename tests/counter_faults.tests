@@ -1,11 +1,83 @@
-// One damaged reading of the counter in a call leaves every sample within 1 ms of the truth.
+// A reading of the chip's counter fails or is damaged. One that fails never costs a sample, and one
+// that's damaged leaves every sample within 1 ms of the truth.
 
-import ../chip { Rate }
+import ../chip { Rate, Rates, Sensor }
 import ../sampleclock { Settings }
 import ../simulator { Mishap, Options }
-import ./support/rig { Call, Rig, ms, rehearse, rehearse_start }
-import ./support/setups { Drift, watch_after_two_wakeups, watch_chip, watch_settings }
-import ./support/wire { Fault, at_reading, count_readings, each_reading, each_stall, most_readings }
+import ./support/rig { Call, Rig, ms, rehearse, rehearse_start, usual_error }
+import ./support/setups {
+  Drift, at_100_hz, usual_settings, watch_after_two_wakeups, watch_chip, watch_settings,
+}
+import ./support/wire {
+  Fault, at_reading, count_readings, each_failure, each_reading, each_stall, level_calls,
+  most_readings, refusing_readings, three_calls,
+}
+
+fn after_a_wakeup() -> Rig {
+  var rig = at_100_hz()
+  rig.wake()
+  rig
+}
+
+test "a wakeup delivers its whole burst, though either reading fails" {
+  var rig = after_a_wakeup()
+  earlier = rig.audit(:accelerometer).times.size
+  rig.wire.plan(at_reading(each_reading(three_calls), each_failure()))
+  rig.wake()
+  expect rig.wire.has_met_plan() and rig.audit(:accelerometer).times.size == earlier + 495
+  for _ in 0..3 { rig.wake() }
+  rig.finish()
+  expect rig.has_no_gaps() and rig.worst_error() <= usual_error
+}
+
+test "if every reading fails, the burst is a counted gap" {
+  var rig = after_a_wakeup()
+  rig.wire.plan(refusing_readings())
+  expect rig.wake() fails :bus_fault
+  rig.wire.plan([])
+  rig.wake()
+  expect rig.audit(:accelerometer).lost == 495 and rig.audit(:accelerometer).uncounted_gaps == 0
+}
+
+type Micros = Int where 0 <= it <= 500
+
+fn woken_at(rates: Rates, options: Options) -> Rig {
+  var rig = Rig(Settings { queue_capacity: 1_024, worst_delay: 20ms }, options)
+  for i, sensor in Sensor.all { rig.set_rate(sensor, rates[i]) }
+  rig.wire.device.sleep_until_woken()
+  rig
+}
+
+test "whichever reading fails in any call, every sample is delivered and dated as closely as ever" (
+  drift_ppm: Drift,
+  first_counter: u32,
+  call_us: Micros,
+  rates: Rates,
+  call: Call,
+) {
+  options = Options { drift_ppm, first_counter, call_time: call_us * 1_000 }
+  for position in 0..count_readings(rehearse(woken_at(rates, options), call)) {
+    var rig = woken_at(rates, options)
+    rig.wire.plan(at_reading(position, :reply_lost))
+    rig.make(call.without_lag()) catch :bus_fault {
+      // A reading that only looks for a reset isn't tried again.
+      expect rig.wire.traffic.calls.last_items(2) == level_calls
+    }
+
+    rig.wire.plan([])
+    rig.finish()
+    expect rig.has_no_gaps() and rig.worst_error() <= rig.error_bound()
+  }
+}
+
+test "start succeeds whichever reading fails" {
+  options = Options { call_time: each(20_000, 300_000), drift_ppm: each(-30_000, 30_000) }
+  faults = at_reading(each_reading(rehearse_start(usual_settings, options)), each_failure())
+  var rig = Rig(usual_settings, options, faults)
+  rig.set_rate(:accelerometer, :hz_100)
+  rig.wake()
+  expect rig.has_no_gaps() and rig.worst_error() <= rig.error_bound()
+}
 
 test "bit 9 or 10 flipped in a drain's first reading misdates nothing" {
   var rig = watch_after_two_wakeups()
@@ -23,7 +95,7 @@ test "bit 9 or 10 flipped in a drain's first reading misdates nothing" {
 data Session { settings: Settings, options: Options, rate: Rate }
 
 const watch = Session { settings: watch_settings, options: watch_chip, rate: :hz_100 }
-const small_queue = Settings { queue_capacity: 32, worst_delay: 1ms }
+const tiny_queue = Settings { queue_capacity: 32, worst_delay: 1ms }
 
 fn Session.turn_on(self) -> Call { :set_rate(:accelerometer, @rate) }
 
@@ -100,9 +172,9 @@ test "nor does any damage to one reading, at any drift, on any bus that's prompt
     record_time: Int(record_us) * 1_000,
   }
 
-  session = Session { settings: small_queue, options, rate }
+  session = Session { settings: tiny_queue, options, rate }
   for damage in [Mishap.misread(bits), :misread(bits & 15)] {
-    for position in 0..count_readings(rehearse_start(small_queue, options)) {
+    for position in 0..count_readings(rehearse_start(tiny_queue, options)) {
       session.expect_harmless_in_start(at_reading(position, damage))
     }
 
@@ -121,7 +193,7 @@ test "nor does it when the counter is read at the very start or end of each read
   (damaged, slow) = each((0, 1), (1, 0))
   faults = at_reading(damaged, :misread(bits)) + at_reading(slow, each_stall(250_000))
   options = Options { drift_ppm, call_time: 0, record_time }
-  Session { settings: small_queue, options, rate: :hz_400 }.expect_harmless(faults, :drain)
+  Session { settings: tiny_queue, options, rate: :hz_400 }.expect_harmless(faults, :drain)
 }
 
 test "a drain in which no two readings agree fails, and costs a counted gap" {

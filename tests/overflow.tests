@@ -5,8 +5,43 @@ import ../chip { Rate, Sensor }
 import ../sampleclock { Settings, Tolerance }
 import ../simulator { Options }
 import ./support/rig { Call, Rig, ms, rehearse }
-import ./support/setups { Capacity, slow_bus, usual_settings }
-import ./support/wire { Fault, Position, at_call, each_call }
+import ./support/setups { Capacity, SmallCapacity, slow_bus, usual_settings }
+import ./support/wire { Fault, Position, at_call, at_first, each_call }
+
+type Share = Int where 0 <= it <= 100
+type Turn = wake(Share) | change_when_woken(Share, Sensor, Rate) | change(Sensor, Rate)
+
+test "a processor that wakes in time loses nothing" (
+  queue_capacity: SmallCapacity,
+  delay_ms: Share,
+  is_fastest: Bool,
+  turns: List<Turn>,
+) {
+  settings = Settings { queue_capacity, worst_delay: Duration.from_ms(delay_ms) }
+  var rig = Rig(settings, Options { drift_ppm: if is_fastest { 30_000 } else { 0 }, call_time: 0 })
+  for turn in turns {
+    {
+      match turn {
+        :wake(early) => rig.wake(delay_ms * (100 - early) * ms / 100)
+        :change_when_woken(early, sensor, rate) => {
+          rig.wire.device.sleep_until_woken(delay_ms * (100 - early) * ms / 100)
+          rig.set_rate(sensor, rate)
+        }
+        :change(sensor, rate) => {
+          // The processor is held up for the whole delay, just after the rate has changed.
+          rig.wire.plan(at_first(:set_rate, :stall_after(delay_ms * ms)))
+          rig.set_rate(sensor, rate)
+        }
+      }
+    } catch :no_room {}
+
+    rig.wire.plan([])
+    rig.read_all()
+  }
+
+  rig.finish()
+  expect rig.wire.device.dropped == 0 and rig.has_no_gaps()
+}
 
 type Micros = Int where 0 <= it <= 700
 type Millis = Int where 0 <= it <= 150

@@ -4,7 +4,7 @@ import ../chip { Rates, Sensor }
 import ../sampleclock { Settings }
 import ../simulator { Options }
 import ./support/rig { Rig, ms, second }
-import ./support/setups { Drift, at_100_hz, usual_settings }
+import ./support/setups { UsualDrift, at_100_hz, usual_settings }
 import ./support/wire {
   BusCall, at_reading, most_readings, slow_change_calls, slow_drain_calls, three_calls,
 }
@@ -71,7 +71,7 @@ type Micros = Int where 0 <= it <= 500
 type Step = Int where 1 <= it <= 2_000
 
 test "a wakeup in time makes three calls if its readings are prompt, and never more than five" (
-  drift_ppm: Drift,
+  drift_ppm: UsualDrift,
   call_us: Micros,
   limit_us: Micros,
   step_us: Step,

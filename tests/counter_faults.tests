@@ -6,7 +6,7 @@ import ../sampleclock { Settings }
 import ../simulator { Mishap, Options }
 import ./support/rig { Call, Rig, ms, rehearse, rehearse_start, usual_error }
 import ./support/setups {
-  Drift, at_100_hz, usual_settings, watch_after_two_wakeups, watch_chip, watch_settings,
+  UsualDrift, at_100_hz, usual_settings, watch_after_two_wakeups, watch_chip, watch_settings,
 }
 import ./support/wire {
   Fault, at_reading, count_readings, each_failure, each_reading, each_stall, level_calls,
@@ -49,7 +49,7 @@ fn woken_at(rates: Rates, options: Options) -> Rig {
 }
 
 test "whichever reading fails in any call, every sample is delivered and dated as closely as ever" (
-  drift_ppm: Drift,
+  drift_ppm: UsualDrift,
   first_counter: u32,
   call_us: Micros,
   rates: Rates,
@@ -157,7 +157,7 @@ type Running = Rate where it != :off
 
 // Damage to the low bits is the hardest to see, and a chip at its tolerance never forgives it.
 test "nor does any damage to one reading, at any drift, on any bus that's prompt" (
-  drift_ppm: Drift,
+  drift_ppm: UsualDrift,
   first_counter: u32,
   call_us: Prompt,
   record_us: u8,

@@ -4,7 +4,7 @@ import ../chip { Chip, Rates, Sensor }
 import ../sampleclock { Settings }
 import ../simulator { Options }
 import ./support/rig { Rig, ms, second }
-import ./support/setups { Capacity, Drift, at_100_hz }
+import ./support/setups { Capacity, UsualDrift, at_100_hz }
 import ./support/wire { BusCall, level_calls, refusing_readings, three_calls }
 
 data FlippedLevel { bits: Int }
@@ -93,7 +93,7 @@ type Level = Int where 0 <= it < 1_024
 test "whatever level the chip has, a processor that wakes in time only loses samples once" (
   queue_capacity: Capacity,
   delay_ms: u8,
-  drift_ppm: Drift,
+  drift_ppm: UsualDrift,
   rates: Rates,
   spare_ms: u8?,
   wrong: Level,

@@ -5,7 +5,7 @@ import ../sampleclock { Lag, Problem, Sample, Settings, SleepBounds }
 import ../simulator { Mishap, Options }
 import ./support/audit
 import ./support/rig { Call, Rig, ms, rehearse, second, usual_error }
-import ./support/setups { Drift, usual_settings }
+import ./support/setups { UsualDrift, usual_settings }
 import ./support/wire { DrainPosition, at_call, each_call, each_failure, failing_at }
 
 fn lagging(lag: Lag) -> Rig {
@@ -247,7 +247,7 @@ fn ByHand.add(edit self, sample: Sample) {
 }
 
 test "whatever happens, lags only move timestamps and leave out those that wouldn't increase" (
-  drift_ppm: Drift,
+  drift_ppm: UsualDrift,
   first_counter: u32,
   record_us: u8,
   rates: Rates,

@@ -2,9 +2,9 @@
 
 import ../chip { Chip }
 import ../sampleclock { Problem, Reader, Settings, Tolerance }
-import ../simulator { Options }
+import ../simulator { Drift, Options }
 import ./support/rig { Rig, ms, usual_error }
-import ./support/setups { Drift, at_100_hz, short_queue_after_a_wakeup, slow_bus, watch_settings }
+import ./support/setups { at_100_hz, short_queue_after_a_wakeup, slow_bus, watch_settings }
 import ./support/wire { DrainPosition, at_call }
 
 test "drift beyond the tolerance is reported, and not given wrong times" {

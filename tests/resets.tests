@@ -5,7 +5,7 @@ import ../sampleclock { Problem, Settings }
 import ../simulator { Mishap, Options }
 import ./support/rig { Call, Rig, ms, rehearse, second, usual_error }
 import ./support/setups {
-  Drift, at_100_hz, short_queue, short_queue_after_a_wakeup, watch_after_two_wakeups,
+  UsualDrift, at_100_hz, short_queue, short_queue_after_a_wakeup, watch_after_two_wakeups,
   watch_settings,
 }
 import ./support/wire { Fault, Position, at_call, at_first, each_call, each_failure, each_reset }
@@ -148,7 +148,7 @@ test "a reset anywhere in set_lag is reported within 1.4 s" {
 // The counter is at about `counter` as the call begins. Near zero, a reset hardly moves it.
 data Scene {
   rates: Rates,
-  drift_ppm: Drift = 0,
+  drift_ppm: UsualDrift = 0,
   call_us: u8,
   record_us: u8,
   counter: i32,

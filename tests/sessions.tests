@@ -4,7 +4,7 @@ import ../chip { Rate, Sensor }
 import ../sampleclock { Settings }
 import ../simulator { Mishap, Options }
 import ./support/rig { Rig, ms, usual_error }
-import ./support/setups { Drift, SmallCapacity }
+import ./support/setups { SmallCapacity, UsualDrift }
 import ./support/wire { Fault, at_every_reading, in_order, most_readings }
 
 type Millis = Int where 0 <= it <= 1_500
@@ -17,7 +17,7 @@ type Step =
   | set_rate(Sensor, Rate)
   | plan([Hitch; 8])
   | hold_up_readings(millis: u8, is_after: Bool)
-  | set_drift(Drift)
+  | set_drift(UsualDrift)
   | brown_out
 
 fn Hitch.mishap(self) -> Mishap {
@@ -90,7 +90,7 @@ test "whatever happens, each sample is delivered in order and on time, or is in 
   queue_capacity: SmallCapacity,
   ring_capacity: SmallCapacity,
   first_counter: u32,
-  drift_ppm: Drift,
+  drift_ppm: UsualDrift,
   record_us: u8,
   start_stalls: List<u8>,
   steps: List<Step>,

@@ -4,7 +4,7 @@ import ../chip { Rate, Rates, Sensor }
 import ../sampleclock { Settings, SleepBounds, Tolerance }
 import ../simulator { Mishap, Options }
 import ./support/rig { Call, Rig, Spare, ms, rehearse, second, usual_error }
-import ./support/setups { Capacity, Drift, at_100_hz, slow_bus, usual_settings }
+import ./support/setups { Capacity, UsualDrift, at_100_hz, slow_bus, usual_settings }
 import ./support/wire { Fault, Position, at_call, at_first, each_call, each_failure, failing_at }
 
 // The examples are of a watch that always takes this long to wake.
@@ -103,7 +103,7 @@ test "the records on a sample's own tick count too" {
     == SleepBounds { shortest: 631_974_400us, longest: 672_384_000us }
 }
 
-fn woken_with(sensor: Sensor, rate: Rate, drift_ppm: Drift) -> Rig {
+fn woken_with(sensor: Sensor, rate: Rate, drift_ppm: UsualDrift) -> Rig {
   var rig = watching(1s, drift_ppm)
   rig.set_rate(sensor, rate)
   rig.wake(waking)

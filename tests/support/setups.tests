@@ -5,7 +5,7 @@ import ../../simulator { Options }
 import ./rig { Rig, usual_error }
 
 // Any drift that's within the default tolerance.
-pub type Drift = Int where -30_000 <= it <= 30_000
+pub type UsualDrift = Int where -30_000 <= it <= 30_000
 pub type Capacity = Int where 8 <= it <= 512
 pub type SmallCapacity = Int where 8 <= it <= 100
 

@@ -156,7 +156,7 @@ type Prompt = Int where 0 <= it <= 250
 type Running = Rate where it != :off
 
 // Damage to the low bits is the hardest to see, and a chip at its tolerance never forgives it.
-test "nor does any damage to one reading, at any drift, on any bus that's prompt" (
+test "no damage to one reading misdates a sample, at any drift, on any bus that's prompt" (
   drift_ppm: UsualDrift,
   first_counter: u32,
   call_us: Prompt,
@@ -186,7 +186,7 @@ test "nor does any damage to one reading, at any drift, on any bus that's prompt
   }
 }
 
-test "nor does it when the counter is read at the very start or end of each reading" {
+test "a damaged reading misdates nothing if the counter is read at the very start or end of a call" {
   drift_ppm = each(-30_000, 30_000)
   record_time = 10_000 + 1_300 * each(0..16)  // This varies the counter's low bits.
   bits = u32(each(4, 8, 12, 15, 16))

@@ -29,7 +29,7 @@ fn Rig.expect_harmless_reset(edit self) {
   expect @audit(:accelerometer).times.size == @wire.device.history(:accelerometer).size
 }
 
-test "a reset that hides in a step of the processor's clock fails no wakeup" {
+test "an idle reset that hides in a step of the processor's clock fails no wakeup" {
   var rig = Rig(
     Settings { ..usual_settings, tolerance_ppm: 50, clock_step: 1ms },
     Options { drift_ppm: -45, clock_step: ms },
@@ -40,7 +40,7 @@ test "a reset that hides in a step of the processor's clock fails no wakeup" {
   expect rig.worst_error() <= rig.error_bound()
 }
 
-test "nor does one that passes for drift" {
+test "an idle reset that passes for drift fails no wakeup" {
   options = Options {
     drift_ppm: -30_000,
     call_time: 160_000,
@@ -125,13 +125,13 @@ fn expect_harmless_in_any_call(scene: Scene) {
   }
 }
 
-test "nor does one in any call, up to and including the one that turns the sensor on" (
+test "an idle reset in any call, even the one that turns the sensor on, fails no wakeup" (
   scene: Scene,
 ) {
   expect_harmless_in_any_call(scene)
 }
 
-test "one that leaves timestamps ahead of a coarse clock doesn't keep failing the retries" {
+test "an idle reset that leaves timestamps ahead of a coarse clock doesn't keep failing the retries" {
   (first_counter, call_us, was_on) = each((-44, 26, true), (-45, 112, false))
   scene = Scene {
     is_coarse: true,

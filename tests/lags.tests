@@ -131,7 +131,7 @@ test "a lag that's raised by a sample's spacing or more costs a counted gap, for
   expect rig.audit(:gyroscope).lost == 0
 }
 
-test "so does a smaller raise, if the rate goes up straight after it" {
+test "a small raise of a lag costs a counted gap, if the rate goes up straight after it" {
   var rig = after_a_second()
   rig.set_lag(:accelerometer, 28ms)
   rig.set_rate(:accelerometer, :hz_400)

@@ -129,7 +129,7 @@ test "nothing is lost on any bus, if the stated delay allows for a drain in prog
   expect_no_loss(board, waking_ms, calls)
 }
 
-test "nor is it when the calls take up nearly all of that delay" {
+test "nothing is lost when a drain's calls take up nearly all of the stated delay" {
   board = Board { queue_capacity: 16, tolerance_ppm: 0, pace: :nominal, call_us: 653, record_us: 2 }
   var calls: List<Call> = [:set_highest_rate(:gyroscope), :set_highest_rate(:accelerometer)]
   calls.grow_by(7, :drain)
@@ -137,7 +137,7 @@ test "nor is it when the calls take up nearly all of that delay" {
   expect_no_loss(board, 0, calls)
 }
 
-test "nor is it with wait limits, and then no sample is late either" (
+test "with wait limits, no sample is lost or late on any bus, if the delay allows for a drain" (
   board: Board,
   waking_ms: Millis,
   calls: List<Call>,

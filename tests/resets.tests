@@ -208,7 +208,7 @@ test "any reset that turns a sensor off is reported by the chip's first mark" (
   scene.expect_every_reset_reported(call, stalls)
 }
 
-test "so is one on a bus that's too slow for prompt readings, with the level in doubt" {
+test "a reset is reported on a bus that's too slow for prompt readings, with the level in doubt" {
   scene = Scene {
     rates: [:off, :off, :hz_12_5],
     call_us: 251,
@@ -220,7 +220,7 @@ test "so is one on a bus that's too slow for prompt readings, with the level in 
   scene.expect_every_reset_reported(:drain)
 }
 
-test "so is one that comes just as the counter wraps" {
+test "a reset that comes just as the counter wraps is reported by the chip's first mark" {
   call = each(
     Call.drain,
     :set_rate(:gyroscope, :hz_100),

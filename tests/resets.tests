@@ -8,7 +8,10 @@ import ./support/setups {
   UsualDrift, at_100_hz, short_queue, short_queue_after_a_wakeup, watch_after_two_wakeups,
   watch_settings,
 }
-import ./support/wire { Fault, Position, at_call, at_first, each_call, each_failure, each_reset }
+import ./support/wire {
+  Fault, Position, at_call, at_first, at_reading, count_readings, each_call, each_failure,
+  each_reset, three_calls,
+}
 
 test "a reset gives every sensor one uncounted gap, which skips one number" {
   var rig = at_100_hz()
@@ -56,6 +59,19 @@ test "a reset is noticed even when the counter happens to look right" {
   rig.wire.device.brown_out()
   expect rig.wake() fails :clock_lost
   rig.finish()
+}
+
+test "turning the last sensor off isn't taken for a reset, though the change's marks are lost" {
+  var rig = at_100_hz()
+
+  // The second read of the queue is the one that follows the change.
+  rig.wire.plan([Fault { kind: :read_queue, position: 1, mishap: :reply_lost }])
+  expect rig.set_rate(:accelerometer, :off) fails :bus_fault
+  expect rig.wire.device.rates == chip.all_off and rig.wire.device.queued() == 0
+
+  // The next burst has one regular mark on the tick of its closing mark, or two on earlier ticks.
+  rig.wire.device.sleep(each(1_280 * ms, 3 * second) - rig.wire.device.time)
+  expect rig.drain() succeeds
 }
 
 test "a restart waits until timestamps wouldn't go back" {
@@ -116,6 +132,12 @@ fn woken_watch(delay: Size = 0, is_level_in_doubt: Bool = false) -> Rig {
 test "a reset just before a drain sets the level is reported within 1.4 s" {
   var rig = woken_watch(is_level_in_doubt: true)
   rig.expect_recovery(:drain, at_first(:set_level, :reset_before))
+}
+
+test "a reset just before the level is set isn't hidden by a flipped bit in the next reading" {
+  var rig = woken_watch(is_level_in_doubt: true)
+  damage = at_reading(count_readings(three_calls), :misread(1 << 20))
+  rig.expect_recovery(:drain, at_first(:set_level, :reset_before) + damage)
 }
 
 // Tries a reset just before and just after each of its calls on the bus.
